@@ -1,0 +1,3 @@
+# Folding carton drawing
+
+An HTTP service where designers and sales staff edit one flat box pattern together.
