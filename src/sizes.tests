@@ -1,0 +1,63 @@
+fn value_of(text: Str) -> Mm? {
+  formula = try Formula.read(text)
+  formula.value(Inside { length: 100, width: 60.001, depth: 40 }, 0.457)
+}
+
+test "a formula's value is exact" {
+  expect value_of("15") == 15
+  expect value_of("length + thickness") == 100.457
+  expect value_of("0.5*width") == 30.0005
+  expect value_of("0.01*width") == 0.60001
+  expect value_of(" -depth+2 * thickness - 0.001 ") == -39.087
+  expect value_of("width + width - 1 - 2") == 117.002
+}
+
+test "a malformed formula is refused" {
+  text = each(
+    "",
+    "-",
+    "1 +",
+    "+1",
+    "1 + -2",
+    "--1",
+    "height",
+    "2width",
+    "width*2",
+    "width/2",
+    "1 2",
+    "length*width",
+    "2*3*width",
+    "é",
+  )
+  expect value_of(text) is none
+}
+
+test "a number that's too large or too fine is refused, and not rounded" {
+  text = each(
+    "10000.001",
+    "10000 + 1",
+    "0.0001",
+    "101*width",
+    "100*width + width",
+    "0.333*width",
+    "9223372036854775.807 + 1",
+    "99999999999999999999",
+  )
+  expect value_of(text) is none
+}
+
+test "a formula is printed in one form" {
+  expect "{Formula.read("-2.50 + 1.0*thickness+0.50*width") else panic("it's valid")}"
+    == "0.5*width + thickness - 2.5"
+  expect "{zero}" == "0"
+}
+
+test "a formula reads back from its text, which is how it's stored" (formula: Formula) {
+  expect Formula.read("{formula}") == formula
+}
+
+test "no text makes the reader panic" (text: Text) { _ = Formula.read(text) }
+
+test "JSON may give a formula as a number" {
+  expect json.decode<List<Formula>>(`[-12.5, "-12.5"]`).all(formula => "{formula}" == "-12.5")
+}
