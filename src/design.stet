@@ -1,0 +1,26 @@
+// A carton as people describe it. It may be one that can't be made.
+import json { Json }
+import ./plane { Edge }
+import ./sizes { Formula, Inside, Length, Mm }
+
+const name_characters = ascii_set_where(c => c is 'a'..='z' | '0'..='9' | '_' | '-')
+
+pub type Name = Text
+  where 1 <= it.size <= 64 and it.bytes.all(c => name_characters.has(c)),
+    "must be 1 to 64 lower-case letters, digits, hyphens or underscores"
+
+// Joins a panel to an edge of its parent. `offset` is how far along that edge the panel starts,
+// from the left or the bottom.
+pub data Crease { parent: Name, edge: Edge, offset: Formula = sizes.zero }
+
+// `width` and `height` are along the flat sheet's x and y. Only the front panel has no crease.
+pub data Panel { width: Formula, height: Formula, crease: Crease? = none }
+
+pub data Design { inside: Inside, thickness: Length, panels: Map<Name, Panel> }
+pub Design is Json
+
+pub fn Design.measure(self, formula: Formula) -> Mm { formula.value(@inside, @thickness) }
+
+pub fn Design.has_size(self, panel: Panel) -> Bool {
+  @measure(panel.width) > 0 and @measure(panel.height) > 0
+}

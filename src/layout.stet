@@ -1,0 +1,51 @@
+// Works out where each panel lies on the flat sheet.
+import ./design { Design, Name, Panel }
+import ./plane { Rect, Span, Spot }
+
+// A crease as it's drawn, along the border that a panel shares with its parent.
+pub data Hinge { parent: Name, from: Spot, to: Spot }
+
+pub data Placed { flat: Rect, hinge: Hinge? }
+
+// Each panel comes after its parent.
+pub type Layout = Map<Name, Placed>
+
+// Places the front panel, and every panel that's joined to it by creases. The rest are left out,
+// as is any that has no size.
+pub fn lay_out(design: Design) -> Layout {
+  var layout = Layout(), parents = Deque<(Name, Placed)>()
+  for name, panel in design.panels {
+    if panel.crease is none and design.has_size(panel) {
+      front = place_front(design, panel)
+      layout[name] = front
+      parents.push_back((name, front))
+      break
+    }
+  }
+
+  while parents.pop_front() is some((parent_name, parent)) {
+    for name, panel in design.panels {
+      child = place_child(design, panel, parent_name, parent) else continue
+      layout[name] = child
+      parents.push_back((name, child))
+    }
+  }
+
+  layout
+}
+
+fn place_front(design: Design, panel: Panel) -> Placed {
+  (width, height) = (design.measure(panel.width), design.measure(panel.height))
+  Placed { flat: Rect { x: Span.starting(0, width), y: Span.starting(0, height) }, hinge: none }
+}
+
+// Returns none unless the panel is creased to this parent, and some of it lies along that edge.
+fn place_child(design: Design, panel: Panel, parent_name: Name, parent: Placed) -> Placed? {
+  crease = try panel.crease
+  if crease.parent != parent_name or not design.has_size(panel) { return none }
+
+  (width, height) = (design.measure(panel.width), design.measure(panel.height))
+  flat = parent.flat.beside(crease.edge, design.measure(crease.offset), width, height)
+  (from, to) = try parent.flat.border_with(flat)
+  Placed { flat, hinge: Hinge { parent: parent_name, from, to } }
+}

@@ -1,0 +1,45 @@
+// Rectangles on a flat sheet, where x runs to the right and y runs up.
+import json { Json }
+import ./sizes { Mm }
+
+pub data Span { from: Mm, to: Mm }
+
+pub fn Span.starting(from: Mm, size: Mm) -> Span { Span { from, to: from + size } }
+pub fn Span.ending(to: Mm, size: Mm) -> Span { Span { from: to - size, to } }
+pub fn Span.size(self) -> Mm { @to - @from }
+pub fn Span.is_empty(self) -> Bool { @to <= @from }
+
+// The part that's in both, which is empty if they're apart or only touch.
+pub fn Span.common(self, other: Span) -> Span {
+  Span { from: max(@from, other.from), to: min(@to, other.to) }
+}
+
+pub data Spot { x: Mm, y: Mm }
+pub data Rect { x: Span, y: Span }
+
+pub type Edge = left | right | bottom | top
+pub Edge is Json
+
+pub fn Rect.is_empty(self) -> Bool { @x.is_empty() or @y.is_empty() }
+
+// The rectangle of this size that lies against the outside of an edge. `offset` is how far along
+// the edge it starts, from the left or the bottom.
+pub fn Rect.beside(self, edge: Edge, offset: Mm, width: Mm, height: Mm) -> Rect {
+  match edge {
+    :left => Rect { x: Span.ending(@x.from, width), y: Span.starting(@y.from + offset, height) }
+    :right => Rect { x: Span.starting(@x.to, width), y: Span.starting(@y.from + offset, height) }
+    :bottom => Rect { x: Span.starting(@x.from + offset, width), y: Span.ending(@y.from, height) }
+    :top => Rect { x: Span.starting(@x.from + offset, width), y: Span.starting(@y.to, height) }
+  }
+}
+
+// The two ends of the line that this rectangle shares with one that lies beside it. Returns none if
+// they have only a corner in common, or nothing.
+pub fn Rect.border_with(self, other: Rect) -> (Spot, Spot)? {
+  (x, y) = (@x.common(other.x), @y.common(other.y))
+  if (x.from == x.to and y.from < y.to) or (y.from == y.to and x.from < x.to) {
+    (Spot { x: x.from, y: y.from }, Spot { x: x.to, y: y.to })
+  } else {
+    none
+  }
+}

@@ -1,0 +1,34 @@
+// The README's carton, for tests to start from.
+import json
+import ./design { Design, Name }
+import ./plane { Rect, Span }
+import ./sizes { Formula, Mm }
+
+pub const carton_json: Str = embed "../examples/carton.json"
+
+pub fn carton() -> Design { json.parse(carton_json).at("design").decode<Design>() }
+
+// The same, with a JSON object's members merged in. A null removes one.
+pub fn carton_with(changes: Str) -> Design {
+  var tree = json.parse(carton_json).at("design").tree()
+  merge_into(edit tree, json.parse(changes).root())
+  json.decode_strict<Design>(tree.json())
+}
+
+fn merge_into(edit tree: json.Tree, changes: json.Node) {
+  for json.Member { name, value: change } in changes.entries() {
+    match (tree.remove(name), change.tree()) {
+      (_, :null) => {}
+      (some(:object(fields)), :object(_)) => {
+        var member = json.Tree.object(fields)
+        merge_into(edit member, change)
+        _ = tree.put(name, member)
+      }
+      (_, value) => _ = tree.put(name, value)
+    }
+  }
+}
+
+pub fn rect(left: Mm, bottom: Mm, right: Mm, top: Mm) -> Rect {
+  Rect { x: Span { from: left, to: right }, y: Span { from: bottom, to: top } }
+}
