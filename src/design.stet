@@ -2,6 +2,7 @@
 import json { Json }
 import ./plane { Edge }
 import ./sizes { Formula, Inside, Length, Mm }
+import ./space { Fold }
 
 const name_characters = ascii_set_where(c => c is 'a'..='z' | '0'..='9' | '_' | '-')
 
@@ -11,7 +12,7 @@ pub type Name = Text
 
 // Joins a panel to an edge of its parent. `offset` is how far along that edge the panel starts,
 // from the left or the bottom.
-pub data Crease { parent: Name, edge: Edge, offset: Formula = sizes.zero }
+pub data Crease { parent: Name, edge: Edge, offset: Formula = sizes.zero, fold: Fold = :inward }
 
 // `width` and `height` are along the flat sheet's x and y. Only the front panel has no crease.
 pub data Panel { width: Formula, height: Formula, crease: Crease? = none }

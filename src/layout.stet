@@ -1,11 +1,13 @@
-// Works out where each panel lies on the flat sheet.
+// Works out where each panel lies on the flat sheet, and where it lands when the sheet is folded.
 import ./design { Design, Name, Panel }
 import ./plane { Rect, Span, Spot }
+import ./sizes { half, in_mm }
+import ./space { Point, Pose }
 
 // A crease as it's drawn, along the border that a panel shares with its parent.
 pub data Hinge { parent: Name, from: Spot, to: Spot }
 
-pub data Placed { flat: Rect, hinge: Hinge? }
+pub data Placed { flat: Rect, pose: Pose, hinge: Hinge? }
 
 // Each panel comes after its parent.
 pub type Layout = Map<Name, Placed>
@@ -34,9 +36,18 @@ pub fn lay_out(design: Design) -> Layout {
   layout
 }
 
+// The front panel has its bottom left corner at the sheet's (0, 0). Folded, it rests against the
+// middle of the front of the contents, whose own corner is at (0, 0, 0).
 fn place_front(design: Design, panel: Panel) -> Placed {
   (width, height) = (design.measure(panel.width), design.measure(panel.height))
-  Placed { flat: Rect { x: Span.starting(0, width), y: Span.starting(0, height) }, hinge: none }
+  flat = Rect { x: Span.starting(0, width), y: Span.starting(0, height) }
+  corner = Point {
+    x: half(in_mm(design.inside.length) - width),
+    y: -half(in_mm(design.thickness)),
+    z: half(in_mm(design.inside.depth) - height),
+  }
+
+  Placed { flat, pose: Pose.upright(corner), hinge: none }
 }
 
 // Returns none unless the panel is creased to this parent, and some of it lies along that edge.
@@ -47,5 +58,6 @@ fn place_child(design: Design, panel: Panel, parent_name: Name, parent: Placed) 
   (width, height) = (design.measure(panel.width), design.measure(panel.height))
   flat = parent.flat.beside(crease.edge, design.measure(crease.offset), width, height)
   (from, to) = try parent.flat.border_with(flat)
-  Placed { flat, hinge: Hinge { parent: parent_name, from, to } }
+  pose = parent.pose.folded(crease.edge, crease.fold, from)
+  Placed { flat, pose, hinge: Hinge { parent: parent_name, from, to } }
 }

@@ -1,4 +1,5 @@
 import ./samples { carton, carton_with, rect }
+import ./sizes { Mm }
 
 test "a panel lies beside the edge that it's creased to" {
   layout = lay_out(carton())
@@ -30,4 +31,29 @@ test "a panel that isn't joined to the front is left out" {
   )
   layout = lay_out(carton_with(`{"panels": {"lid": {"crease": ` + crease + `}}}`))
   expect layout.size == 11 and not layout.has("lid")
+}
+
+// Where a panel's bottom left and top right corners land.
+fn diagonal(layout: Layout, name: Name) -> List<(Mm, Mm, Mm)> {
+  Placed { flat, pose, .. } = layout[name]
+  [Spot { x: flat.x.from, y: flat.y.from }, Spot { x: flat.x.to, y: flat.y.to }].map(spot => {
+    point = pose.land(spot)
+    (point.x, point.y, point.z)
+  })
+}
+
+test "the panels fold around the contents" {
+  layout = lay_out(carton())
+  expect diagonal(layout, "front") == [(-0.25, -0.25, -0.75), (200.25, -0.25, 150.75)]
+  expect diagonal(layout, "right") == [(200.25, -0.25, -0.25), (200.25, 120.25, 150.25)]
+  expect diagonal(layout, "back") == [(200.25, 120.25, -0.75), (-0.75, 120.25, 150.75)]
+  expect diagonal(layout, "left") == [(-0.75, 120.25, -0.25), (-0.75, -0.25, 150.25)]
+  expect diagonal(layout, "seam") == [(-0.25, 14.75, 0), (-0.25, -0.25, 150)]
+  expect diagonal(layout, "lid") == [(-0.25, -0.25, 150.75), (200.25, 120.25, 150.75)]
+  expect diagonal(layout, "floor_back") == [(200.25, 60, -0.75), (-0.75, 120.25, -0.75)]
+}
+
+test "an outward fold turns a panel away from the contents" {
+  layout = lay_out(carton_with(`{"panels": {"lid": {"crease": {"fold": "outward"}}}}`))
+  expect diagonal(layout, "lid") == [(-0.25, -0.25, 150.75), (200.25, -120.75, 150.75)]
 }

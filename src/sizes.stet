@@ -11,6 +11,8 @@ pub type Length = Measure where 0 < it <= 10_000
 
 pub fn in_mm(length: Length) -> Mm { Mm.units(length.units * 1000) }
 
+pub fn half(length: Mm) -> Mm { length.div(2, :down) }
+
 // The space that the contents need.
 pub data Inside { length: Length, width: Length, depth: Length }
 

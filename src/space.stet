@@ -1,0 +1,76 @@
+// Where things are once they're folded. Seen from the front, x runs to the right along the
+// contents' length, y runs back along their width, and z runs up along their depth.
+import json { Json }
+import ./plane { Edge, Spot }
+import ./sizes { Mm }
+
+pub type Axis = x | y | z
+
+// A side of the contents, or the direction in which that side faces.
+pub table Side | axis: Axis | is_far: Bool {
+  left         | :x         | false
+  right        | :x         | true
+  front        | :y         | false
+  back         | :y         | true
+  bottom       | :z         | false
+  top          | :z         | true
+}
+
+pub Side is Json
+
+table opposite(side: Side) -> Side {
+  :left   => :right
+  :right  => :left
+  :front  => :back
+  :back   => :front
+  :bottom => :top
+  :top    => :bottom
+}
+
+pub data Point { x: Mm, y: Mm, z: Mm }
+
+pub fn Point.moved(self, toward: Side, distance: Mm) -> Point {
+  match toward {
+    :left => Point { ..self, x: @x - distance }
+    :right => Point { ..self, x: @x + distance }
+    :front => Point { ..self, y: @y - distance }
+    :back => Point { ..self, y: @y + distance }
+    :bottom => Point { ..self, z: @z - distance }
+    :top => Point { ..self, z: @z + distance }
+  }
+}
+
+// The sheet is drawn from its printed side, and an inward fold turns a panel away from the viewer.
+pub type Fold = inward | outward
+pub Fold is Json
+
+// How the sheet has to be held for one panel to be in its folded place. `origin` is where the
+// sheet's (0, 0) then is, its x and y run toward `across` and `up`, and its unprinted side faces
+// `behind`.
+pub type Pose { origin: Point, across: Side, up: Side, behind: Side }
+
+// The pose of a sheet that stands upright, with its printed side to the front.
+pub fn Pose.upright(origin: Point) -> Pose {
+  Pose { origin, across: :right, up: :top, behind: :back }
+}
+
+// Where a spot of the panel lands, in the middle of the board's thickness.
+pub fn Pose.land(self, spot: Spot) -> Point { @origin.moved(@across, spot.x).moved(@up, spot.y) }
+
+// The axis that's perpendicular to the panel.
+pub fn Pose.normal(self) -> Axis { @behind.axis }
+
+// The pose of a panel that's folded at a right angle on this one's edge. `pivot` is any spot on the
+// crease.
+pub fn Pose.folded(self, edge: Edge, fold: Fold, pivot: Spot) -> Pose {
+  // A quarter turn takes the sheet's x or y to where `behind` was, or else to its opposite.
+  turns_behind = (edge is :right | :top) == (fold is :inward)
+  turned = if turns_behind { @behind } else { opposite(@behind) }
+  (across, up, replaced) = match edge {
+    :left | :right => (turned, @up, @across)
+    :bottom | :top => (@across, turned, @up)
+  }
+
+  origin = @land(pivot).moved(across, -pivot.x).moved(up, -pivot.y)
+  Pose { origin, across, up, behind: if turns_behind { opposite(replaced) } else { replaced } }
+}
