@@ -9,6 +9,9 @@ pub fn Span.ending(to: Mm, size: Mm) -> Span { Span { from: to - size, to } }
 pub fn Span.size(self) -> Mm { @to - @from }
 pub fn Span.is_empty(self) -> Bool { @to <= @from }
 
+// Spans that only touch don't overlap.
+pub fn Span.overlaps(self, other: Span) -> Bool { @from < other.to and other.from < @to }
+
 // The part that's in both, which is empty if they're apart or only touch.
 pub fn Span.common(self, other: Span) -> Span {
   Span { from: max(@from, other.from), to: min(@to, other.to) }
@@ -21,6 +24,7 @@ pub type Edge = left | right | bottom | top
 pub Edge is Json
 
 pub fn Rect.is_empty(self) -> Bool { @x.is_empty() or @y.is_empty() }
+pub fn Rect.overlaps(self, other: Rect) -> Bool { @x.overlaps(other.x) and @y.overlaps(other.y) }
 
 // The rectangle of this size that lies against the outside of an edge. `offset` is how far along
 // the edge it starts, from the left or the bottom.

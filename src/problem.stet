@@ -1,0 +1,13 @@
+// The reasons for which a design isn't accepted, as clients are told them.
+import json { Json }
+import ./design { Name }
+
+pub type Problem =
+  | no_size(OnePanel)   // Its width or height comes to zero or less.
+  | detached(OnePanel)  // No chain of creases joins it to the front panel.
+  | overlap_flat(TwoPanels)
+
+pub Problem is Json { tag = :member("kind") }
+
+pub data OnePanel { panel: Name }
+pub data TwoPanels { panels: (Name, Name) }
