@@ -1,8 +1,8 @@
 // A carton as people describe it. It may be one that can't be made.
 import json { Json }
-import ./plane { Edge }
-import ./sizes { Formula, Inside, Length, Mm }
-import ./space { Fold }
+import ./plane { Edge, Span }
+import ./sizes { in_mm, Formula, Inside, Length, Mm }
+import ./space { Block, Fold }
 
 const name_characters = ascii_set_where(c => c is 'a'..='z' | '0'..='9' | '_' | '-')
 
@@ -19,6 +19,17 @@ pub data Panel { width: Formula, height: Formula, crease: Crease? = none }
 
 pub data Design { inside: Inside, thickness: Length, panels: Map<Name, Panel> }
 pub Design is Json
+
+pub fn Design.board(self) -> Mm { in_mm(@thickness) }
+
+// The space that the contents fill once the carton is folded.
+pub fn Design.contents(self) -> Block {
+  Block {
+    x: Span.starting(0, in_mm(@inside.length)),
+    y: Span.starting(0, in_mm(@inside.width)),
+    z: Span.starting(0, in_mm(@inside.depth)),
+  }
+}
 
 pub fn Design.measure(self, formula: Formula) -> Mm { formula.value(@inside, @thickness) }
 

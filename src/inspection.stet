@@ -1,7 +1,10 @@
 // Decides whether a design makes a carton, and says what's wrong if it doesn't.
 import ./design { Design, Name }
 import ./layout { lay_out, Layout, Placed }
-import ./problem { OnePanel, Problem, TwoPanels }
+import ./plane { Rect, Span }
+import ./problem { OnePanel, OpenSide, Problem, TwoPanels }
+import ./sizes { half, Mm }
+import ./space { Block, Side }
 
 // A design is accepted if it has no problems.
 pub fn problems_of(design: Design) -> List<Problem> {
@@ -11,7 +14,7 @@ pub fn problems_of(design: Design) -> List<Problem> {
   unplaced = unplaced_panels(design, layout)
   if not unplaced.is_empty() { return unplaced }
 
-  flat_overlaps(layout)
+  flat_overlaps(layout) + uncovered_sides(design, layout)
 }
 
 fn unplaced_panels(design: Design, layout: Layout) -> List<Problem> {
@@ -30,6 +33,43 @@ fn unplaced_panels(design: Design, layout: Layout) -> List<Problem> {
 fn flat_overlaps(layout: Layout) -> List<Problem> {
   clashes = clashing_pairs(layout, (a, b) => a.flat.overlaps(b.flat))
   clashes.map(panels => Problem.overlap_flat(TwoPanels { panels }))
+}
+
+fn uncovered_sides(design: Design, layout: Layout) -> List<Problem> {
+  var problems = List<Problem>()
+  for side in Side.all {
+    outline = design.contents().seen_along(side.axis)
+    gap = outline.gap(covers_of(design, layout, side)) else continue
+    depth = Span.starting(level_of(design, side), 0)
+    problems.push(:uncovered(OpenSide { side, gap: Block.extruded(side.axis, depth, gap) }))
+  }
+
+  problems
+}
+
+// The outlines of the panels that lie over a side of the contents.
+fn covers_of(design: Design, layout: Layout, side: Side) -> List<Rect> {
+  var covers = List<Rect>()
+  for _, panel in layout {
+    if lies_over(design, panel, side) { covers.push(panel.outline()) }
+  }
+
+  covers
+}
+
+// Flaps lie in layers, so a panel may be this many thicknesses clear of the side that it covers.
+const max_layers_beneath = 3
+
+fn lies_over(design: Design, panel: Placed, side: Side) -> Bool {
+  offset = panel.level() - level_of(design, side)
+  clearance = (if side.is_far { offset } else { -offset }) - half(design.board())
+  panel.pose.normal() == side.axis and 0 <= clearance <= design.board() * max_layers_beneath
+}
+
+// Where a side of the contents is on its axis.
+fn level_of(design: Design, side: Side) -> Mm {
+  span = design.contents().along(side.axis)
+  if side.is_far { span.to } else { span.from }
 }
 
 // Lists each pair once, with its names in alphabetical order.

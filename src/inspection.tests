@@ -39,3 +39,40 @@ test "panels may touch when flat, but not overlap by the least amount" {
   expect found_in_panels(`{"lid": {"width": "length + 1.5*thickness + 0.001"}}`)
     == [`{"kind":"overlap_flat","panels":["lid","top_right"]}`]
 }
+
+fn open_sides(changes: Str) -> List<Side> {
+  problems_of(carton_with(changes)).filter_map(problem => {
+    if problem is :uncovered(open) { open.side } else { none }
+  })
+}
+
+test "a slit between two flaps is found, however thin" {
+  design =
+    carton_with(`{"panels": {"floor_back": {"height": "0.5*width + 0.5*thickness - 0.001"}}}`)
+  gap = Block {
+    x: Span { from: 49.25, to: 150.25 },
+    y: Span { from: 60, to: 60.001 },
+    z: Span { from: 0, to: 0 },
+  }
+
+  expect problems_of(design) == [:uncovered(OpenSide { side: :bottom, gap })]
+}
+
+test "a lid that's missing, folded outward or too short leaves the top uncovered" {
+  lid = each(`null`, `{"crease": {"fold": "outward"}}`, `{"height": 120}`)
+  expect open_sides(`{"panels": {"lid": ` + lid + "}}") == [:top]
+}
+
+test "a design with no panels covers nothing" {
+  design = Design { ..carton(), panels: Map() }
+  expect problems_of(design).size == 6
+}
+
+test "a side is covered from at most three thicknesses away" {
+  // The back wall stays where it is, whatever the width of the contents.
+  fixed = `"panels": {"right": {"width": 120.5}}`
+  expect open_sides(`{"inside": {"width": 120}, ` + fixed + "}") == []
+  expect not open_sides(`{"inside": {"width": 118.5}, ` + fixed + "}").has(:back)
+  expect open_sides(`{"inside": {"width": 118.499}, ` + fixed + "}").has(:back)
+  expect open_sides(`{"inside": {"width": 120.001}, ` + fixed + "}").has(:back)
+}

@@ -1,13 +1,22 @@
 // Works out where each panel lies on the flat sheet, and where it lands when the sheet is folded.
 import ./design { Design, Name, Panel }
 import ./plane { Rect, Span, Spot }
-import ./sizes { half, in_mm }
-import ./space { Point, Pose }
+import ./sizes { half, Mm }
+import ./space { Block, Point, Pose }
 
 // A crease as it's drawn, along the border that a panel shares with its parent.
 pub data Hinge { parent: Name, from: Spot, to: Spot }
 
 pub data Placed { flat: Rect, pose: Pose, hinge: Hinge? }
+
+// The middle of the folded board, which has no thickness.
+pub fn Placed.folded(self) -> Block { @pose.land_rect(@flat) }
+
+// Where that is on the axis that's perpendicular to it.
+pub fn Placed.level(self) -> Mm { @folded().along(@pose.normal()).from }
+
+// The folded panel, seen along that axis.
+pub fn Placed.outline(self) -> Rect { @folded().seen_along(@pose.normal()) }
 
 // Each panel comes after its parent.
 pub type Layout = Map<Name, Placed>
@@ -41,10 +50,11 @@ pub fn lay_out(design: Design) -> Layout {
 fn place_front(design: Design, panel: Panel) -> Placed {
   (width, height) = (design.measure(panel.width), design.measure(panel.height))
   flat = Rect { x: Span.starting(0, width), y: Span.starting(0, height) }
+  contents = design.contents()
   corner = Point {
-    x: half(in_mm(design.inside.length) - width),
-    y: -half(in_mm(design.thickness)),
-    z: half(in_mm(design.inside.depth) - height),
+    x: half(contents.x.size() - width),
+    y: -half(design.board()),
+    z: half(contents.z.size() - height),
   }
 
   Placed { flat, pose: Pose.upright(corner), hinge: none }

@@ -1,5 +1,4 @@
 import ./samples { carton, carton_with, rect }
-import ./sizes { Mm }
 
 test "a panel lies beside the edge that it's creased to" {
   layout = lay_out(carton())

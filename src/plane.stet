@@ -12,6 +12,9 @@ pub fn Span.is_empty(self) -> Bool { @to <= @from }
 // Spans that only touch don't overlap.
 pub fn Span.overlaps(self, other: Span) -> Bool { @from < other.to and other.from < @to }
 
+pub fn Span.between(a: Mm, b: Mm) -> Span { Span { from: min(a, b), to: max(a, b) } }
+pub fn Span.grown(self, margin: Mm) -> Span { Span { from: @from - margin, to: @to + margin } }
+
 // The part that's in both, which is empty if they're apart or only touch.
 pub fn Span.common(self, other: Span) -> Span {
   Span { from: max(@from, other.from), to: min(@to, other.to) }
@@ -46,4 +49,19 @@ pub fn Rect.border_with(self, other: Rect) -> (Spot, Spot)? {
   } else {
     none
   }
+}
+
+// Returns a part of this rectangle that no patch covers, or none if they cover all of it.
+pub fn Rect.gap(self, patches: [Rect]) -> Rect? {
+  if @is_empty() { return none }
+  patch = patches.first() else return self
+  rest = patches[1..]
+  if not @overlaps(patch) { return @gap(rest) }
+
+  column = @x.common(patch.x)
+  left = Rect { x: Span { from: @x.from, to: patch.x.from }, y: @y }
+  right = Rect { x: Span { from: patch.x.to, to: @x.to }, y: @y }
+  below = Rect { x: column, y: Span { from: @y.from, to: patch.y.from } }
+  above = Rect { x: column, y: Span { from: patch.y.to, to: @y.to } }
+  left.gap(rest) else right.gap(rest) else below.gap(rest) else above.gap(rest)
 }

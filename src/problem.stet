@@ -1,13 +1,18 @@
 // The reasons for which a design isn't accepted, as clients are told them.
 import json { Json }
 import ./design { Name }
+import ./space { Block, Side }
 
 pub type Problem =
   | no_size(OnePanel)   // Its width or height comes to zero or less.
   | detached(OnePanel)  // No chain of creases joins it to the front panel.
   | overlap_flat(TwoPanels)
+  | uncovered(OpenSide)
 
 pub Problem is Json { tag = :member("kind") }
 
 pub data OnePanel { panel: Name }
 pub data TwoPanels { panels: (Name, Name) }
+
+// `gap` is a part of that side of the contents which nothing covers. There may be others.
+pub data OpenSide { side: Side, gap: Block }

@@ -1,7 +1,7 @@
 // Where things are once they're folded. Seen from the front, x runs to the right along the
 // contents' length, y runs back along their width, and z runs up along their depth.
 import json { Json }
-import ./plane { Edge, Spot }
+import ./plane { Edge, Rect, Span, Spot }
 import ./sizes { Mm }
 
 pub type Axis = x | y | z
@@ -40,6 +40,35 @@ pub fn Point.moved(self, toward: Side, distance: Mm) -> Point {
   }
 }
 
+// A box whose edges run along the axes. It may have no thickness.
+pub data Block { x: Span, y: Span, z: Span }
+
+pub fn Block.along(self, axis: Axis) -> Span {
+  match axis {
+    :x => @x
+    :y => @y
+    :z => @z
+  }
+}
+
+// Its outline to someone who looks along this axis.
+pub fn Block.seen_along(self, axis: Axis) -> Rect {
+  match axis {
+    :x => Rect { x: @y, y: @z }
+    :y => Rect { x: @x, y: @z }
+    :z => Rect { x: @x, y: @y }
+  }
+}
+
+// The block that has this depth along the axis, and this outline when seen along it.
+pub fn Block.extruded(axis: Axis, depth: Span, outline: Rect) -> Block {
+  match axis {
+    :x => Block { x: depth, y: outline.x, z: outline.y }
+    :y => Block { x: outline.x, y: depth, z: outline.y }
+    :z => Block { x: outline.x, y: outline.y, z: depth }
+  }
+}
+
 // The sheet is drawn from its printed side, and an inward fold turns a panel away from the viewer.
 pub type Fold = inward | outward
 pub Fold is Json
@@ -56,6 +85,13 @@ pub fn Pose.upright(origin: Point) -> Pose {
 
 // Where a spot of the panel lands, in the middle of the board's thickness.
 pub fn Pose.land(self, spot: Spot) -> Point { @origin.moved(@across, spot.x).moved(@up, spot.y) }
+
+// Where a rectangle of the panel lands. The block has no thickness.
+pub fn Pose.land_rect(self, rect: Rect) -> Block {
+  a = @land(Spot { x: rect.x.from, y: rect.y.from })
+  b = @land(Spot { x: rect.x.to, y: rect.y.to })
+  Block { x: Span.between(a.x, b.x), y: Span.between(a.y, b.y), z: Span.between(a.z, b.z) }
+}
 
 // The axis that's perpendicular to the panel.
 pub fn Pose.normal(self) -> Axis { @behind.axis }
