@@ -14,7 +14,10 @@ pub fn problems_of(design: Design) -> List<Problem> {
   unplaced = unplaced_panels(design, layout)
   if not unplaced.is_empty() { return unplaced }
 
-  flat_overlaps(layout) + uncovered_sides(design, layout)
+  flat_overlaps(layout)
+    + folded_overlaps(design, layout)
+    + blocking_panels(design, layout)
+    + uncovered_sides(design, layout)
 }
 
 fn unplaced_panels(design: Design, layout: Layout) -> List<Problem> {
@@ -33,6 +36,32 @@ fn unplaced_panels(design: Design, layout: Layout) -> List<Problem> {
 fn flat_overlaps(layout: Layout) -> List<Problem> {
   clashes = clashing_pairs(layout, (a, b) => a.flat.overlaps(b.flat))
   clashes.map(panels => Problem.overlap_flat(TwoPanels { panels }))
+}
+
+fn folded_overlaps(design: Design, layout: Layout) -> List<Problem> {
+  clashes = clashing_pairs(layout, (a, b) => collide(a, b, design.board()))
+  clashes.map(panels => Problem.overlap_folded(TwoPanels { panels }))
+}
+
+// Parallel panels each need their whole thickness. Panels at right angles may meet at the middle of
+// the board, as they do at a crease, but not go through each other.
+fn collide(a: Placed, b: Placed, board: Mm) -> Bool {
+  if a.pose.normal() == b.pose.normal() {
+    a.solid(board).overlaps(b.solid(board))
+  } else {
+    a.folded().overlaps(b.folded())
+  }
+}
+
+fn blocking_panels(design: Design, layout: Layout) -> List<Problem> {
+  var problems = List<Problem>()
+  for name, panel in layout {
+    if panel.solid(design.board()).overlaps(design.contents()) {
+      problems.push(:blocks_contents(OnePanel { panel: name }))
+    }
+  }
+
+  problems
 }
 
 fn uncovered_sides(design: Design, layout: Layout) -> List<Problem> {

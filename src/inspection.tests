@@ -76,3 +76,29 @@ test "a side is covered from at most three thicknesses away" {
   expect open_sides(`{"inside": {"width": 118.499}, ` + fixed + "}").has(:back)
   expect open_sides(`{"inside": {"width": 120.001}, ` + fixed + "}").has(:back)
 }
+
+test "flaps in one layer may meet, but not overlap" {
+  expect found_in_panels(`{"floor_back": {"height": "0.5*width + 0.5*thickness + 0.001"}}`)
+    == [`{"kind":"overlap_folded","panels":["floor_back","floor_front"]}`]
+}
+
+test "flaps collide if their layers are less than a thickness apart" {
+  expect found_in_panels(`{"right": {"height": "depth + thickness + 0.001"}}`)
+    .has(`{"kind":"overlap_folded","panels":["lid","top_right"]}`)
+}
+
+test "a flap can't go through a wall" {
+  expect found_in_panels(`{"lid": {"height": "width + thickness + 5"}}`) == []
+
+  // The back wall is taller than the right one, so this flap runs into it when flat too.
+  expect found_in_panels(`{"top_right": {"width": "width + thickness"}}`) == [
+    `{"kind":"overlap_flat","panels":["back","top_right"]}`,
+    `{"kind":"overlap_folded","panels":["back","top_right"]}`,
+  ]
+}
+
+test "a panel can't take the contents' space" {
+  tuck =
+    `{"width": 50, "height": 10, "crease": {"parent": "top_right", "edge": "top", "offset": 20}}`
+  expect found_in_panels(`{"tuck": ` + tuck + "}") == [`{"kind":"blocks_contents","panel":"tuck"}`]
+}

@@ -18,6 +18,11 @@ pub fn Placed.level(self) -> Mm { @folded().along(@pose.normal()).from }
 // The folded panel, seen along that axis.
 pub fn Placed.outline(self) -> Rect { @folded().seen_along(@pose.normal()) }
 
+// The folded panel, with the board's thickness.
+pub fn Placed.solid(self, board: Mm) -> Block {
+  Block.extruded(@pose.normal(), Span.starting(@level() - half(board), board), @outline())
+}
+
 // Each panel comes after its parent.
 pub type Layout = Map<Name, Placed>
 

@@ -13,7 +13,6 @@ pub fn Span.is_empty(self) -> Bool { @to <= @from }
 pub fn Span.overlaps(self, other: Span) -> Bool { @from < other.to and other.from < @to }
 
 pub fn Span.between(a: Mm, b: Mm) -> Span { Span { from: min(a, b), to: max(a, b) } }
-pub fn Span.grown(self, margin: Mm) -> Span { Span { from: @from - margin, to: @to + margin } }
 
 // The part that's in both, which is empty if they're apart or only touch.
 pub fn Span.common(self, other: Span) -> Span {

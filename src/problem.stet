@@ -7,6 +7,8 @@ pub type Problem =
   | no_size(OnePanel)   // Its width or height comes to zero or less.
   | detached(OnePanel)  // No chain of creases joins it to the front panel.
   | overlap_flat(TwoPanels)
+  | overlap_folded(TwoPanels)
+  | blocks_contents(OnePanel)  // Folded, it takes some of the space that the contents need.
   | uncovered(OpenSide)
 
 pub Problem is Json { tag = :member("kind") }

@@ -51,6 +51,11 @@ pub fn Block.along(self, axis: Axis) -> Span {
   }
 }
 
+// Blocks that only touch don't overlap. Two that have no thickness overlap if they cross.
+pub fn Block.overlaps(self, other: Block) -> Bool {
+  @x.overlaps(other.x) and @y.overlaps(other.y) and @z.overlaps(other.z)
+}
+
 // Its outline to someone who looks along this axis.
 pub fn Block.seen_along(self, axis: Axis) -> Rect {
   match axis {
