@@ -19,7 +19,8 @@
       },
       "seam": {
         "width": 15, "height": "depth",
-        "crease": {"parent": "front", "edge": "left", "offset": "1.5*thickness"}
+        "crease": {"parent": "front", "edge": "left", "offset": "1.5*thickness"},
+        "glued_to": "left"
       },
       "lid": {
         "width": "length + thickness", "height": "width + thickness",
@@ -43,11 +44,13 @@
       },
       "floor_front": {
         "width": "length + thickness", "height": "0.5*width + 0.5*thickness",
-        "crease": {"parent": "front", "edge": "bottom"}
+        "crease": {"parent": "front", "edge": "bottom"},
+        "glued_to": "bottom_right"
       },
       "floor_back": {
         "width": "length + 2*thickness", "height": "0.5*width + 0.5*thickness",
-        "crease": {"parent": "back", "edge": "bottom"}
+        "crease": {"parent": "back", "edge": "bottom"},
+        "glued_to": "bottom_left"
       }
     }
   }

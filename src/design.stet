@@ -14,8 +14,9 @@ pub type Name = Text
 // from the left or the bottom.
 pub data Crease { parent: Name, edge: Edge, offset: Formula = sizes.zero, fold: Fold = :inward }
 
-// `width` and `height` are along the flat sheet's x and y. Only the front panel has no crease.
-pub data Panel { width: Formula, height: Formula, crease: Crease? = none }
+// `width` and `height` are along the flat sheet's x and y. Only the front panel has no crease. A
+// glue flap is a panel that's `glued_to` another.
+pub data Panel { width: Formula, height: Formula, crease: Crease? = none, glued_to: Name? = none }
 
 pub data Design { inside: Inside, thickness: Length, panels: Map<Name, Panel> }
 pub Design is Json

@@ -2,7 +2,7 @@
 import ./design { Design, Name }
 import ./layout { lay_out, Layout, Placed }
 import ./plane { Rect, Span }
-import ./problem { OnePanel, OpenSide, Problem, TwoPanels }
+import ./problem { GlueJoint, OnePanel, OpenSide, Problem, TwoPanels }
 import ./sizes { half, Mm }
 import ./space { Block, Side }
 
@@ -18,6 +18,7 @@ pub fn problems_of(design: Design) -> List<Problem> {
     + folded_overlaps(design, layout)
     + blocking_panels(design, layout)
     + uncovered_sides(design, layout)
+    + missed_glue(design, layout)
 }
 
 fn unplaced_panels(design: Design, layout: Layout) -> List<Problem> {
@@ -99,6 +100,27 @@ fn lies_over(design: Design, panel: Placed, side: Side) -> Bool {
 fn level_of(design: Design, side: Side) -> Mm {
   span = design.contents().along(side.axis)
   if side.is_far { span.to } else { span.from }
+}
+
+fn missed_glue(design: Design, layout: Layout) -> List<Problem> {
+  var problems = List<Problem>()
+  for name, panel in design.panels {
+    target = panel.glued_to else continue
+    if not can_glue(design, layout, name, target) {
+      problems.push(:glue_misses(GlueJoint { flap: name, panel: target }))
+    }
+  }
+
+  problems
+}
+
+// Two panels can be glued if some of one's face lies right against the other's.
+fn can_glue(design: Design, layout: Layout, flap_name: Name, target_name: Name) -> Bool {
+  flap = layout.get(flap_name) else return false
+  target = layout.get(target_name) else return false
+  flap.pose.normal() == target.pose.normal()
+    and (flap.level() - target.level()).abs() == design.board()
+    and not flap.outline().common(target.outline()).is_empty()
 }
 
 // Lists each pair once, with its names in alphabetical order.

@@ -102,3 +102,21 @@ test "a panel can't take the contents' space" {
     `{"width": 50, "height": 10, "crease": {"parent": "top_right", "edge": "top", "offset": 20}}`
   expect found_in_panels(`{"tuck": ` + tuck + "}") == [`{"kind":"blocks_contents","panel":"tuck"}`]
 }
+
+test "a glue flap has to lie against its own panel" {
+  // These are far away, at right angles, the flap itself, and not there at all.
+  target = each("right", "front", "seam", "missing")
+  expect found_in_panels(`{"seam": {"glued_to": "` + target + `"}}`)
+    == [`{"kind":"glue_misses","flap":"seam","panel":"` + target + `"}`]
+}
+
+test "a glue flap misses a panel that's the least bit too far from it" {
+  expect found_in_panels(`{"back": {"width": "length + 2*thickness + 0.001"}}`)
+    == [`{"kind":"glue_misses","flap":"seam","panel":"left"}`]
+}
+
+test "a glue flap misses a panel that it only reaches the edge of" {
+  missed = `{"kind":"glue_misses","flap":"seam","panel":"left"}`
+  expect found_in_panels(`{"left": {"width": "width + thickness - 15"}}`).has(missed)
+  expect not found_in_panels(`{"left": {"width": "width + thickness - 14.999"}}`).has(missed)
+}

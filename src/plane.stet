@@ -28,6 +28,10 @@ pub Edge is Json
 pub fn Rect.is_empty(self) -> Bool { @x.is_empty() or @y.is_empty() }
 pub fn Rect.overlaps(self, other: Rect) -> Bool { @x.overlaps(other.x) and @y.overlaps(other.y) }
 
+pub fn Rect.common(self, other: Rect) -> Rect {
+  Rect { x: @x.common(other.x), y: @y.common(other.y) }
+}
+
 // The rectangle of this size that lies against the outside of an edge. `offset` is how far along
 // the edge it starts, from the left or the bottom.
 pub fn Rect.beside(self, edge: Edge, offset: Mm, width: Mm, height: Mm) -> Rect {

@@ -10,10 +10,12 @@ pub type Problem =
   | overlap_folded(TwoPanels)
   | blocks_contents(OnePanel)  // Folded, it takes some of the space that the contents need.
   | uncovered(OpenSide)
+  | glue_misses(GlueJoint)
 
 pub Problem is Json { tag = :member("kind") }
 
 pub data OnePanel { panel: Name }
+pub data GlueJoint { flap: Name, panel: Name }
 pub data TwoPanels { panels: (Name, Name) }
 
 // `gap` is a part of that side of the contents which nothing covers. There may be others.
