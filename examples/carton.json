@@ -52,6 +52,16 @@
         "crease": {"parent": "back", "edge": "bottom"},
         "glued_to": "bottom_left"
       }
+    },
+    "holes": {
+      "right_hand": {
+        "width": 70, "height": 20,
+        "anchor": {"panel": "right", "edge": "top", "distance": 25, "offset": "0.5*width - 35"}
+      },
+      "left_hand": {
+        "width": 70, "height": 20,
+        "anchor": {"panel": "left", "edge": "top", "distance": 25, "offset": "0.5*width - 35"}
+      }
     }
   }
 }

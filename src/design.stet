@@ -18,7 +18,19 @@ pub data Crease { parent: Name, edge: Edge, offset: Formula = sizes.zero, fold: 
 // glue flap is a panel that's `glued_to` another.
 pub data Panel { width: Formula, height: Formula, crease: Crease? = none, glued_to: Name? = none }
 
-pub data Design { inside: Inside, thickness: Length, panels: Map<Name, Panel> }
+// Where a hole is. `distance` is from the panel's edge to the hole's nearest one, and isn't a
+// formula, since it mustn't change with the panel's size. `offset` is as for a crease.
+pub data Anchor { panel: Name, edge: Edge, distance: Length, offset: Formula }
+
+pub data Hole { width: Length, height: Length, anchor: Anchor }
+
+pub data Design {
+  inside: Inside,
+  thickness: Length,
+  panels: Map<Name, Panel>,
+  holes: Map<Name, Hole> = Map(),
+}
+
 pub Design is Json
 
 pub fn Design.board(self) -> Mm { in_mm(@thickness) }

@@ -1,8 +1,8 @@
 // Decides whether a design makes a carton, and says what's wrong if it doesn't.
 import ./design { Design, Name }
-import ./layout { lay_out, Layout, Placed }
+import ./layout { cut_holes, lay_out, Cutout, Layout, Placed }
 import ./plane { Rect, Span }
-import ./problem { GlueJoint, OnePanel, OpenSide, Problem, TwoPanels }
+import ./problem { GlueJoint, HoleInPanel, OnePanel, OpenSide, Problem, TwoHoles, TwoPanels }
 import ./sizes { half, Mm }
 import ./space { Block, Side }
 
@@ -14,11 +14,14 @@ pub fn problems_of(design: Design) -> List<Problem> {
   unplaced = unplaced_panels(design, layout)
   if not unplaced.is_empty() { return unplaced }
 
+  cutouts = cut_holes(design, layout)
   flat_overlaps(layout)
     + folded_overlaps(design, layout)
     + blocking_panels(design, layout)
     + uncovered_sides(design, layout)
-    + missed_glue(design, layout)
+    + missed_glue(design, layout, cutouts)
+    + stray_holes(design, layout, cutouts)
+    + touching_holes(cutouts)
 }
 
 fn unplaced_panels(design: Design, layout: Layout) -> List<Problem> {
@@ -102,25 +105,57 @@ fn level_of(design: Design, side: Side) -> Mm {
   if side.is_far { span.to } else { span.from }
 }
 
-fn missed_glue(design: Design, layout: Layout) -> List<Problem> {
+fn missed_glue(design: Design, layout: Layout, cutouts: Map<Name, Cutout>) -> List<Problem> {
   var problems = List<Problem>()
   for name, panel in design.panels {
     target = panel.glued_to else continue
-    if not can_glue(design, layout, name, target) {
-      problems.push(:glue_misses(GlueJoint { flap: name, panel: target }))
+    joint = GlueJoint { flap: name, panel: target }
+    if glue_patch(design, layout, cutouts, joint) is none { problems.push(:glue_misses(joint)) }
+  }
+
+  problems
+}
+
+// Returns the outline of a place where the flap's face lies right against its panel's, and neither
+// has a hole.
+fn glue_patch(
+  design: Design,
+  layout: Layout,
+  cutouts: Map<Name, Cutout>,
+  joint: GlueJoint,
+) -> Rect? {
+  flap = try layout.get(joint.flap)
+  target = try layout.get(joint.panel)
+  if flap.pose.normal() != target.pose.normal() { return none }
+  if (flap.level() - target.level()).abs() != design.board() { return none }
+
+  var holes = List<Rect>()
+  for _, cutout in cutouts {
+    if cutout.panel == joint.flap { holes.push(flap.outline_of(cutout.flat)) }
+    if cutout.panel == joint.panel { holes.push(target.outline_of(cutout.flat)) }
+  }
+
+  flap.outline().common(target.outline()).gap(holes)
+}
+
+// A hole has to have board all around it, or holes could cut the pattern in two.
+fn stray_holes(design: Design, layout: Layout, cutouts: Map<Name, Cutout>) -> List<Problem> {
+  var problems = List<Problem>()
+  for name, hole in design.holes {
+    fits = layout.get(hole.anchor.panel) is some(panel)
+      and cutouts.get(name) is some(cutout)
+      and panel.flat.surrounds(cutout.flat)
+    if not fits {
+      problems.push(:hole_outside(HoleInPanel { hole: name, panel: hole.anchor.panel }))
     }
   }
 
   problems
 }
 
-// Two panels can be glued if some of one's face lies right against the other's.
-fn can_glue(design: Design, layout: Layout, flap_name: Name, target_name: Name) -> Bool {
-  flap = layout.get(flap_name) else return false
-  target = layout.get(target_name) else return false
-  flap.pose.normal() == target.pose.normal()
-    and (flap.level() - target.level()).abs() == design.board()
-    and not flap.outline().common(target.outline()).is_empty()
+fn touching_holes(cutouts: Map<Name, Cutout>) -> List<Problem> {
+  clashes = clashing_pairs(cutouts, (a, b) => a.flat.touches(b.flat))
+  clashes.map(holes => Problem.holes_touch(TwoHoles { holes }))
 }
 
 // Lists each pair once, with its names in alphabetical order.

@@ -64,7 +64,7 @@ test "a lid that's missing, folded outward or too short leaves the top uncovered
 }
 
 test "a design with no panels covers nothing" {
-  design = Design { ..carton(), panels: Map() }
+  design = Design { ..carton(), panels: Map(), holes: Map() }
   expect problems_of(design).size == 6
 }
 
@@ -119,4 +119,34 @@ test "a glue flap misses a panel that it only reaches the edge of" {
   missed = `{"kind":"glue_misses","flap":"seam","panel":"left"}`
   expect found_in_panels(`{"left": {"width": "width + thickness - 15"}}`).has(missed)
   expect not found_in_panels(`{"left": {"width": "width + thickness - 14.999"}}`).has(missed)
+}
+
+test "a glue flap misses a panel that has a hole just there" {
+  window = `{"width": 17, "height": 140, "anchor": {"panel": "left", "edge": "right", "distance": 1, "offset": 5}}`
+  over_window = `"seam": {"height": 130, "crease": {"offset": 10}}, "left": {"width": "width + 2"}`
+  missed = `{"kind":"glue_misses","flap":"seam","panel":"left"}`
+  expect not found(`{"panels": {` + over_window + `}}`).has(missed)
+  expect found(`{"panels": {` + over_window + `}, "holes": {"window": ` + window + "}}").has(missed)
+}
+
+test "a hole that no longer fits its panel is named" {
+  outside: List<Text> = [
+    `{"kind":"hole_outside","hole":"right_hand","panel":"right"}`,
+    `{"kind":"hole_outside","hole":"left_hand","panel":"left"}`,
+  ]
+
+  expect found(`{"inside": {"depth": 44.501}}`) == []
+  expect found(`{"inside": {"depth": 44.5}}`) == outside
+  expect found(`{"inside": {"width": 70}}`) == outside
+}
+
+test "a hole needs a panel" {
+  expect found(`{"holes": {"left_hand": {"anchor": {"panel": "missing"}}}}`)
+    == [`{"kind":"hole_outside","hole":"left_hand","panel":"missing"}`]
+}
+
+test "holes need board between them" {
+  moved = `{"holes": {"left_hand": {"anchor": {"panel": "right", "distance": `
+  expect found(moved + "45.001}}}}") == []
+  expect found(moved + "45}}}}") == [`{"kind":"holes_touch","holes":["left_hand","right_hand"]}`]
 }

@@ -1,7 +1,7 @@
 // Works out where each panel lies on the flat sheet, and where it lands when the sheet is folded.
-import ./design { Design, Name, Panel }
+import ./design { Design, Hole, Name, Panel }
 import ./plane { Rect, Span, Spot }
-import ./sizes { half, Mm }
+import ./sizes { half, in_mm, Mm }
 import ./space { Block, Point, Pose }
 
 // A crease as it's drawn, along the border that a panel shares with its parent.
@@ -15,8 +15,12 @@ pub fn Placed.folded(self) -> Block { @pose.land_rect(@flat) }
 // Where that is on the axis that's perpendicular to it.
 pub fn Placed.level(self) -> Mm { @folded().along(@pose.normal()).from }
 
-// The folded panel, seen along that axis.
-pub fn Placed.outline(self) -> Rect { @folded().seen_along(@pose.normal()) }
+// The folded panel, or a part of it, seen along that axis.
+pub fn Placed.outline(self) -> Rect { @outline_of(@flat) }
+
+pub fn Placed.outline_of(self, part: Rect) -> Rect {
+  @pose.land_rect(part).seen_along(@pose.normal())
+}
 
 // The folded panel, with the board's thickness.
 pub fn Placed.solid(self, board: Mm) -> Block {
@@ -75,4 +79,23 @@ fn place_child(design: Design, panel: Panel, parent_name: Name, parent: Placed) 
   (from, to) = try parent.flat.border_with(flat)
   pose = parent.pose.folded(crease.edge, crease.fold, from)
   Placed { flat, pose, hinge: Hinge { parent: parent_name, from, to } }
+}
+
+// A hole as it's drawn on the flat sheet.
+pub data Cutout { panel: Name, flat: Rect }
+
+// Places each hole whose panel is in the layout, whether or not it fits there.
+pub fn cut_holes(design: Design, layout: Layout) -> Map<Name, Cutout> {
+  var cutouts = Map<Name, Cutout>()
+  for name, hole in design.holes {
+    panel = layout.get(hole.anchor.panel) else continue
+    cutouts[name] = Cutout { panel: hole.anchor.panel, flat: place_hole(design, hole, panel.flat) }
+  }
+
+  cutouts
+}
+
+fn place_hole(design: Design, hole: Hole, panel: Rect) -> Rect {
+  (distance, offset) = (in_mm(hole.anchor.distance), design.measure(hole.anchor.offset))
+  panel.inset(hole.anchor.edge, distance, offset, in_mm(hole.width), in_mm(hole.height))
 }

@@ -56,3 +56,25 @@ test "an outward fold turns a panel away from the contents" {
   layout = lay_out(carton_with(`{"panels": {"lid": {"crease": {"fold": "outward"}}}}`))
   expect diagonal(layout, "lid") == [(-0.25, -0.25, 150.75), (200.25, -120.75, 150.75)]
 }
+
+test "a hole keeps its distance from its edge as the panel is resized" {
+  (depth, top) = each(("150", Mm(151)), ("61.003", Mm(62.003)))
+  design = carton_with(`{"inside": {"depth": ` + depth + "}}")
+  layout = lay_out(design)
+  expect layout["right"].flat.y.to == top
+  expect cut_holes(design, layout)["right_hand"].flat == rect(225.5, top - 45, 295.5, top - 25)
+}
+
+test "a hole is measured from whichever edge was chosen" {
+  (edge, expected) = each(
+    ("left", rect(25, 10, 95, 30)),
+    ("right", rect(105.5, 10, 175.5, 30)),
+    ("bottom", rect(10, 25, 80, 45)),
+    ("top", rect(10, 106.5, 80, 126.5)),
+  )
+
+  design = carton_with(
+    `{"holes": {"left_hand": {"anchor": {"panel": "front", "offset": 10, "edge": "` + edge + `"}}}}`
+  )
+  expect cut_holes(design, lay_out(design))["left_hand"].flat == expected
+}

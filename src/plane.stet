@@ -14,6 +14,11 @@ pub fn Span.overlaps(self, other: Span) -> Bool { @from < other.to and other.fro
 
 pub fn Span.between(a: Mm, b: Mm) -> Span { Span { from: min(a, b), to: max(a, b) } }
 
+// Whether the other is inside this one, and clear of both its ends.
+pub fn Span.surrounds(self, other: Span) -> Bool { @from < other.from and other.to < @to }
+
+pub fn Span.touches(self, other: Span) -> Bool { @from <= other.to and other.from <= @to }
+
 // The part that's in both, which is empty if they're apart or only touch.
 pub fn Span.common(self, other: Span) -> Span {
   Span { from: max(@from, other.from), to: min(@to, other.to) }
@@ -28,6 +33,9 @@ pub Edge is Json
 pub fn Rect.is_empty(self) -> Bool { @x.is_empty() or @y.is_empty() }
 pub fn Rect.overlaps(self, other: Rect) -> Bool { @x.overlaps(other.x) and @y.overlaps(other.y) }
 
+pub fn Rect.touches(self, other: Rect) -> Bool { @x.touches(other.x) and @y.touches(other.y) }
+pub fn Rect.surrounds(self, other: Rect) -> Bool { @x.surrounds(other.x) and @y.surrounds(other.y) }
+
 pub fn Rect.common(self, other: Rect) -> Rect {
   Rect { x: @x.common(other.x), y: @y.common(other.y) }
 }
@@ -40,6 +48,17 @@ pub fn Rect.beside(self, edge: Edge, offset: Mm, width: Mm, height: Mm) -> Rect 
     :right => Rect { x: Span.starting(@x.to, width), y: Span.starting(@y.from + offset, height) }
     :bottom => Rect { x: Span.starting(@x.from + offset, width), y: Span.ending(@y.from, height) }
     :top => Rect { x: Span.starting(@x.from + offset, width), y: Span.starting(@y.to, height) }
+  }
+}
+
+// Like `beside`, but the rectangle is on the inside of the edge, and `distance` away from it.
+pub fn Rect.inset(self, edge: Edge, distance: Mm, offset: Mm, width: Mm, height: Mm) -> Rect {
+  (x, y) = (Span.starting(@x.from + offset, width), Span.starting(@y.from + offset, height))
+  match edge {
+    :left => Rect { x: Span.starting(@x.from + distance, width), y }
+    :right => Rect { x: Span.ending(@x.to - distance, width), y }
+    :bottom => Rect { x, y: Span.starting(@y.from + distance, height) }
+    :top => Rect { x, y: Span.ending(@y.to - distance, height) }
   }
 }
 

@@ -11,12 +11,16 @@ pub type Problem =
   | blocks_contents(OnePanel)  // Folded, it takes some of the space that the contents need.
   | uncovered(OpenSide)
   | glue_misses(GlueJoint)
+  | hole_outside(HoleInPanel)
+  | holes_touch(TwoHoles)
 
 pub Problem is Json { tag = :member("kind") }
 
 pub data OnePanel { panel: Name }
-pub data GlueJoint { flap: Name, panel: Name }
 pub data TwoPanels { panels: (Name, Name) }
+pub data GlueJoint { flap: Name, panel: Name }
+pub data HoleInPanel { hole: Name, panel: Name }
+pub data TwoHoles { holes: (Name, Name) }
 
 // `gap` is a part of that side of the contents which nothing covers. There may be others.
 pub data OpenSide { side: Side, gap: Block }
