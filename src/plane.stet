@@ -40,6 +40,16 @@ pub fn Rect.common(self, other: Rect) -> Rect {
   Rect { x: @x.common(other.x), y: @y.common(other.y) }
 }
 
+// Counterclockwise from the bottom left.
+pub fn Rect.corners(self) -> List<Spot> {
+  [
+    Spot { x: @x.from, y: @y.from },
+    Spot { x: @x.to, y: @y.from },
+    Spot { x: @x.to, y: @y.to },
+    Spot { x: @x.from, y: @y.to },
+  ]
+}
+
 // The rectangle of this size that lies against the outside of an edge. `offset` is how far along
 // the edge it starts, from the left or the bottom.
 pub fn Rect.beside(self, edge: Edge, offset: Mm, width: Mm, height: Mm) -> Rect {

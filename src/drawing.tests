@@ -1,0 +1,22 @@
+import ./samples { carton }
+
+test "a panel's corners go counterclockwise from the bottom left" {
+  lid = draw(carton()).panels["lid"]
+  expect lid.flat.map(spot => (spot.x, spot.y))
+    == [(0, 151.5), (200.5, 151.5), (200.5, 272), (0, 272)]
+  expect lid.folded.map(point => (point.x, point.y, point.z)) == [
+    (-0.25, -0.25, 150.75),
+    (200.25, -0.25, 150.75),
+    (200.25, 120.25, 150.75),
+    (-0.25, 120.25, 150.75),
+  ]
+}
+
+test "creases and holes are drawn flat and folded" {
+  drawing = draw(carton())
+  expect drawing.creases.size == 11 and drawing.holes.size == 2
+  expect drawing.creases["back"].flat == [Spot { x: 321, y: 0.5 }, Spot { x: 321, y: 151 }]
+  expect drawing.creases["back"].folded[1] == Point { x: 200.25, y: 120.25, z: 150.25 }
+  expect drawing.holes["right_hand"].flat[2] == Spot { x: 295.5, y: 126 }
+  expect drawing.holes["right_hand"].folded[2] == Point { x: 200.25, y: 94.75, z: 125.25 }
+}
