@@ -1,19 +1,88 @@
 // The routes that create and show cartons.
+import error
 import json { Json }
 import server/http { Created, Reply, Request, Response, SignedIn }
 import server/private_rows { Private }
 import server/verbs { Verbs }
-import ./state { database, Carton, Title }
+import ./access { Viewer }
+import ./design { Design }
+import ./drawing { Drawing }
+import ./inspection
+import ./problem { Problem }
+import ./state { database, Carton, Revision, Seat, State, Title }
 
-pub fn add_routes(edit router: http.Router<Text>) { router.write("POST /cartons", create) }
+pub fn add_routes(edit router: http.Router<Text>) {
+  router.write("POST /cartons", create)
+  router.read("GET /cartons/:id", show)
+  router.read("GET /cartons/:id/revisions/:number", show_revision)
+}
 
-data NewCarton is Json { title: Title }
-data CartonReply is Json { id: Text, title: Text }
+pub data CartonReply is Json {
+  id: Text,
+  title: Text,
+  revision: Int,
+  author: Text,
+  at: Moment,
+  design: Design,
+  drawing: Drawing,
+}
 
+fn revision_reply(state: State, viewer: Viewer, number: Int) -> CartonReply {
+  Revision { design, author, at } = error.found(viewer.revision(state, number))
+  title = viewer.carton(state).title
+  CartonReply {
+    id: viewer.carton_id(),
+    title,
+    revision: number,
+    author,
+    at,
+    design,
+    drawing: drawing.draw(design),
+  }
+}
+
+pub fn latest_reply(state: State, viewer: Viewer) -> CartonReply {
+  revision_reply(state, viewer, viewer.carton(state).latest)
+}
+
+data NewCarton is Json { title: Title, design: Design }
+data Refusal is Json { error: Text, message: Text, problems: List<Problem> }
+
+// There's no carton yet to hold a bad design on, so it's refused.
 fn create(caller: SignedIn<Text>, request: Request, new: NewCarton) -> Response {
+  problems = request.compute(() => inspection.problems_of(new.design))
+  if not problems.is_empty() {
+    refusal = Refusal {
+      error: "bad_design",
+      message: "This design doesn't make a carton.",
+      problems,
+    }
+
+    return http.json(422, json.encode(refusal))
+  }
+
   database.write(request, caller, (state, tx) => {
     id = tx.new_id()
-    state.cartons.insert(id, Private(id, Carton { title: new.title, creator: tx.user_id }))
-    Created(CartonReply { id, title: new.title }).respond()
+    name = error.found(tx.members.get(tx.user_id)).name
+    state.cartons.insert(id, Private(id, Carton { title: new.title, latest: 1 }))
+    state.revisions.insert((id, 1), Private(id, Revision {
+      design: new.design,
+      author: name,
+      at: tx.now,
+    }))
+
+    state.seats.insert((id, tx.user_id), Private(id, Seat { name }))
+    Created(latest_reply(state, access.writer_for(state, tx, id))).respond()
   })
+}
+
+fn show(caller: SignedIn<Text>, request: Request, id: Str) -> CartonReply {
+  database.read(request, state => latest_reply(state, access.viewer_for(state, caller, id)))
+}
+
+fn show_revision(caller: SignedIn<Text>, request: Request, id: Str, number: Int) -> CartonReply {
+  database.read(
+    request,
+    state => revision_reply(state, access.viewer_for(state, caller, id), number),
+  )
 }

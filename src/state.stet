@@ -2,14 +2,27 @@
 import server/private_rows { Private }
 import server/saved_state { Tx }
 import server/store
+import ./design { Design }
+import ./inspection
 
 pub type Title = Text where 1 <= it.char_count() <= 200
 
-pub data Carton { title: Title, creator: Text }
+// `latest` is the number of its newest revision. They count from 1.
+pub data Carton { title: Title, latest: Int }
 
+// An accepted design. `author` is a member's name.
+pub data Revision { design: Design, author: Text, at: Moment }
+
+// Someone's place on a carton.
+pub data Seat { name: Text }
+
+// Several people share a carton, so the owner of each row is the carton's id.
 pub type State {
-  // By id. Each row's owner is the carton itself, since several people share it.
   pub cartons: store.Table<Text, Private<Carton>> = store.Table(),
+  // By carton and number.
+  pub revisions: store.Table<(Text, Int), Private<Revision>, store.OnDisk> = store.Table(),
+  // By carton and member.
+  pub seats: store.Table<(Text, Text), Private<Seat>> = store.Table(),
 }
 
 pub State is store.Tables
@@ -20,11 +33,29 @@ pub State is saved_state.Stored {
   keeps_members = true
 
   fn rules(before: State, after: State, edit tx: Tx) {
-    State { cartons } = after  // A new table won't compile until it's listed here.
+    // A new table won't compile until it's listed here.
+    State { cartons, revisions, seats } = after
+
+    only_its_people = cartons.all_changes(before.cartons, (id, _, _) => before.is_open_to(tx, id))
+      and revisions.all_changes(before.revisions, ((id, _), _, _) => before.is_open_to(tx, id))
+      and seats.all_changes(before.seats, ((id, _), _, _) => before.is_open_to(tx, id))
+    tx.guard_rule("only a carton's people can change it", only_its_people)
+
+    all_close = revisions.all_changes(before.revisions, ((id, _), _, stored) => {
+      stored?.read(private_rows.read_as(id)) is some(revision)
+        and inspection.problems_of(revision.design).is_empty()
+    })
+
+    tx.guard_rule("every revision makes a carton that closes", all_close)
 
     tx.guard_rule(
-      "a carton is never changed or removed",
-      cartons.all_old_rows(before.cartons, _ => false),
+      "a revision is never changed",
+      revisions.all_old_rows(before.revisions, _ => false),
     )
   }
+}
+
+// Whether the carton is new, or the change is for one of its people.
+fn State.is_open_to(self, tx: Tx, carton: Str) -> Bool {
+  not @cartons.has(carton) or @seats.has((carton, tx.user_id))
 }

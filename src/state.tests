@@ -1,17 +1,44 @@
 // These tests break each rule in `State.rules` on purpose. The routes never do, so nothing else
 // would notice if a rule were weakened or removed.
+import ./samples { carton, carton_with }
 
-// Returns whether the rules let `user_id` make this edit, starting from a State with one carton.
-fn is_allowed(user_id: Str, make_edit: fn(edit State)) -> Bool {
+// Returns the rule that's broken if `user_id` makes this edit to Ann's carton, or "" if none is.
+fn broken_rule(user_id: Str, make_edit: fn(edit State)) -> Text {
   var before = State {}
-  before.cartons.put("tea", Private("tea", Carton { title: "Tea", creator: "ann" }))
+  before.seats.put(("tea", "ann"), Private("tea", Seat { name: "ann" }))
+  save(edit before, 1, carton())
   var after = copy before, tx = saved_state.fake_tx(user_id, Moment.epoch())
   make_edit(edit after)
   saved_state.run_rules(before, after, edit tx)
-  tx.broken_rule is none
+  if tx.broken_rule is some(broken) { broken.text() } else { "" }
 }
 
-test "a carton is never removed" {
-  expect is_allowed("ann", _ => {})
-  expect not is_allowed("ann", state => state.cartons.remove("tea"))
+fn save(edit state: State, number: Int, design: Design) {
+  state.cartons.put("tea", Private("tea", Carton { title: "Tea", latest: number }))
+  state.revisions.put(("tea", number), Private("tea", Revision {
+    design,
+    author: "ann",
+    at: Moment.epoch(),
+  }))
+}
+
+test "only a carton's people can change it" {
+  rule = "only a carton's people can change it"
+  expect broken_rule("ann", state => save(edit state, 2, carton())) == ""
+  expect broken_rule("eve", state => save(edit state, 2, carton())) == rule
+  expect broken_rule("eve", state => state.cartons.remove("tea")) == rule
+  expect broken_rule("eve", state => state.seats.put(("tea", "eve"), Private("tea", Seat {
+    name: "eve",
+  }))) == rule
+}
+
+test "every revision makes a carton that closes" {
+  lidless = carton_with(`{"panels": {"lid": null}}`)
+  expect broken_rule("ann", state => save(edit state, 2, lidless))
+    == "every revision makes a carton that closes"
+}
+
+test "a revision is never changed" {
+  longer = carton_with(`{"inside": {"length": 300}}`)
+  expect broken_rule("ann", state => save(edit state, 1, longer)) == "a revision is never changed"
 }

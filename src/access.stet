@@ -1,0 +1,52 @@
+// Who may do what. Handlers look inside rows only through these functions.
+import error
+import server/http
+import server/private_rows { Private, Reader }
+import server/saved_state { Tx }
+import ./state { Carton, Revision, Seat, State }
+
+// One of a carton's people.
+pub check Viewer { reader: Reader, seat: Seat }
+
+// Someone else's carton gets 404, as if it didn't exist.
+pub fn viewer_for(state: State, caller: http.SignedIn<Text>, carton: Str) -> Viewer {
+  claim if succeeds {
+    result.reader.owner == carton and state.seats.has((carton, caller.id))
+  }
+
+  reader = private_rows.read_as(carton)
+  stored = error.found(state.seats.get((carton, caller.id)))
+  Viewer { reader, seat: open(stored, reader) }
+}
+
+// The same, for the member whom a change is made for.
+pub fn writer_for(state: State, tx: Tx, carton: Str) -> Viewer {
+  claim if succeeds {
+    result.reader.owner == carton and state.seats.has((carton, tx.user_id))
+  }
+
+  reader = private_rows.read_as(carton)
+  stored = error.found(state.seats.get((carton, tx.user_id)))
+  Viewer { reader, seat: open(stored, reader) }
+}
+
+fn open<T: Copy + Owned>(stored: Private<T>, reader: Reader) -> T {
+  stored.read(reader) else panic("a row's owner is the carton in its key")
+}
+
+pub fn Viewer.carton_id(self) -> Str { @reader.owner }
+pub fn Viewer.name(self) -> Str { @seat.name }
+
+pub fn Viewer.carton(self, state: State) -> Carton {
+  stored = state.cartons.get(@carton_id()) else panic("a carton that has people exists")
+  open(stored, @reader)
+}
+
+pub fn Viewer.revision(self, state: State, number: Int) -> Revision? {
+  stored = try state.revisions.get((@carton_id(), number))
+  open(stored, @reader)
+}
+
+pub fn Viewer.latest_revision(self, state: State) -> Revision {
+  @revision(state, @carton(state).latest) else panic("a carton's latest revision exists")
+}
