@@ -13,6 +13,7 @@ pub type Problem =
   | glue_misses(GlueJoint)
   | hole_outside(HoleInPanel)
   | holes_touch(TwoHoles)
+  | conflict(Conflict)
 
 pub Problem is Json { tag = :member("kind") }
 
@@ -24,3 +25,6 @@ pub data TwoHoles { holes: (Name, Name) }
 
 // `gap` is a part of that side of the contents which nothing covers. There may be others.
 pub data OpenSide { side: Side, gap: Block }
+
+// Someone else has given this field another value. It's a path, as in "panels.lid.height".
+pub data Conflict { field: Text }

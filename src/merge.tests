@@ -1,0 +1,70 @@
+import ./problem { HoleInPanel }
+import ./samples { carton, carton_with }
+
+// Two people start from the sample, and the first one's changes are already accepted.
+fn after_both(first: Str, second: Str) -> Verdict {
+  judge(carton(), carton_with(first), carton_with(second))
+}
+
+fn conflict_at(field: Str) -> Verdict { :held([:conflict(Conflict { field })]) }
+
+const extra_hole =
+  `{"width": 9, "height": 9, "anchor": {"panel": "lid", "edge": "top", "distance": 9, "offset": 9}}`
+
+test "new dimensions and a changed flap are both kept, in either order" {
+  (sales, designer) = (`"inside": {"length": 300}`, `"panels": {"seam": {"width": 20}}`)
+  both = Verdict.accepted(carton_with("\{{sales}, {designer}}"))
+  expect after_both("\{{sales}}", "\{{designer}}") == both
+  expect after_both("\{{designer}}", "\{{sales}}") == both
+}
+
+test "different fields of one part are merged" {
+  expect after_both(
+    `{"holes": {"left_hand": {"width": 60}}}`,
+    `{"holes": {"left_hand": {"height": 30}}}`,
+  ) == :accepted(carton_with(`{"holes": {"left_hand": {"width": 60, "height": 30}}}`))
+}
+
+test "an addition and a removal are both kept" {
+  added = `{"holes": {"vent": ` + extra_hole + "}}"
+  both = Verdict.accepted(carton_with(`{"holes": {"left_hand": null, "vent": ` + extra_hole + "}}"))
+  expect after_both(added, `{"holes": {"left_hand": null}}`) == both
+  expect after_both(`{"holes": {"left_hand": null}}`, added) == both
+}
+
+test "the same change from both is no conflict" {
+  change = each(`{"thickness": 1}`, `{"panels": {"top_left": null}}`)
+  expect after_both(change, change) == :accepted(carton_with(change))
+}
+
+test "different values for one field conflict" {
+  expect after_both(`{"inside": {"depth": 100}}`, `{"inside": {"depth": 90}}`)
+    == conflict_at("inside.depth")
+}
+
+test "a change to a part conflicts with its removal" {
+  (changed, removed) =
+    (`{"panels": {"top_left": {"height": 30}}}`, `{"panels": {"top_left": null}}`)
+  expect after_both(changed, removed) == conflict_at("panels.top_left")
+  expect after_both(removed, changed) == conflict_at("panels.top_left")
+}
+
+test "two different parts with one new name conflict" {
+  vent = `{"holes": {"vent": ` + extra_hole + "}}"
+  expect after_both(vent, vent.replace("9", "8")) == conflict_at("holes.vent")
+}
+
+test "one person's distance isn't put on another's edge" {
+  expect after_both(
+    `{"holes": {"left_hand": {"anchor": {"edge": "bottom"}}}}`,
+    `{"holes": {"left_hand": {"anchor": {"distance": 30}}}}`,
+  ) == conflict_at("holes.left_hand.anchor")
+}
+
+test "edits that each make a carton are held if together they don't" {
+  (shallow, lower) =
+    (`{"inside": {"depth": 60}}`, `{"holes": {"left_hand": {"anchor": {"distance": 50}}}}`)
+  expect after_both("\{}", shallow) is :accepted(_) and after_both("\{}", lower) is :accepted(_)
+  expect after_both(shallow, lower)
+    == :held([:hole_outside(HoleInPanel { hole: "left_hand", panel: "left" })])
+}
