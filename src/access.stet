@@ -3,7 +3,7 @@ import error
 import server/http
 import server/private_rows { Private, Reader }
 import server/saved_state { Tx }
-import ./state { Carton, Revision, Seat, State }
+import ./state { Carton, Edit, Revision, Seat, State }
 
 // One of a carton's people.
 pub check Viewer { reader: Reader, seat: Seat }
@@ -49,4 +49,8 @@ pub fn Viewer.revision(self, state: State, number: Int) -> Revision? {
 
 pub fn Viewer.latest_revision(self, state: State) -> Revision {
   @revision(state, @carton(state).latest) else panic("a carton's latest revision exists")
+}
+
+pub fn Viewer.held_edit(self, state: State, id: Str) -> Edit {
+  open(error.found(state.held.get((@carton_id(), id))), @reader)
 }

@@ -14,6 +14,7 @@ import server/saved_state_disk
 import ./access
 import ./accounts
 import ./cartons
+import ./edits
 import ./state { database }
 
 // A carton's rows can be read only for one of its people, or by the rules. That takes this claim
@@ -27,6 +28,7 @@ claim never uses private_rows.read_as except [
 fn add_routes(edit router: http.Router<Text>) {
   accounts.add_routes(edit router)
   cartons.add_routes(edit router)
+  edits.add_routes(edit router)
   router.health("/healthz", () => true)
 }
 

@@ -1,7 +1,8 @@
 // These tests run the real server on a simulated network, disk and clock.
+import tasks
 import server/access_test { Customer }
 import server/request_search
-import server/scenarios { TestClient, anonymous, as_user, kill, start }
+import server/scenarios { Reply, TestClient, anonymous, as_user, kill, start }
 import ./samples { carton_json }
 
 fn with_server(scenario: fn()) { scenarios.run(main, scenario) }
@@ -15,6 +16,14 @@ fn new_carton(designer: TestClient) -> Text {
   created = designer.post("/cartons", carton_json.replace("Carry", designer.name))
   "/cartons/{created.text_at("id")}"
 }
+
+fn send(person: TestClient, carton: Str, base: Int, changes: Str) -> Reply {
+  person.post("{carton}/edits?base={base}", changes)
+}
+
+// Either makes a carton alone, but together they put the hole off its panel.
+const shallower = `{"inside": {"depth": 60}}`
+const lower_hole = `{"holes": {"left_hand": {"anchor": {"distance": 50}}}}`
 
 test "a carton comes back with both sets of coordinates, even after a crash" with scenarios {
   with_server(() => {
@@ -59,12 +68,129 @@ test "a malformed design gets 400" with scenarios {
   })
 }
 
+test "edits from the same revision are merged" with scenarios {
+  with_server(() => {
+    ann = sign_up("ann")
+    carton = new_carton(ann)
+    expect send(ann, carton, 1, `{"inside": {"depth": 100}}`).status() == 200
+
+    merged = send(ann, carton, 1, `{"panels": {"top_left": null, "seam": {"width": 20}}}`)
+    expect merged.status() == 200 and merged.text_at("status") == "merged"
+    expect merged.int_at("revision") == 3 and not merged.contains("top_left")
+    expect merged.json_at("drawing.panels.seam.flat.3") == `{"x":-20.000000,"y":100.750000}`
+    expect merged.json_at("drawing.holes.left_hand.folded.2.z") == "75.250000"
+    expect ann.get(carton).json_at("drawing") == merged.json_at("drawing")
+    expect ann.get("{carton}/revisions/1").json_at("design.inside.depth") == "150.000"
+  })
+}
+
+test "an edit adds a part, and clears a field with a null" with scenarios {
+  with_server(() => {
+    ann = sign_up("ann")
+    tab =
+      `{"width": 30, "height": 10, "crease": {"parent": "lid", "edge": "top", "fold": "outward"}}`
+    merged =
+      send(ann, new_carton(ann), 1, `{"panels": {"seam": {"glued_to": null}, "tab": ` + tab + "}}")
+    expect merged.json_at("drawing.panels.tab.folded.2")
+      == `{"x":29.750000,"y":120.250000,"z":160.750000}`
+    expect not merged.json_at("design.panels.seam").contains("glued_to")
+  })
+}
+
+test "an edit that changes nothing makes no revision" with scenarios {
+  with_server(() => {
+    ann = sign_up("ann")
+    expect send(ann, new_carton(ann), 1, `{"thickness": 0.5}`).int_at("revision") == 1
+  })
+}
+
+test "an edit that opens the box is held whole, and the side is named" with scenarios {
+  with_server(() => {
+    ann = sign_up("ann")
+    carton = new_carton(ann)
+    before = ann.get(carton).body
+
+    held = send(ann, carton, 1, `{"inside": {"length": 300}, "panels": {"lid": {"height": 100}}}`)
+    expect held.status() == 202 and held.text_at("status") == "held"
+    expect held.int_at("problems.size") == 1 and held.text_at("problems.0.side") == "top"
+
+    kill()
+    start([])
+    expect ann.get(carton).body == before
+    expect ann.get("{carton}/held/{held.text_at("id")}").json_at("problems")
+      == held.json_at("problems")
+  })
+}
+
+test "a malformed edit gets 400" with scenarios {
+  (base, changes) = each(
+    (0, `{}`),
+    (2, `{}`),
+    (1, `[]`),
+    (1, `{"thickness": null}`),
+    (1, `{"inside": {"height": 5}}`),
+    (1, `{"panels": {"tab": {"width": 5}}}`),
+  )
+
+  with_server(() => {
+    ann = sign_up("ann")
+    expect send(ann, new_carton(ann), base, changes).status() == 400
+  })
+}
+
+test "of two edits that arrive together and don't fit together, just one is merged" with scenarios {
+  with_server(() => {
+    ann = sign_up("ann")
+    carton = new_carton(ann)
+    changes = [shallower, lower_hole]
+    statuses =
+      simulate(only: [], () => tasks.map_index(2, i => send(ann, carton, 1, changes[i]).status()))
+    expect statuses.sorted() == [200, 202]
+    expect ann.get(carton).int_at("revision") == 2
+  })
+}
+
+fn resize(person: TestClient, carton: Str, i: Int) -> Reply {
+  dimension = ["length", "width", "depth"][i]
+  send(
+    person.with_header("idempotency-key", dimension),
+    carton,
+    1,
+    `{"inside": {"` + dimension + `": 99}}`,
+  )
+}
+
+// Each run has a different fault: a crash, a power loss, a full disk or a failed sync.
+test "whatever fails, no merged edit is lost, and none is merged twice" with scenarios {
+  set_time_limit(5m)
+  with_server(() => {
+    ann = sign_up("ann")
+    carton = new_carton(ann)
+    replies = simulate(() => tasks.map_index(3, i => resize(ann, carton, i)))
+
+    saved = ann.get(carton)
+    for i, dimension in ["length", "width", "depth"] {
+      if replies[i].end is :status(200) {
+        expect saved.json_at("design.inside.{dimension}") == "99.000"
+      }
+    }
+
+    expect tasks.map_index(3, i => resize(ann, carton, i).status()) == [200, 200, 200]
+    latest = ann.get(carton)
+    expect latest.json_at("design.inside") == `{"length":99.000,"width":99.000,"depth":99.000}`
+    expect latest.int_at("revision") == 4
+  })
+}
+
 // The next tests find each route by themselves. If they can't make a request to one work, send it
 // one here.
 fn set_up_customer(name: Str) -> Customer {
   designer = sign_up(name)
   path = new_carton(designer)
   _ = designer.get("{path}/revisions/1")
+  _ = send(designer, path, 1, shallower)
+  held = send(designer, path, 1, lower_hole).text_at("id")
+  _ = designer.get("{path}/held/{held}")
   Customer { people: [designer] }
 }
 

@@ -13,6 +13,9 @@ pub data Carton { title: Title, latest: Int }
 // An accepted design. `author` is a member's name.
 pub data Revision { design: Design, author: Text, at: Moment }
 
+// What `author` made of the revision numbered `base`.
+pub data Edit { base: Int, proposed: Design, author: Text, at: Moment }
+
 // Someone's place on a carton.
 pub data Seat { name: Text }
 
@@ -21,6 +24,8 @@ pub type State {
   pub cartons: store.Table<Text, Private<Carton>> = store.Table(),
   // By carton and number.
   pub revisions: store.Table<(Text, Int), Private<Revision>, store.OnDisk> = store.Table(),
+  // By carton and id.
+  pub held: store.Table<(Text, Text), Private<Edit>, store.OnDisk> = store.Table(),
   // By carton and member.
   pub seats: store.Table<(Text, Text), Private<Seat>> = store.Table(),
 }
@@ -34,10 +39,11 @@ pub State is saved_state.Stored {
 
   fn rules(before: State, after: State, edit tx: Tx) {
     // A new table won't compile until it's listed here.
-    State { cartons, revisions, seats } = after
+    State { cartons, revisions, held, seats } = after
 
     only_its_people = cartons.all_changes(before.cartons, (id, _, _) => before.is_open_to(tx, id))
       and revisions.all_changes(before.revisions, ((id, _), _, _) => before.is_open_to(tx, id))
+      and held.all_changes(before.held, ((id, _), _, _) => before.is_open_to(tx, id))
       and seats.all_changes(before.seats, ((id, _), _, _) => before.is_open_to(tx, id))
     tx.guard_rule("only a carton's people can change it", only_its_people)
 

@@ -26,6 +26,8 @@ test "only a carton's people can change it" {
   rule = "only a carton's people can change it"
   expect broken_rule("ann", state => save(edit state, 2, carton())) == ""
   expect broken_rule("eve", state => save(edit state, 2, carton())) == rule
+  held = Private("tea", Edit { base: 1, proposed: carton(), author: "eve", at: Moment.epoch() })
+  expect broken_rule("eve", state => state.held.put(("tea", "1"), held)) == rule
   expect broken_rule("eve", state => state.cartons.remove("tea")) == rule
   expect broken_rule("eve", state => state.seats.put(("tea", "eve"), Private("tea", Seat {
     name: "eve",

@@ -1,0 +1,143 @@
+// The routes that send an edit, and deal with one that was held.
+import error
+import json { Json }
+import server/http { Accepted, Reply, Request, Response, SignedIn }
+import server/private_rows { Private }
+import server/saved_state { Tx }
+import server/verbs { Verbs }
+import ./access { Viewer }
+import ./cartons { CartonReply }
+import ./design { Design, Hole, Name, Panel }
+import ./merge { Verdict }
+import ./problem { Problem }
+import ./sizes { Inside, Length }
+import ./state { database, Carton, Edit, Revision, State }
+
+pub fn add_routes(edit router: http.Router<Text>) {
+  router.write("POST /cartons/:id/edits", submit)
+  router.read("GET /cartons/:id/held/:edit_id", show_held)
+}
+
+type Outcome = merged(CartonReply) | held(HeldReply)
+Outcome is Json { tag = :member("status") }
+
+// `problems` are those of merging the edit with the carton as it is now.
+data HeldReply is Json {
+  id: Text,
+  author: Text,
+  at: Moment,
+  base: Int,
+  problems: List<Problem>,
+  proposed: Design,
+}
+
+fn held_reply(id: Str, held: Edit, problems: List<Problem>) -> HeldReply {
+  HeldReply {
+    id,
+    author: held.author,
+    at: held.at,
+    base: held.base,
+    problems,
+    proposed: held.proposed,
+  }
+}
+
+// A design whose parts are optional, so that a patch can remove one with a null.
+data Draft is Json {
+  inside: Inside,
+  thickness: Length,
+  panels: Map<Name, Panel?>,
+  holes: Map<Name, Hole?>,
+}
+
+fn Draft.of(design: Design) -> Draft {
+  Design { inside, thickness, panels, holes } = design
+  Draft { inside, thickness, panels: as_optional(panels), holes: as_optional(holes) }
+}
+
+fn Draft.design(self) -> Design {
+  Design {
+    inside: @inside,
+    thickness: @thickness,
+    panels: remaining(@panels),
+    holes: remaining(@holes),
+  }
+}
+
+fn as_optional<T: Copy + Owned>(parts: Map<Name, T>) -> Map<Name, T?> {
+  var optional = Map<Name, T?>()
+  for name, part in parts { optional[name] = some(part) }
+  optional
+}
+
+fn remaining<T: Copy + Owned>(optional: Map<Name, T?>) -> Map<Name, T> {
+  var parts = Map<Name, T>()
+  for name, part in optional {
+    if part is some(kept) { parts[name] = kept }
+  }
+
+  parts
+}
+
+// The revision that the author was looking at.
+data Base is http.Query { base: Int }
+
+fn submit(
+  caller: SignedIn<Text>,
+  request: Request,
+  id: Str,
+  query: Base,
+  changes: http.Patch<Draft>,
+) -> Response {
+  database.write(request, caller, (state, tx) => {
+    viewer = access.writer_for(state, tx, id)
+    base = error.check_field(
+      "base",
+      viewer.revision(state, query.base),
+      "isn't a revision of this carton",
+    )
+    sent = Edit {
+      base: query.base,
+      proposed: changes.applied_to(Draft.of(base.design)).design(),
+      author: viewer.name(),
+      at: tx.now,
+    }
+
+    match judge(state, viewer, sent) {
+      :accepted(design) => accept(edit state, tx, viewer, design, sent.author)
+      :held(problems) => {
+        edit_id = tx.new_id()
+        state.held.insert((id, edit_id), Private(id, sent))
+        Accepted(Outcome.held(held_reply(edit_id, sent, problems))).respond()
+      }
+    }
+  })
+}
+
+fn judge(state: State, viewer: Viewer, sent: Edit) -> Verdict {
+  base = viewer.revision(state, sent.base) else panic("an edit's base exists")
+  merge.judge(base.design, viewer.latest_revision(state).design, sent.proposed)
+}
+
+// Saves the design as the next revision, unless it's the same as the latest.
+fn accept(edit state: State, tx: Tx, viewer: Viewer, design: Design, author: Str) -> Response {
+  if design != viewer.latest_revision(state).design {
+    (id, carton) = (viewer.carton_id(), viewer.carton(state))
+    latest = carton.latest + 1
+    state.revisions.insert((id, latest), Private(id, Revision { design, author, at: tx.now }))
+    state.cartons.put(id, Private(id, Carton { ..carton, latest }))
+  }
+
+  http.json_of(200, Outcome.merged(cartons.latest_reply(state, viewer)))
+}
+
+fn show_held(caller: SignedIn<Text>, request: Request, id: Str, edit_id: Str) -> HeldReply {
+  database.read(request, state => {
+    viewer = access.viewer_for(state, caller, id)
+    held = viewer.held_edit(state, edit_id)
+    match judge(state, viewer, held) {
+      :accepted(_) => held_reply(edit_id, held, [])
+      :held(problems) => held_reply(edit_id, held, problems)
+    }
+  })
+}
