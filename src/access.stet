@@ -34,17 +34,20 @@ fn open<T: Copy + Owned>(stored: Private<T>, reader: Reader) -> T {
   stored.read(reader) else panic("a row's owner is the carton in its key")
 }
 
+// Everyone on a carton may see all of its rows.
+pub fn Viewer.read<T: Copy + Owned>(self, stored: Private<T>) -> T { open(stored, @reader) }
+
 pub fn Viewer.carton_id(self) -> Str { @reader.owner }
 pub fn Viewer.name(self) -> Str { @seat.name }
 
 pub fn Viewer.carton(self, state: State) -> Carton {
   stored = state.cartons.get(@carton_id()) else panic("a carton that has people exists")
-  open(stored, @reader)
+  @read(stored)
 }
 
 pub fn Viewer.revision(self, state: State, number: Int) -> Revision? {
   stored = try state.revisions.get((@carton_id(), number))
-  open(stored, @reader)
+  @read(stored)
 }
 
 pub fn Viewer.latest_revision(self, state: State) -> Revision {
@@ -52,5 +55,5 @@ pub fn Viewer.latest_revision(self, state: State) -> Revision {
 }
 
 pub fn Viewer.held_edit(self, state: State, id: Str) -> Edit {
-  open(error.found(state.held.get((@carton_id(), id))), @reader)
+  @read(error.found(state.held.get((@carton_id(), id))))
 }

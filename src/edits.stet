@@ -9,13 +9,17 @@ import ./access { Viewer }
 import ./cartons { CartonReply }
 import ./design { Design, Hole, Name, Panel }
 import ./merge { Verdict }
+import ./paging { Page, Wanted }
 import ./problem { Problem }
 import ./sizes { Inside, Length }
 import ./state { database, Carton, Edit, Revision, State }
 
 pub fn add_routes(edit router: http.Router<Text>) {
   router.write("POST /cartons/:id/edits", submit)
+  router.read("GET /cartons/:id/held", list_held)
   router.read("GET /cartons/:id/held/:edit_id", show_held)
+  router.write("POST /cartons/:id/held/:edit_id/retry", retry)
+  router.write("DELETE /cartons/:id/held/:edit_id", withdraw)
 }
 
 type Outcome = merged(CartonReply) | held(HeldReply)
@@ -131,6 +135,25 @@ fn accept(edit state: State, tx: Tx, viewer: Viewer, design: Design, author: Str
   http.json_of(200, Outcome.merged(cartons.latest_reply(state, viewer)))
 }
 
+data HeldSummary is Json { id: Text, author: Text, at: Moment, base: Int }
+
+fn list_held(
+  caller: SignedIn<Text>,
+  request: Request,
+  id: Str,
+  wanted: Wanted,
+) -> Page<HeldSummary> {
+  database.read(request, state => {
+    viewer = access.viewer_for(state, caller, id)
+    page = state.held.all().under(id).page(wanted.from, wanted.limit, ((_, edit_id), stored) => {
+      Edit { author, at, base, .. } = viewer.read(stored)
+      HeldSummary { id: edit_id, author, at, base }
+    })
+
+    Page { items: page.items, next: page.next }
+  })
+}
+
 fn show_held(caller: SignedIn<Text>, request: Request, id: Str, edit_id: Str) -> HeldReply {
   database.read(request, state => {
     viewer = access.viewer_for(state, caller, id)
@@ -139,5 +162,27 @@ fn show_held(caller: SignedIn<Text>, request: Request, id: Str, edit_id: Str) ->
       :accepted(_) => held_reply(edit_id, held, [])
       :held(problems) => held_reply(edit_id, held, problems)
     }
+  })
+}
+
+fn retry(caller: SignedIn<Text>, request: Request, id: Str, edit_id: Str) -> Response {
+  database.write(request, caller, (state, tx) => {
+    viewer = access.writer_for(state, tx, id)
+    held = viewer.held_edit(state, edit_id)
+    match judge(state, viewer, held) {
+      :accepted(design) => {
+        state.held.remove((id, edit_id))
+        accept(edit state, tx, viewer, design, held.author)
+      }
+      :held(problems) => Accepted(Outcome.held(held_reply(edit_id, held, problems))).respond()
+    }
+  })
+}
+
+fn withdraw(caller: SignedIn<Text>, request: Request, id: Str, edit_id: Str) -> Response {
+  database.write(request, caller, (state, tx) => {
+    _ = access.writer_for(state, tx, id).held_edit(state, edit_id)
+    state.held.remove((id, edit_id))
+    http.empty(204)
   })
 }

@@ -122,6 +122,59 @@ test "an edit that opens the box is held whole, and the side is named" with scen
   })
 }
 
+test "a held edit is merged once the design has room for it" with scenarios {
+  with_server(() => {
+    ann = sign_up("ann")
+    carton = new_carton(ann)
+    expect send(ann, carton, 1, lower_hole).status() == 200
+    id = send(ann, carton, 1, shallower).text_at("id")
+    held = "{carton}/held/{id}"
+    expect ann.get("{carton}/held").text_at("items.0.id") == id
+    expect ann.post("{held}/retry", "").text_at("problems.0.hole") == "left_hand"
+
+    expect send(ann, carton, 2, lower_hole.replace("50", "10")).status() == 200
+    expect ann.get(held).json_at("problems") == "[]"
+    expect ann.get(carton).json_at("design.inside.depth") == "150.000"
+
+    merged = ann.post("{held}/retry", "")
+    expect merged.status() == 200 and merged.json_at("design.inside.depth") == "60.000"
+    expect merged.json_at("design.holes.left_hand.anchor.distance") == "10.000"
+    expect ann.get("{carton}/held").int_at("items.size") == 0
+  })
+}
+
+test "an edit that conflicts is held until it's withdrawn" with scenarios {
+  with_server(() => {
+    ann = sign_up("ann")
+    carton = new_carton(ann)
+    expect send(ann, carton, 1, shallower).status() == 200
+    sent = send(ann, carton, 1, `{"inside": {"depth": 70}}`)
+    expect sent.json_at("problems") == `[{"kind":"conflict","field":"inside.depth"}]`
+
+    held = "{carton}/held/{sent.text_at("id")}"
+    expect ann.post("{held}/retry", "").status() == 202
+    expect ann.delete(held).status() == 204
+    expect ann.get(held).status() == 404 and ann.post("{held}/retry", "").status() == 404
+  })
+}
+
+test "an edit that's retried and withdrawn at once is either merged or dropped" with scenarios {
+  with_server(() => {
+    ann = sign_up("ann")
+    carton = new_carton(ann)
+    _ = send(ann, carton, 1, lower_hole)
+    held = "{carton}/held/{send(ann, carton, 1, shallower).text_at("id")}"
+    _ = send(ann, carton, 2, `{"holes": {"left_hand": null}}`)
+
+    statuses = simulate(only: [], () => {
+      tasks.all(() => ann.post("{held}/retry", "").status(), () => ann.delete(held).status())
+    })
+
+    revision = ann.get(carton).int_at("revision")
+    expect (statuses == (200, 404) and revision == 4) or (statuses == (404, 204) and revision == 3)
+  })
+}
+
 test "a malformed edit gets 400" with scenarios {
   (base, changes) = each(
     (0, `{}`),
