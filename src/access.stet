@@ -3,6 +3,7 @@ import error
 import server/http
 import server/private_rows { Private, Reader }
 import server/saved_state { Tx }
+import ./design { Design }
 import ./state { Carton, Edit, Revision, Seat, State }
 
 // One of a carton's people.
@@ -56,4 +57,24 @@ pub fn Viewer.latest_revision(self, state: State) -> Revision {
 
 pub fn Viewer.held_edit(self, state: State, id: Str) -> Edit {
   @read(error.found(state.held.get((@carton_id(), id))))
+}
+
+// Sales staff may change only the inside dimensions.
+pub fn Viewer.permit_edit(self, base: Design, proposed: Design) {
+  @permit_designer_or(proposed == Design { ..base, inside: proposed.inside })
+}
+
+pub fn Viewer.permit_withdrawing(self, held: Edit) { @permit_designer_or(held.author == @name()) }
+pub fn Viewer.permit_removing(self, name: Str) { @permit_designer_or(name == @name()) }
+pub fn Viewer.permit_setting_roles(self) { @permit_designer_or(false) }
+
+fn Viewer.permit_designer_or(self, sales_may: Bool) {
+  is_allowed = match @seat.role {
+    :designer => true
+    :sales => sales_may
+  }
+
+  if not is_allowed {
+    fail error.forbidden("Only a designer may do that.", code: "designers_only")
+  }
 }

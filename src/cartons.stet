@@ -71,7 +71,7 @@ fn create(caller: SignedIn<Text>, request: Request, new: NewCarton) -> Response 
       at: tx.now,
     }))
 
-    state.seats.insert((id, tx.user_id), Private(id, Seat { name }))
+    state.seats.insert((id, tx.user_id), Private(id, Seat { name, role: :designer }))
     Created(latest_reply(state, access.writer_for(state, tx, id))).respond()
   })
 }

@@ -107,6 +107,7 @@ fn submit(
       at: tx.now,
     }
 
+    viewer.permit_edit(base.design, sent.proposed)
     match judge(state, viewer, sent) {
       :accepted(design) => accept(edit state, tx, viewer, design, sent.author)
       :held(problems) => {
@@ -119,8 +120,11 @@ fn submit(
 }
 
 fn judge(state: State, viewer: Viewer, sent: Edit) -> Verdict {
-  base = viewer.revision(state, sent.base) else panic("an edit's base exists")
-  merge.judge(base.design, viewer.latest_revision(state).design, sent.proposed)
+  merge.judge(base_of(state, viewer, sent), viewer.latest_revision(state).design, sent.proposed)
+}
+
+fn base_of(state: State, viewer: Viewer, sent: Edit) -> Design {
+  viewer.revision(state, sent.base)?.design else panic("an edit's base exists")
 }
 
 // Saves the design as the next revision, unless it's the same as the latest.
@@ -169,6 +173,7 @@ fn retry(caller: SignedIn<Text>, request: Request, id: Str, edit_id: Str) -> Res
   database.write(request, caller, (state, tx) => {
     viewer = access.writer_for(state, tx, id)
     held = viewer.held_edit(state, edit_id)
+    viewer.permit_edit(base_of(state, viewer, held), held.proposed)
     match judge(state, viewer, held) {
       :accepted(design) => {
         state.held.remove((id, edit_id))
@@ -181,7 +186,8 @@ fn retry(caller: SignedIn<Text>, request: Request, id: Str, edit_id: Str) -> Res
 
 fn withdraw(caller: SignedIn<Text>, request: Request, id: Str, edit_id: Str) -> Response {
   database.write(request, caller, (state, tx) => {
-    _ = access.writer_for(state, tx, id).held_edit(state, edit_id)
+    viewer = access.writer_for(state, tx, id)
+    viewer.permit_withdrawing(viewer.held_edit(state, edit_id))
     state.held.remove((id, edit_id))
     http.empty(204)
   })

@@ -15,6 +15,7 @@ import ./access
 import ./accounts
 import ./cartons
 import ./edits
+import ./people
 import ./state { database }
 
 // A carton's rows can be read only for one of its people, or by the rules. That takes this claim
@@ -29,6 +30,7 @@ fn add_routes(edit router: http.Router<Text>) {
   accounts.add_routes(edit router)
   cartons.add_routes(edit router)
   edits.add_routes(edit router)
+  people.add_routes(edit router)
   router.health("/healthz", () => true)
 }
 

@@ -17,6 +17,13 @@ fn new_carton(designer: TestClient) -> Text {
   "/cartons/{created.text_at("id")}"
 }
 
+// Signs someone up, and has the designer put them on the carton.
+fn add_person(designer: TestClient, carton: Str, name: Str, role: Str) -> TestClient {
+  person = sign_up(name)
+  expect designer.put("{carton}/people/{name}", `{"role":"` + role + `"}`).status() == 200
+  person
+}
+
 fn send(person: TestClient, carton: Str, base: Int, changes: Str) -> Reply {
   person.post("{carton}/edits?base={base}", changes)
 }
@@ -235,6 +242,63 @@ test "whatever fails, no merged edit is lost, and none is merged twice" with sce
   })
 }
 
+test "sales staff change the inside dimensions, and nothing else" with scenarios {
+  with_server(() => {
+    ann = sign_up("ann")
+    carton = new_carton(ann)
+    sam = add_person(ann, carton, "sam", "sales")
+    expect send(ann, carton, 1, lower_hole).status() == 200
+
+    merged = send(sam, carton, 1, `{"inside": {"length": 300}}`)
+    expect merged.text_at("author") == "sam"
+    expect merged.json_at("design.holes.left_hand.anchor.distance") == "50.000"
+    for changes in [lower_hole, `{"thickness": 1}`, `{"panels": {"top_left": null}}`] {
+      expect send(sam, carton, 1, changes).status() == 403
+    }
+
+    expect sam.put("{carton}/people/sam", `{"role":"designer"}`).status() == 403
+    expect sam.delete("{carton}/people/ann").status() == 403
+    expect sam.get("{carton}/people").int_at("items.size") == 2
+  })
+}
+
+test "sales staff can retry and withdraw their held edits, but not a designer's" with scenarios {
+  with_server(() => {
+    ann = sign_up("ann")
+    carton = new_carton(ann)
+    sam = add_person(ann, carton, "sam", "sales")
+    anns = "{carton}/held/{send(ann, carton, 1, `{"panels": {"lid": null}}`).text_at("id")}"
+    sams = "{carton}/held/{send(sam, carton, 1, `{"inside": {"depth": 30}}`).text_at("id")}"
+    expect sam.post("{anns}/retry", "").status() == 403 and sam.delete(anns).status() == 403
+    expect sam.post("{sams}/retry", "").status() == 202 and sam.delete(sams).status() == 204
+  })
+}
+
+test "someone who's removed sees nothing more, even by repeating a request" with scenarios {
+  with_server(() => {
+    ann = sign_up("ann")
+    carton = new_carton(ann)
+    sam = add_person(ann, carton, "sam", "sales")
+    expect resize(sam, carton, 0).status() == 200
+    expect ann.delete("{carton}/people/sam").status() == 204
+    expect sam.get(carton).status() == 404
+    expect resize(sam, carton, 0).status() == 409
+  })
+}
+
+test "when the last two designers leave at once, one has to stay" with scenarios {
+  with_server(() => {
+    ann = sign_up("ann")
+    carton = new_carton(ann)
+    both = [ann, add_person(ann, carton, "bo", "designer")]
+    statuses = simulate(only: [], () => {
+      tasks.map_index(2, i => both[i].delete("{carton}/people/{both[i].name}").status())
+    })
+
+    expect statuses.sorted() == [204, 409]
+  })
+}
+
 // The next tests find each route by themselves. If they can't make a request to one work, send it
 // one here.
 fn set_up_customer(name: Str) -> Customer {
@@ -243,13 +307,25 @@ fn set_up_customer(name: Str) -> Customer {
   _ = designer.get("{path}/revisions/1")
   _ = send(designer, path, 1, shallower)
   held = send(designer, path, 1, lower_hole).text_at("id")
-  _ = designer.get("{path}/held/{held}")
-  Customer { people: [designer] }
+  _ = send(designer, path, 2, `{"inside": {"depth": 100}}`)
+  _ = designer.post("{path}/held/{held}/retry", "")
+  conflicting = send(designer, path, 1, shallower).text_at("id")
+  _ = designer.get("{path}/held/{conflicting}")
+  sales = add_person(designer, path, "{name}-sales", "sales")
+  spare = add_person(designer, path, "{name}-spare", "designer")
+  Customer {
+    people: [designer, sales],
+    leavers: [(spare, designer.new_request("DELETE", "{path}/people/{name}-spare", ""))],
+  }
 }
 
 test "each route keeps one carton's people from another's" with scenarios {
   set_time_limit(5m)
-  access_test.run(with_server, set_up_customer)
+
+  // A designer may put any member on their own carton, by name.
+  access_test.run(with_server, set_up_customer, [
+    :shared_input("PUT /cartons/:id/people/:name", "name"),
+  ])
 }
 
 test "no sequence of requests breaks a rule" (seed: request_search.Seed) with scenarios {

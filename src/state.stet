@@ -1,4 +1,5 @@
 // The stored data, and the rules that every change to it has to pass.
+import json { Json }
 import server/private_rows { Private }
 import server/saved_state { Tx }
 import server/store
@@ -16,8 +17,19 @@ pub data Revision { design: Design, author: Text, at: Moment }
 // What `author` made of the revision numbered `base`.
 pub data Edit { base: Int, proposed: Design, author: Text, at: Moment }
 
+pub type Role = designer | sales
+pub Role is Json
+
 // Someone's place on a carton.
-pub data Seat { name: Text }
+pub data Seat { name: Text, role: Role }
+
+pub data SeatIndexes { designer_of: store.Index<Text> }
+
+pub SeatIndexes is store.Indexes<(Text, Text), Private<Seat>> {
+  fn add_keys(edit self, key: (Text, Text), stored: Private<Seat>) {
+    if stored.read_for_index(@designer_of).role is :designer { @designer_of.add(key.0) }
+  }
+}
 
 // Several people share a carton, so the owner of each row is the carton's id.
 pub type State {
@@ -27,7 +39,7 @@ pub type State {
   // By carton and id.
   pub held: store.Table<(Text, Text), Private<Edit>, store.OnDisk> = store.Table(),
   // By carton and member.
-  pub seats: store.Table<(Text, Text), Private<Seat>> = store.Table(),
+  pub seats: store.Table<(Text, Text), Private<Seat>, store.InMemory, SeatIndexes> = store.Table(),
 }
 
 pub State is store.Tables
@@ -46,6 +58,15 @@ pub State is saved_state.Stored {
       and held.all_changes(before.held, ((id, _), _, _) => before.is_open_to(tx, id))
       and seats.all_changes(before.seats, ((id, _), _, _) => before.is_open_to(tx, id))
     tx.guard_rule("only a carton's people can change it", only_its_people)
+
+    tx.guard_rule(
+      "a carton has a designer",
+      seats.all_changes(
+        before.seats,
+        ((id, _), _, _) => seats.count_by(it => it.designer_of, id) > 0,
+      ),
+      message: "A carton needs at least one designer.",
+    )
 
     all_close = revisions.all_changes(before.revisions, ((id, _), _, stored) => {
       stored?.read(private_rows.read_as(id)) is some(revision)

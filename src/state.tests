@@ -5,7 +5,7 @@ import ./samples { carton, carton_with }
 // Returns the rule that's broken if `user_id` makes this edit to Ann's carton, or "" if none is.
 fn broken_rule(user_id: Str, make_edit: fn(edit State)) -> Text {
   var before = State {}
-  before.seats.put(("tea", "ann"), Private("tea", Seat { name: "ann" }))
+  before.seats.put(("tea", "ann"), Private("tea", Seat { name: "ann", role: :designer }))
   save(edit before, 1, carton())
   var after = copy before, tx = saved_state.fake_tx(user_id, Moment.epoch())
   make_edit(edit after)
@@ -29,9 +29,8 @@ test "only a carton's people can change it" {
   held = Private("tea", Edit { base: 1, proposed: carton(), author: "eve", at: Moment.epoch() })
   expect broken_rule("eve", state => state.held.put(("tea", "1"), held)) == rule
   expect broken_rule("eve", state => state.cartons.remove("tea")) == rule
-  expect broken_rule("eve", state => state.seats.put(("tea", "eve"), Private("tea", Seat {
-    name: "eve",
-  }))) == rule
+  seat = Private("tea", Seat { name: "eve", role: :designer })
+  expect broken_rule("eve", state => state.seats.put(("tea", "eve"), seat)) == rule
 }
 
 test "every revision makes a carton that closes" {
@@ -43,4 +42,9 @@ test "every revision makes a carton that closes" {
 test "a revision is never changed" {
   longer = carton_with(`{"inside": {"length": 300}}`)
   expect broken_rule("ann", state => save(edit state, 1, longer)) == "a revision is never changed"
+}
+
+test "a carton has a designer" {
+  expect broken_rule("ann", state => state.seats.remove(("tea", "ann")))
+    == "A carton needs at least one designer."
 }
