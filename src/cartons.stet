@@ -8,10 +8,12 @@ import ./access { Viewer }
 import ./design { Design }
 import ./drawing { Drawing }
 import ./inspection
+import ./paging { Page, Wanted }
 import ./problem { Problem }
 import ./state { database, Carton, Revision, Seat, State, Title }
 
 pub fn add_routes(edit router: http.Router<Text>) {
+  router.read("GET /cartons", list)
   router.write("POST /cartons", create)
   router.read("GET /cartons/:id", show)
   router.read("GET /cartons/:id/revisions/:number", show_revision)
@@ -73,6 +75,20 @@ fn create(caller: SignedIn<Text>, request: Request, new: NewCarton) -> Response 
 
     state.seats.insert((id, tx.user_id), Private(id, Seat { name, role: :designer }))
     Created(latest_reply(state, access.writer_for(state, tx, id))).respond()
+  })
+}
+
+data CartonSummary is Json { id: Text, title: Text, revision: Int }
+
+fn list(caller: SignedIn<Text>, request: Request, wanted: Wanted) -> Page<CartonSummary> {
+  database.read(request, state => {
+    seats = state.seats.all_with_key(it => it.member, caller.id)
+    page = seats.page(wanted.from, wanted.limit, ((id, _), _) => {
+      carton = access.viewer_for(state, caller, id).carton(state)
+      CartonSummary { id, title: carton.title, revision: carton.latest }
+    })
+
+    Page { items: page.items, next: page.next }
   })
 }
 

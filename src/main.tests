@@ -242,6 +242,19 @@ test "whatever fails, no merged edit is lost, and none is merged twice" with sce
   })
 }
 
+test "a member's list has the cartons that they're on, in pages" with scenarios {
+  with_server(() => {
+    (ann, bo) = (sign_up("ann"), sign_up("bo"))
+    (_, shared, _) = (new_carton(ann), new_carton(bo), new_carton(bo))
+    _ = bo.put("{shared}/people/ann", `{"role":"sales"}`)
+
+    first = ann.get("/cartons?limit=1")
+    expect first.text_at("items.0.title") == "ann carton"
+    second = ann.get("/cartons?limit=1&from={first.text_at("next")}")
+    expect "/cartons/{second.text_at("items.0.id")}" == shared and second.json_at("next") == "null"
+  })
+}
+
 test "sales staff change the inside dimensions, and nothing else" with scenarios {
   with_server(() => {
     ann = sign_up("ann")

@@ -23,11 +23,13 @@ pub Role is Json
 // Someone's place on a carton.
 pub data Seat { name: Text, role: Role }
 
-pub data SeatIndexes { designer_of: store.Index<Text> }
+pub data SeatIndexes { member: store.Index<Text>, designer_of: store.Index<Text> }
 
 pub SeatIndexes is store.Indexes<(Text, Text), Private<Seat>> {
   fn add_keys(edit self, key: (Text, Text), stored: Private<Seat>) {
-    if stored.read_for_index(@designer_of).role is :designer { @designer_of.add(key.0) }
+    (carton, member) = key
+    @member.add(member)
+    if stored.read_for_index(@designer_of).role is :designer { @designer_of.add(carton) }
   }
 }
 
