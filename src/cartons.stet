@@ -66,7 +66,12 @@ fn create(caller: SignedIn<Text>, request: Request, new: NewCarton) -> Response 
   database.write(request, caller, (state, tx) => {
     id = tx.new_id()
     name = error.found(tx.members.get(tx.user_id)).name
-    state.cartons.insert(id, Private(id, Carton { title: new.title, latest: 1 }))
+    state.cartons.insert(id, Private(id, Carton {
+      title: new.title,
+      creator: tx.user_id,
+      latest: 1,
+    }))
+
     state.revisions.insert((id, 1), Private(id, Revision {
       design: new.design,
       author: name,

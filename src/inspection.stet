@@ -6,8 +6,13 @@ import ./problem { GlueJoint, HoleInPanel, OnePanel, OpenSide, Problem, TwoHoles
 import ./sizes { half, Mm }
 import ./space { Block, Side }
 
+// The most panels that a design may have, and also the most holes. Checks compare every pair.
+const max_parts = 200
+
 // A design is accepted if it has no problems.
 pub fn problems_of(design: Design) -> List<Problem> {
+  if design.panels.size > max_parts or design.holes.size > max_parts { return [:too_many_parts] }
+
   layout = lay_out(design)
 
   // Anything else that's wrong may only be because these panels are missing.

@@ -150,3 +150,14 @@ test "holes need board between them" {
   expect found(moved + "45.001}}}}") == []
   expect found(moved + "45}}}}") == [`{"kind":"holes_touch","holes":["left_hand","right_hand"]}`]
 }
+
+test "a design has at most 200 panels and 200 holes" {
+  var design = carton()
+  (panel, hole) = (design.panels["lid"], design.holes["left_hand"])
+  for i in design.panels.size..200 { design.panels["panel_{i}"] = panel }
+  for i in design.holes.size..200 { design.holes["hole_{i}"] = hole }
+  expect not problems_of(design).has(:too_many_parts)
+
+  if each(true, false) { design.panels["extra"] = panel } else { design.holes["extra"] = hole }
+  expect problems_of(design) == [:too_many_parts]
+}

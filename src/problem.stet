@@ -4,6 +4,7 @@ import ./design { Name }
 import ./space { Block, Side }
 
 pub type Problem =
+  | too_many_parts
   | no_size(OnePanel)   // Its width or height comes to zero or less.
   | detached(OnePanel)  // No chain of creases joins it to the front panel.
   | overlap_flat(TwoPanels)

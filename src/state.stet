@@ -8,8 +8,16 @@ import ./inspection
 
 pub type Title = Text where 1 <= it.char_count() <= 200
 
-// `latest` is the number of its newest revision. They count from 1.
-pub data Carton { title: Title, latest: Int }
+// `creator` is a member's id, and `latest` is the number of the newest revision. They count from 1.
+pub data Carton { title: Title, creator: Text, latest: Int }
+
+pub data CartonIndexes { creator: store.Index<Text> }
+
+pub CartonIndexes is store.Indexes<Text, Private<Carton>> {
+  fn add_keys(edit self, _id: Text, stored: Private<Carton>) {
+    @creator.add(stored.read_for_index(@creator).creator)
+  }
+}
 
 // An accepted design. `author` is a member's name.
 pub data Revision { design: Design, author: Text, at: Moment }
@@ -35,7 +43,7 @@ pub SeatIndexes is store.Indexes<(Text, Text), Private<Seat>> {
 
 // Several people share a carton, so the owner of each row is the carton's id.
 pub type State {
-  pub cartons: store.Table<Text, Private<Carton>> = store.Table(),
+  pub cartons: store.Table<Text, Private<Carton>, store.InMemory, CartonIndexes> = store.Table(),
   // By carton and number.
   pub revisions: store.Table<(Text, Int), Private<Revision>, store.OnDisk> = store.Table(),
   // By carton and id.
@@ -81,7 +89,27 @@ pub State is saved_state.Stored {
       "a revision is never changed",
       revisions.all_old_rows(before.revisions, _ => false),
     )
+
+    after.guard_quotas(before, edit tx)
   }
+}
+
+fn State.guard_quotas(self, before: State, edit tx: Tx) {
+  tx.guard_rule(
+    "a member creates at most 10,000 cartons",
+    @cartons.count_by(it => it.creator, tx.user_id) <= 10_000,
+    message: "You have created too many cartons.",
+  )
+  tx.guard_rule(
+    "a carton has at most 100,000 revisions",
+    @revisions.all_changes(before.revisions, ((_, number), _, _) => number <= 100_000),
+    message: "This carton has too many revisions.",
+  )
+  tx.guard_rule(
+    "a carton has at most 1,000 held edits",
+    @held.all_changes(before.held, ((id, _), _, _) => @held.count_under(id) <= 1_000),
+    message: "This carton has too many held edits. Withdraw some first.",
+  )
 }
 
 // Whether the carton is new, or the change is for one of its people.

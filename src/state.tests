@@ -14,7 +14,7 @@ fn broken_rule(user_id: Str, make_edit: fn(edit State)) -> Text {
 }
 
 fn save(edit state: State, number: Int, design: Design) {
-  state.cartons.put("tea", Private("tea", Carton { title: "Tea", latest: number }))
+  state.cartons.put("tea", Private("tea", Carton { title: "Tea", creator: "ann", latest: number }))
   state.revisions.put(("tea", number), Private("tea", Revision {
     design,
     author: "ann",
@@ -47,4 +47,25 @@ test "a revision is never changed" {
 test "a carton has a designer" {
   expect broken_rule("ann", state => state.seats.remove(("tea", "ann")))
     == "A carton needs at least one designer."
+}
+
+fn create_cartons(edit state: State, count: Int) {
+  for i in 0..count {
+    state.cartons.put("{i}", Private("{i}", Carton { title: "Tea", creator: "bo", latest: 1 }))
+  }
+}
+
+fn hold_edits(edit state: State, count: Int) {
+  held = Private("tea", Edit { base: 1, proposed: carton(), author: "ann", at: Moment.epoch() })
+  for i in 0..count { state.held.put(("tea", "{i}"), held) }
+}
+
+test "cartons, revisions and held edits have quotas" {
+  expect broken_rule("bo", state => create_cartons(edit state, 10_000)) == ""
+  expect broken_rule("bo", state => create_cartons(edit state, 10_001)).contains("too many cartons")
+  expect broken_rule("ann", state => save(edit state, 100_000, carton())) == ""
+  expect broken_rule("ann", state => save(edit state, 100_001, carton()))
+    .contains("too many revisions")
+  expect broken_rule("ann", state => hold_edits(edit state, 1_000)) == ""
+  expect broken_rule("ann", state => hold_edits(edit state, 1_001)).contains("too many held edits")
 }
