@@ -20,13 +20,18 @@ pub fn problems_of(design: Design) -> List<Problem> {
   if not unplaced.is_empty() { return unplaced }
 
   cutouts = cut_holes(design, layout)
+  touching = touching_holes(cutouts)
+
+  // Looking for board between holes that cross each other can take seconds, so glue waits until
+  // they're apart.
+  glue = if touching.is_empty() { missed_glue(design, layout, cutouts) } else { [] }
   flat_overlaps(layout)
     + folded_overlaps(design, layout)
     + blocking_panels(design, layout)
     + uncovered_sides(design, layout)
-    + missed_glue(design, layout, cutouts)
+    + glue
     + stray_holes(design, layout, cutouts)
-    + touching_holes(cutouts)
+    + touching
 }
 
 fn unplaced_panels(design: Design, layout: Layout) -> List<Problem> {

@@ -1,0 +1,156 @@
+// Sends the built server the largest designs that it allows, and kills it to see that they're
+// saved.
+import exec
+import json { Json }
+import settings
+import unix
+import web
+
+data Login is Json { name: Text, password: Text }
+data Joined is Json { token: Text }
+
+data Crease { parent: Text, edge: Text, offset: Int = 0 }
+data Panel { width: Text, height: Text, crease: Crease? = none, glued_to: Text? = none }
+data Anchor { panel: Text = "lid", edge: Text = "left", distance: Int, offset: Int }
+data Hole { width: Int, height: Int, anchor: Anchor }
+data Inside { length: Int = 1000, width: Int = 1000, depth: Int = 100 }
+
+data Design is Json {
+  inside: Inside = Inside {},
+  thickness: Int = 1,
+  panels: Map<Text, Panel>,
+  holes: Map<Text, Hole>,
+}
+
+data NewCarton is Json { title: Text, design: Design }
+
+data Drawing { panels: Map<Text, json.RawJson>, holes: Map<Text, json.RawJson> }
+data Carton is Json { id: Text, revision: Int, drawing: Drawing }
+data Problem { kind: Text }
+data Held is Json { id: Text, problems: List<Problem> }
+
+fn panel(width: Str, height: Str, parent: Str, edge: Str, offset: Int = 0) -> Panel {
+  Panel { width, height, crease: Crease { parent, edge, offset } }
+}
+
+fn long_name(prefix: Str, number: Int) -> Text { "{prefix}{number}".pad_end(64, '_') }
+
+// Under its lid are two layers of strips that cross, which leaves the most gaps to look at.
+fn largest_design() -> Design {
+  var panels = Map.of_pairs<Text, Panel>([
+    ("front", Panel { width: "length + 1", height: "depth + 3" }),
+    ("right", panel("width + 1", "depth + 1", "front", "right", 1)),
+    ("back", panel("length + 1", "depth + 4", "right", "right", -1)),
+    ("left", panel("width + 1", "depth + 1", "back", "right", 1)),
+    ("floor", panel("length + 1", "width + 1", "front", "bottom")),
+    ("lid", panel("length + 1", "width + 1", "back", "top")),
+  ])
+
+  for i in 0..97 {
+    panels[long_name("under", i)] = panel("5", "length", "right", "top", 10 * i + 5)
+    panels[long_name("over", i)] = Panel {
+      ..panel("5", "width", "front", "top", 10 * i + 5),
+      glued_to: "lid",
+    }
+  }
+
+  var holes = Map<Text, Hole>()
+  for i in 0..200 {
+    holes[long_name("vent", i)] = Hole {
+      width: 2,
+      height: 2,
+      anchor: Anchor { distance: 4 * i + 5, offset: 4 * i + 5 },
+    }
+  }
+
+  Design { panels, holes }
+}
+
+// All its strips are in one place, and all are glued to a lid that a grid of holes has cut away.
+fn worst_design() -> Design {
+  var design = largest_design()
+  for i in 0..97 {
+    strip = Panel { ..panel("length", "width", "front", "top"), glued_to: "lid" }
+    design.panels[long_name("under", i)] = strip
+    design.panels[long_name("over", i)] = strip
+  }
+
+  for i in 0..100 {
+    design.holes[long_name("vent", i)] = Hole {
+      width: 2,
+      height: 999,
+      anchor: Anchor { distance: 9 * i + 5, offset: 1 },
+    }
+
+    design.holes[long_name("vent", 100 + i)] = Hole {
+      width: 999,
+      height: 2,
+      anchor: Anchor { distance: 1, offset: 9 * i + 5 },
+    }
+  }
+
+  design.holes[long_name("vent", 199)] = Hole {
+    width: 1000,
+    height: 1000,
+    anchor: Anchor { distance: 1, offset: 1 },
+  }
+
+  design
+}
+
+// Starts the server, and waits until it says that it's ready.
+fn start() -> exec.Child {
+  program = settings.program("PROGRAM") else panic("PROGRAM isn't set")
+  options = exec.Start { output: :pipe, error: :inherit, overrides: exec.any_environment() }
+  :started(server) = exec.start(program, options) else panic("the server didn't start")
+  if Exec.stream(server, :output)?.next() is none { panic("the server didn't start") }
+  server
+}
+
+fn main() {
+  url = settings.url("URL") else panic("URL isn't set")
+  var api = web.Client { site: web.site(url) }, server = start()
+  login = Login { name: "ann", password: "a long password" }
+  token = api.post_json<Joined>("/join", json.encode(login)).token
+  api.auth = web.bearer_from_secret(copy token, url)
+
+  began = Clock.monotonic()
+  id = api.post_json<Carton>("/cartons", json.encode(NewCarton {
+    title: "Crate",
+    design: largest_design(),
+  })).id
+
+  resized = api.post_json<Carton>("/cartons/{id}/edits?base=1", `{"inside": {"length": 2000}}`)
+  if resized.revision != 2
+      or resized.drawing.panels.size != 200
+      or resized.drawing.holes.size != 200 {
+    panic("the largest design wasn't resized")
+  }
+
+  Log.line("creating and resizing the largest design took {Clock.monotonic() - began}")
+
+  sent = Clock.monotonic()
+  held = api.post_json<Held>("/cartons/{id}/edits?base=2", json.encode(worst_design()))
+  Log.line("holding the worst design took {Clock.monotonic() - sent}")
+  if held.problems.count(problem => problem.kind == "overlap_flat") != 194 * 193 / 2 {
+    panic("not every overlap was named")
+  }
+
+  if held.problems.count(problem => problem.kind == "holes_touch") != 100 * 99 + 199 {
+    panic("not every pair of touching holes was named")
+  }
+
+  _ = exec.stop(server, :kill, 0s)
+  server = start()
+  if api.get_json<Carton>("/cartons/{id}") != resized { panic("the merged edit is lost") }
+  if api.get_json<Held>("/cartons/{id}/held/{held.id}") != held { panic("the held edit is lost") }
+  if api.post_json<Held>("/cartons/{id}/held/{held.id}/retry", "\{}") != held {
+    panic("it's no longer held")
+  }
+
+  // On Windows, :term is a kill.
+  stopped = exec.stop(server, :term, 10s)
+  if stopped is not :exited(0) and Process.system() is not :windows {
+    panic("the server didn't stop cleanly")
+  }
+}
