@@ -7,7 +7,8 @@ import ./space { Block, Point, Pose }
 // A crease as it's drawn, along the border that a panel shares with its parent.
 pub data Hinge { parent: Name, from: Spot, to: Spot }
 
-pub data Placed { flat: Rect, pose: Pose, hinge: Hinge? }
+// `generation` counts the creases between it and the front panel.
+pub data Placed { flat: Rect, pose: Pose, hinge: Hinge?, generation: Int }
 
 // The middle of the folded board, which has no thickness.
 pub fn Placed.folded(self) -> Block { @pose.land_rect(@flat) }
@@ -30,28 +31,97 @@ pub fn Placed.solid(self, board: Mm) -> Block {
 // Each panel comes after its parent.
 pub type Layout = Map<Name, Placed>
 
+// Every panel but one is hinged to a panel that's nearer to that one.
+pub spec fn is_one_piece(layout: Layout) -> Bool {
+  (every name: Name { hangs_in(layout, name) }) and every a: Name {
+    every b: Name {
+      if is_root(layout, a) and is_root(layout, b) { a == b }
+    }
+  }
+}
+
+pub spec fn is_root(layout: Layout, name: Name) -> Bool {
+  layout.get(name) is some(panel) and panel.hinge is none
+}
+
+pub spec fn hangs_in(layout: Layout, name: Name) -> Bool {
+  panel = layout.get(name) else return true
+  hinge = panel.hinge else return true
+  parent = layout.get(hinge.parent) else return false
+  parent.generation < panel.generation and joins(hinge, parent, panel)
+}
+
+// The hinge has some length, belongs to both panels, and isn't torn apart by folding them.
+pub spec fn joins(hinge: Hinge, a: Placed, b: Placed) -> Bool {
+  opaque
+  hinge.from != hinge.to
+    and a.flat.has(hinge.from)
+    and a.flat.has(hinge.to)
+    and b.flat.has(hinge.from)
+    and b.flat.has(hinge.to)
+    and a.pose.agrees_with(b.pose, hinge.from)
+    and a.pose.agrees_with(b.pose, hinge.to)
+    and a.pose.normal() != b.pose.normal()
+}
+
+// The panel has the size that its formulas give, and hangs from the parent that its crease names.
+pub spec fn is_drawn_as_designed(design: Design, name: Name, placed: Placed) -> Bool {
+  design.panels.get(name) is some(panel)
+    and 0 < placed.flat.x.to - placed.flat.x.from == design.measure(panel.width)
+    and 0 < placed.flat.y.to - placed.flat.y.from == design.measure(panel.height)
+    and placed.hinge?.parent == panel.crease?.parent
+}
+
 // Places the front panel, and every panel that's joined to it by creases. The rest are left out,
 // as is any that has no size.
 pub fn lay_out(design: Design) -> Layout {
-  var layout = Layout(), parents = Deque<(Name, Placed)>()
+  claim is_one_piece(result)
+  claim every name, placed in result { is_drawn_as_designed(design, name, placed) }
+
+  var layout = Layout(), parents = Deque<Name>()
   for name, panel in design.panels {
     if panel.crease is none and design.has_size(panel) {
-      front = place_front(design, panel)
-      layout[name] = front
-      parents.push_back((name, front))
+      layout[name] = place_front(design, panel)
+      parents.push_back(name)
       break
     }
   }
 
-  while parents.pop_front() is some((parent_name, parent)) {
+  while parents.pop_front() is some(parent_name) {
+    invariant is_one_piece(layout)
+    invariant every name, placed in layout { is_drawn_as_designed(design, name, placed) }
+
+    parent = layout[parent_name]
     for name, panel in design.panels {
+      invariant is_one_piece(layout) and identical(layout.get(parent_name), some(parent))
+      invariant every other, placed in layout { is_drawn_as_designed(design, other, placed) }
+
+      if layout.has(name) { continue }
       child = place_child(design, panel, parent_name, parent) else continue
-      layout[name] = child
-      parents.push_back((name, child))
+      attach(edit layout, name, child)
+      parents.push_back(name)
     }
   }
 
   layout
+}
+
+fn attach(edit layout: Layout, name: Name, child: Placed) {
+  proved require is_one_piece(layout) and not layout.has(name)
+  proved require child.hinge is some(hinge)
+    and layout.get(hinge.parent) is some(parent)
+    and parent.generation < child.generation
+    and joins(hinge, parent, child)
+  claim is_one_piece(layout)
+
+  spec before = layout
+  layout[name] = child
+  prove hangs_in(layout, name)
+  prove every other: Name {
+    if other != name { hangs_in(layout, other) }
+  } by {
+    prove hangs_in(before, other)
+  }
 }
 
 // The front panel has its bottom left corner at the sheet's (0, 0). Folded, it rests against the
@@ -66,11 +136,18 @@ fn place_front(design: Design, panel: Panel) -> Placed {
     z: half(contents.z.size() - height),
   }
 
-  Placed { flat, pose: Pose.upright(corner), hinge: none }
+  Placed { flat, pose: Pose.upright(corner), hinge: none, generation: 0 }
 }
 
 // Returns none unless the panel is creased to this parent, and some of it lies along that edge.
 fn place_child(design: Design, panel: Panel, parent_name: Name, parent: Placed) -> Placed? {
+  claim if result is some(child) {
+    child.generation == parent.generation + 1
+      and child.hinge is some(hinge)
+      and hinge.parent == parent_name
+      and joins(hinge, parent, child)
+  }
+
   crease = try panel.crease
   if crease.parent != parent_name or not design.has_size(panel) { return none }
 
@@ -78,14 +155,42 @@ fn place_child(design: Design, panel: Panel, parent_name: Name, parent: Placed) 
   flat = parent.flat.beside(crease.edge, design.measure(crease.offset), width, height)
   (from, to) = try parent.flat.border_with(flat)
   pose = parent.pose.folded(crease.edge, crease.fold, from)
-  Placed { flat, pose, hinge: Hinge { parent: parent_name, from, to } }
+  Placed {
+    flat,
+    pose,
+    hinge: Hinge { parent: parent_name, from, to },
+    generation: parent.generation + 1,
+  }
 }
 
 // A hole as it's drawn on the flat sheet.
 pub data Cutout { panel: Name, flat: Rect }
 
+// The hole has its own size, and is exactly its distance from its edge of the panel.
+pub spec fn is_anchored(hole: Hole, cut: Rect, panel: Rect) -> Bool {
+  distance = match hole.anchor.edge {
+    :left => cut.x.from.units - panel.x.from.units
+    :right => panel.x.to.units - cut.x.to.units
+    :bottom => cut.y.from.units - panel.y.from.units
+    :top => panel.y.to.units - cut.y.to.units
+  }
+
+  // A Length counts thousandths of a millimetre, and an Mm counts millionths.
+  distance == hole.anchor.distance.units * 1000
+    and cut.x.to.units - cut.x.from.units == hole.width.units * 1000
+    and cut.y.to.units - cut.y.from.units == hole.height.units * 1000
+}
+
 // Places each hole whose panel is in the layout, whether or not it fits there.
 pub fn cut_holes(design: Design, layout: Layout) -> Map<Name, Cutout> {
+  claim every name, hole in design.holes {
+    if layout.get(hole.anchor.panel) is some(panel) {
+      result.get(name) is some(cutout)
+        and cutout.panel == hole.anchor.panel
+        and is_anchored(hole, cutout.flat, panel.flat)
+    }
+  }
+
   var cutouts = Map<Name, Cutout>()
   for name, hole in design.holes {
     panel = layout.get(hole.anchor.panel) else continue

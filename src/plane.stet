@@ -30,6 +30,11 @@ pub data Rect { x: Span, y: Span }
 pub type Edge = left | right | bottom | top
 pub Edge is Json
 
+// Whether the spot is inside the rectangle or on its border.
+pub spec fn Rect.has(self, spot: Spot) -> Bool {
+  @x.from <= spot.x <= @x.to and @y.from <= spot.y <= @y.to
+}
+
 pub fn Rect.is_empty(self) -> Bool { @x.is_empty() or @y.is_empty() }
 pub fn Rect.overlaps(self, other: Rect) -> Bool { @x.overlaps(other.x) and @y.overlaps(other.y) }
 
@@ -84,7 +89,10 @@ pub fn Rect.border_with(self, other: Rect) -> (Spot, Spot)? {
 }
 
 // Returns a part of this rectangle that no patch covers, or none if they cover all of it.
+// allow(deep-input): it goes one level deeper for each patch, and a design has at most 200.
 pub fn Rect.gap(self, patches: [Rect]) -> Rect? {
+  claim terminates
+
   if @is_empty() { return none }
   patch = patches.first() else return self
   rest = patches[1..]

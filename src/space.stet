@@ -82,6 +82,8 @@ pub Fold is Json
 // sheet's (0, 0) then is, its x and y run toward `across` and `up`, and its unprinted side faces
 // `behind`.
 pub type Pose { origin: Point, across: Side, up: Side, behind: Side }
+  // The sheet is never stretched or squashed.
+  claim @across.axis != @up.axis and @up.axis != @behind.axis and @behind.axis != @across.axis
 
 // The pose of a sheet that stands upright, with its printed side to the front.
 pub fn Pose.upright(origin: Point) -> Pose {
@@ -89,7 +91,28 @@ pub fn Pose.upright(origin: Point) -> Pose {
 }
 
 // Where a spot of the panel lands, in the middle of the board's thickness.
-pub fn Pose.land(self, spot: Spot) -> Point { @origin.moved(@across, spot.x).moved(@up, spot.y) }
+pub fn Pose.land(self, spot: Spot) -> Point {
+  claim (result.x.units, result.y.units, result.z.units) == @landing(spot)
+
+  @origin.moved(@across, spot.x).moved(@up, spot.y)
+}
+
+// The same in millionths of a millimetre, with arithmetic that can't overflow.
+pub spec fn Pose.landing(self, spot: Spot) -> (Int, Int, Int) {
+  (
+    @origin.x.units + travel(@across, :x, spot.x) + travel(@up, :x, spot.y),
+    @origin.y.units + travel(@across, :y, spot.x) + travel(@up, :y, spot.y),
+    @origin.z.units + travel(@across, :z, spot.x) + travel(@up, :z, spot.y),
+  )
+}
+
+spec fn travel(toward: Side, axis: Axis, distance: Mm) -> Int {
+  if toward.axis != axis { 0 } else if toward.is_far { distance.units } else { -distance.units }
+}
+
+pub spec fn Pose.agrees_with(self, other: Pose, spot: Spot) -> Bool {
+  @landing(spot) == other.landing(spot)
+}
 
 // Where a rectangle of the panel lands. The block has no thickness.
 pub fn Pose.land_rect(self, rect: Rect) -> Block {
