@@ -1,16 +1,42 @@
 // Decides whether a design makes a carton, and says what's wrong if it doesn't.
 import ./design { Design, Name }
-import ./layout { cut_holes, lay_out, Cutout, Layout, Placed }
+import ./guarantees {
+  has_board_around_holes, has_board_between_holes, is_apart_when_flat, is_apart_when_folded,
+  is_closed_on, is_glued, is_in_board, is_in_contents, is_wall, leaves_room_for_contents, meet_at,
+  places_every_panel,
+}
+import ./layout { cut_holes, is_one_piece, lay_out, Cutout, Layout, Placed }
 import ./plane { Rect, Span }
 import ./problem { GlueJoint, HoleInPanel, OnePanel, OpenSide, Problem, TwoHoles, TwoPanels }
 import ./sizes { half, Mm }
-import ./space { Block, Side }
+import ./space { Axis, Block, Point, Side }
 
 // The most panels that a design may have, and also the most holes. Checks compare every pair.
 const max_parts = 200
 
 // A design is accepted if it has no problems.
 pub fn problems_of(design: Design) -> List<Problem> {
+  claim if result.is_empty() {
+    places_every_panel(design, lay_out(design)) and is_one_piece(lay_out(design))
+  }
+
+  claim if result.is_empty() { is_apart_when_flat(lay_out(design)) }
+  claim if result.is_empty() { is_apart_when_folded(design, lay_out(design)) }
+  claim if result.is_empty() { leaves_room_for_contents(design, lay_out(design)) }
+  claim if result.is_empty() {
+    every side: Side { is_closed_on(design, lay_out(design), side) }
+  }
+
+  claim if result.is_empty() {
+    is_glued(design, lay_out(design), cut_holes(design, lay_out(design)))
+  }
+
+  claim if result.is_empty() {
+    has_board_around_holes(design, lay_out(design), cut_holes(design, lay_out(design)))
+  }
+
+  claim if result.is_empty() { has_board_between_holes(cut_holes(design, lay_out(design))) }
+
   if design.panels.size > max_parts or design.holes.size > max_parts { return [:too_many_parts] }
 
   layout = lay_out(design)
@@ -35,6 +61,8 @@ pub fn problems_of(design: Design) -> List<Problem> {
 }
 
 fn unplaced_panels(design: Design, layout: Layout) -> List<Problem> {
+  claim if result.is_empty() { places_every_panel(design, layout) }
+
   var problems = List<Problem>()
   for name, panel in design.panels {
     if not design.has_size(panel) {
@@ -48,26 +76,58 @@ fn unplaced_panels(design: Design, layout: Layout) -> List<Problem> {
 }
 
 fn flat_overlaps(layout: Layout) -> List<Problem> {
+  claim if result.is_empty() { is_apart_when_flat(layout) }
+
   clashes = clashing_pairs(layout, (a, b) => a.flat.overlaps(b.flat))
   clashes.map(panels => Problem.overlap_flat(TwoPanels { panels }))
 }
 
 fn folded_overlaps(design: Design, layout: Layout) -> List<Problem> {
-  clashes = clashing_pairs(layout, (a, b) => collide(a, b, design.board()))
+  claim if result.is_empty() { is_apart_when_folded(design, layout) }
+
+  var bodies = Map<Name, Body>()
+  for name, panel in layout {
+    invariant every done, placed in layout {
+      _rest.has(done) or (bodies.get(done) is some(body) and is_body_of(design, body, placed))
+    }
+
+    bodies[name] = Body.of(design, panel)
+  }
+
+  clashes = clashing_pairs(bodies, (a, b) => a.collides_with(b))
   clashes.map(panels => Problem.overlap_folded(TwoPanels { panels }))
+}
+
+// The space that a folded panel takes, without its thickness and with it.
+data Body { normal: Axis, middle: Block, solid: Block }
+
+fn Body.of(design: Design, panel: Placed) -> Body {
+  claim is_body_of(design, result, panel)
+
+  Body { normal: panel.pose.normal(), middle: panel.folded(), solid: panel.solid(design.board()) }
+}
+
+spec fn is_body_of(design: Design, body: Body, panel: Placed) -> Bool {
+  body.normal == panel.pose.normal() and every point: Point {
+    (not is_in_board(design, panel, point) or body.solid.covers(point))
+      and (not panel.pose.is_within(panel.flat, point)
+        or body.middle.has_within(body.normal, point))
+  }
 }
 
 // Parallel panels each need their whole thickness. Panels at right angles may meet at the middle of
 // the board, as they do at a crease, but not go through each other.
-fn collide(a: Placed, b: Placed, board: Mm) -> Bool {
-  if a.pose.normal() == b.pose.normal() {
-    a.solid(board).overlaps(b.solid(board))
+fn Body.collides_with(self, other: Body) -> Bool {
+  if @normal == other.normal {
+    @solid.overlaps(other.solid)
   } else {
-    a.folded().overlaps(b.folded())
+    @middle.overlaps(other.middle)
   }
 }
 
 fn blocking_panels(design: Design, layout: Layout) -> List<Problem> {
+  claim if result.is_empty() { leaves_room_for_contents(design, layout) }
+
   var problems = List<Problem>()
   for name, panel in layout {
     if panel.solid(design.board()).overlaps(design.contents()) {
@@ -79,10 +139,17 @@ fn blocking_panels(design: Design, layout: Layout) -> List<Problem> {
 }
 
 fn uncovered_sides(design: Design, layout: Layout) -> List<Problem> {
+  claim if result.is_empty() {
+    every side: Side { is_closed_on(design, layout, side) }
+  }
+
   var problems = List<Problem>()
-  for side in Side.all {
-    outline = design.contents().seen_along(side.axis)
-    gap = outline.gap(covers_of(design, layout, side)) else continue
+  for done, side in Side.all {
+    invariant if problems.is_empty() {
+      every i in 0..done { is_closed_on(design, layout, Side.all[i]) }
+    }
+
+    gap = gap_on(design, layout, side) else continue
     depth = Span.starting(level_of(design, side), 0)
     problems.push(:uncovered(OpenSide { side, gap: Block.extruded(side.axis, depth, gap) }))
   }
@@ -90,8 +157,29 @@ fn uncovered_sides(design: Design, layout: Layout) -> List<Problem> {
   problems
 }
 
+fn gap_on(design: Design, layout: Layout, side: Side) -> Rect? {
+  claim if result is none { is_closed_on(design, layout, side) }
+
+  outline = design.contents().seen_along(side.axis)
+  prove every point: Point {
+    if is_in_contents(design, point) { outline.covers(point.seen_along(side.axis)) }
+  }
+
+  outline.gap(covers_of(design, layout, side))
+}
+
 // The outlines of the panels that lie over a side of the contents.
 fn covers_of(design: Design, layout: Layout, side: Side) -> List<Rect> {
+  claim every point: Point {
+    every cover in result {
+      if cover.covers(point.seen_along(side.axis)) {
+        any _, panel in layout {
+          is_wall(design, panel, side) and panel.pose.is_over(panel.flat, point)
+        }
+      }
+    }
+  }
+
   var covers = List<Rect>()
   for _, panel in layout {
     if lies_over(design, panel, side) { covers.push(panel.outline()) }
@@ -104,6 +192,8 @@ fn covers_of(design: Design, layout: Layout, side: Side) -> List<Rect> {
 const max_layers_beneath = 3
 
 fn lies_over(design: Design, panel: Placed, side: Side) -> Bool {
+  claim result == is_wall(design, panel, side)
+
   offset = panel.level() - level_of(design, side)
   clearance = (if side.is_far { offset } else { -offset }) - half(design.board())
   panel.pose.normal() == side.axis and 0 <= clearance <= design.board() * max_layers_beneath
@@ -116,40 +206,70 @@ fn level_of(design: Design, side: Side) -> Mm {
 }
 
 fn missed_glue(design: Design, layout: Layout, cutouts: Map<Name, Cutout>) -> List<Problem> {
+  claim if result.is_empty() { is_glued(design, layout, cutouts) }
+
   var problems = List<Problem>()
   for name, panel in design.panels {
+    invariant if problems.is_empty() {
+      every flap, done in design.panels {
+        if not _rest.has(flap) and done.glued_to is some(target) {
+          any point: Point { meet_at(design, layout, cutouts, flap, target, point) }
+        }
+      }
+    }
+
     target = panel.glued_to else continue
     joint = GlueJoint { flap: name, panel: target }
-    if glue_patch(design, layout, cutouts, joint) is none { problems.push(:glue_misses(joint)) }
+    if glue_point(design, layout, cutouts, joint) is none { problems.push(:glue_misses(joint)) }
   }
 
   problems
 }
 
-// Returns the outline of a place where the flap's face lies right against its panel's, and neither
-// has a hole.
-fn glue_patch(
+// Returns a point of the flap where its face lies right against its panel's, and neither has a
+// hole.
+fn glue_point(
   design: Design,
   layout: Layout,
   cutouts: Map<Name, Cutout>,
   joint: GlueJoint,
-) -> Rect? {
+) -> Point? {
+  claim if result is some(point) {
+    meet_at(design, layout, cutouts, joint.flap, joint.panel, point)
+  }
+
   flap = try layout.get(joint.flap)
   target = try layout.get(joint.panel)
   if flap.pose.normal() != target.pose.normal() { return none }
   if (flap.level() - target.level()).abs() != design.board() { return none }
 
-  var holes = List<Rect>()
-  for _, cutout in cutouts {
-    if cutout.panel == joint.flap { holes.push(flap.outline_of(cutout.flat)) }
-    if cutout.panel == joint.panel { holes.push(target.outline_of(cutout.flat)) }
+  holes = holes_in(cutouts, joint.flap, flap) + holes_in(cutouts, joint.panel, target)
+  patch = try flap.outline().common(target.outline()).gap(holes)
+  Block.extruded(flap.pose.normal(), Span.starting(flap.level(), 0), patch).lowest_corner()
+}
+
+// The outlines of a folded panel's holes.
+fn holes_in(cutouts: Map<Name, Cutout>, name: Name, panel: Placed) -> List<Rect> {
+  claim every point: Point {
+    every _, cutout in cutouts {
+      if cutout.panel == name and panel.pose.is_over(cutout.flat, point) {
+        any hole in result { hole.covers(point.seen_along(panel.pose.normal())) }
+      }
+    }
   }
 
-  flap.outline().common(target.outline()).gap(holes)
+  var holes = List<Rect>()
+  for _, cutout in cutouts {
+    if cutout.panel == name { holes.push(panel.outline_of(cutout.flat)) }
+  }
+
+  holes
 }
 
 // A hole has to have board all around it, or holes could cut the pattern in two.
 fn stray_holes(design: Design, layout: Layout, cutouts: Map<Name, Cutout>) -> List<Problem> {
+  claim if result.is_empty() { has_board_around_holes(design, layout, cutouts) }
+
   var problems = List<Problem>()
   for name, hole in design.holes {
     fits = layout.get(hole.anchor.panel) is some(panel)
@@ -164,12 +284,22 @@ fn stray_holes(design: Design, layout: Layout, cutouts: Map<Name, Cutout>) -> Li
 }
 
 fn touching_holes(cutouts: Map<Name, Cutout>) -> List<Problem> {
+  claim if result.is_empty() { has_board_between_holes(cutouts) }
+
   clashes = clashing_pairs(cutouts, (a, b) => a.flat.touches(b.flat))
   clashes.map(holes => Problem.holes_touch(TwoHoles { holes }))
 }
 
 // Lists each pair once, with its names in alphabetical order.
-fn clashing_pairs<T>(parts: Map<Name, T>, clash: fn(T, T) -> Bool) -> List<(Name, Name)> {
+fn clashing_pairs<T>(parts: Map<Name, T>, clash: pure fn(T, T) -> Bool) -> List<(Name, Name)> {
+  claim if result.is_empty() {
+    every first, a in parts {
+      every second, b in parts {
+        if first < second { not clash(a, b) }
+      }
+    }
+  }
+
   var pairs = List<(Name, Name)>()
   for first, a in parts {
     for second, b in parts {

@@ -35,6 +35,11 @@ pub spec fn Rect.has(self, spot: Spot) -> Bool {
   @x.from <= spot.x <= @x.to and @y.from <= spot.y <= @y.to
 }
 
+// The same without the top and right borders, so that rectangles that touch share no spot.
+pub spec fn Rect.covers(self, spot: Spot) -> Bool {
+  @x.from <= spot.x < @x.to and @y.from <= spot.y < @y.to
+}
+
 pub fn Rect.is_empty(self) -> Bool { @x.is_empty() or @y.is_empty() }
 pub fn Rect.overlaps(self, other: Rect) -> Bool { @x.overlaps(other.x) and @y.overlaps(other.y) }
 
@@ -92,6 +97,21 @@ pub fn Rect.border_with(self, other: Rect) -> (Spot, Spot)? {
 // allow(deep-input): it goes one level deeper for each patch, and a design has at most 200.
 pub fn Rect.gap(self, patches: [Rect]) -> Rect? {
   claim terminates
+  claim if result is none {
+    every spot: Spot {
+      if @covers(spot) {
+        any patch in patches { patch.covers(spot) }
+      }
+    }
+  }
+
+  claim if result is some(bare) {
+    not bare.is_empty() and every spot: Spot {
+      if bare.covers(spot) {
+        @covers(spot) and every patch in patches { not patch.covers(spot) }
+      }
+    }
+  }
 
   if @is_empty() { return none }
   patch = patches.first() else return self

@@ -29,6 +29,23 @@ table opposite(side: Side) -> Side {
 
 pub data Point { x: Mm, y: Mm, z: Mm }
 
+// In millionths of a millimetre.
+pub spec fn Point.on(self, axis: Axis) -> Int {
+  match axis {
+    :x => @x.units
+    :y => @y.units
+    :z => @z.units
+  }
+}
+
+pub spec fn Point.seen_along(self, axis: Axis) -> Spot {
+  match axis {
+    :x => Spot { x: @y, y: @z }
+    :y => Spot { x: @x, y: @z }
+    :z => Spot { x: @x, y: @y }
+  }
+}
+
 pub fn Point.moved(self, toward: Side, distance: Mm) -> Point {
   match toward {
     :left => Point { ..self, x: @x - distance }
@@ -50,6 +67,21 @@ pub fn Block.along(self, axis: Axis) -> Span {
     :z => @z
   }
 }
+
+// As with `Rect.covers`, only its lower faces count.
+pub spec fn Block.covers(self, point: Point) -> Bool {
+  @x.from <= point.x < @x.to and @y.from <= point.y < @y.to and @z.from <= point.z < @z.to
+}
+
+// Whether the block has no thickness along the axis, and the point is inside its borders.
+pub spec fn Block.has_within(self, axis: Axis, point: Point) -> Bool {
+  (depth, outline, spot) = (@along(axis), @seen_along(axis), point.seen_along(axis))
+  depth.from.units == point.on(axis) == depth.to.units
+    and outline.x.from < spot.x < outline.x.to
+    and outline.y.from < spot.y < outline.y.to
+}
+
+pub fn Block.lowest_corner(self) -> Point { Point { x: @x.from, y: @y.from, z: @z.from } }
 
 // Blocks that only touch don't overlap. Two that have no thickness overlap if they cross.
 pub fn Block.overlaps(self, other: Block) -> Bool {
@@ -114,8 +146,41 @@ pub spec fn Pose.agrees_with(self, other: Pose, spot: Spot) -> Bool {
   @landing(spot) == other.landing(spot)
 }
 
+// Where the panel's middle is on the axis that's perpendicular to it.
+pub spec fn Pose.level(self) -> Int { @origin.on(@behind.axis) }
+
+// Whether this part of the folded panel is in line with the point, seen square on. As with
+// `Rect.covers`, only its lower borders count.
+pub spec fn Pose.is_over(self, part: Rect, point: Point) -> Bool {
+  (x, y) = (@unfolded(@across, point), @unfolded(@up, point))
+  spans(part.x, @across, x) and spans(part.y, @up, y)
+}
+
+spec fn spans(span: Span, toward: Side, at: Int) -> Bool {
+  (low, high) = (min(span.from.units, span.to.units), max(span.from.units, span.to.units))
+  if toward.is_far { low <= at < high } else { low < at <= high }
+}
+
+// Whether the point is in the middle of the board, and inside the part's borders.
+pub spec fn Pose.is_within(self, part: Rect, point: Point) -> Bool {
+  point.on(@behind.axis) == @level()
+    and part.x.from.units < @unfolded(@across, point) < part.x.to.units
+    and part.y.from.units < @unfolded(@up, point) < part.y.to.units
+}
+
+// How far the point is from the sheet's origin, in this direction.
+spec fn Pose.unfolded(self, toward: Side, point: Point) -> Int {
+  distance = point.on(toward.axis) - @origin.on(toward.axis)
+  if toward.is_far { distance } else { -distance }
+}
+
 // Where a rectangle of the panel lands. The block has no thickness.
 pub fn Pose.land_rect(self, rect: Rect) -> Block {
+  claim result.along(@normal()).from.units == @level() == result.along(@normal()).to.units
+  claim every point: Point {
+    result.seen_along(@normal()).covers(point.seen_along(@normal())) == @is_over(rect, point)
+  }
+
   a = @land(Spot { x: rect.x.from, y: rect.y.from })
   b = @land(Spot { x: rect.x.to, y: rect.y.to })
   Block { x: Span.between(a.x, b.x), y: Span.between(a.y, b.y), z: Span.between(a.z, b.z) }

@@ -1,0 +1,150 @@
+// What an accepted design is proved to be like. These say what may and may not be true of each
+// point, and share none of the arithmetic on rectangles by which inspection.stet decides.
+import ./design { Design, Name }
+import ./layout { Cutout, Layout, Placed }
+import ./plane { Spot }
+import ./sizes { Length }
+import ./space { Axis, Point, Side }
+
+pub spec fn places_every_panel(design: Design, layout: Layout) -> Bool {
+  every name, _ in design.panels { layout.has(name) }
+}
+
+// No spot of the sheet is in two panels.
+pub spec fn is_apart_when_flat(layout: Layout) -> Bool {
+  every first, a in layout {
+    every second, b in layout {
+      every spot: Spot {
+        if a.flat.covers(spot) and b.flat.covers(spot) { first == second }
+      }
+    }
+  }
+}
+
+// No point is in the board of two parallel panels, and no panel goes through another's middle.
+pub spec fn is_apart_when_folded(design: Design, layout: Layout) -> Bool {
+  every first, a in layout {
+    every second, b in layout {
+      every point: Point {
+        if both_claim(design, a, b, point) { first == second }
+      }
+    }
+  }
+}
+
+pub spec fn both_claim(design: Design, a: Placed, b: Placed, point: Point) -> Bool {
+  if a.pose.normal() == b.pose.normal() {
+    is_in_board(design, a, point) and is_in_board(design, b, point)
+  } else {
+    a.pose.is_within(a.flat, point) and b.pose.is_within(b.flat, point)
+  }
+}
+
+pub spec fn leaves_room_for_contents(design: Design, layout: Layout) -> Bool {
+  every _, panel in layout {
+    every point: Point {
+      not (is_in_contents(design, point) and is_in_board(design, panel, point))
+    }
+  }
+}
+
+// From any point of the contents, a line toward this side meets a panel.
+pub spec fn is_closed_on(design: Design, layout: Layout, side: Side) -> Bool {
+  every point: Point {
+    if is_in_contents(design, point) {
+      any _, panel in layout {
+        is_wall(design, panel, side) and panel.pose.is_over(panel.flat, point)
+      }
+    }
+  }
+}
+
+// The panel faces that side from outside, with at most three thicknesses of space between.
+pub spec fn is_wall(design: Design, panel: Placed, side: Side) -> Bool {
+  board = millionths(design.thickness)
+  beyond = if side.is_far {
+    panel.pose.level() - extent(design, side.axis)
+  } else {
+    -panel.pose.level()
+  }
+
+  panel.pose.normal() == side.axis and board <= 2 * beyond <= 7 * board
+}
+
+pub spec fn is_glued(design: Design, layout: Layout, cutouts: Map<Name, Cutout>) -> Bool {
+  every name, panel in design.panels {
+    if panel.glued_to is some(target) {
+      any point: Point { meet_at(design, layout, cutouts, name, target, point) }
+    }
+  }
+}
+
+// The two panels lie face to face, and both have board in line with the point.
+pub spec fn meet_at(
+  design: Design,
+  layout: Layout,
+  cutouts: Map<Name, Cutout>,
+  first: Name,
+  second: Name,
+  point: Point,
+) -> Bool {
+  a = layout.get(first) else return false
+  b = layout.get(second) else return false
+  a.pose.normal() == b.pose.normal()
+    and (a.pose.level() - b.pose.level()).abs() == millionths(design.thickness)
+    and a.pose.is_over(a.flat, point)
+    and b.pose.is_over(b.flat, point)
+    and every _, hole in cutouts {
+      not (hole.panel == first and a.pose.is_over(hole.flat, point))
+        and not (hole.panel == second and b.pose.is_over(hole.flat, point))
+    }
+}
+
+// Every hole is cut, and is clear of its panel's borders.
+pub spec fn has_board_around_holes(
+  design: Design,
+  layout: Layout,
+  cutouts: Map<Name, Cutout>,
+) -> Bool {
+  every name, hole in design.holes {
+    layout.get(hole.anchor.panel) is some(panel)
+      and cutouts.get(name) is some(cutout)
+      and panel.flat.x.from < cutout.flat.x.from
+      and cutout.flat.x.to < panel.flat.x.to
+      and panel.flat.y.from < cutout.flat.y.from
+      and cutout.flat.y.to < panel.flat.y.to
+  }
+}
+
+// No two holes have even a spot of their borders in common, so they can't cut out an island.
+pub spec fn has_board_between_holes(cutouts: Map<Name, Cutout>) -> Bool {
+  every first, a in cutouts {
+    every second, b in cutouts {
+      every spot: Spot {
+        if a.flat.has(spot) and b.flat.has(spot) { first == second }
+      }
+    }
+  }
+}
+
+pub spec fn is_in_board(design: Design, panel: Placed, point: Point) -> Bool {
+  board = millionths(design.thickness)
+  panel.pose.is_over(panel.flat, point)
+    and -board <= 2 * (point.on(panel.pose.normal()) - panel.pose.level()) < board
+}
+
+pub spec fn is_in_contents(design: Design, point: Point) -> Bool {
+  0 <= point.x.units < extent(design, :x)
+    and 0 <= point.y.units < extent(design, :y)
+    and 0 <= point.z.units < extent(design, :z)
+}
+
+spec fn extent(design: Design, axis: Axis) -> Int {
+  match axis {
+    :x => millionths(design.inside.length)
+    :y => millionths(design.inside.width)
+    :z => millionths(design.inside.depth)
+  }
+}
+
+spec fn millionths(length: Length) -> Int { length.units * 1000 }
