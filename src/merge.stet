@@ -7,8 +7,61 @@ import ./sizes { Inside }
 
 pub type Verdict = accepted(Design) | held(List<Problem>)
 
+// Whatever either side changed is in the merge, and nothing else is.
+pub spec fn keeps_both<T: Exact + Equal>(base: T, current: T, proposed: T, merged: T) -> Bool {
+  (proposed == base or merged == proposed)
+    and (current == base or merged == current)
+    and (merged == current or merged == proposed)
+}
+
+pub spec fn loses_nothing(base: Design, current: Design, proposed: Design, merged: Design) -> Bool {
+  keeps_inside(base.inside, current.inside, proposed.inside, merged.inside)
+    and keeps_both(base.thickness, current.thickness, proposed.thickness, merged.thickness)
+    and keeps_panels(base.panels, current.panels, proposed.panels, merged.panels)
+    and keeps_holes(base.holes, current.holes, proposed.holes, merged.holes)
+}
+
+type Panels = Map<Name, Panel>
+type Holes = Map<Name, Hole>
+
+spec fn keeps_panels(base: Panels, current: Panels, proposed: Panels, merged: Panels) -> Bool {
+  every name: Name {
+    keeps_panel(base.get(name), current.get(name), proposed.get(name), merged.get(name))
+  }
+}
+
+spec fn keeps_holes(base: Holes, current: Holes, proposed: Holes, merged: Holes) -> Bool {
+  every name: Name {
+    keeps_hole(base.get(name), current.get(name), proposed.get(name), merged.get(name))
+  }
+}
+
+spec fn keeps_inside(base: Inside, current: Inside, proposed: Inside, merged: Inside) -> Bool {
+  keeps_both(base.length, current.length, proposed.length, merged.length)
+    and keeps_both(base.width, current.width, proposed.width, merged.width)
+    and keeps_both(base.depth, current.depth, proposed.depth, merged.depth)
+}
+
+// A part that isn't there has none for each field, so this covers additions and removals too.
+spec fn keeps_panel(base: Panel?, current: Panel?, proposed: Panel?, merged: Panel?) -> Bool {
+  keeps_both(base?.width, current?.width, proposed?.width, merged?.width)
+    and keeps_both(base?.height, current?.height, proposed?.height, merged?.height)
+    and keeps_both(base?.crease, current?.crease, proposed?.crease, merged?.crease)
+    and keeps_both(base?.glued_to, current?.glued_to, proposed?.glued_to, merged?.glued_to)
+}
+
+spec fn keeps_hole(base: Hole?, current: Hole?, proposed: Hole?, merged: Hole?) -> Bool {
+  keeps_both(base?.width, current?.width, proposed?.width, merged?.width)
+    and keeps_both(base?.height, current?.height, proposed?.height, merged?.height)
+    and keeps_both(base?.anchor, current?.anchor, proposed?.anchor, merged?.anchor)
+}
+
 // An edit is accepted if it conflicts with nobody else's, and the merged design makes a carton.
 pub fn judge(base: Design, current: Design, proposed: Design) -> Verdict {
+  claim if result is :accepted(design) { loses_nothing(base, current, proposed, design) }
+  claim if result is :accepted(design) { inspection.problems_of(design).is_empty() }
+  claim if result is :held(problems) { not problems.is_empty() }
+
   var merger = Merger {}
   merged = merger.design(base, current, proposed)
   if not merger.conflicts.is_empty() {
@@ -25,8 +78,8 @@ type Merger { conflicts: List<Text> = [] }
 fn Merger.design(edit self, base: Design, current: Design, proposed: Design) -> Design {
   inside = @inside(base.inside, current.inside, proposed.inside)
   thickness = @value("thickness", base.thickness, current.thickness, proposed.thickness)
-  panels = @parts("panels", base.panels, current.panels, proposed.panels, Merger.panel)
-  holes = @parts("holes", base.holes, current.holes, proposed.holes, Merger.hole)
+  panels = @panels(base.panels, current.panels, proposed.panels)
+  holes = @holes(base.holes, current.holes, proposed.holes)
   Design { inside, thickness, panels, holes }
 }
 
@@ -37,45 +90,89 @@ fn Merger.inside(edit self, base: Inside, current: Inside, proposed: Inside) -> 
   Inside { length, width, depth }
 }
 
-// A crease is merged whole, since one person's offset means nothing along another's edge.
-fn Merger.panel(edit self, path: Str, base: Panel, current: Panel, proposed: Panel) -> Panel {
-  width = @value("{path}.width", base.width, current.width, proposed.width)
-  height = @value("{path}.height", base.height, current.height, proposed.height)
-  crease = @value("{path}.crease", base.crease, current.crease, proposed.crease)
-  glued_to = @value("{path}.glued_to", base.glued_to, current.glued_to, proposed.glued_to)
-  Panel { width, height, crease, glued_to }
-}
+fn Merger.panels(edit self, base: Panels, current: Panels, proposed: Panels) -> Panels {
+  claim if @conflicts.is_empty() {
+    (old @conflicts).is_empty() and keeps_panels(base, current, proposed, result)
+  }
 
-// So is an anchor, so that a distance is always from the edge that its author chose.
-fn Merger.hole(edit self, path: Str, base: Hole, current: Hole, proposed: Hole) -> Hole {
-  width = @value("{path}.width", base.width, current.width, proposed.width)
-  height = @value("{path}.height", base.height, current.height, proposed.height)
-  anchor = @value("{path}.anchor", base.anchor, current.anchor, proposed.anchor)
-  Hole { width, height, anchor }
-}
-
-// A part that's in all three is merged field by field. One that was added or removed goes whole.
-fn Merger.parts<T: Equal + Copy + Owned>(
-  edit self,
-  path: Str,
-  base: Map<Name, T>,
-  current: Map<Name, T>,
-  proposed: Map<Name, T>,
-  merge_fields: fn(edit Merger, Str, T, T, T) -> T,
-) -> Map<Name, T> {
-  var merged = Map<Name, T>()
-  for name in Set.of(current.keys() + proposed.keys()) {
-    at = "{path}.{name}"
-    part = match (base.get(name), current.get(name), proposed.get(name)) {
-      (some(seen), some(theirs), some(mine)) =>
-        some(merge_fields(edit self, at, seen, theirs, mine))
-      (seen, theirs, mine) => @value<T?>(at, seen, theirs, mine)
+  var merged = Panels()
+  names = names_in(current, proposed)
+  for done, name in names {
+    invariant if @conflicts.is_empty() {
+      (old @conflicts).is_empty() and every other: Name {
+        if names[..done].has(other) {
+          keeps_panel(base.get(other), current.get(other), proposed.get(other), merged.get(other))
+        } else {
+          not merged.has(other)
+        }
+      }
     }
 
-    if part is some(kept) { merged[name] = kept }
+    panel = @panel("panels.{name}", base.get(name), current.get(name), proposed.get(name))
+    if panel is some(kept) { merged[name] = kept }
   }
 
   merged
+}
+
+// A panel that was added or removed is merged whole. So is a crease, since one person's offset
+// means nothing along another's edge.
+fn Merger.panel(edit self, path: Str, base: Panel?, current: Panel?, proposed: Panel?) -> Panel? {
+  claim if @conflicts.is_empty() {
+    (old @conflicts).is_empty() and keeps_panel(base, current, proposed, result)
+  }
+
+  (some(seen), some(theirs), some(mine)) =
+    (base, current, proposed) else return @value<Panel?>(path, base, current, proposed)
+  width = @value("{path}.width", seen.width, theirs.width, mine.width)
+  height = @value("{path}.height", seen.height, theirs.height, mine.height)
+  crease = @value("{path}.crease", seen.crease, theirs.crease, mine.crease)
+  glued_to = @value("{path}.glued_to", seen.glued_to, theirs.glued_to, mine.glued_to)
+  Panel { width, height, crease, glued_to }
+}
+
+fn Merger.holes(edit self, base: Holes, current: Holes, proposed: Holes) -> Holes {
+  claim if @conflicts.is_empty() {
+    (old @conflicts).is_empty() and keeps_holes(base, current, proposed, result)
+  }
+
+  var merged = Holes()
+  names = names_in(current, proposed)
+  for done, name in names {
+    invariant if @conflicts.is_empty() {
+      (old @conflicts).is_empty() and every other: Name {
+        if names[..done].has(other) {
+          keeps_hole(base.get(other), current.get(other), proposed.get(other), merged.get(other))
+        } else {
+          not merged.has(other)
+        }
+      }
+    }
+
+    hole = @hole("holes.{name}", base.get(name), current.get(name), proposed.get(name))
+    if hole is some(kept) { merged[name] = kept }
+  }
+
+  merged
+}
+
+// An anchor is merged whole, so that a distance is always from the edge that its author chose.
+fn Merger.hole(edit self, path: Str, base: Hole?, current: Hole?, proposed: Hole?) -> Hole? {
+  claim if @conflicts.is_empty() {
+    (old @conflicts).is_empty() and keeps_hole(base, current, proposed, result)
+  }
+
+  (some(seen), some(theirs), some(mine)) =
+    (base, current, proposed) else return @value<Hole?>(path, base, current, proposed)
+  width = @value("{path}.width", seen.width, theirs.width, mine.width)
+  height = @value("{path}.height", seen.height, theirs.height, mine.height)
+  anchor = @value("{path}.anchor", seen.anchor, theirs.anchor, mine.anchor)
+  Hole { width, height, anchor }
+}
+
+// Each name that's in either, once.
+fn names_in<T>(current: Map<Name, T>, proposed: Map<Name, T>) -> List<Name> {
+  current.keys() + proposed.keys().filter(name => not current.has(name))
 }
 
 fn Merger.value<T: Equal + Copy + Owned>(
