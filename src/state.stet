@@ -67,7 +67,8 @@ pub State is saved_state.Stored {
       and revisions.all_changes(before.revisions, ((id, _), _, _) => before.is_open_to(tx, id))
       and held.all_changes(before.held, ((id, _), _, _) => before.is_open_to(tx, id))
       and seats.all_changes(before.seats, ((id, _), _, _) => before.is_open_to(tx, id))
-    tx.guard_rule("only a carton's people can change it", only_its_people)
+    kept_only_its_people = tx.keeps_rule("only a carton's people can change it", only_its_people)
+    proved require kept_only_its_people
 
     tx.guard_rule(
       "a carton has a designer",
