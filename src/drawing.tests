@@ -1,4 +1,6 @@
+import ./inspection
 import ./samples { carton }
+import ./sizes { Inside, Length }
 
 test "a panel's corners go counterclockwise from the bottom left" {
   lid = draw(carton()).panels["lid"]
@@ -19,4 +21,22 @@ test "creases and holes are drawn flat and folded" {
   expect drawing.creases["back"].folded[1] == Point { x: 200.25, y: 120.25, z: 150.25 }
   expect drawing.holes["right_hand"].flat[2] == Spot { x: 295.5, y: 126 }
   expect drawing.holes["right_hand"].folded[2] == Point { x: 200.25, y: 94.75, z: 125.25 }
+}
+
+type Roomy = Length where it >= 100
+type Board = Length where it <= 8
+
+// The proofs would also hold if every design were refused.
+test "the sample closes at any size, and its hand hole stays 25 below the top" (
+  length: Roomy,
+  width: Roomy,
+  depth: Roomy,
+  thickness: Board,
+) {
+  design = Design { ..carton(), inside: Inside { length, width, depth }, thickness }
+  expect inspection.problems_of(design) == []
+
+  drawing = draw(design)
+  (wall, hole) = (drawing.panels["right"], drawing.holes["right_hand"])
+  expect wall.flat[2].y - hole.flat[2].y == 25 and wall.folded[2].z - hole.folded[2].z == 25
 }
