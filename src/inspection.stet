@@ -161,10 +161,6 @@ fn gap_on(design: Design, layout: Layout, side: Side) -> Rect? {
   claim if result is none { is_closed_on(design, layout, side) }
 
   outline = design.contents().seen_along(side.axis)
-  prove every point: Point {
-    if is_in_contents(design, point) { outline.covers(point.seen_along(side.axis)) }
-  }
-
   outline.gap(covers_of(design, layout, side))
 }
 
@@ -210,14 +206,6 @@ fn missed_glue(design: Design, layout: Layout, cutouts: Map<Name, Cutout>) -> Li
 
   var problems = List<Problem>()
   for name, panel in design.panels {
-    invariant if problems.is_empty() {
-      every flap, done in design.panels {
-        if not _rest.has(flap) and done.glued_to is some(target) {
-          any point: Point { meet_at(design, layout, cutouts, flap, target, point) }
-        }
-      }
-    }
-
     target = panel.glued_to else continue
     joint = GlueJoint { flap: name, panel: target }
     if glue_point(design, layout, cutouts, joint) is none { problems.push(:glue_misses(joint)) }

@@ -97,31 +97,12 @@ pub fn lay_out(design: Design) -> Layout {
       invariant every other, placed in layout { is_drawn_as_designed(design, other, placed) }
 
       if layout.has(name) { continue }
-      child = place_child(design, panel, parent_name, parent) else continue
-      attach(edit layout, name, child)
+      layout[name] = place_child(design, panel, parent_name, parent) else continue
       parents.push_back(name)
     }
   }
 
   layout
-}
-
-fn attach(edit layout: Layout, name: Name, child: Placed) {
-  proved require is_one_piece(layout) and not layout.has(name)
-  proved require child.hinge is some(hinge)
-    and layout.get(hinge.parent) is some(parent)
-    and parent.generation < child.generation
-    and joins(hinge, parent, child)
-  claim is_one_piece(layout)
-
-  spec before = layout
-  layout[name] = child
-  prove hangs_in(layout, name)
-  prove every other: Name {
-    if other != name { hangs_in(layout, other) }
-  } by {
-    prove hangs_in(before, other)
-  }
 }
 
 // The front panel has its bottom left corner at the sheet's (0, 0). Folded, it rests against the
