@@ -16,3 +16,23 @@
 5. A hole keeps its exact distance from its chosen edge, however its panel is resized.
 6. A merge never loses anybody's change. An edit is merged whole, or it's held whole.
 7. Only the people on a carton can see or change it.
+
+## Other rules
+- A hole never makes a side uncovered, however large it is, since somebody meant it to be there.
+- Panels may touch when flat, where the sheet is cut between them. A panel may overhang its parent's
+  edge, and the crease is then the part that they share.
+- Folded panels at right angles may meet at the middle of the board. Parallel ones need its whole
+  thickness.
+- Problems come in stages: conflicts first, then too many parts, then panels that have no size or are
+  detached, and then the rest. Glue isn't checked while holes touch each other.
+- Edits conflict field by field. A crease or a hole's anchor counts as one field, and so does a part
+  that's added or removed. Sending the value that a field had at the base isn't a change.
+- An edit that leaves the design as it is makes no revision.
+- A held edit is never merged until someone retries it. The revision then has its first author's name.
+- Sales staff may retry any held edit that changes only the inside dimensions, and withdraw their
+  own. Only designers set roles or remove others, and anyone but the last designer may leave.
+- The held edits of someone who's removed stay, for the others to retry or withdraw.
+- Anyone who can reach the service may sign up. Accounts and cartons can't be deleted.
+- A name of a panel or a hole is 1 to 64 lower-case letters, digits, hyphens or underscores.
+- A typed length is at most 10,000 mm, and a factor at most 100. A request's body is at most 256 KiB.
+- A member may create 10,000 cartons, and a carton may have 100,000 revisions and 1,000 held edits.
