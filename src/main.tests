@@ -324,6 +324,18 @@ fn set_up_customer(name: Str) -> Customer {
   _ = designer.post("{path}/held/{held}/retry", "")
   conflicting = send(designer, path, 1, shallower).text_at("id")
   _ = designer.get("{path}/held/{conflicting}")
+  _ = send(
+    designer,
+    path,
+    1,
+    `{"panels": {"top_left": {"height": 30}, "top_right": {"height": 30}}}`,
+  )
+  _ = send(
+    designer,
+    path,
+    1,
+    `{"holes": {"left_hand": {"width": 60}, "right_hand": {"width": 60}}}`,
+  )
   sales = add_person(designer, path, "{name}-sales", "sales")
   spare = add_person(designer, path, "{name}-spare", "designer")
   Customer {
