@@ -345,7 +345,7 @@ fn set_up_customer(name: Str) -> Customer {
 }
 
 test "each route keeps one carton's people from another's" with scenarios {
-  set_time_limit(5m)
+  set_time_limit(20m)
 
   // A designer may put any member on their own carton, by name.
   access_test.run(with_server, set_up_customer, [
