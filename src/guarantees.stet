@@ -3,7 +3,7 @@
 import ./design { Design, Name }
 import ./layout { Cutout, Layout, Placed }
 import ./plane { Spot }
-import ./sizes { Length }
+import ./sizes { millionths }
 import ./space { Axis, Point, Side }
 
 pub spec fn places_every_panel(design: Design, layout: Layout) -> Bool {
@@ -146,5 +146,3 @@ spec fn extent(design: Design, axis: Axis) -> Int {
     :z => millionths(design.inside.depth)
   }
 }
-
-spec fn millionths(length: Length) -> Int { length.units * 1000 }

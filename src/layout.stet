@@ -1,7 +1,7 @@
 // Works out where each panel lies on the flat sheet, and where it lands when the sheet is folded.
-import ./design { Design, Hole, Name, Panel }
-import ./plane { Rect, Span, Spot }
-import ./sizes { half, in_mm, Mm }
+import ./design { Crease, Design, Hole, Name, Panel }
+import ./plane { Edge, Rect, Span, Spot }
+import ./sizes { half, in_mm, millionths, Mm }
 import ./space { Block, Point, Pose }
 
 // A crease as it's drawn, along the border that a panel shares with its parent.
@@ -72,11 +72,51 @@ pub spec fn is_drawn_as_designed(design: Design, name: Name, placed: Placed) -> 
     and placed.hinge?.parent == panel.crease?.parent
 }
 
+// The panel is the front, or else it lies where its crease says, both flat and folded.
+pub spec fn lies_as_designed(design: Design, layout: Layout, name: Name) -> Bool {
+  placed = layout.get(name) else return true
+  panel = design.panels.get(name) else return false
+  crease = panel.crease else return is_in_front(design, placed)
+  parent = layout.get(crease.parent) else return false
+  follows_crease(design, crease, parent, placed)
+}
+
+// It starts at the sheet's (0, 0), and stands upright against the middle of the contents' front.
+pub spec fn is_in_front(design: Design, panel: Placed) -> Bool {
+  opaque
+  (left, near, bottom) = panel.pose.landing(Spot { x: panel.flat.x.from, y: panel.flat.y.from })
+  (right, far, top) = panel.pose.landing(Spot { x: panel.flat.x.to, y: panel.flat.y.to })
+  panel.flat.x.from == 0
+    and panel.flat.y.from == 0
+    and panel.pose.is_upright()
+    and left + right == millionths(design.inside.length)
+    and bottom + top == millionths(design.inside.depth)
+    and near + far == -millionths(design.thickness)
+}
+
+pub spec fn follows_crease(design: Design, crease: Crease, parent: Placed, child: Placed) -> Bool {
+  opaque
+  parent.flat.borders(crease.edge, child.flat)
+    and parent.flat.offset_of(crease.edge, child.flat) == design.measure(crease.offset).units
+    and parent.pose.turns_into(child.pose, crease.edge, crease.fold)
+    and child.hinge is some(hinge)
+    and is_whole_border(hinge, parent.flat, child.flat)
+}
+
+// The hinge runs along all that the two panels have in common, and no further.
+pub spec fn is_whole_border(hinge: Hinge, a: Rect, b: Rect) -> Bool {
+  every spot: Spot {
+    (a.has(spot) and b.has(spot))
+      == (hinge.from.x <= spot.x <= hinge.to.x and hinge.from.y <= spot.y <= hinge.to.y)
+  }
+}
+
 // Places the front panel, and every panel that's joined to it by creases. The rest are left out,
 // as is any that has no size.
 pub fn lay_out(design: Design) -> Layout {
   claim is_one_piece(result)
   claim every name, placed in result { is_drawn_as_designed(design, name, placed) }
+  claim every name: Name { lies_as_designed(design, result, name) }
 
   var layout = Layout(), parents = Deque<Name>()
   for name, panel in design.panels {
@@ -90,11 +130,13 @@ pub fn lay_out(design: Design) -> Layout {
   while parents.pop_front() is some(parent_name) {
     invariant is_one_piece(layout)
     invariant every name, placed in layout { is_drawn_as_designed(design, name, placed) }
+    invariant every name: Name { lies_as_designed(design, layout, name) }
 
     parent = layout[parent_name]
     for name, panel in design.panels {
       invariant is_one_piece(layout) and identical(layout.get(parent_name), some(parent))
       invariant every other, placed in layout { is_drawn_as_designed(design, other, placed) }
+      invariant every other: Name { lies_as_designed(design, layout, other) }
 
       if layout.has(name) { continue }
       layout[name] = place_child(design, panel, parent_name, parent) else continue
@@ -108,6 +150,8 @@ pub fn lay_out(design: Design) -> Layout {
 // The front panel has its bottom left corner at the sheet's (0, 0). Folded, it rests against the
 // middle of the front of the contents, whose own corner is at (0, 0, 0).
 fn place_front(design: Design, panel: Panel) -> Placed {
+  claim is_in_front(design, result)
+
   (width, height) = (design.measure(panel.width), design.measure(panel.height))
   flat = Rect { x: Span.starting(0, width), y: Span.starting(0, height) }
   contents = design.contents()
@@ -129,6 +173,10 @@ fn place_child(design: Design, panel: Panel, parent_name: Name, parent: Placed) 
       and joins(hinge, parent, child)
   }
 
+  claim if result is some(child) {
+    panel.crease is some(crease) and follows_crease(design, crease, parent, child)
+  }
+
   crease = try panel.crease
   if crease.parent != parent_name or not design.has_size(panel) { return none }
 
@@ -147,8 +195,10 @@ fn place_child(design: Design, panel: Panel, parent_name: Name, parent: Placed) 
 // A hole as it's drawn on the flat sheet.
 pub data Cutout { panel: Name, flat: Rect }
 
-// The hole has its own size, and is exactly its distance from its edge of the panel.
-pub spec fn is_anchored(hole: Hole, cut: Rect, panel: Rect) -> Bool {
+// The hole has its own size, is exactly its distance from its edge of the panel, and starts at its
+// offset along that edge.
+pub spec fn is_anchored(design: Design, hole: Hole, cut: Rect, panel: Rect) -> Bool {
+  opaque
   distance = match hole.anchor.edge {
     :left => cut.x.from.units - panel.x.from.units
     :right => panel.x.to.units - cut.x.to.units
@@ -156,24 +206,38 @@ pub spec fn is_anchored(hole: Hole, cut: Rect, panel: Rect) -> Bool {
     :top => panel.y.to.units - cut.y.to.units
   }
 
-  // A Length counts thousandths of a millimetre, and an Mm counts millionths.
-  distance == hole.anchor.distance.units * 1000
-    and cut.x.to.units - cut.x.from.units == hole.width.units * 1000
-    and cut.y.to.units - cut.y.from.units == hole.height.units * 1000
+  distance == millionths(hole.anchor.distance)
+    and panel.offset_of(hole.anchor.edge, cut) == design.measure(hole.anchor.offset).units
+    and cut.x.to.units - cut.x.from.units == millionths(hole.width)
+    and cut.y.to.units - cut.y.from.units == millionths(hole.height)
+}
+
+pub spec fn is_cut(
+  design: Design,
+  layout: Layout,
+  cutouts: Map<Name, Cutout>,
+  name: Name,
+  hole: Hole,
+) -> Bool {
+  panel = layout.get(hole.anchor.panel) else return true
+  cutouts.get(name) is some(cutout)
+    and cutout.panel == hole.anchor.panel
+    and is_anchored(design, hole, cutout.flat, panel.flat)
 }
 
 // Places each hole whose panel is in the layout, whether or not it fits there.
 pub fn cut_holes(design: Design, layout: Layout) -> Map<Name, Cutout> {
-  claim every name, hole in design.holes {
-    if layout.get(hole.anchor.panel) is some(panel) {
-      result.get(name) is some(cutout)
-        and cutout.panel == hole.anchor.panel
-        and is_anchored(hole, cutout.flat, panel.flat)
-    }
+  claim every name, hole in design.holes { is_cut(design, layout, result, name, hole) }
+  claim every name, _ in result {
+    design.holes.get(name) is some(hole) and layout.has(hole.anchor.panel)
   }
 
   var cutouts = Map<Name, Cutout>()
   for name, hole in design.holes {
+    invariant every other, wanted in design.holes {
+      _rest.has(other) or is_cut(design, layout, cutouts, other, wanted)
+    }
+
     panel = layout.get(hole.anchor.panel) else continue
     cutouts[name] = Cutout { panel: hole.anchor.panel, flat: place_hole(design, hole, panel.flat) }
   }
@@ -182,6 +246,8 @@ pub fn cut_holes(design: Design, layout: Layout) -> Map<Name, Cutout> {
 }
 
 fn place_hole(design: Design, hole: Hole, panel: Rect) -> Rect {
+  claim is_anchored(design, hole, result, panel)
+
   (distance, offset) = (in_mm(hole.anchor.distance), design.measure(hole.anchor.offset))
   panel.inset(hole.anchor.edge, distance, offset, in_mm(hole.width), in_mm(hole.height))
 }

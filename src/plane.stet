@@ -40,6 +40,24 @@ pub spec fn Rect.covers(self, spot: Spot) -> Bool {
   @x.from <= spot.x < @x.to and @y.from <= spot.y < @y.to
 }
 
+// Whether the other starts on the line of this edge, and lies outside it.
+pub spec fn Rect.borders(self, edge: Edge, other: Rect) -> Bool {
+  match edge {
+    :left => other.x.to == @x.from
+    :right => other.x.from == @x.to
+    :bottom => other.y.to == @y.from
+    :top => other.y.from == @y.to
+  }
+}
+
+// How far along this edge the other starts, in millionths of a millimetre.
+pub spec fn Rect.offset_of(self, edge: Edge, other: Rect) -> Int {
+  match edge {
+    :left | :right => other.y.from.units - @y.from.units
+    :bottom | :top => other.x.from.units - @x.from.units
+  }
+}
+
 pub fn Rect.is_empty(self) -> Bool { @x.is_empty() or @y.is_empty() }
 pub fn Rect.overlaps(self, other: Rect) -> Bool { @x.overlaps(other.x) and @y.overlaps(other.y) }
 

@@ -11,6 +11,9 @@ pub type Length = Measure where 0 < it <= 10_000
 
 pub fn in_mm(length: Length) -> Mm { Mm.units(length.units * 1000) }
 
+// For claims, which count in an Mm's units. A Length's are thousandths of a millimetre.
+pub spec fn millionths(length: Length) -> Int { length.units * 1000 }
+
 pub fn half(length: Mm) -> Mm { length.div(2, :down) }
 
 // The space that the contents need.

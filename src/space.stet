@@ -146,6 +146,29 @@ pub spec fn Pose.agrees_with(self, other: Pose, spot: Spot) -> Bool {
   @landing(spot) == other.landing(spot)
 }
 
+pub spec fn Pose.is_upright(self) -> Bool { @across is :right and @up is :top and @behind is :back }
+
+// Whether the next panel is a quarter turn from this one, over this edge. Folded inward, it leads
+// off to where this one's unprinted side faces, and its own unprinted side faces back over this
+// one.
+pub spec fn Pose.turns_into(self, next: Pose, edge: Edge, fold: Fold) -> Bool {
+  sign = if fold is :inward { 1 } else { -1 }
+  every axis: Axis {
+    next.heading(edge, axis) == sign * travel(@behind, axis, 1)
+      and travel(next.behind, axis, 1) == -sign * @heading(edge, axis)
+  }
+}
+
+// How far you go along the axis, if you take a step over the folded panel toward this edge.
+spec fn Pose.heading(self, edge: Edge, axis: Axis) -> Int {
+  match edge {
+    :left => travel(@across, axis, -1)
+    :right => travel(@across, axis, 1)
+    :bottom => travel(@up, axis, -1)
+    :top => travel(@up, axis, 1)
+  }
+}
+
 // Where the panel's middle is on the axis that's perpendicular to it.
 pub spec fn Pose.level(self) -> Int { @origin.on(@behind.axis) }
 
@@ -192,6 +215,8 @@ pub fn Pose.normal(self) -> Axis { @behind.axis }
 // The pose of a panel that's folded at a right angle on this one's edge. `pivot` is any spot on the
 // crease.
 pub fn Pose.folded(self, edge: Edge, fold: Fold, pivot: Spot) -> Pose {
+  claim @turns_into(result, edge, fold)
+
   // A quarter turn takes the sheet's x or y to where `behind` was, or else to its opposite.
   turns_behind = (edge is :right | :top) == (fold is :inward)
   turned = if turns_behind { @behind } else { opposite(@behind) }
