@@ -8,7 +8,13 @@ import ./space { Block, Point, Pose }
 pub data Hinge { parent: Name, from: Spot, to: Spot }
 
 // `generation` counts the creases between it and the front panel.
-pub data Placed { flat: Rect, pose: Pose, hinge: Hinge?, generation: Int }
+pub type Placed {
+  pub readonly flat: Rect,
+  pub readonly pose: Pose,
+  pub readonly hinge: Hinge?,
+  pub readonly generation: Int,
+}
+  claim not @flat.is_empty()
 
 // The middle of the folded board, which has no thickness.
 pub fn Placed.folded(self) -> Block { @pose.land_rect(@flat) }
@@ -111,12 +117,49 @@ pub spec fn is_whole_border(hinge: Hinge, a: Rect, b: Rect) -> Bool {
   }
 }
 
+// The panel has a size, and its crease puts some of its length along the parent's edge.
+pub spec fn reaches(design: Design, panel: Panel, parent_name: Name, parent: Placed) -> Bool {
+  opaque
+  crease = panel.crease else return false
+  (length, room) = match crease.edge {
+    :left | :right => (design.measure(panel.height), parent.flat.y)
+    :bottom | :top => (design.measure(panel.width), parent.flat.x)
+  }
+
+  crease.parent == parent_name
+    and design.has_size(panel)
+    and -length.units < design.measure(crease.offset).units < room.to.units - room.from.units
+}
+
+// Every panel that reaches this one is in the layout.
+pub spec fn has_children_of(
+  design: Design,
+  layout: Layout,
+  parent_name: Name,
+  parent: Placed,
+) -> Bool {
+  every name, panel in design.panels {
+    if reaches(design, panel, parent_name, parent) { layout.has(name) }
+  }
+}
+
+// If any panel could be the front, one is.
+pub spec fn has_a_front(design: Design, layout: Layout) -> Bool {
+  every _, panel in design.panels {
+    if panel.crease is none and design.has_size(panel) {
+      any name: Name { is_root(layout, name) }
+    }
+  }
+}
+
 // Places the front panel, and every panel that's joined to it by creases. The rest are left out,
 // as is any that has no size.
 pub fn lay_out(design: Design) -> Layout {
   claim is_one_piece(result)
   claim every name, placed in result { is_drawn_as_designed(design, name, placed) }
   claim every name: Name { lies_as_designed(design, result, name) }
+  claim has_a_front(design, result)
+  claim every name, placed in result { has_children_of(design, result, name, placed) }
 
   var layout = Layout(), parents = Deque<Name>()
   for name, panel in design.panels {
@@ -131,12 +174,26 @@ pub fn lay_out(design: Design) -> Layout {
     invariant is_one_piece(layout)
     invariant every name, placed in layout { is_drawn_as_designed(design, name, placed) }
     invariant every name: Name { lies_as_designed(design, layout, name) }
+    invariant has_a_front(design, layout)
+    invariant every name, placed in layout {
+      parents.items().has(name) or has_children_of(design, layout, name, placed)
+    }
 
     parent = layout[parent_name]
     for name, panel in design.panels {
       invariant is_one_piece(layout) and identical(layout.get(parent_name), some(parent))
       invariant every other, placed in layout { is_drawn_as_designed(design, other, placed) }
       invariant every other: Name { lies_as_designed(design, layout, other) }
+      invariant has_a_front(design, layout)
+      invariant every other, placed in layout {
+        other == parent_name
+          or parents.items().has(other)
+          or has_children_of(design, layout, other, placed)
+      }
+
+      invariant every other, child in design.panels {
+        _rest.has(other) or layout.has(other) or not reaches(design, child, parent_name, parent)
+      }
 
       if layout.has(name) { continue }
       layout[name] = place_child(design, panel, parent_name, parent) else continue
@@ -150,6 +207,7 @@ pub fn lay_out(design: Design) -> Layout {
 // The front panel has its bottom left corner at the sheet's (0, 0). Folded, it rests against the
 // middle of the front of the contents, whose own corner is at (0, 0, 0).
 fn place_front(design: Design, panel: Panel) -> Placed {
+  proved require design.has_size(panel)
   claim is_in_front(design, result)
 
   (width, height) = (design.measure(panel.width), design.measure(panel.height))
@@ -166,6 +224,7 @@ fn place_front(design: Design, panel: Panel) -> Placed {
 
 // Returns none unless the panel is creased to this parent, and some of it lies along that edge.
 fn place_child(design: Design, panel: Panel, parent_name: Name, parent: Placed) -> Placed? {
+  claim (result is not none) == reaches(design, panel, parent_name, parent)
   claim if result is some(child) {
     child.generation == parent.generation + 1
       and child.hinge is some(hinge)
