@@ -1,10 +1,22 @@
 // What an accepted design is proved to be like. These say what may and may not be true of each
 // point, and share none of the arithmetic on rectangles by which inspection.stet decides.
 import ./design { Design, Name }
-import ./layout { Cutout, Layout, Placed }
+import ./layout { is_one_piece, Cutouts, Layout, Placed }
 import ./plane { Spot }
 import ./sizes { millionths }
 import ./space { Axis, Point, Side }
+
+pub spec fn makes_a_carton(design: Design, layout: Layout, cutouts: Cutouts) -> Bool {
+  places_every_panel(design, layout)
+    and is_one_piece(layout)
+    and is_apart_when_flat(layout)
+    and is_apart_when_folded(design, layout)
+    and leaves_room_for_contents(design, layout)
+    and (every side: Side { is_closed_on(design, layout, side) })
+    and is_glued(design, layout, cutouts)
+    and has_board_around_holes(design, layout, cutouts)
+    and has_board_between_holes(cutouts)
+}
 
 pub spec fn places_every_panel(design: Design, layout: Layout) -> Bool {
   every name, _ in design.panels { layout.has(name) }
@@ -36,7 +48,7 @@ pub spec fn both_claim(design: Design, a: Placed, b: Placed, point: Point) -> Bo
   if a.pose.normal() == b.pose.normal() {
     is_in_board(design, a, point) and is_in_board(design, b, point)
   } else {
-    a.pose.is_within(a.flat, point) and b.pose.is_within(b.flat, point)
+    a.pose.passes(a.flat, point, b.pose.normal()) and b.pose.passes(b.flat, point, a.pose.normal())
   }
 }
 
@@ -71,7 +83,7 @@ pub spec fn is_wall(design: Design, panel: Placed, side: Side) -> Bool {
   panel.pose.normal() == side.axis and board <= 2 * beyond <= 7 * board
 }
 
-pub spec fn is_glued(design: Design, layout: Layout, cutouts: Map<Name, Cutout>) -> Bool {
+pub spec fn is_glued(design: Design, layout: Layout, cutouts: Cutouts) -> Bool {
   every name, panel in design.panels {
     if panel.glued_to is some(target) {
       any point: Point { meet_at(design, layout, cutouts, name, target, point) }
@@ -83,7 +95,7 @@ pub spec fn is_glued(design: Design, layout: Layout, cutouts: Map<Name, Cutout>)
 pub spec fn meet_at(
   design: Design,
   layout: Layout,
-  cutouts: Map<Name, Cutout>,
+  cutouts: Cutouts,
   first: Name,
   second: Name,
   point: Point,
@@ -101,23 +113,26 @@ pub spec fn meet_at(
 }
 
 // Every hole is cut, and is clear of its panel's borders.
-pub spec fn has_board_around_holes(
-  design: Design,
+pub spec fn has_board_around_holes(design: Design, layout: Layout, cutouts: Cutouts) -> Bool {
+  every name, hole in design.holes { has_board_around(layout, cutouts, name, hole.anchor.panel) }
+}
+
+pub spec fn has_board_around(
   layout: Layout,
-  cutouts: Map<Name, Cutout>,
+  cutouts: Cutouts,
+  hole: Name,
+  panel_name: Name,
 ) -> Bool {
-  every name, hole in design.holes {
-    layout.get(hole.anchor.panel) is some(panel)
-      and cutouts.get(name) is some(cutout)
-      and panel.flat.x.from < cutout.flat.x.from
-      and cutout.flat.x.to < panel.flat.x.to
-      and panel.flat.y.from < cutout.flat.y.from
-      and cutout.flat.y.to < panel.flat.y.to
-  }
+  layout.get(panel_name) is some(panel)
+    and cutouts.get(hole) is some(cutout)
+    and panel.flat.x.from < cutout.flat.x.from
+    and cutout.flat.x.to < panel.flat.x.to
+    and panel.flat.y.from < cutout.flat.y.from
+    and cutout.flat.y.to < panel.flat.y.to
 }
 
 // No two holes have even a spot of their borders in common, so they can't cut out an island.
-pub spec fn has_board_between_holes(cutouts: Map<Name, Cutout>) -> Bool {
+pub spec fn has_board_between_holes(cutouts: Cutouts) -> Bool {
   every first, a in cutouts {
     every second, b in cutouts {
       every spot: Spot {
@@ -139,7 +154,7 @@ pub spec fn is_in_contents(design: Design, point: Point) -> Bool {
     and 0 <= point.z.units < extent(design, :z)
 }
 
-spec fn extent(design: Design, axis: Axis) -> Int {
+pub spec fn extent(design: Design, axis: Axis) -> Int {
   match axis {
     :x => millionths(design.inside.length)
     :y => millionths(design.inside.width)

@@ -1,11 +1,15 @@
 // Decides whether a design makes a carton, and says what's wrong if it doesn't.
 import ./design { Design, Name }
-import ./guarantees {
-  has_board_around_holes, has_board_between_holes, is_apart_when_flat, is_apart_when_folded,
-  is_closed_on, is_glued, is_in_board, is_in_contents, is_wall, leaves_room_for_contents, meet_at,
-  places_every_panel,
+import ./faults {
+  names_every_fault, is_blocking, is_missed_glue, is_real, is_stray_hole, is_too_large, is_touching,
+  is_unplaced, is_bare, is_flat_overlap, is_folded_overlap, is_laid_out, is_open_side, names_side,
 }
-import ./layout { cut_holes, is_one_piece, lay_out, Cutout, Layout, Placed }
+import ./guarantees {
+  makes_a_carton, both_claim, has_board_around_holes, has_board_between_holes, is_apart_when_flat,
+  is_apart_when_folded, is_closed_on, is_glued, is_in_board, is_in_contents, is_wall,
+  leaves_room_for_contents, meet_at, places_every_panel,
+}
+import ./layout { cut_holes, is_drawn_as_designed, is_one_piece, lay_out, Cutouts, Layout, Placed }
 import ./plane { Rect, Span }
 import ./problem { GlueJoint, HoleInPanel, OnePanel, OpenSide, Problem, TwoHoles, TwoPanels }
 import ./sizes { half, Mm }
@@ -37,6 +41,28 @@ pub fn problems_of(design: Design) -> List<Problem> {
 
   claim if result.is_empty() { has_board_between_holes(cut_holes(design, lay_out(design))) }
 
+  // No design is held without cause, and nothing is named falsely.
+  claim if not is_too_large(design)
+      and makes_a_carton(design, lay_out(design), cut_holes(design, lay_out(design))) {
+    result.is_empty()
+  }
+
+  claim every problem in result {
+    is_real(design, lay_out(design), cut_holes(design, lay_out(design)), problem)
+  }
+
+  // Nothing is left out, except for what waits until an earlier stage is right.
+  claim if is_too_large(design) { result == [:too_many_parts] }
+  claim if not is_too_large(design) {
+    every problem: Problem {
+      if is_unplaced(design, lay_out(design), problem) { result.has(problem) }
+    }
+  }
+
+  claim if is_laid_out(design, lay_out(design)) {
+    names_every_fault(design, lay_out(design), cut_holes(design, lay_out(design)), result)
+  }
+
   if design.panels.size > max_parts or design.holes.size > max_parts { return [:too_many_parts] }
 
   layout = lay_out(design)
@@ -45,7 +71,41 @@ pub fn problems_of(design: Design) -> List<Problem> {
   unplaced = unplaced_panels(design, layout)
   if not unplaced.is_empty() { return unplaced }
 
-  cutouts = cut_holes(design, layout)
+  faults_of(design, layout, cut_holes(design, layout))
+}
+
+fn unplaced_panels(design: Design, layout: Layout) -> List<Problem> {
+  proved require every name, placed in layout { is_drawn_as_designed(design, name, placed) }
+  claim result.is_empty() == places_every_panel(design, layout)
+  claim every problem: Problem { result.has(problem) == is_unplaced(design, layout, problem) }
+
+  var problems = List<Problem>()
+  for name, panel in design.panels {
+    invariant every problem: Problem {
+      problems.has(problem)
+        == (is_unplaced(design, layout, problem)
+          and problem is :no_size(named) | :detached(named)
+          and not _rest.has(named.panel))
+    }
+
+    if not design.has_size(panel) {
+      problems.push(:no_size(OnePanel { panel: name }))
+    } else if not layout.has(name) {
+      problems.push(:detached(OnePanel { panel: name }))
+    }
+  }
+
+  problems
+}
+
+fn faults_of(design: Design, layout: Layout, cutouts: Cutouts) -> List<Problem> {
+  claim every problem in result { is_real(design, layout, cutouts, problem) }
+  claim names_every_fault(design, layout, cutouts, result)
+  claim if makes_a_carton(design, layout, cutouts) { result.is_empty() }
+  claim if result.is_empty() and places_every_panel(design, layout) and is_one_piece(layout) {
+    makes_a_carton(design, layout, cutouts)
+  }
+
   touching = touching_holes(cutouts)
 
   // Looking for board between holes that cross each other can take seconds, so glue waits until
@@ -60,38 +120,37 @@ pub fn problems_of(design: Design) -> List<Problem> {
     + touching
 }
 
-fn unplaced_panels(design: Design, layout: Layout) -> List<Problem> {
-  claim if result.is_empty() { places_every_panel(design, layout) }
-
-  var problems = List<Problem>()
-  for name, panel in design.panels {
-    if not design.has_size(panel) {
-      problems.push(:no_size(OnePanel { panel: name }))
-    } else if not layout.has(name) {
-      problems.push(:detached(OnePanel { panel: name }))
-    }
-  }
-
-  problems
-}
-
 fn flat_overlaps(layout: Layout) -> List<Problem> {
-  claim if result.is_empty() { is_apart_when_flat(layout) }
+  claim result.is_empty() == is_apart_when_flat(layout)
+  claim every problem: Problem { result.has(problem) == is_flat_overlap(layout, problem) }
 
   clashes = clashing_pairs(layout, (a, b) => a.flat.overlaps(b.flat))
   clashes.map(panels => Problem.overlap_flat(TwoPanels { panels }))
 }
 
 fn folded_overlaps(design: Design, layout: Layout) -> List<Problem> {
-  claim if result.is_empty() { is_apart_when_folded(design, layout) }
+  claim result.is_empty() == is_apart_when_folded(design, layout)
+  claim every problem: Problem {
+    result.has(problem) == is_folded_overlap(design, layout, problem)
+  }
 
   var bodies = Map<Name, Body>()
   for name, panel in layout {
+    invariant every done, _ in bodies { layout.has(done) }
     invariant every done, placed in layout {
       _rest.has(done) or (bodies.get(done) is some(body) and is_body_of(design, body, placed))
     }
 
     bodies[name] = Body.of(design, panel)
+  }
+
+  prove every first, a in layout {
+    every second, b in layout {
+      bodies[first].collides_with(bodies[second])
+        == any point: Point { both_claim(design, a, b, point) }
+    }
+  } by {
+    collisions_are_exact(design, a, b, bodies[first], bodies[second])
   }
 
   clashes = clashing_pairs(bodies, (a, b) => a.collides_with(b))
@@ -108,10 +167,30 @@ fn Body.of(design: Design, panel: Placed) -> Body {
 }
 
 spec fn is_body_of(design: Design, body: Body, panel: Placed) -> Bool {
-  body.normal == panel.pose.normal() and every point: Point {
-    (not is_in_board(design, panel, point) or body.solid.covers(point))
-      and (not panel.pose.is_within(panel.flat, point)
-        or body.middle.has_within(body.normal, point))
+  opaque
+  body.normal == panel.pose.normal() and body.is_whole() and every point: Point {
+    is_in_board(design, panel, point) == body.solid.covers(point) and every axis: Axis {
+      panel.pose.passes(panel.flat, point, axis) == body.middle.passes(body.normal, point, axis)
+    }
+  }
+}
+
+spec fn Body.is_whole(self) -> Bool {
+  @solid.covers(@solid.lowest_corner())
+    and @middle.along(@normal).from == @middle.along(@normal).to
+    and not @middle.seen_along(@normal).is_empty()
+}
+
+proof fn collisions_are_exact(design: Design, a: Placed, b: Placed, first: Body, second: Body) {
+  require is_body_of(design, first, a), is_body_of(design, second, b)
+  claim first.collides_with(second) == any point: Point { both_claim(design, a, b, point) }
+
+  if first.collides_with(second) {
+    if first.normal == second.normal {
+      prove both_claim(design, a, b, first.solid.meeting(second.solid))
+    } else {
+      prove both_claim(design, a, b, first.middle.meeting(second.middle))
+    }
   }
 }
 
@@ -126,27 +205,50 @@ fn Body.collides_with(self, other: Body) -> Bool {
 }
 
 fn blocking_panels(design: Design, layout: Layout) -> List<Problem> {
-  claim if result.is_empty() { leaves_room_for_contents(design, layout) }
+  claim result.is_empty() == leaves_room_for_contents(design, layout)
+  claim every problem: Problem { result.has(problem) == is_blocking(design, layout, problem) }
 
   var problems = List<Problem>()
   for name, panel in layout {
-    if panel.solid(design.board()).overlaps(design.contents()) {
-      problems.push(:blocks_contents(OnePanel { panel: name }))
+    invariant every problem: Problem {
+      problems.has(problem)
+        == (is_blocking(design, layout, problem)
+          and problem is :blocks_contents(named)
+          and not _rest.has(named.panel))
     }
+
+    if blocks_contents(design, panel) { problems.push(:blocks_contents(OnePanel { panel: name })) }
   }
 
   problems
 }
 
-fn uncovered_sides(design: Design, layout: Layout) -> List<Problem> {
-  claim if result.is_empty() {
-    every side: Side { is_closed_on(design, layout, side) }
+fn blocks_contents(design: Design, panel: Placed) -> Bool {
+  claim result == any point: Point {
+    is_in_contents(design, point) and is_in_board(design, panel, point)
   }
+
+  (solid, contents) = (panel.solid(design.board()), design.contents())
+  prove every point: Point { solid.covers(point) == is_in_board(design, panel, point) }
+  prove if solid.overlaps(contents) {
+    is_in_contents(design, solid.meeting(contents)) and solid.covers(solid.meeting(contents))
+  }
+
+  solid.overlaps(contents)
+}
+
+fn uncovered_sides(design: Design, layout: Layout) -> List<Problem> {
+  claim every side: Side {
+    is_closed_on(design, layout, side) or names_side(result, side)
+  }
+
+  claim every problem in result { is_open_side(design, layout, problem) }
 
   var problems = List<Problem>()
   for done, side in Side.all {
-    invariant if problems.is_empty() {
-      every i in 0..done { is_closed_on(design, layout, Side.all[i]) }
+    invariant every problem in problems { is_open_side(design, layout, problem) }
+    invariant every i in 0..done {
+      is_closed_on(design, layout, Side.all[i]) or names_side(problems, Side.all[i])
     }
 
     gap = gap_on(design, layout, side) else continue
@@ -158,10 +260,14 @@ fn uncovered_sides(design: Design, layout: Layout) -> List<Problem> {
 }
 
 fn gap_on(design: Design, layout: Layout, side: Side) -> Rect? {
-  claim if result is none { is_closed_on(design, layout, side) }
+  claim (result is none) == is_closed_on(design, layout, side)
+  claim if result is some(gap) { is_bare(design, layout, side, gap) }
 
   outline = design.contents().seen_along(side.axis)
-  outline.gap(covers_of(design, layout, side))
+  gap = try outline.gap(covers_of(design, layout, side))
+  spec corner = Block.extruded(side.axis, Span { from: 0, to: 0 }, gap).lowest_corner()
+  prove gap.covers(corner.seen_along(side.axis)) and is_in_contents(design, corner)
+  gap
 }
 
 // The outlines of the panels that lie over a side of the contents.
@@ -171,6 +277,16 @@ fn covers_of(design: Design, layout: Layout, side: Side) -> List<Rect> {
       if cover.covers(point.seen_along(side.axis)) {
         any _, panel in layout {
           is_wall(design, panel, side) and panel.pose.is_over(panel.flat, point)
+        }
+      }
+    }
+  }
+
+  claim every _, panel in layout {
+    if is_wall(design, panel, side) {
+      any cover in result {
+        every point: Point {
+          cover.covers(point.seen_along(side.axis)) == panel.pose.is_over(panel.flat, point)
         }
       }
     }
@@ -201,11 +317,21 @@ fn level_of(design: Design, side: Side) -> Mm {
   if side.is_far { span.to } else { span.from }
 }
 
-fn missed_glue(design: Design, layout: Layout, cutouts: Map<Name, Cutout>) -> List<Problem> {
-  claim if result.is_empty() { is_glued(design, layout, cutouts) }
+fn missed_glue(design: Design, layout: Layout, cutouts: Cutouts) -> List<Problem> {
+  claim result.is_empty() == is_glued(design, layout, cutouts)
+  claim every problem: Problem {
+    result.has(problem) == is_missed_glue(design, layout, cutouts, problem)
+  }
 
   var problems = List<Problem>()
   for name, panel in design.panels {
+    invariant every problem: Problem {
+      problems.has(problem)
+        == (is_missed_glue(design, layout, cutouts, problem)
+          and problem is :glue_misses(named)
+          and not _rest.has(named.flap))
+    }
+
     target = panel.glued_to else continue
     joint = GlueJoint { flap: name, panel: target }
     if glue_point(design, layout, cutouts, joint) is none { problems.push(:glue_misses(joint)) }
@@ -216,14 +342,15 @@ fn missed_glue(design: Design, layout: Layout, cutouts: Map<Name, Cutout>) -> Li
 
 // Returns a point of the flap where its face lies right against its panel's, and neither has a
 // hole.
-fn glue_point(
-  design: Design,
-  layout: Layout,
-  cutouts: Map<Name, Cutout>,
-  joint: GlueJoint,
-) -> Point? {
+fn glue_point(design: Design, layout: Layout, cutouts: Cutouts, joint: GlueJoint) -> Point? {
   claim if result is some(point) {
     meet_at(design, layout, cutouts, joint.flap, joint.panel, point)
+  }
+
+  claim if result is none {
+    every point: Point {
+      not meet_at(design, layout, cutouts, joint.flap, joint.panel, point)
+    }
   }
 
   flap = try layout.get(joint.flap)
@@ -237,11 +364,21 @@ fn glue_point(
 }
 
 // The outlines of a folded panel's holes.
-fn holes_in(cutouts: Map<Name, Cutout>, name: Name, panel: Placed) -> List<Rect> {
+fn holes_in(cutouts: Cutouts, name: Name, panel: Placed) -> List<Rect> {
   claim every point: Point {
     every _, cutout in cutouts {
       if cutout.panel == name and panel.pose.is_over(cutout.flat, point) {
         any hole in result { hole.covers(point.seen_along(panel.pose.normal())) }
+      }
+    }
+  }
+
+  claim every point: Point {
+    every hole in result {
+      if hole.covers(point.seen_along(panel.pose.normal())) {
+        any _, cutout in cutouts {
+          cutout.panel == name and panel.pose.is_over(cutout.flat, point)
+        }
       }
     }
   }
@@ -255,11 +392,21 @@ fn holes_in(cutouts: Map<Name, Cutout>, name: Name, panel: Placed) -> List<Rect>
 }
 
 // A hole has to have board all around it, or holes could cut the pattern in two.
-fn stray_holes(design: Design, layout: Layout, cutouts: Map<Name, Cutout>) -> List<Problem> {
-  claim if result.is_empty() { has_board_around_holes(design, layout, cutouts) }
+fn stray_holes(design: Design, layout: Layout, cutouts: Cutouts) -> List<Problem> {
+  claim result.is_empty() == has_board_around_holes(design, layout, cutouts)
+  claim every problem: Problem {
+    result.has(problem) == is_stray_hole(design, layout, cutouts, problem)
+  }
 
   var problems = List<Problem>()
   for name, hole in design.holes {
+    invariant every problem: Problem {
+      problems.has(problem)
+        == (is_stray_hole(design, layout, cutouts, problem)
+          and problem is :hole_outside(named)
+          and not _rest.has(named.hole))
+    }
+
     fits = layout.get(hole.anchor.panel) is some(panel)
       and cutouts.get(name) is some(cutout)
       and panel.flat.surrounds(cutout.flat)
@@ -271,8 +418,9 @@ fn stray_holes(design: Design, layout: Layout, cutouts: Map<Name, Cutout>) -> Li
   problems
 }
 
-fn touching_holes(cutouts: Map<Name, Cutout>) -> List<Problem> {
-  claim if result.is_empty() { has_board_between_holes(cutouts) }
+fn touching_holes(cutouts: Cutouts) -> List<Problem> {
+  claim result.is_empty() == has_board_between_holes(cutouts)
+  claim every problem: Problem { result.has(problem) == is_touching(cutouts, problem) }
 
   clashes = clashing_pairs(cutouts, (a, b) => a.flat.touches(b.flat))
   clashes.map(holes => Problem.holes_touch(TwoHoles { holes }))
@@ -280,12 +428,17 @@ fn touching_holes(cutouts: Map<Name, Cutout>) -> List<Problem> {
 
 // Lists each pair once, with its names in alphabetical order.
 fn clashing_pairs<T>(parts: Map<Name, T>, clash: pure fn(T, T) -> Bool) -> List<(Name, Name)> {
-  claim if result.is_empty() {
-    every first, a in parts {
-      every second, b in parts {
-        if first < second { not clash(a, b) }
-      }
+  claim every first, a in parts {
+    every second, b in parts {
+      if first < second and clash(a, b) { result.has((first, second)) }
     }
+  }
+
+  claim every pair in result {
+    pair.0 < pair.1
+      and parts.get(pair.0) is some(a)
+      and parts.get(pair.1) is some(b)
+      and clash(a, b)
   }
 
   var pairs = List<(Name, Name)>()

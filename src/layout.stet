@@ -252,7 +252,10 @@ fn place_child(design: Design, panel: Panel, parent_name: Name, parent: Placed) 
 }
 
 // A hole as it's drawn on the flat sheet.
-pub data Cutout { panel: Name, flat: Rect }
+pub type Cutout { pub readonly panel: Name, pub readonly flat: Rect }
+  claim not @flat.is_empty()
+
+pub type Cutouts = Map<Name, Cutout>
 
 // The hole has its own size, is exactly its distance from its edge of the panel, and starts at its
 // offset along that edge.
@@ -274,7 +277,7 @@ pub spec fn is_anchored(design: Design, hole: Hole, cut: Rect, panel: Rect) -> B
 pub spec fn is_cut(
   design: Design,
   layout: Layout,
-  cutouts: Map<Name, Cutout>,
+  cutouts: Cutouts,
   name: Name,
   hole: Hole,
 ) -> Bool {
@@ -285,13 +288,13 @@ pub spec fn is_cut(
 }
 
 // Places each hole whose panel is in the layout, whether or not it fits there.
-pub fn cut_holes(design: Design, layout: Layout) -> Map<Name, Cutout> {
+pub fn cut_holes(design: Design, layout: Layout) -> Cutouts {
   claim every name, hole in design.holes { is_cut(design, layout, result, name, hole) }
   claim every name, _ in result {
     design.holes.get(name) is some(hole) and layout.has(hole.anchor.panel)
   }
 
-  var cutouts = Map<Name, Cutout>()
+  var cutouts = Cutouts()
   for name, hole in design.holes {
     invariant every other, wanted in design.holes {
       _rest.has(other) or is_cut(design, layout, cutouts, other, wanted)

@@ -59,9 +59,33 @@ pub spec fn Rect.offset_of(self, edge: Edge, other: Rect) -> Int {
 }
 
 pub fn Rect.is_empty(self) -> Bool { @x.is_empty() or @y.is_empty() }
-pub fn Rect.overlaps(self, other: Rect) -> Bool { @x.overlaps(other.x) and @y.overlaps(other.y) }
 
-pub fn Rect.touches(self, other: Rect) -> Bool { @x.touches(other.x) and @y.touches(other.y) }
+pub fn Rect.overlaps(self, other: Rect) -> Bool {
+  claim if not @is_empty() and not other.is_empty() {
+    result == any spot: Spot { @covers(spot) and other.covers(spot) }
+  }
+
+  spec corner = Spot { x: max(@x.from, other.x.from), y: max(@y.from, other.y.from) }
+  prove if not @common(other).is_empty() { @covers(corner) and other.covers(corner) }
+  @x.overlaps(other.x) and @y.overlaps(other.y)
+}
+
+pub fn Rect.touches(self, other: Rect) -> Bool {
+  claim if not @is_empty() and not other.is_empty() {
+    result == any spot: Spot { @has(spot) and other.has(spot) }
+  }
+
+  spec corner = Spot { x: max(@x.from, other.x.from), y: max(@y.from, other.y.from) }
+  prove if not @is_empty()
+      and not other.is_empty()
+      and @x.touches(other.x)
+      and @y.touches(other.y) {
+    @has(corner) and other.has(corner)
+  }
+
+  @x.touches(other.x) and @y.touches(other.y)
+}
+
 pub fn Rect.surrounds(self, other: Rect) -> Bool { @x.surrounds(other.x) and @y.surrounds(other.y) }
 
 pub fn Rect.common(self, other: Rect) -> Rect {

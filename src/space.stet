@@ -73,12 +73,11 @@ pub spec fn Block.covers(self, point: Point) -> Bool {
   @x.from <= point.x < @x.to and @y.from <= point.y < @y.to and @z.from <= point.z < @z.to
 }
 
-// Whether the block has no thickness along the axis, and the point is inside its borders.
-pub spec fn Block.has_within(self, axis: Axis, point: Point) -> Bool {
-  (depth, outline, spot) = (@along(axis), @seen_along(axis), point.seen_along(axis))
-  depth.from.units == point.on(axis) == depth.to.units
-    and outline.x.from < spot.x < outline.x.to
-    and outline.y.from < spot.y < outline.y.to
+// Whether the block has no thickness along `normal`, and goes through the point along `axis`.
+pub spec fn Block.passes(self, normal: Axis, point: Point, axis: Axis) -> Bool {
+  @along(normal).from.units == point.on(normal) == @along(normal).to.units
+    and @seen_along(normal).covers(point.seen_along(normal))
+    and @along(axis).from.units < point.on(axis)
 }
 
 pub fn Block.lowest_corner(self) -> Point { Point { x: @x.from, y: @y.from, z: @z.from } }
@@ -86,6 +85,15 @@ pub fn Block.lowest_corner(self) -> Point { Point { x: @x.from, y: @y.from, z: @
 // Blocks that only touch don't overlap. Two that have no thickness overlap if they cross.
 pub fn Block.overlaps(self, other: Block) -> Bool {
   @x.overlaps(other.x) and @y.overlaps(other.y) and @z.overlaps(other.z)
+}
+
+// The lowest point that's in both, if they overlap.
+pub spec fn Block.meeting(self, other: Block) -> Point {
+  Point {
+    x: max(@x.from, other.x.from),
+    y: max(@y.from, other.y.from),
+    z: max(@z.from, other.z.from),
+  }
 }
 
 // Its outline to someone who looks along this axis.
@@ -184,11 +192,14 @@ spec fn spans(span: Span, toward: Side, at: Int) -> Bool {
   if toward.is_far { low <= at < high } else { low < at <= high }
 }
 
-// Whether the point is in the middle of the board, and inside the part's borders.
-pub spec fn Pose.is_within(self, part: Rect, point: Point) -> Bool {
+// Whether the point is in the middle of the board, with some of the part on either side of it along
+// the axis.
+pub spec fn Pose.passes(self, part: Rect, point: Point, axis: Axis) -> Bool {
+  (span, toward) = if @across.axis == axis { (part.x, @across) } else { (part.y, @up) }
   point.on(@behind.axis) == @level()
-    and part.x.from.units < @unfolded(@across, point) < part.x.to.units
-    and part.y.from.units < @unfolded(@up, point) < part.y.to.units
+    and @is_over(part, point)
+    and toward.axis == axis
+    and span.from.units < @unfolded(toward, point) < span.to.units
 }
 
 // How far the point is from the sheet's origin, in this direction.

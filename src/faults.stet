@@ -1,0 +1,161 @@
+// What each problem says about a design. As in guarantees.stet, these are about single points, and
+// share none of the arithmetic on rectangles by which inspection.stet decides.
+import ./design { Design }
+import ./guarantees {
+  both_claim, extent, has_board_around, has_board_between_holes, is_closed_on, is_in_board,
+  is_in_contents, is_wall, meet_at, places_every_panel,
+}
+import ./layout { Cutouts, Layout }
+import ./plane { Rect, Spot }
+import ./problem { Problem }
+import ./space { Point, Side }
+
+// Whether what the problem says is true. A design alone has no conflict.
+pub spec fn is_real(design: Design, layout: Layout, cutouts: Cutouts, problem: Problem) -> Bool {
+  (problem is :too_many_parts and is_too_large(design))
+    or is_unplaced(design, layout, problem)
+    or is_open_side(design, layout, problem)
+    or is_missed_glue(design, layout, cutouts, problem)
+    or is_clash(design, layout, cutouts, problem)
+}
+
+// Glue is left out while holes touch each other.
+pub spec fn names_every_fault(
+  design: Design,
+  layout: Layout,
+  cutouts: Cutouts,
+  problems: [Problem],
+) -> Bool {
+  (every side: Side {
+    is_closed_on(design, layout, side) or names_side(problems, side)
+  })
+    and every problem: Problem {
+      if is_clash(design, layout, cutouts, problem)
+          or (is_missed_glue(design, layout, cutouts, problem)
+            and has_board_between_holes(cutouts)) {
+        problems.has(problem)
+      }
+    }
+}
+
+// The problem is true, and is about parts that are in the way of something.
+spec fn is_clash(design: Design, layout: Layout, cutouts: Cutouts, problem: Problem) -> Bool {
+  is_flat_overlap(layout, problem)
+    or is_folded_overlap(design, layout, problem)
+    or is_blocking(design, layout, problem)
+    or is_stray_hole(design, layout, cutouts, problem)
+    or is_touching(cutouts, problem)
+}
+
+pub spec fn is_too_large(design: Design) -> Bool {
+  design.panels.size > 200 or design.holes.size > 200
+}
+
+// The other problems are only looked for once this is true.
+pub spec fn is_laid_out(design: Design, layout: Layout) -> Bool {
+  not is_too_large(design) and places_every_panel(design, layout)
+}
+
+// `lay_out` claims that it leaves a panel out only if no creases join it to the front.
+pub spec fn is_unplaced(design: Design, layout: Layout, problem: Problem) -> Bool {
+  opaque
+  match problem {
+    :no_size(named) => design.panels.get(named.panel) is some(panel) and not design.has_size(panel)
+    :detached(named) => design.panels.get(named.panel) is some(panel)
+      and design.has_size(panel)
+      and not layout.has(named.panel)
+    else => false
+  }
+}
+
+// A pair is named once, in alphabetical order.
+pub spec fn is_flat_overlap(layout: Layout, problem: Problem) -> Bool {
+  opaque
+  :overlap_flat(named) = problem else return false
+  (first, second) = named.panels
+  first < second
+    and layout.get(first) is some(a)
+    and layout.get(second) is some(b)
+    and any spot: Spot { a.flat.covers(spot) and b.flat.covers(spot) }
+}
+
+pub spec fn is_folded_overlap(design: Design, layout: Layout, problem: Problem) -> Bool {
+  opaque
+  :overlap_folded(named) = problem else return false
+  (first, second) = named.panels
+  first < second
+    and layout.get(first) is some(a)
+    and layout.get(second) is some(b)
+    and any point: Point { both_claim(design, a, b, point) }
+}
+
+pub spec fn is_blocking(design: Design, layout: Layout, problem: Problem) -> Bool {
+  opaque
+  :blocks_contents(named) = problem else return false
+  layout.get(named.panel) is some(panel) and any point: Point {
+    is_in_contents(design, point) and is_in_board(design, panel, point)
+  }
+}
+
+// The gap is some of that side of the contents, and no wall is over any of it.
+pub spec fn is_open_side(design: Design, layout: Layout, problem: Problem) -> Bool {
+  opaque
+  :uncovered(open) = problem else return false
+  (side, axis) = (open.side, open.side.axis)
+  face = if side.is_far { extent(design, axis) } else { 0 }
+  open.gap.along(axis).from.units == face == open.gap.along(axis).to.units
+    and is_bare(design, layout, side, open.gap.seen_along(axis))
+    and not is_closed_on(design, layout, side)
+}
+
+pub spec fn is_bare(design: Design, layout: Layout, side: Side, gap: Rect) -> Bool {
+  gap.x.from < gap.x.to and gap.y.from < gap.y.to and every point: Point {
+    if gap.covers(point.seen_along(side.axis)) {
+      (point.on(side.axis) != 0 or is_in_contents(design, point)) and every _, panel in layout {
+        not (is_wall(design, panel, side) and panel.pose.is_over(panel.flat, point))
+      }
+    }
+  }
+}
+
+pub spec fn names_side(problems: [Problem], side: Side) -> Bool {
+  any problem in problems { problem is :uncovered(open) and open.side == side }
+}
+
+pub spec fn is_missed_glue(
+  design: Design,
+  layout: Layout,
+  cutouts: Cutouts,
+  problem: Problem,
+) -> Bool {
+  opaque
+  :glue_misses(joint) = problem else return false
+  design.panels.get(joint.flap) is some(flap)
+    and flap.glued_to == some(joint.panel)
+    and every point: Point {
+      not meet_at(design, layout, cutouts, joint.flap, joint.panel, point)
+    }
+}
+
+pub spec fn is_stray_hole(
+  design: Design,
+  layout: Layout,
+  cutouts: Cutouts,
+  problem: Problem,
+) -> Bool {
+  opaque
+  :hole_outside(named) = problem else return false
+  design.holes.get(named.hole) is some(hole)
+    and hole.anchor.panel == named.panel
+    and not has_board_around(layout, cutouts, named.hole, named.panel)
+}
+
+pub spec fn is_touching(cutouts: Cutouts, problem: Problem) -> Bool {
+  opaque
+  :holes_touch(named) = problem else return false
+  (first, second) = named.holes
+  first < second
+    and cutouts.get(first) is some(a)
+    and cutouts.get(second) is some(b)
+    and any spot: Spot { a.flat.has(spot) and b.flat.has(spot) }
+}
