@@ -1,8 +1,10 @@
 // These tests run the real server on a simulated network, disk and clock.
+import json
 import tasks
 import server/access_test { Customer }
 import server/request_search
 import server/scenarios { Reply, TestClient, anonymous, as_user, kill, start }
+import ./design { Design, Name, Panel }
 import ./samples { carton_json }
 
 fn with_server(scenario: fn()) { scenarios.run(main, scenario) }
@@ -312,11 +314,21 @@ test "when the last two designers leave at once, one has to stay" with scenarios
   })
 }
 
+// The access test looks for optional fields only in a map's first entry. The sample starts with the
+// front, which has neither `crease` nor `glued_to`, so this starts with a glue flap instead.
+fn carton_with_seam_first(title: Str) -> Text {
+  sample = samples.carton() catch _ { panic("the sample is valid") }
+  var panels = Map.of_pairs<Name, Panel>([("seam", sample.panels["seam"])])
+  for name, panel in sample.panels { panels[name] = panel }
+  json.object().put("title", title).put("design", Design { ..sample, panels }).finish()
+}
+
 // The next tests find each route by themselves. If they can't make a request to one work, send it
 // one here.
 fn set_up_customer(name: Str) -> Customer {
   designer = sign_up(name)
-  path = new_carton(designer)
+  id = designer.post("/cartons", carton_with_seam_first("{name} carton")).text_at("id")
+  path = "/cartons/{id}"
   _ = designer.get("{path}/revisions/1")
   _ = send(designer, path, 1, shallower)
   held = send(designer, path, 1, lower_hole).text_at("id")
@@ -340,6 +352,7 @@ fn set_up_customer(name: Str) -> Customer {
   spare = add_person(designer, path, "{name}-spare", "designer")
   Customer {
     people: [designer, sales],
+    refused: [(sales, "PUT DELETE /cartons/:id/people/:name")],
     leavers: [(spare, designer.new_request("DELETE", "{path}/people/{name}-spare", ""))],
   }
 }
