@@ -1,7 +1,10 @@
 // The two sets of coordinates that clients are sent.
 import json { Json }
 import ./design { Design, Name }
+import ./guarantees { makes_a_carton }
+import ./inspection
 import ./layout { cut_holes, hangs_in, is_one_piece, lay_out, Cutouts, Layout }
+import ./measuring { cartons_measure_up, measures_up }
 import ./plane { Rect, Spot }
 import ./space { Point, Pose }
 
@@ -64,13 +67,21 @@ pub spec fn Drawing.shows(self, layout: Layout, cutouts: Cutouts) -> Bool {
 
 pub fn draw(design: Design) -> Drawing {
   claim result.shows(lay_out(design), cut_holes(design, lay_out(design)))
+  claim if inspection.problems_of(design) returns [] { measures_up(design, result) }
 
   layout = lay_out(design)
-  Drawing {
+  cutouts = cut_holes(design, layout)
+  drawing = Drawing {
     panels: draw_panels(layout),
     creases: draw_creases(layout),
-    holes: draw_holes(layout, cut_holes(design, layout)),
+    holes: draw_holes(layout, cutouts),
   }
+
+  prove if makes_a_carton(design, layout, cutouts) { measures_up(design, drawing) } by {
+    cartons_measure_up(design, layout, cutouts, drawing)
+  }
+
+  drawing
 }
 
 fn draw_panels(layout: Layout) -> Map<Name, Shape> {
