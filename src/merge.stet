@@ -1,5 +1,8 @@
 // Merges an edit with what others have changed since its author last looked. Throughout, `base` is
 // what the author saw, `proposed` is what they made of it, and `current` is what's accepted now.
+import ./conflicts {
+  change_different_fields, clash_at, clash_in_hole, clash_in_panel, different_fields_never_clash,
+}
 import ./design { Design, Hole, Name, Panel }
 import ./inspection
 import ./problem { Conflict, Problem }
@@ -62,14 +65,49 @@ pub fn judge(base: Design, current: Design, proposed: Design) -> Verdict {
   claim if result is :accepted(design) { inspection.problems_of(design).is_empty() }
   claim if result is :held(problems) { not problems.is_empty() }
 
-  var merger = Merger {}
-  merged = merger.design(base, current, proposed)
-  if not merger.conflicts.is_empty() {
-    return :held(merger.conflicts.map(field => Problem.conflict(Conflict { field })))
+  // Edits to different fields never conflict.
+  claim if change_different_fields(base, current, proposed) and result is :held(problems) {
+    every problem in problems { problem is not :conflict(_) }
+  } by {
+    different_fields_never_clash(base, current, proposed)
+  }
+
+  // A conflict names each field that they clash over, and no other.
+  claim every field: Text {
+    clash_at(field, base, current, proposed)
+      == (result is :held(problems) and problems.has(:conflict(Conflict { field })))
+  }
+
+  // If there's none, the verdict is that of the merged design.
+  claim if combine(base, current, proposed) returns (merged, []) {
+    if inspection.problems_of(merged) returns problems {
+      if problems.is_empty() {
+        result is :accepted(design) and identical(design, merged)
+      } else {
+        result is :held(named) and named == problems
+      }
+    }
+  }
+
+  (merged, conflicts) = combine(base, current, proposed)
+  if not conflicts.is_empty() {
+    return :held(conflicts.map(field => Problem.conflict(Conflict { field })))
   }
 
   problems = inspection.problems_of(merged)
   if problems.is_empty() { :accepted(merged) } else { :held(problems) }
+}
+
+// Returns the merged design, and the fields that conflict. It's only of use if there are none.
+fn combine(base: Design, current: Design, proposed: Design) -> (Design, List<Text>) {
+  claim if result.1.is_empty() { loses_nothing(base, current, proposed, result.0) }
+  claim every field: Text {
+    result.1.has(field) == clash_at(field, base, current, proposed)
+  }
+
+  var merger = Merger {}
+  merged = merger.design(base, current, proposed)
+  (merged, merger.conflicts)
 }
 
 // Collects the paths of the fields that both sides changed, to different values.
@@ -95,6 +133,19 @@ fn Merger.panels(edit self, base: Panels, current: Panels, proposed: Panels) -> 
     (old @conflicts).is_empty() and keeps_panels(base, current, proposed, result)
   }
 
+  claim every field: Text {
+    @conflicts.has(field)
+      == ((old @conflicts).has(field) or any name: Name {
+        clash_in_panel(
+          field,
+          "panels." + name,
+          base.get(name),
+          current.get(name),
+          proposed.get(name),
+        )
+      })
+  }
+
   var merged = Panels()
   names = names_in(current, proposed)
   for done, name in names {
@@ -106,6 +157,19 @@ fn Merger.panels(edit self, base: Panels, current: Panels, proposed: Panels) -> 
           not merged.has(other)
         }
       }
+    }
+
+    invariant every field: Text {
+      @conflicts.has(field)
+        == ((old @conflicts).has(field) or any other in names[..done] {
+          clash_in_panel(
+            field,
+            "panels." + other,
+            base.get(other),
+            current.get(other),
+            proposed.get(other),
+          )
+        })
     }
 
     panel = @panel("panels.{name}", base.get(name), current.get(name), proposed.get(name))
@@ -122,6 +186,11 @@ fn Merger.panel(edit self, path: Str, base: Panel?, current: Panel?, proposed: P
     (old @conflicts).is_empty() and keeps_panel(base, current, proposed, result)
   }
 
+  claim every field: Text {
+    @conflicts.has(field)
+      == ((old @conflicts).has(field) or clash_in_panel(field, path, base, current, proposed))
+  }
+
   (some(seen), some(theirs), some(mine)) =
     (base, current, proposed) else return @value<Panel?>(path, base, current, proposed)
   width = @value("{path}.width", seen.width, theirs.width, mine.width)
@@ -134,6 +203,13 @@ fn Merger.panel(edit self, path: Str, base: Panel?, current: Panel?, proposed: P
 fn Merger.holes(edit self, base: Holes, current: Holes, proposed: Holes) -> Holes {
   claim if @conflicts.is_empty() {
     (old @conflicts).is_empty() and keeps_holes(base, current, proposed, result)
+  }
+
+  claim every field: Text {
+    @conflicts.has(field)
+      == ((old @conflicts).has(field) or any name: Name {
+        clash_in_hole(field, "holes." + name, base.get(name), current.get(name), proposed.get(name))
+      })
   }
 
   var merged = Holes()
@@ -149,6 +225,19 @@ fn Merger.holes(edit self, base: Holes, current: Holes, proposed: Holes) -> Hole
       }
     }
 
+    invariant every field: Text {
+      @conflicts.has(field)
+        == ((old @conflicts).has(field) or any other in names[..done] {
+          clash_in_hole(
+            field,
+            "holes." + other,
+            base.get(other),
+            current.get(other),
+            proposed.get(other),
+          )
+        })
+    }
+
     hole = @hole("holes.{name}", base.get(name), current.get(name), proposed.get(name))
     if hole is some(kept) { merged[name] = kept }
   }
@@ -160,6 +249,11 @@ fn Merger.holes(edit self, base: Holes, current: Holes, proposed: Holes) -> Hole
 fn Merger.hole(edit self, path: Str, base: Hole?, current: Hole?, proposed: Hole?) -> Hole? {
   claim if @conflicts.is_empty() {
     (old @conflicts).is_empty() and keeps_hole(base, current, proposed, result)
+  }
+
+  claim every field: Text {
+    @conflicts.has(field)
+      == ((old @conflicts).has(field) or clash_in_hole(field, path, base, current, proposed))
   }
 
   (some(seen), some(theirs), some(mine)) =
