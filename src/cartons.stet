@@ -3,11 +3,12 @@ import error
 import json { Json }
 import server/http { Created, Reply, Request, Response, SignedIn }
 import server/private_rows { Private }
+import server/saved_state { Tx }
 import server/verbs { Verbs }
 import ./access { Viewer }
 import ./design { Design }
 import ./drawing { Drawing }
-import ./inspection
+import ./inspection { Passed }
 import ./paging { Page, Wanted }
 import ./problem { Problem }
 import ./state { database, Carton, Revision, Seat, State, Title }
@@ -52,35 +53,36 @@ data Refusal is Json { error: Text, message: Text, problems: List<Problem> }
 
 // There's no carton yet to hold a bad design on, so it's refused.
 fn create(caller: SignedIn<Text>, request: Request, new: NewCarton) -> Response {
-  problems = request.compute(() => inspection.problems_of(new.design))
-  if not problems.is_empty() {
-    refusal = Refusal {
-      error: "bad_design",
-      message: "This design doesn't make a carton.",
-      problems,
+  match request.compute(() => inspection.inspect(new.design)) {
+    :passed(passed) => database.write(request, caller, (state, tx) => {
+      id = add_carton(edit state, edit tx, new.title, passed)
+      Created(latest_reply(state, access.writer_for(state, tx, id))).respond()
+    })
+    :refused(problems) => {
+      refusal = Refusal {
+        error: "bad_design",
+        message: "This design doesn't make a carton.",
+        problems,
+      }
+
+      http.json(422, json.encode(refusal))
     }
-
-    return http.json(422, json.encode(refusal))
   }
+}
 
-  database.write(request, caller, (state, tx) => {
-    id = tx.new_id()
-    name = error.found(tx.members.get(tx.user_id)).name
-    state.cartons.insert(id, Private(id, Carton {
-      title: new.title,
-      creator: tx.user_id,
-      latest: 1,
-    }))
+// Returns the new carton's id.
+fn add_carton(edit state: State, edit tx: Tx, title: Title, passed: Passed) -> Text {
+  id = tx.new_id()
+  name = error.found(tx.members.get(tx.user_id)).name
+  state.cartons.insert(id, Private(id, Carton { title, creator: tx.user_id, latest: 1 }))
+  state.revisions.insert((id, 1), Private(id, Revision {
+    design: passed.design,
+    author: name,
+    at: tx.now,
+  }))
 
-    state.revisions.insert((id, 1), Private(id, Revision {
-      design: new.design,
-      author: name,
-      at: tx.now,
-    }))
-
-    state.seats.insert((id, tx.user_id), Private(id, Seat { name, role: :designer }))
-    Created(latest_reply(state, access.writer_for(state, tx, id))).respond()
-  })
+  state.seats.insert((id, tx.user_id), Private(id, Seat { name, role: :designer }))
+  id
 }
 
 data CartonSummary is Json { id: Text, title: Text, revision: Int }

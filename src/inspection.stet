@@ -74,6 +74,23 @@ pub fn problems_of(design: Design) -> List<Problem> {
   faults_of(design, layout, cut_holes(design, layout))
 }
 
+// A design that has passed. A proof about a change to the store doesn't know what was checked
+// before the change began, but it does know this type's claim.
+pub type Passed { pub readonly design: Design }
+  claim problems_of(@design).is_empty()
+
+pub type Finding = passed(Passed) | refused(List<Problem>)
+
+pub fn inspect(design: Design) -> Finding {
+  claim match result {
+    :passed(passed) => identical(passed.design, design)
+    :refused(problems) => problems == problems_of(design) and not problems.is_empty()
+  }
+
+  problems = problems_of(design)
+  if problems.is_empty() { :passed(Passed { design }) } else { :refused(problems) }
+}
+
 fn unplaced_panels(design: Design, layout: Layout) -> List<Problem> {
   proved require every name, placed in layout { is_drawn_as_designed(design, name, placed) }
   claim result.is_empty() == places_every_panel(design, layout)

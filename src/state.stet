@@ -84,12 +84,12 @@ pub State is saved_state.Stored {
         and inspection.problems_of(revision.design).is_empty()
     })
 
-    tx.guard_rule("every revision makes a carton that closes", all_close)
+    kept_all_close = tx.keeps_rule("every revision makes a carton that closes", all_close)
+    proved require kept_all_close
 
-    tx.guard_rule(
-      "a revision is never changed",
-      revisions.all_old_rows(before.revisions, _ => false),
-    )
+    never_changed = revisions.all_old_rows(before.revisions, _ => false)
+    kept_never_changed = tx.keeps_rule("a revision is never changed", never_changed)
+    proved require kept_never_changed
 
     after.guard_quotas(before, edit tx)
   }
