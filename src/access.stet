@@ -7,7 +7,7 @@ import ./design { Design }
 import ./state { Carton, Edit, Revision, Seat, State }
 
 // One of a carton's people.
-pub check Viewer { reader: Reader, seat: Seat }
+pub check Viewer { reader: Reader, member: Text, seat: Seat }
 
 // Someone else's carton gets 404, as if it didn't exist.
 pub fn viewer_for(state: State, caller: http.SignedIn<Text>, carton: Str) -> Viewer {
@@ -17,7 +17,7 @@ pub fn viewer_for(state: State, caller: http.SignedIn<Text>, carton: Str) -> Vie
 
   reader = private_rows.read_as(carton)
   stored = error.found(state.seats.get((carton, caller.id)))
-  Viewer { reader, seat: open(stored, reader) }
+  Viewer { reader, member: caller.id, seat: open(stored, reader) }
 }
 
 // The same, for the member whom a change is made for.
@@ -28,7 +28,7 @@ pub fn writer_for(state: State, tx: Tx, carton: Str) -> Viewer {
 
   reader = private_rows.read_as(carton)
   stored = error.found(state.seats.get((carton, tx.user_id)))
-  Viewer { reader, seat: open(stored, reader) }
+  Viewer { reader, member: tx.user_id, seat: open(stored, reader) }
 }
 
 fn open<T: Copy + Owned>(stored: Private<T>, reader: Reader) -> T {
@@ -61,11 +61,11 @@ pub fn Viewer.held_edit(self, state: State, id: Str) -> Edit {
 
 // Sales staff may change only the inside dimensions.
 pub fn Viewer.permit_edit(self, base: Design, proposed: Design) {
-  @permit_designer_or(proposed == Design { ..base, inside: proposed.inside })
+  @permit_designer_or(proposed.is_resize_of(base))
 }
 
 pub fn Viewer.permit_withdrawing(self, held: Edit) { @permit_designer_or(held.author == @name()) }
-pub fn Viewer.permit_removing(self, name: Str) { @permit_designer_or(name == @name()) }
+pub fn Viewer.permit_removing(self, member: Str) { @permit_designer_or(member == @member) }
 pub fn Viewer.permit_setting_roles(self) { @permit_designer_or(false) }
 
 fn Viewer.permit_designer_or(self, sales_may: Bool) {

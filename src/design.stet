@@ -49,3 +49,12 @@ pub fn Design.measure(self, formula: Formula) -> Mm { formula.value(@inside, @th
 pub fn Design.has_size(self, panel: Panel) -> Bool {
   @measure(panel.width) > 0 and @measure(panel.height) > 0
 }
+
+// Whether nothing differs but the inside dimensions, if even they do.
+pub fn Design.is_resize_of(self, earlier: Design) -> Bool {
+  // The routes and the store's rules both call this, so only this claim would notice a slip in it.
+  claim result
+    == (@thickness == earlier.thickness and @panels == earlier.panels and @holes == earlier.holes)
+
+  self == Design { ..earlier, inside: @inside }
+}

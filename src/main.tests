@@ -274,6 +274,7 @@ test "sales staff change the inside dimensions, and nothing else" with scenarios
     expect sam.put("{carton}/people/sam", `{"role":"designer"}`).status() == 403
     expect sam.delete("{carton}/people/ann").status() == 403
     expect sam.get("{carton}/people").int_at("items.size") == 2
+    expect sam.delete("{carton}/people/sam").status() == 204
   })
 }
 

@@ -65,6 +65,13 @@ pub fn judge(base: Design, current: Design, proposed: Design) -> Verdict {
   claim if result is :accepted(design) { inspection.problems_of(design).is_empty() }
   claim if result is :held(problems) { not problems.is_empty() }
 
+  // However old its base is, an edit of the inside dimensions changes nothing else.
+  claim if result is :accepted(design) and proposed.is_resize_of(base) {
+    design.is_resize_of(current)
+  } by {
+    if result is :accepted(design) { resizing_keeps_parts(base, current, proposed, design) }
+  }
+
   // Edits to different fields never conflict.
   claim if change_different_fields(base, current, proposed) and result is :held(problems) {
     every problem in problems { problem is not :conflict(_) }
@@ -96,6 +103,20 @@ pub fn judge(base: Design, current: Design, proposed: Design) -> Verdict {
 
   problems = inspection.problems_of(merged)
   if problems.is_empty() { :accepted(merged) } else { :held(problems) }
+}
+
+proof fn resizing_keeps_parts(base: Design, current: Design, proposed: Design, merged: Design) {
+  require loses_nothing(base, current, proposed, merged)
+  claim if proposed.panels == base.panels { merged.panels == current.panels }
+  claim if proposed.holes == base.holes { merged.holes == current.holes }
+
+  prove if proposed.panels == base.panels {
+    every name: Name { merged.panels.get(name) == current.panels.get(name) }
+  }
+
+  prove if proposed.holes == base.holes {
+    every name: Name { merged.holes.get(name) == current.holes.get(name) }
+  }
 }
 
 // Returns the merged design, and the fields that conflict. It's only of use if there are none.

@@ -49,7 +49,7 @@ fn remove(caller: SignedIn<Text>, request: Request, id: Str, name: Str) -> Respo
   database.write(request, caller, (state, tx) => {
     viewer = access.writer_for(state, tx, id)
     member = error.found(tx.members.by_name(name))
-    viewer.permit_removing(member.name)
+    viewer.permit_removing(member.id)
     _ = error.found(state.seats.get((id, member.id)))
     state.seats.remove((id, member.id))
 

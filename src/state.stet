@@ -91,6 +91,35 @@ pub State is saved_state.Stored {
     kept_never_changed = tx.keeps_rule("a revision is never changed", never_changed)
     proved require kept_never_changed
 
+    // Otherwise sales staff could undo a designer's work without saving a revision.
+    moves_on = cartons.all_changes(before.cartons, (id, was, now) => {
+      earlier = open(was) else return true
+      open(now)?.latest is some(latest)
+        and (latest == earlier.latest
+          or (revisions.has((id, latest)) and not before.revisions.has((id, latest))))
+    })
+
+    kept_moves_on = tx.keeps_rule("a carton only moves on to a new revision", moves_on)
+    proved require kept_moves_on
+
+    only_resized = revisions.all_changes(before.revisions, ((id, _), _, stored) => {
+      before.is_designed_by(tx, id)
+        or (before.latest_design(id) is some(latest)
+          and open(stored) is some(revision)
+          and revision.design.is_resize_of(latest))
+    })
+
+    kept_only_resized = tx.keeps_rule("sales staff change only the inside dimensions", only_resized)
+    proved require kept_only_resized
+
+    only_designers = seats.all_changes(before.seats, ((id, member), _, seat) => {
+      before.is_designed_by(tx, id) or (member == tx.user_id and seat is none)
+    })
+
+    kept_only_designers =
+      tx.keeps_rule("only a designer sets roles or removes others", only_designers)
+    proved require kept_only_designers
+
     after.guard_quotas(before, edit tx)
   }
 }
@@ -116,4 +145,20 @@ fn State.guard_quotas(self, before: State, edit tx: Tx) {
 // Whether the carton is new, or the change is for one of its people.
 fn State.is_open_to(self, tx: Tx, carton: Str) -> Bool {
   not @cartons.has(carton) or @seats.has((carton, tx.user_id))
+}
+
+// Whether the carton is new, or the change is for one of its designers.
+fn State.is_designed_by(self, tx: Tx, carton: Str) -> Bool {
+  not @cartons.has(carton) or open(@seats.get((carton, tx.user_id)))?.role == :designer
+}
+
+fn State.latest_design(self, carton: Str) -> Design? {
+  latest = try open(@cartons.get(carton))?.latest
+  open(@revisions.get((carton, latest)))?.design
+}
+
+// Only the rules may call this, since it reads any carton's row.
+fn open<T: Copy + Owned>(stored: Private<T>?) -> T? {
+  row = try stored
+  try row.read(private_rows.read_as(row.owner))
 }
