@@ -31,6 +31,13 @@ pub data CartonReply is Json {
 }
 
 fn revision_reply(state: State, viewer: Viewer, number: Int) -> CartonReply {
+  // A reply has the saved design of the revision that it names, and that design's drawing.
+  claim if succeeds {
+    result.revision == number
+      and identical(some(result.design), state.design_at(viewer.carton_id(), number))
+      and identical(result.drawing, drawing.draw(result.design))
+  }
+
   Revision { design, author, at } = error.found(viewer.revision(state, number))
   title = viewer.carton(state).title
   CartonReply {
@@ -45,6 +52,10 @@ fn revision_reply(state: State, viewer: Viewer, number: Int) -> CartonReply {
 }
 
 pub fn latest_reply(state: State, viewer: Viewer) -> CartonReply {
+  claim if succeeds {
+    identical(some(result.design), state.current(viewer.carton_id()))
+  }
+
   revision_reply(state, viewer, viewer.carton(state).latest)
 }
 

@@ -68,13 +68,21 @@ fn Draft.design(self) -> Design {
   }
 }
 
+// A patch that names nothing changes nothing, so only what it names can count as a change.
+pub proof fn drafts_lose_nothing(design: Design) { claim Draft.of(design).design() == design }
+
 fn as_optional<T: Copy + Owned>(parts: Map<Name, T>) -> Map<Name, T?> {
+  claim every name: Name { result.has(name) == parts.has(name) }
+  claim every name, part in parts { result[name] is some(kept) and identical(kept, part) }
+
   var optional = Map<Name, T?>()
   for name, part in parts { optional[name] = some(part) }
   optional
 }
 
 fn remaining<T: Copy + Owned>(optional: Map<Name, T?>) -> Map<Name, T> {
+  claim every name: Name { identical(result.get(name), optional.get(name) else none) }
+
   var parts = Map<Name, T>()
   for name, part in optional {
     if part is some(kept) { parts[name] = kept }
@@ -191,4 +199,34 @@ fn withdraw(caller: SignedIn<Text>, request: Request, id: Str, edit_id: Str) -> 
     state.held.remove((id, edit_id))
     http.empty(204)
   })
+}
+
+// Nothing calls these two. As claims on `judge` and `accept`, they'd stop the proofs of
+// `State.rules` from looking inside those functions.
+
+// An edit is merged from the revision that its author saw, into the one that's accepted now.
+pub fn merges_the_right_revisions(state: State, viewer: Viewer, sent: Edit) -> ProofOnly<Bool>
+    fails nothing {
+  claim result
+
+  verdict = judge(state, viewer, sent)
+  proof_only(
+    state.design_at(viewer.carton_id(), sent.base) is some(base)
+      and state.current(viewer.carton_id()) is some(current)
+      and identical(verdict, merge.judge(base, current, sent.proposed))
+  )
+}
+
+// A design that's accepted becomes the current one.
+pub fn accepting_takes_effect(
+  edit state: State,
+  tx: Tx,
+  viewer: Viewer,
+  design: Design,
+  author: Str,
+) -> ProofOnly<Bool> {
+  claim if succeeds { result }
+
+  _ = accept(edit state, tx, viewer, design, author)
+  proof_only(state.current(viewer.carton_id()) is some(current) and design == current)
 }

@@ -152,6 +152,18 @@ fn State.is_designed_by(self, tx: Tx, carton: Str) -> Bool {
   not @cartons.has(carton) or open(@seats.get((carton, tx.user_id)))?.role == :designer
 }
 
+// For claims: the design of one of a carton's revisions, and the one that's accepted now.
+pub spec fn State.design_at(self, carton: Str, number: Int) -> Design? {
+  stored = @revisions.row((carton, number)) else return none
+  stored.read(private_rows.read_as(carton))?.design
+}
+
+pub spec fn State.current(self, carton: Str) -> Design? {
+  stored = @cartons.row(carton) else return none
+  row = stored.read(private_rows.read_as(carton)) else return none
+  @design_at(carton, row.latest)
+}
+
 fn State.latest_design(self, carton: Str) -> Design? {
   latest = try open(@cartons.get(carton))?.latest
   open(@revisions.get((carton, latest)))?.design
