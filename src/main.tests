@@ -4,6 +4,7 @@ import tasks
 import server/access_test { Customer }
 import server/request_search
 import server/scenarios { Reply, TestClient, anonymous, as_user, kill, start }
+import server/two_worlds
 import ./design { Design, Name, Panel }
 import ./samples { carton_json }
 
@@ -312,6 +313,49 @@ test "when the last two designers leave at once, one has to stay" with scenarios
     })
 
     expect statuses.sorted() == [204, 409]
+  })
+}
+
+// The next two tests try each word of their scene in each input, so they use the plainest box.
+const plain_box = """
+  \{"title": "Box", "design": \{
+    "inside": \{"length": 9, "width": 9, "depth": 9}, "thickness": 1, "panels": \{
+      "front": \{"width": 10, "height": 10},
+      "left": \{"width": 10, "height": 10, "crease": \{"parent": "front", "edge": "left"}},
+      "right": \{"width": 10, "height": 10, "crease": \{"parent": "front", "edge": "right"}},
+      "bottom": \{"width": 10, "height": 10, "crease": \{"parent": "front", "edge": "bottom"}},
+      "top": \{"width": 10, "height": 10, "crease": \{"parent": "front", "edge": "top"}},
+      "back": \{"width": 10, "height": 10, "crease": \{"parent": "top", "edge": "top"}}}}}
+  """
+
+test "an outsider can't tell that a carton exists" with scenarios {
+  set_time_limit(10m)
+  two_worlds.run(with_server, worlds => {
+    (ann, bo) = (sign_up("ann"), sign_up("bo"))
+    _ = bo.post("/cartons", plain_box)
+    secret = worlds.secretly(
+      owner: ann,
+      outsiders: [bo, anonymous()],
+      () => ann.post("/cartons", plain_box),
+    )
+    expect bo.delete("/cartons/{secret.text_at("id")}/people/ann").status() == 404
+    worlds.also_get(["/cartons?limit=1"])
+  })
+}
+
+test "an outsider can't tell whether an edit was merged or held" with scenarios {
+  set_time_limit(10m)
+  two_worlds.run(with_server, worlds => {
+    ann = sign_up("ann")
+    carton = "/cartons/{ann.post("/cartons", plain_box).text_at("id")}"
+    sam = add_person(ann, carton, "sam", "sales")
+    expect ann.delete("{carton}/people/sam").status() == 204
+    _ = worlds.secretly_either(
+      owner: ann,
+      outsiders: [sam, anonymous()],
+      () => send(ann, carton, 1, `{"inside": {"width": 8}}`),
+      () => send(ann, carton, 1, `{"panels": {"back": null}}`),
+    )
   })
 }
 
