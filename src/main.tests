@@ -6,6 +6,7 @@ import server/request_search
 import server/scenarios { Reply, TestClient, anonymous, as_user, kill, start }
 import server/two_worlds
 import ./design { Design, Name, Panel }
+import ./model { Changes, Choice, Field, Model, Outcome, Proposal }
 import ./samples { carton_json }
 
 fn with_server(scenario: fn()) { scenarios.run(main, scenario) }
@@ -314,6 +315,104 @@ test "when the last two designers leave at once, one has to stay" with scenarios
 
     expect statuses.sorted() == [204, 409]
   })
+}
+
+// `age` is how many revisions behind the sender is, and `which` picks one of the held edits.
+type Action =
+  | submit(by_sales: Bool, age: Choice, changes: Changes)
+  | retry(by_sales: Bool, which: Choice)
+  | withdraw(by_sales: Bool, which: Choice)
+  | crash
+
+type Actions = List<Action> where it.size <= 30
+
+fn patch_for(changes: Changes) -> Text {
+  var patch = json.parse(`{}`).root().tree()
+  for (field, choice) in changes {
+    var member = "{field.values[choice]}"
+    for _, name in reverse field.path.split('.').list() {
+      member = "\{{json.quote(name)}: {member}}"
+    }
+
+    samples.merge_into(edit patch, json.parse(member).root())
+  }
+
+  patch.json()
+}
+
+fn outcome_of(reply: Reply) -> Outcome {
+  match reply.status() {
+    200 => :merged
+    403 => :forbidden
+    202 => :held(List.filled_by(reply.int_at("problems.size"), i => {
+      kind = reply.text_at("problems.{i}.kind")
+      if kind == "conflict" { reply.text_at("problems.{i}.field") } else { kind }
+    }))
+    else => panic("unexpected reply: {reply.body}")
+  }
+}
+
+fn compare_with_model(actions: [Action]) {
+  ann = sign_up("ann")
+  created = ann.post("/cartons", carton_json.replace(`"thickness": 0.5`, `"thickness": 1`))
+  carton = "/cartons/{created.text_at("id")}"
+  sam = add_person(ann, carton, "sam", "sales")
+  var model = Model("ann"), held = List<(Text, Proposal)>()
+  for action in actions {
+    match action {
+      :submit(by_sales, age, changes) => {
+        person = if by_sales { sam } else { ann }
+        proposal = model.propose(person.name, max(model.revisions.size - age, 1), changes)
+        reply = send(person, carton, proposal.base, patch_for(changes))
+        expect outcome_of(reply) == model.merge(proposal, by_sales)
+        if reply.status() == 202 { held.push((reply.text_at("id"), proposal)) }
+      }
+      :retry(by_sales, which) => if not held.is_empty() {
+        (id, proposal) = held[which % held.size]
+        reply = (if by_sales { sam } else { ann }).post("{carton}/held/{id}/retry", "")
+        expect outcome_of(reply) == model.merge(proposal, by_sales)
+        if reply.status() == 200 { _ = held.remove(which % held.size) }
+      }
+      :withdraw(by_sales, which) => if not held.is_empty() {
+        (id, proposal) = held[which % held.size]
+        status = (if by_sales { sam } else { ann }).delete("{carton}/held/{id}").status()
+        expect status == if by_sales and proposal.author != "sam" { 403 } else { 204 }
+        if status == 204 { _ = held.remove(which % held.size) }
+      }
+      :crash => {
+        kill()
+        start([])
+      }
+    }
+
+    (shown, listed) = (sam.get(carton), sam.get("{carton}/held"))
+    expect shown.int_at("revision") == model.revisions.size
+    expect shown.text_at("author") == model.latest().author
+    for i, field in Field.all {
+      expect shown.json_at("design.{field.path}") == "{model.latest().values[i]}.000"
+    }
+
+    expect listed.int_at("items.size") == held.size and held.all(((id, _)) => listed.contains(id))
+  }
+}
+
+// These leave two held edits that could now be merged, Sam's and then Ann's. Generated actions
+// seldom get that far by themselves.
+const opening: List<Action> = [
+  :submit(by_sales: false, age: 0, changes: [(:hole_distance, 1)]),
+  :submit(by_sales: true, age: 1, changes: [(:depth, 1)]),
+  :submit(by_sales: false, age: 1, changes: [(:depth, 1), (:hole_height, 2)]),
+  :submit(by_sales: false, age: 0, changes: [(:hole_distance, 0), (:thickness, 1)]),
+]
+
+test "edits, retries and withdrawals agree with a plain model" (actions: Actions) with scenarios {
+  set_time_limit(5m)
+  with_server(() => compare_with_model(opening + actions))
+}
+
+test "a retry from an old base agrees with the model, whoever sends it" with scenarios {
+  retry = Action.retry(by_sales: each(true, false), which: each(0, 1))
+  with_server(() => compare_with_model(opening + [retry]))
 }
 
 // The next two tests try each word of their scene in each input, so they use the plainest box.

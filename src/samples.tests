@@ -15,7 +15,7 @@ pub fn carton_with(changes: Str) -> Design {
   json.decode_strict<Design>(tree.json())
 }
 
-fn merge_into(edit tree: json.Tree, changes: json.Node) {
+pub fn merge_into(edit tree: json.Tree, changes: json.Node) {
   for json.Member { name, value: change } in changes.entries() {
     match (tree.remove(name), change.tree()) {
       (_, :null) => {}

@@ -1,0 +1,60 @@
+// A plain model of one carton's revisions and held edits, written from README.md and NOTES.md. Its
+// design is five numbers of the sample carton, each with so few values that edits often meet.
+pub table Field | path: Str                         | values: [Int; 3] {
+  length        | "inside.length"                   | [200, 300, 400]
+  depth         | "inside.depth"                    | [150, 60, 100]
+  thickness     | "thickness"                       | [1, 2, 3]
+  hole_height   | "holes.left_hand.height"          | [20, 10, 30]
+  hole_distance | "holes.left_hand.anchor.distance" | [25, 50, 80]
+}
+
+pub type Choice = Int where 0 <= it <= 2
+pub type Changes = List<(Field, Choice)> where 1 <= it.size <= 2
+
+// By `Int(field)`.
+pub type Values = List<Int>
+
+pub data Version { values: Values, author: Text }
+pub data Proposal { base: Int, values: Values, author: Text }
+
+// The problems are the fields that conflict, or else "hole_outside".
+pub type Outcome = forbidden | merged | held(List<Text>)
+
+// `revisions[0]` is revision 1.
+pub data Model { revisions: List<Version> }
+
+pub fn Model.new(author: Str) -> Model {
+  Model { revisions: [Version { values: Field.all.map(field => field.values[0]), author }] }
+}
+
+pub fn Model.latest(self) -> Version { @revisions[@revisions.size - 1] }
+
+pub fn Model.propose(self, author: Str, base: Int, changes: Changes) -> Proposal {
+  var values = copy @revisions[base - 1].values
+  for (field, choice) in changes { values[Int(field)] = field.values[choice] }
+  Proposal { base, values, author }
+}
+
+pub fn Model.merge(edit self, proposal: Proposal, is_by_sales: Bool) -> Outcome {
+  seen = copy @revisions[proposal.base - 1].values
+  var values = copy @latest().values, conflicts = List<Text>()
+  for i, field in Field.all {
+    if proposal.values[i] == seen[i] { continue }
+    if is_by_sales and not field.path.starts_with("inside.") { return :forbidden }
+    if values[i] != seen[i] and values[i] != proposal.values[i] {
+      conflicts.push(field.path.trim_suffix(".distance"))
+    }
+
+    values[i] = proposal.values[i]
+  }
+
+  if not conflicts.is_empty() { return :held(conflicts) }
+
+  wall = values[Int(Field.depth)] + values[Int(Field.thickness)]
+  if values[Int(Field.hole_distance)] + values[Int(Field.hole_height)] >= wall {
+    return :held(["hole_outside"])
+  }
+
+  if values != @latest().values { @revisions.push(Version { values, author: proposal.author }) }
+  :merged
+}
