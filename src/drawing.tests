@@ -1,6 +1,8 @@
-import ./inspection
+import ./design { Crease, Panel }
+import ./plane { Edge }
 import ./samples { carton }
-import ./sizes { Inside, Length }
+import ./sizes { Formula, Inside, Length }
+import ./space { Fold }
 
 test "a panel's corners go counterclockwise from the bottom left" {
   lid = draw(carton()).panels["lid"]
@@ -39,4 +41,22 @@ test "the sample closes at any size, and its hand hole stays 25 below the top" (
   drawing = draw(design)
   (wall, hole) = (drawing.panels["right"], drawing.holes["right_hand"])
   expect wall.flat[2].y - hole.flat[2].y == 25 and wall.folded[2].z - hole.folded[2].z == 25
+}
+
+// The claims are only about calls that return, so they wouldn't notice an overflow.
+test "the longest chain of the largest panels is inspected and drawn" {
+  huge = Formula.read("100*length + 100*width + 100*depth + 100*thickness + 10000")
+    else panic("it's valid")
+  edges = each<List<Edge>>([:right], [:left], [:right, :top], [:left, :bottom])
+  folds = each<List<Fold>>([:inward], [:inward, :outward])
+  var panels = Map.of_pairs<Name, Panel>([("0", Panel { width: huge, height: huge })])
+  for i in 1..200 {
+    crease = Crease { parent: "{i - 1}", edge: edges[i % edges.size], fold: folds[i % folds.size] }
+    panels["{i}"] = Panel { width: huge, height: huge, crease, glued_to: "0" }
+  }
+
+  inside = Inside { length: 10_000, width: 10_000, depth: 10_000 }
+  design = Design { inside, thickness: 10_000, panels }
+  expect inspection.problems_of(design).any(problem => problem is :uncovered(_))
+  expect draw(design).panels.size == 200
 }

@@ -35,6 +35,14 @@ pub type Formula {
 pub const zero = Formula {}
 
 pub fn Formula.value(self, inside: Inside, thickness: Length) -> Mm {
+  // Nothing is rounded. A factor's units are hundredths.
+  claim 100 * result.units
+    == @length.units * millionths(inside.length)
+      + @width.units * millionths(inside.width)
+      + @depth.units * millionths(inside.depth)
+      + @thickness.units * millionths(thickness)
+      + 100 * @allowance.units * 1000
+
   scaled = @length.units * inside.length.units
     + @width.units * inside.width.units
     + @depth.units * inside.depth.units

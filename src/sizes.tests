@@ -12,6 +12,34 @@ test "a formula's value is exact" {
   expect value_of("width + width - 1 - 2") == 117.002
 }
 
+type Symbol = length | width | depth | thickness
+type Hundredths = Int where 0 <= it <= 1000
+
+// It's a plain number if it has no symbol.
+data Term { is_negative: Bool, number: Hundredths, symbol: Symbol? }
+type Terms = List<Term> where 1 <= it.size <= 10
+
+test "a formula comes to the sum of its terms" (terms: Terms, inside: Inside, thickness: Length) {
+  var text = "", millionths = 0
+  for term in terms {
+    if term.is_negative { text.add("-") } else if not text.is_empty() { text.add(" + ") }
+    text.add("{term.number / 100}.{(term.number % 100).zero_pad(2)}")
+    if term.symbol is some(symbol) { text.add("*{symbol.name}") }
+
+    thousandths = match term.symbol {
+      some(:length) => inside.length.units
+      some(:width) => inside.width.units
+      some(:depth) => inside.depth.units
+      some(:thickness) => thickness.units
+      none => 1000
+    }
+
+    millionths += term.number * thousandths * if term.is_negative { -10 } else { 10 }
+  }
+
+  expect Formula.read(text)?.value(inside, thickness) == Mm.units(millionths)
+}
+
 test "a malformed formula is refused" {
   text = each(
     "",
