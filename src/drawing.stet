@@ -3,8 +3,9 @@ import json { Json }
 import ./design { Design, Name }
 import ./guarantees { makes_a_carton }
 import ./inspection
-import ./layout { cut_holes, hangs_in, is_one_piece, lay_out, Cutouts, Layout }
+import ./layout { cut_holes, lay_out, Cutouts, Layout }
 import ./measuring { cartons_measure_up, measures_up }
+import ./placement { hangs_in, is_one_piece }
 import ./plane { Rect, Spot }
 import ./space { Point, Pose }
 

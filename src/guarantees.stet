@@ -1,7 +1,8 @@
 // What an accepted design is proved to be like. These say what may and may not be true of each
 // point, and share none of the arithmetic on rectangles by which inspection.stet decides.
 import ./design { Design, Name }
-import ./layout { is_one_piece, Cutouts, Layout, Placed }
+import ./layout { Cutouts, Layout, Placed }
+import ./placement { is_one_piece }
 import ./plane { Spot }
 import ./sizes { millionths }
 import ./space { Axis, Point, Side }

@@ -1,15 +1,17 @@
 // Decides whether a design makes a carton, and says what's wrong if it doesn't.
 import ./design { Design, Name }
 import ./faults {
-  names_every_fault, is_blocking, is_missed_glue, is_real, is_stray_hole, is_too_large, is_touching,
-  is_unplaced, is_bare, is_flat_overlap, is_folded_overlap, is_laid_out, is_open_side, names_side,
+  is_bare, is_blocking, is_flat_overlap, is_folded_overlap, is_laid_out, is_missed_glue,
+  is_open_side, is_real, is_stray_hole, is_too_large, is_touching, is_unplaced, names_every_fault,
+  names_side,
 }
 import ./guarantees {
-  makes_a_carton, both_claim, has_board_around_holes, has_board_between_holes, is_apart_when_flat,
+  both_claim, has_board_around_holes, has_board_between_holes, is_apart_when_flat,
   is_apart_when_folded, is_closed_on, is_glued, is_in_board, is_in_contents, is_wall,
-  leaves_room_for_contents, meet_at, places_every_panel,
+  leaves_room_for_contents, makes_a_carton, meet_at, places_every_panel,
 }
-import ./layout { cut_holes, is_drawn_as_designed, is_one_piece, lay_out, Cutouts, Layout, Placed }
+import ./layout { cut_holes, lay_out, Cutouts, Layout, Placed }
+import ./placement { is_drawn_as_designed, is_one_piece }
 import ./plane { Rect, Span }
 import ./problem { GlueJoint, HoleInPanel, OnePanel, OpenSide, Problem, TwoHoles, TwoPanels }
 import ./sizes { half, Mm }
@@ -93,6 +95,7 @@ pub fn inspect(design: Design) -> Finding {
 
 fn unplaced_panels(design: Design, layout: Layout) -> List<Problem> {
   proved require every name, placed in layout { is_drawn_as_designed(design, name, placed) }
+
   claim result.is_empty() == places_every_panel(design, layout)
   claim every problem: Problem { result.has(problem) == is_unplaced(design, layout, problem) }
 

@@ -3,7 +3,8 @@
 import ./design { Design, Hole, Name, Panel }
 import ./drawing { Drawing, Shape }
 import ./guarantees { extent, is_closed_on, is_in_contents, makes_a_carton, meet_at }
-import ./layout { is_anchored, is_cut, is_drawn_as_designed, lies_as_designed, Cutouts, Layout }
+import ./layout { Cutouts, Layout }
+import ./placement { is_anchored, is_cut, is_drawn_as_designed, lies_as_designed }
 import ./plane { Rect, Span, Spot }
 import ./sizes { millionths }
 import ./space { Axis, Point, Pose, Side }
