@@ -9,7 +9,7 @@ pub table Field | path: Str                         | values: [Int; 3] {
 }
 
 pub type Choice = Int where 0 <= it <= 2
-pub type Changes = List<(Field, Choice)> where 1 <= it.size <= 2
+pub type Changes = List<(Field, Choice)> where it.size <= 2
 
 // By `Int(field)`.
 pub type Values = List<Int>
