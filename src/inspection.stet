@@ -174,6 +174,14 @@ fn folded_overlaps(design: Design, layout: Layout) -> List<Problem> {
   }
 
   clashes = clashing_pairs(bodies, (a, b) => a.collides_with(b))
+
+  // The claims are proved without this step, but only by a long search.
+  prove every problem: Problem {
+    if is_folded_overlap(design, layout, problem) {
+      problem is :overlap_folded(named) and clashes.has(named.panels)
+    }
+  }
+
   clashes.map(panels => Problem.overlap_folded(TwoPanels { panels }))
 }
 
@@ -249,7 +257,6 @@ fn blocks_contents(design: Design, panel: Placed) -> Bool {
   }
 
   (solid, contents) = (panel.solid(design.board()), design.contents())
-  prove every point: Point { solid.covers(point) == is_in_board(design, panel, point) }
   prove if solid.overlaps(contents) {
     is_in_contents(design, solid.meeting(contents)) and solid.covers(solid.meeting(contents))
   }
@@ -265,11 +272,8 @@ fn uncovered_sides(design: Design, layout: Layout) -> List<Problem> {
   claim every problem in result { is_open_side(design, layout, problem) }
 
   var problems = List<Problem>()
-  for done, side in Side.all {
+  for side in Side.all {
     invariant every problem in problems { is_open_side(design, layout, problem) }
-    invariant every i in 0..done {
-      is_closed_on(design, layout, Side.all[i]) or names_side(problems, Side.all[i])
-    }
 
     gap = gap_on(design, layout, side) else continue
     depth = Span.starting(level_of(design, side), 0)
