@@ -16,6 +16,11 @@
 5. A hole keeps its exact distance from its chosen edge, however its panel is resized.
 6. A merge never loses anybody's change. An edit is merged whole, or it's held whole.
 7. Only the people on a carton can see or change it.
+8. The drawing shows the accepted design, with each panel and hole at its edge and offset.
+9. Every problem that's named is real, and every overlapping pair and uncovered side is named, in
+   the stages below. Edits to different fields never conflict.
+10. Sales staff change only the inside dimensions, even by a retry or from an old base.
+11. A saved revision never changes, and a carton never goes back to an old one.
 
 ## Other rules
 - A hole never makes a side uncovered, however large it is, since somebody meant it to be there.

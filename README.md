@@ -79,23 +79,56 @@ be sent again safely if it has an `Idempotency-Key` header.
 
 ## What's proved
 
-For every design that's accepted:
+For every design that's accepted ([guarantees](src/guarantees.stet), [placement](src/placement.stet)):
 - All its panels are laid out, at the sizes that their formulas come to, as one connected piece.
-  Every crease has some length, and is a right angle that holds together when folded.
+- The front rests against the middle of the contents' front. Every other panel lies at the edge and
+  offset that its crease gives, and is folded at a right angle, the way that its crease says. The
+  crease is all that the two panels share, has some length, and holds together when folded.
 - No two panels overlap when flat. Folded, none goes through another or into the contents.
 - Each of the six sides of the contents is covered all over by panels, counting their holes as covered.
 - Every glue flap lies against its panel, at a place where neither has a hole.
-- Every hole is exactly its distance from its edge, clear of its panel's borders and of other holes.
+- Every hole is exactly its distance from its edge and at its offset along it, and is clear of its
+  panel's borders and of other holes.
 
-A merged design has every change from both sides, and no others. A carton's rows can be read or
-changed only for the people on it, trusting sign-in and the store.
+For the `drawing` ([drawing](src/drawing.stet), [measuring](src/measuring.stet)):
+- It's the drawing of the saved revision that the reply names. It has each panel, crease and hole of
+  that layout and nothing else, and each folded point is where its flat one lands.
+- Measured from its own points, panels and holes have their sizes and places, no panels overlap when
+  flat, every side is covered, and every glue flap lies against its panel.
 
-**Checked on every save:** a revision is a design that's accepted, it never changes afterward, and a
-carton keeps a designer.
+For the `problems` of a design ([faults](src/faults.stet)):
+- Each one is real: the two panels do overlap, nothing covers any of the `gap`, and so on.
+- None is left out, within the stages that NOTES.md gives. So if there aren't too many parts and
+  every panel is laid out, every overlapping pair and every uncovered side is named.
+- A design that keeps all the rules above, and hasn't too many parts, is accepted.
 
-**Only tested:** that a good design is accepted and a held one names the right problems; reading and
-evaluating formulas; that a panel is at the edge and offset that its crease gives, and folds the
-right way; turning the layout into the `drawing`; applying an edit's changes to its base, and
-merging it with the right revisions; what sales staff may do; and that edits survive crashes and races.
+For a merge ([merge](src/merge.stet), [conflicts](src/conflicts.stet)):
+- An edit is merged from its base into the latest revision. The result has every change from both
+  sides, and no others.
+- The conflicts are just the fields that both sides changed to different values, so edits to
+  different fields never conflict. With no conflict, an edit is held only for the merged design's
+  problems.
+
+For every route, and checked again on every save ([state](src/state.stet)):
+- A saved revision is a design that's accepted, and it never changes afterward.
+- A revision that sales staff save differs from the latest only in its inside dimensions, even by a
+  retry or from an old base. Nobody can make an old revision the latest again.
+- Only a carton's people can change it, and only its designers can set roles or remove others.
+
+A carton's rows can be read only for its people. The check that refuses anyone else does so in the
+same way whatever is stored, even if there's no such carton.
+
+**Where the proofs stop.** They trust sign-in and the store. They begin with a design that has been
+read, and end before a reply is written as JSON. They cover the calls that return, so they don't
+rule out a panic or a request that runs out of time.
+
+**Only checked on every save:** a carton keeps a designer, and the quotas in NOTES.md.
+
+**Only tested:**
+- Reading and writing JSON and formulas, and applying an edit's changes to its base.
+- That the routes save, hold and reply as the merge decided, that they let people do what they may,
+  and who may withdraw an edit. Generated edits are compared with a [plain model](src/model.tests).
+- That no route tells an outsider anything of a carton, as by a count or a status.
+- That the largest designs don't overflow or take too long, and that edits survive crashes and races.
 
 It doesn't check that the panels can be swung into place in some order, only where they end up.
