@@ -317,6 +317,16 @@ test "when the last two designers leave at once, one has to stay" with scenarios
   })
 }
 
+test "a designer who's named by an email address can be removed" with scenarios {
+  with_server(() => {
+    eve = sign_up("eve@plant.example")
+    carton = new_carton(eve)
+    ann = add_person(eve, carton, "ann", "designer")
+    expect ann.delete("{carton}/people/eve@plant.example").status() == 204
+    expect eve.get(carton).status() == 404
+  })
+}
+
 // `age` is how many revisions behind the sender is, and `which` picks one of the held edits.
 type Action =
   | submit(by_sales: Bool, age: Choice, changes: Changes)
