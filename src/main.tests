@@ -11,9 +11,11 @@ import ./samples { carton_json }
 
 fn with_server(scenario: fn()) { scenarios.run(main, scenario) }
 
-fn sign_up(name: Str) -> TestClient {
-  as_user(name).with_login(anonymous().post("/join", "name={name}&password={name}+password", :form))
+fn join(name: Str) -> Reply {
+  anonymous().post("/join", "name={name.percent_encode()}&password=a+long+password", :form)
 }
+
+fn sign_up(name: Str) -> TestClient { as_user(name).with_login(join(name)) }
 
 // Creates the sample carton, and returns its path.
 fn new_carton(designer: TestClient) -> Text {
@@ -324,6 +326,32 @@ test "a designer who's named by an email address can be removed" with scenarios 
     ann = add_person(eve, carton, "ann", "designer")
     expect ann.delete("{carton}/people/eve@plant.example").status() == 204
     expect eve.get(carton).status() == 404
+  })
+}
+
+// Parts of a member's name, which may mean something in a path, a form or an email address.
+const name_parts: List<Text> = [
+  "Eve", "@", "plant.example", "é", " ", "+", "%41", "?", "/", ".", "#",
+]
+
+type NamePart = Int where 0 <= it < name_parts.size
+type NameParts = List<NamePart> where it.size <= 3
+
+test "whatever someone's name is, their access can be taken away" (parts: NameParts)
+    with scenarios {
+  name = "x" + parts.map(part => name_parts[part]).join("")
+  with_server(() => {
+    joined = join(name)
+    if joined.status() == 400 { return }
+
+    person = as_user("person").with_login(joined)
+    carton = new_carton(person)
+    ann = add_person(person, carton, "ann", "designer")
+    seat = "{carton}/people/{name.percent_encode()}"
+    expect ann.put(seat, `{"role":"sales"}`).status() == 200
+    expect send(person, carton, 1, lower_hole).status() == 403
+    expect ann.delete(seat).status() == 204
+    expect person.get(carton).status() == 404
   })
 }
 
