@@ -326,6 +326,9 @@ test "a designer who's named by an email address can be removed" with scenarios 
     ann = add_person(eve, carton, "ann", "designer")
     expect ann.delete("{carton}/people/eve@plant.example").status() == 204
     expect eve.get(carton).status() == 404
+
+    // The address may not be hers, so it can't put her on a carton.
+    expect ann.put("{carton}/people/eve@plant.example", `{"role":"sales"}`).status() == 404
   })
 }
 

@@ -2,11 +2,13 @@
 import error
 import json { Json }
 import server/http { Request, Response, SignedIn }
+import server/members { Member }
 import server/private_rows { Private }
+import server/saved_state { Tx }
 import server/verbs { Verbs }
 import ./access
 import ./paging { Page, Wanted }
-import ./state { database, Role, Seat }
+import ./state { database, Role, Seat, State }
 
 pub fn add_routes(edit router: http.Router<Text>) {
   router.read("GET /cartons/:id/people", list)
@@ -28,6 +30,14 @@ fn list(caller: SignedIn<Text>, request: Request, id: Str, wanted: Wanted) -> Pa
   })
 }
 
+// Nothing here confirms an email address, so a stranger may have signed up with it. Such a name
+// can't put anyone on a carton, but it has to find someone who's on it already.
+fn member_named(state: State, tx: Tx, carton: Str, name: Str) -> Member {
+  member = error.found(tx.members.any_by_name(name))
+  is_known = not member.unconfirmed or state.seats.has((carton, member.id))
+  error.found(if is_known { some(member) } else { none })
+}
+
 data NewRole is Json { role: Role }
 
 fn set_role(
@@ -39,7 +49,7 @@ fn set_role(
 ) -> Response {
   database.write(request, caller, (state, tx) => {
     access.writer_for(state, tx, id).permit_setting_roles()
-    member = error.found(tx.members.by_name(name))
+    member = member_named(state, tx, id, name)
     state.seats.put((id, member.id), Private(id, Seat { name: member.name, role: new.role }))
     http.json_of(200, Person { name: member.name, role: new.role })
   })
@@ -48,7 +58,7 @@ fn set_role(
 fn remove(caller: SignedIn<Text>, request: Request, id: Str, name: Str) -> Response {
   database.write(request, caller, (state, tx) => {
     viewer = access.writer_for(state, tx, id)
-    member = error.found(tx.members.by_name(name))
+    member = member_named(state, tx, id, name)
     viewer.permit_removing(member.id)
     _ = error.found(state.seats.get((id, member.id)))
     state.seats.remove((id, member.id))
