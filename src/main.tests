@@ -12,7 +12,8 @@ import ./samples { carton_json }
 fn with_server(scenario: fn()) { scenarios.run(main, scenario) }
 
 fn join(name: Str) -> Reply {
-  anonymous().post("/join", "name={name.percent_encode()}&password=a+long+password", :form)
+  sent = name.percent_encode()
+  anonymous().post("/join", "name={sent}&password={sent}+password", :form)
 }
 
 fn sign_up(name: Str) -> TestClient { as_user(name).with_login(join(name)) }
@@ -329,6 +330,16 @@ test "a designer who's named by an email address can be removed" with scenarios 
 
     // The address may not be hers, so it can't put her on a carton.
     expect ann.put("{carton}/people/eve@plant.example", `{"role":"sales"}`).status() == 404
+  })
+}
+
+test "an email address is refused as a name, since it couldn't be put on a carton" with scenarios {
+  with_server(() => {
+    refused = join("sam@plant.example")
+    expect refused.status() == 400 and refused.text_at("error") == "bad_name"
+
+    login = "name=sam@plant.example&password=sam@plant.example+password"
+    expect anonymous().post("/login", login, :form).status() == 401
   })
 }
 
