@@ -351,12 +351,14 @@ const name_parts: List<Text> = [
 type NamePart = Int where 0 <= it < name_parts.size
 type NameParts = List<NamePart> where it.size <= 3
 
-test "whatever someone's name is, their access can be taken away" (parts: NameParts)
-    with scenarios {
+test "anyone who can sign up can be given access, and lose it" (parts: NameParts) with scenarios {
   name = "x" + parts.map(part => name_parts[part]).join("")
   with_server(() => {
     joined = join(name)
-    if joined.status() == 400 { return }
+    if joined.status() == 400 and joined.text_at("error") == "bad_name" {
+      expect name.contains("@") or name.contains("/") or name.ends_with(" ")
+      return
+    }
 
     person = as_user("person").with_login(joined)
     carton = new_carton(person)
@@ -366,6 +368,10 @@ test "whatever someone's name is, their access can be taken away" (parts: NamePa
     expect send(person, carton, 1, lower_hole).status() == 403
     expect ann.delete(seat).status() == 204
     expect person.get(carton).status() == 404
+
+    expect ann.put(seat, `{"role":"designer"}`).status() == 200
+    expect send(person, carton, 1, lower_hole).status() == 200
+    expect person.delete(seat).status() == 204
   })
 }
 
