@@ -38,6 +38,8 @@
   own. Only designers set roles or remove others, and anyone but the last designer may leave.
 - The held edits of someone who's removed stay, for the others to retry or withdraw.
 - Anyone who can reach the service may sign up. Accounts and cartons can't be deleted.
+- A member's name can't be an email address. An older account that has such a name can't be put on a
+  carton, but on those that it's on, it can be given a role, be removed or leave.
 - A name of a panel or a hole is 1 to 64 lower-case letters, digits, hyphens or underscores.
 - A typed length is at most 10,000 mm, and a factor at most 100. A request's body is at most 256 KiB.
 - A member may create 10,000 cartons, and a carton may have 100,000 revisions and 1,000 held edits.

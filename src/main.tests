@@ -2,9 +2,11 @@
 import json
 import tasks
 import server/access_test { Customer }
+import server/http { Anyone, NoLimit, Request }
 import server/request_search
 import server/scenarios { Reply, TestClient, anonymous, as_user, kill, start }
 import server/two_worlds
+import server/verbs { Verbs }
 import ./design { Design, Name, Panel }
 import ./model { Changes, Choice, Field, Model, Outcome, Proposal }
 import ./samples { carton_json }
@@ -320,9 +322,38 @@ test "when the last two designers leave at once, one has to stay" with scenarios
   })
 }
 
+fn add_old_sign_up(edit router: http.Router<Text>) {
+  router.write("POST /join", (_: Anyone<NoLimit>, request: Request) => {
+    members.sign_up_by_name(request, database)
+  })
+}
+
+// Stands in for an earlier version, under which a name could be an email address.
+fn serve_old_sign_up() {
+  with saved_state.Store = saved_state_disk.open(database) {
+    http.serve(
+      "127.0.0.1",
+      8090,
+      http.Config {},
+      sign_in,
+      http.coded_errors,
+      add_old_sign_up,
+      store: database.upkeep(),
+    )
+  }
+}
+
+fn either_version() -> u8 {
+  if Env.get("VERSION") != "old" { return main() }
+  serve_old_sign_up() catch _ { return 1 }
+  0
+}
+
 test "a designer who's named by an email address can be removed" with scenarios {
-  with_server(() => {
+  scenarios.run(either_version, settings: ["VERSION=old"], () => {
     eve = sign_up("eve@plant.example")
+    start(["VERSION=new"])
+
     carton = new_carton(eve)
     ann = add_person(eve, carton, "ann", "designer")
     expect ann.delete("{carton}/people/eve@plant.example").status() == 204
