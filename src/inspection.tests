@@ -34,6 +34,16 @@ test "a design with no front panel is all detached" {
   expect problems.size == 12 and problems.all(problem => problem is :detached(_))
 }
 
+test "a flap with no crease is named, and isn't taken for the front" {
+  design = carton_with(`{"panels": {"flap": {"width": 10, "height": 10}}}`)
+
+  // Many JSON writers sort an object's members, which puts "flap" before "front".
+  panels = Map.of(design.panels.keys().sorted(), name => (name, design.panels[name]))
+  problems = problems_of(Design { ..design, panels })
+  expect not problems.has(:detached(OnePanel { panel: "lid" }))
+  expect json.encode(problems).contains(`"flap"`)
+}
+
 test "panels may touch when flat, but not overlap by the least amount" {
   expect found_in_panels(`{"lid": {"width": "length + 1.5*thickness"}}`) == []
   expect found_in_panels(`{"lid": {"width": "length + 1.5*thickness + 0.001"}}`)
