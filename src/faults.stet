@@ -1,6 +1,6 @@
 // What each problem says about a design. As in guarantees.stet, these are about single points, and
 // share none of the arithmetic on rectangles by which inspection.stet decides.
-import ./design { Design }
+import ./design { Design, Name }
 import ./guarantees {
   both_claim, extent, has_board_around, has_board_between_holes, is_closed_on, is_in_board,
   is_in_contents, is_wall, meet_at, places_every_panel,
@@ -56,7 +56,18 @@ pub spec fn is_laid_out(design: Design, layout: Layout) -> Bool {
   not is_too_large(design) and places_every_panel(design, layout)
 }
 
-// `lay_out` claims that it leaves a panel out only if no creases join it to the front.
+// This panel could be the front, and so could another.
+pub spec fn has_a_rival(design: Design, name: Name) -> Bool {
+  could_be_front(design, name)
+    and any other: Name { other != name and could_be_front(design, other) }
+}
+
+spec fn could_be_front(design: Design, name: Name) -> Bool {
+  design.panels.get(name) is some(panel) and panel.crease is none and design.has_size(panel)
+}
+
+// `lay_out` claims that it leaves a panel out only if no creases join it to the front. That means
+// nothing unless it's clear which panel the front is.
 pub spec fn is_unplaced(design: Design, layout: Layout, problem: Problem) -> Bool {
   opaque
   match problem {
@@ -64,6 +75,7 @@ pub spec fn is_unplaced(design: Design, layout: Layout, problem: Problem) -> Boo
     :detached(named) => design.panels.get(named.panel) is some(panel)
       and design.has_size(panel)
       and not layout.has(named.panel)
+      and every name: Name { not has_a_rival(design, name) }
     else => false
   }
 }

@@ -1,5 +1,7 @@
 import json
+import random
 import ./samples { carton, carton_with }
+import ./sizes { Formula }
 
 // The problems of the sample carton once these changes are made, as a client would see them.
 fn found(changes: Str) -> List<Text> {
@@ -42,6 +44,34 @@ test "a flap with no crease is named, and isn't taken for the front" {
   problems = problems_of(Design { ..design, panels })
   expect not problems.has(:detached(OnePanel { panel: "lid" }))
   expect json.encode(problems).contains(`"flap"`)
+}
+
+type Damage = no_crease | no_size | wider | removed
+type Damages = List<(u8, Damage)> where it.size <= 3
+
+// A side may have several gaps, and any of them may be the one that's shown.
+fn findings(design: Design) -> Set<Text> {
+  Set.of(problems_of(design).map(problem => {
+    if problem is :uncovered(open) { "{open.side}" } else { json.encode(problem) }
+  }))
+}
+
+test "the problems don't depend on the order of the panels" (damages: Damages, seed: Int) {
+  var design = carton()
+  for (which, damage) in damages {
+    name = design.panels.keys()[Int(which) % design.panels.size]
+    match damage {
+      :no_crease => design.panels[name].crease = none
+      :no_size => design.panels[name].width = sizes.zero
+      :wider => design.panels[name].width = Formula.read("300") else panic("it's valid")
+      :removed => _ = design.panels.swap_remove(name)
+    }
+  }
+
+  var names = design.panels.keys(), rng = random.new(seed)
+  rng.shuffle(edit names)
+  shuffled = Design { ..design, panels: Map.of(names, name => (name, design.panels[name])) }
+  expect findings(shuffled) == findings(design)
 }
 
 test "panels may touch when flat, but not overlap by the least amount" {
