@@ -28,8 +28,10 @@
   edge, and the crease is then the part that they share.
 - Folded panels at right angles may meet at the middle of the board. Parallel ones need its whole
   thickness.
-- Problems come in stages: conflicts first, then too many parts, then panels that have no size or are
-  detached, and then the rest. Glue isn't checked while holes touch each other.
+- Problems come in stages: conflicts first, then too many parts, then panels that have no size, are
+  detached or could each be the front, and then the rest. No panel is called detached while several
+  could be the front, and glue isn't checked while holes touch each other.
+- A panel that has no size joins nothing, so the panels beyond it are detached.
 - Edits conflict field by field. A crease or a hole's anchor counts as one field, and so does a part
   that's added or removed. Sending the value that a field had at the base isn't a change.
 - An edit that leaves the design as it is makes no revision.

@@ -70,6 +70,7 @@ be sent again safely if it has an `Idempotency-Key` header.
 |-|-|
 | `conflict` | The `field` that someone else has changed to another value |
 | `no_size`, `detached` | A `panel` whose size isn't above zero, or that no creases join to the front |
+| `several_fronts` | Each `panel` that has no crease, if there's more than one |
 | `overlap_flat`, `overlap_folded` | The two `panels` |
 | `uncovered` | The `side`, and a `gap` in it |
 | `blocks_contents` | A `panel` that takes some of the contents' space |

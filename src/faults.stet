@@ -62,7 +62,7 @@ pub spec fn has_a_rival(design: Design, name: Name) -> Bool {
     and any other: Name { other != name and could_be_front(design, other) }
 }
 
-spec fn could_be_front(design: Design, name: Name) -> Bool {
+pub spec fn could_be_front(design: Design, name: Name) -> Bool {
   design.panels.get(name) is some(panel) and panel.crease is none and design.has_size(panel)
 }
 
@@ -72,6 +72,7 @@ pub spec fn is_unplaced(design: Design, layout: Layout, problem: Problem) -> Boo
   opaque
   match problem {
     :no_size(named) => design.panels.get(named.panel) is some(panel) and not design.has_size(panel)
+    :several_fronts(named) => has_a_rival(design, named.panel)
     :detached(named) => design.panels.get(named.panel) is some(panel)
       and design.has_size(panel)
       and not layout.has(named.panel)

@@ -5,8 +5,9 @@ import ./space { Block, Side }
 
 pub type Problem =
   | too_many_parts
-  | no_size(OnePanel)   // Its width or height comes to zero or less.
-  | detached(OnePanel)  // No chain of creases joins it to the front panel.
+  | no_size(OnePanel)         // Its width or height comes to zero or less.
+  | detached(OnePanel)        // No chain of creases joins it to the front panel.
+  | several_fronts(OnePanel)  // It has no crease, and nor has another panel.
   | overlap_flat(TwoPanels)
   | overlap_folded(TwoPanels)
   | blocks_contents(OnePanel)  // Folded, it takes some of the space that the contents need.
