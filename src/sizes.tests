@@ -89,3 +89,9 @@ test "no text makes the reader panic" (text: Text) { _ = Formula.read(text) }
 test "JSON may give a formula as a number" {
   expect json.decode<List<Formula>>(`[-12.5, "-12.5"]`).all(formula => "{formula}" == "-12.5")
 }
+
+// Java's BigDecimal writes 100 that way once its trailing zeros are stripped.
+test "a size may have an exponent with a sign" {
+  expect json.try_decode<List<Formula>>(`[1E+2, 5e-1]`)?.map(formula => "{formula}").join(" ")
+    == "100 0.5"
+}
