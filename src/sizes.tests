@@ -95,3 +95,19 @@ test "a size may have an exponent with a sign" {
   expect json.try_decode<List<Formula>>(`[1E+2, 5e-1]`)?.map(formula => "{formula}").join(" ")
     == "100 0.5"
 }
+
+type Digits = Int where -999 <= it <= 999
+type Power = Int where 0 <= it <= 3
+
+test "a number is the same in a formula as alone, however it's written" (
+  digits: Digits,
+  power: Power,
+) {
+  text = "{digits}{each("", ".0", ".25")}{each("e", "E")}{each("", "+", "-")}{power}"
+  expected = Measure.read(text).map(number => Mm.units(number.units * 1000))
+  is_allowed = expected is some(number) and number.abs() <= 10_000
+  expect value_of(text) == if is_allowed { expected } else { none }
+  if is_allowed {
+    expect value_of("{text} + depth") == expected.map(number => number + 40)
+  }
+}
