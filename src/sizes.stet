@@ -93,7 +93,7 @@ pub Formula is FromText {
       rest = unsigned
     }
 
-    while rest.find_in(signs) is some(at) {
+    while find_operator(rest) is some(at) {
       formula = try formula.plus(sign, rest[..at].trim())
       sign = if rest[at] == '-' { -1 } else { 1 }
       rest = rest[at + 1..]
@@ -103,7 +103,14 @@ pub Formula is FromText {
   }
 }
 
-const signs = ascii_set("+-")
+// Finds the first + or - that isn't an exponent's sign, as in 1E+2. No name ends with an e.
+fn find_operator(text: Str) -> Size? {
+  for at, byte in text.bytes {
+    if byte is '+' | '-' and (at == 0 or text[at - 1].lower_ascii() != 'e') { return at }
+  }
+
+  none
+}
 
 // Adds a term such as "2", "width" or "0.5*width". Returns none if it's malformed or too large.
 fn Formula.plus(self, sign: Int, term: Str) -> Formula? {
