@@ -49,7 +49,7 @@ depth), with x to the right, y to the back and z up.
 
 | Route | What it does |
 |-|-|
-| `POST /join`, `/login`, `/logout` | The first two take a `name` and a `password`, and give the `token` that all the others need |
+| `POST /join`, `/login`, `/logout` | The first two take a `name`, which can't be an email address, and a `password`, and give the `token` that all the others need |
 | `POST /cartons` | Takes a `title` and a `design`, and makes you its designer. A design that has `problems` gets 422 |
 | `GET /cartons` | Lists the cartons that you're on |
 | `GET /cartons/:id` | The latest `revision`, with its `design` and `drawing` |
@@ -85,9 +85,11 @@ For every design that's accepted ([guarantees](src/guarantees.stet), [placement]
 - The front rests against the middle of the contents' front. Every other panel lies at the edge and
   offset that its crease gives, and is folded at a right angle, the way that its crease says. The
   crease is all that the two panels share, has some length, and holds together when folded.
-- No two panels overlap when flat. Folded, none goes through another or into the contents.
-- Each of the six sides of the contents is covered all over by panels, counting their holes as covered.
-- Every glue flap lies against its panel, at a place where neither has a hole.
+- No two panels overlap when flat. Folded, none goes into the contents or through another, though
+  its edge may reach the middle of another's board.
+- Each of the six sides of the contents is covered all over, by panels that are at most three
+  thicknesses clear of it. The box may still have slits along its edges.
+- Some of every glue flap, however little, lies against its panel where neither has a hole.
 - Every hole is exactly its distance from its edge and at its offset along it, and is clear of its
   panel's borders and of other holes.
 
@@ -118,6 +120,9 @@ For every route, and checked again on every save ([state](src/state.stet)):
 
 A carton's rows can be read only for its people. The check that refuses anyone else does so in the
 same way whatever is stored, even if there's no such carton.
+
+**A hole counts as board,** in all of these rules except for glue. So a side with a hole of any size
+is still covered, and a tab that goes through a slot is named as overlapping the slot's panel.
 
 **Where the proofs stop.** They trust sign-in and the store. They begin with a design that has been
 read, and end before a reply is written as JSON. They cover the calls that return, so they don't
