@@ -1,31 +1,13 @@
 # Notes
 
 ## Open questions
-- **How exact is "the box still closes"?** The spec gives no tolerance. A side counts as covered by
-  panels that are at most three board thicknesses clear of the contents, which allows four layers
-  of flaps. So a box that's much too large for its inside dimensions is held too, while one in 7 mm
-  board is accepted with 21 mm slits between its lid and its walls. Should the edges have to meet?
-- **May a panel stand inside the box?** The inside dimensions are taken as solid contents, so a
-  divider is held as blocking them.
-- **May designers change the inside dimensions?** Here they may. Sales staff may change only those.
-- **Should holes count when the box is folded?** Here they count as board. A floor that's cut away to
-  a 0.05 mm rim is accepted, and a handle that comes up through a slot in the lid is held as an
-  overlap. A least margin would stop the first, and leaving holes out of collisions would allow the
-  second.
+- **How much board does a hole need around it?** Here any will do. A floor that's cut away to a
+  0.05 mm rim is accepted.
 - **How much glue or crease is enough?** Here any is. A glue flap 0.001 mm wide is accepted, and so
-  is a crease of that length, or a box with no glue flap at all. The plant could give minimums.
+  is a crease of that length. The plant could give minimums.
 - **Must the contents be centred on the front panel?** Here they are. So a snug box with two layers
   of flaps on top and one below is held as blocking its contents, though they'd fit lower down. A
   design could give the front's position instead.
-- **Must there be an order in which the box can be folded?** Only where panels end up is checked. A
-  lid with a 140 mm tuck inside the back wall is accepted, though it couldn't be swung shut last.
-- **Should sign-up be open, and should sharing need consent?** Anyone may join, and make any member
-  a designer of a carton and then leave, so that member can't get off it without finding another.
-  Nor is there a quota of bytes: each revision is a whole design, and a reply, which may be 280 KB,
-  is kept for a day under each of a member's 100,000 idempotency keys, so one account can
-  fill the disk. Invitations would close both.
-- **Should people be named by email address?** Here that's refused, since the service can't tell
-  whose address it is. Allowing it safely would take confirming addresses by mail.
 
 ## What must always hold
 1. An accepted pattern is one connected piece.
@@ -42,6 +24,11 @@
 11. A saved revision never changes, and a carton never goes back to an old one.
 
 ## Other rules
+- A side is covered by panels that are at most three board thicknesses clear of the contents. Edges
+  needn't meet, so a box may have slits along them.
+- The contents are solid, so a divider is held as blocking them.
+- A hole counts as board, except for glue. So a handle that comes up through a slot is an overlap.
+- A box needn't have a glue flap. Only where panels end up is checked, and no order of folding.
 - Panels may touch when flat, where the sheet is cut between them. A panel may overhang its parent's
   edge, and the crease is then the part that they share.
 - Folded panels at right angles may meet at the middle of the board. Parallel ones need its whole
@@ -54,10 +41,12 @@
   that's added or removed. Sending the value that a field had at the base isn't a change.
 - An edit that leaves the design as it is makes no revision.
 - A held edit is never merged until someone retries it. The revision then has its first author's name.
+- Designers may change the inside dimensions too.
 - Sales staff may retry any held edit that changes only the inside dimensions, and withdraw their
   own. Only designers set roles or remove others, and anyone but the last designer may leave.
 - The held edits of someone who's removed stay, for the others to retry or withdraw.
-- Anyone who can reach the service may sign up. Accounts and cartons can't be deleted.
+- Anyone who can reach the service may sign up, and a designer may put any member on a carton without
+  their consent. There's no quota of bytes. Accounts and cartons can't be deleted.
 - A member's name can't be an email address. An older account that has such a name can't be put on a
   carton, but on those that it's on, it can be given a role, be removed or leave.
 - A name of a panel or a hole is 1 to 64 lower-case letters, digits, hyphens or underscores.

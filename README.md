@@ -4,6 +4,10 @@ An HTTP service where designers and sales staff edit one flat box pattern togeth
 merged with the others, laid out flat and folded. The reply has both sets of coordinates, or else
 the edit is held and the reply names what's wrong.
 
+**It's only for the plant's own network.** Anyone who can reach it may sign up, and may put any member
+on a carton without their consent, even as its last designer. There's no quota of bytes either, so
+one account could fill the disk. Don't let the internet reach it.
+
 ## Running it
 
     stet build && tmp/main
