@@ -138,6 +138,65 @@ test "an edit that opens the box is held whole, and the side is named" with scen
   })
 }
 
+// The lid hangs from the back, and tucks in behind the front.
+const tuck_panels = """
+  "panels": \{
+    "right": \{"width": "width + 2*thickness"}, "left": \{"width": "width + 2*thickness"},
+    "floor_back": \{"height": "0.5*width + 1.5*thickness"},
+    "top_right": \{"crease": \{"offset": "1.5*thickness"}},
+    "lid": \{"crease": \{"parent": "back", "offset": "0.5*thickness"}},
+    "tuck": \{
+      "width": "length - 2", "height": 15,
+      "crease": \{"parent": "lid", "edge": "top", "offset": 1.25}}}
+  """
+
+const tuck_behind_front = `{"front_offset": {"y": "-thickness"}, ` + tuck_panels + "}"
+
+test "a lid tucks in behind the front, once the front stands clear of it" with scenarios {
+  with_server(() => {
+    ann = sign_up("ann")
+    carton = new_carton(ann)
+    held = send(ann, carton, 1, "\{{tuck_panels}}")
+    expect held.int_at("problems.size") == 2 and held.text_at("problems.1.side") == "top"
+    expect held.json_at("problems.0") == `{"kind":"blocks_contents","panel":"tuck"}`
+
+    merged = send(ann, carton, 1, tuck_behind_front)
+    expect merged.status() == 200
+    expect merged.json_at("drawing.panels.front.flat.0") == `{"x":0.000000,"y":0.000000}`
+    expect merged.json_at("drawing.panels.front.folded.0")
+      == `{"x":-0.250000,"y":-0.750000,"z":-0.750000}`
+    for corner in 0..4 {
+      expect merged.json_at("drawing.panels.tuck.folded.{corner}.y") == "-0.250000"
+    }
+  })
+}
+
+test "a snug box has two layers on top and one below, once its front is raised" with scenarios {
+  panels = """
+    "panels": \{
+      "bottom_left": null, "bottom_right": null,
+      "floor_front": \{"glued_to": null}, "floor_back": \{"glued_to": null},
+      "front": \{"height": "depth + 2*thickness"},
+      "back": \{"height": "depth + 2*thickness", "crease": \{"offset": 0}},
+      "right": \{"crease": \{"offset": 0}}, "left": \{"crease": \{"offset": 0}},
+      "seam": \{"crease": \{"offset": "0.5*thickness"}}}
+    """
+
+  with_server(() => {
+    ann = sign_up("ann")
+    carton = new_carton(ann)
+    held = send(ann, carton, 1, "\{{panels}}")
+    expect held.int_at("problems.size") == 2
+    expect held.contains(`{"kind":"blocks_contents","panel":"top_left"}`)
+    expect held.contains(`{"kind":"blocks_contents","panel":"top_right"}`)
+
+    merged = send(ann, carton, 1, `{"front_offset": {"z": "0.5*thickness"}, ` + panels + "}")
+    expect merged.status() == 200
+    expect merged.json_at("drawing.panels.front.folded.0")
+      == `{"x":-0.250000,"y":-0.250000,"z":-0.250000}`
+  })
+}
+
 test "a held edit is merged once the design has room for it" with scenarios {
   with_server(() => {
     ann = sign_up("ann")
