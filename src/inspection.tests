@@ -116,6 +116,47 @@ test "a side is covered from at most three thicknesses away" {
   expect open_sides(`{"inside": {"width": 120.001}, ` + fixed + "}").has(:back)
 }
 
+// How many thicknesses there are between each wall and the contents.
+type Layers = Int where 0 <= it <= 3
+data Room { left: Layers, right: Layers, front: Layers, back: Layers, bottom: Layers, top: Layers }
+
+fn six_walls(room: Room) -> Design {
+  length = json.quote("length + {1 + room.left + room.right}*thickness")
+  width = json.quote("width + {1 + room.front + room.back}*thickness")
+  depth = json.quote("depth + {1 + room.bottom + room.top}*thickness")
+  json.decode_strict<Design>("""
+    \{"inside": \{"length": 200, "width": 120, "depth": 150}, "thickness": 0.457,
+    "front_offset": \{
+      "x": "{(room.right - room.left) * 5}e-1*thickness",
+      "y": "-{room.front}*thickness",
+      "z": "{(room.top - room.bottom) * 5}e-1*thickness"},
+    "panels": \{
+      "front": \{"width": {length}, "height": {depth}},
+      "left": \{"width": {width}, "height": {depth}, "crease": {crease_on("front", "left")}},
+      "right": \{"width": {width}, "height": {depth}, "crease": {crease_on("front", "right")}},
+      "bottom": \{"width": {length}, "height": {width}, "crease": {crease_on("front", "bottom")}},
+      "top": \{"width": {length}, "height": {width}, "crease": {crease_on("front", "top")}},
+      "back": \{"width": {length}, "height": {depth}, "crease": {crease_on("top", "top")}}}}
+    """)
+}
+
+fn crease_on(parent: Str, edge: Str) -> Text {
+  json.object().put("parent", parent).put("edge", edge).finish()
+}
+
+test "a box is accepted however its spare room is shared among its sides" (room: Room) {
+  design = six_walls(room)
+  expect problems_of(design) == []
+
+  layout = lay_out(design)
+  clearances = Side.all.map(side => {
+    (layout[side.name].level() - level_of(design, side)).abs() - half(design.board())
+  })
+
+  layers = [room.left, room.right, room.front, room.back, room.bottom, room.top]
+  for i, clearance in clearances { expect clearance == design.board() * layers[i] }
+}
+
 test "flaps in one layer may meet, but not overlap" {
   expect found_in_panels(`{"floor_back": {"height": "0.5*width + 0.5*thickness + 0.001"}}`)
     == [`{"kind":"overlap_folded","panels":["floor_back","floor_front"]}`]
