@@ -5,9 +5,6 @@
   0.05 mm rim is accepted.
 - **How much glue or crease is enough?** Here any is. A glue flap 0.001 mm wide is accepted, and so
   is a crease of that length. The plant could give minimums.
-- **Must the contents be centred on the front panel?** Here they are. So a snug box with two layers
-  of flaps on top and one below is held as blocking its contents, though they'd fit lower down. A
-  design could give the front's position instead.
 
 ## What must always hold
 1. An accepted pattern is one connected piece.
@@ -20,8 +17,10 @@
 8. The drawing shows the accepted design, with each panel and hole at its edge and offset.
 9. Every problem that's named is real, counting holes as board, and every overlapping pair and
    uncovered side is named, in the stages below. Edits to different fields never conflict.
-10. Sales staff change only the inside dimensions, even by a retry or from an old base.
+10. Sales staff change only the inside dimensions, even by a retry or from an old base. So they
+    can't change `front_offset`.
 11. A saved revision never changes, and a carton never goes back to an old one.
+12. Moving the front never changes the flat pattern.
 
 ## Other rules
 - A side is covered by panels that are at most three board thicknesses clear of the contents. Edges
@@ -39,6 +38,8 @@
 - A panel that has no size joins nothing, so the panels beyond it are detached.
 - Edits conflict field by field. A crease or a hole's anchor counts as one field, and so does a part
   that's added or removed. Sending the value that a field had at the base isn't a change.
+- Each of `front_offset`'s `x`, `y` and `z` is a field of its own. An edit keeps those that it leaves
+  out, and a null is the same as 0. A reply's design always has all three.
 - An edit that leaves the design as it is makes no revision.
 - A held edit is never merged until someone retries it. The revision then has its first author's name.
 - Designers may change the inside dimensions too.

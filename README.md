@@ -36,6 +36,9 @@ three decimal places, and nothing is rounded.
   a crease. Each is a number or a formula, such as `"0.5*width + 2*thickness - 3"`, whose names are
   always the contents' dimensions and the board's thickness. A factor may have two decimal places.
 - The one panel with no `crease` is the **front**. It rests against the middle of the contents' front.
+- An optional `front_offset` moves the whole folded box from there, by its `x`, `y` and `z`. Each is a
+  number or a formula, may be negative, and is 0 if it's left out or null. The contents and the flat
+  pattern stay where they are. So `{"y": "-thickness"}` makes room for a tuck behind the front.
 - A **crease** names the `parent`, its `edge` (`left`, `right`, `bottom` or `top`), and the `offset`
   at which the panel starts along that edge, from the left or the bottom. The sheet is seen from its
   printed side, and `fold` is `inward`, away from you, unless it says `outward`.
@@ -86,9 +89,10 @@ be sent again safely if it has an `Idempotency-Key` header.
 
 For every design that's accepted ([guarantees](src/guarantees.stet), [placement](src/placement.stet)):
 - All its panels are laid out, at the sizes that their formulas come to, as one connected piece.
-- The front rests against the middle of the contents' front. Every other panel lies at the edge and
-  offset that its crease gives, and is folded at a right angle, the way that its crease says. The
-  crease is all that the two panels share, has some length, and holds together when folded.
+- The front stands exactly its `front_offset` from resting against the middle of the contents' front.
+  Every other panel lies at the edge and offset that its crease gives, and is folded at a right
+  angle, the way that its crease says. The crease is all that the two panels share, has some length,
+  and holds together when folded.
 - No two panels overlap when flat. Folded, none goes into the contents or through another, though
   its edge may reach the middle of another's board.
 - Each of the six sides of the contents is covered all over, by panels that are at most three

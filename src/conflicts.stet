@@ -1,6 +1,6 @@
 // When two edits conflict, and what the conflict is called. `base`, `current` and `proposed` are as
 // in merge.stet.
-import ./design { Design, Hole, Name, Panel }
+import ./design { Design, FrontOffset, Hole, Name, Panel }
 import ./sizes { Inside }
 
 // Both sides changed the value, and not to the same thing.
@@ -11,6 +11,7 @@ spec fn clash<T: Exact + Equal>(base: T, current: T, proposed: T) -> Bool {
 // Whether `field` is the path of something that they clash over.
 pub spec fn clash_at(field: [u8], base: Design, current: Design, proposed: Design) -> Bool {
   clash_in_inside(field, base.inside, current.inside, proposed.inside)
+    or clash_in_offset(field, base.front_offset, current.front_offset, proposed.front_offset)
     or (field == "thickness" and clash(base.thickness, current.thickness, proposed.thickness))
     or (any name: Name {
       clash_in_panel(
@@ -36,6 +37,17 @@ spec fn clash_in_inside(field: [u8], base: Inside, current: Inside, proposed: In
   (field == "inside.length" and clash(base.length, current.length, proposed.length))
     or (field == "inside.width" and clash(base.width, current.width, proposed.width))
     or (field == "inside.depth" and clash(base.depth, current.depth, proposed.depth))
+}
+
+spec fn clash_in_offset(
+  field: [u8],
+  base: FrontOffset,
+  current: FrontOffset,
+  proposed: FrontOffset,
+) -> Bool {
+  (field == "front_offset.x" and clash(base.x, current.x, proposed.x))
+    or (field == "front_offset.y" and clash(base.y, current.y, proposed.y))
+    or (field == "front_offset.z" and clash(base.z, current.z, proposed.z))
 }
 
 // A part that's added or removed counts as one field.
@@ -82,6 +94,9 @@ pub spec fn change_different_fields(base: Design, current: Design, proposed: Des
     and one_changed(base.inside.width, current.inside.width, proposed.inside.width)
     and one_changed(base.inside.depth, current.inside.depth, proposed.inside.depth)
     and one_changed(base.thickness, current.thickness, proposed.thickness)
+    and one_changed(base.front_offset.x, current.front_offset.x, proposed.front_offset.x)
+    and one_changed(base.front_offset.y, current.front_offset.y, proposed.front_offset.y)
+    and one_changed(base.front_offset.z, current.front_offset.z, proposed.front_offset.z)
     and every name: Name {
       share_panel(base.panels.get(name), current.panels.get(name), proposed.panels.get(name))
         and share_hole(base.holes.get(name), current.holes.get(name), proposed.holes.get(name))

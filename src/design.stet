@@ -24,11 +24,31 @@ pub data Anchor { panel: Name, edge: Edge, distance: Length, offset: Formula }
 
 pub data Hole { width: Length, height: Length, anchor: Anchor }
 
+// How far the whole folded box is moved, from where its front rests against the middle of the
+// contents' front.
+pub data FrontOffset { x: Formula = sizes.zero, y: Formula = sizes.zero, z: Formula = sizes.zero }
+
+// Whatever is left out or null is read as 0, so that a merge never tells those three apart.
+pub data WrittenOffset { x: Formula? = none, y: Formula? = none, z: Formula? = none }
+
+pub FrontOffset is StandIn {
+  fn stand_in(self) -> WrittenOffset? { WrittenOffset { x: @x, y: @y, z: @z } }
+
+  fn from_stand_in(take written: WrittenOffset?) -> FrontOffset? {
+    FrontOffset {
+      x: written?.x else sizes.zero,
+      y: written?.y else sizes.zero,
+      z: written?.z else sizes.zero,
+    }
+  }
+}
+
 pub data Design {
   inside: Inside,
   thickness: Length,
   panels: Map<Name, Panel>,
   holes: Map<Name, Hole> = Map(),
+  front_offset: FrontOffset = FrontOffset {},
 }
 
 pub Design is Json
@@ -54,7 +74,10 @@ pub fn Design.has_size(self, panel: Panel) -> Bool {
 pub fn Design.is_resize_of(self, earlier: Design) -> Bool {
   // The routes and the store's rules both call this, so only this claim would notice a slip in it.
   claim result
-    == (@thickness == earlier.thickness and @panels == earlier.panels and @holes == earlier.holes)
+    == (@thickness == earlier.thickness
+      and @panels == earlier.panels
+      and @holes == earlier.holes
+      and @front_offset == earlier.front_offset)
 
   self == Design { ..earlier, inside: @inside }
 }

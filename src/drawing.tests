@@ -1,4 +1,4 @@
-import ./design { Crease, Panel }
+import ./design { Crease, FrontOffset, Panel }
 import ./plane { Edge }
 import ./samples { carton }
 import ./sizes { Formula, Inside, Length }
@@ -56,7 +56,8 @@ test "the longest chain of the largest panels is inspected and drawn" {
   }
 
   inside = Inside { length: 10_000, width: 10_000, depth: 10_000 }
-  design = Design { inside, thickness: 10_000, panels }
+  front_offset = FrontOffset { x: huge, y: huge, z: huge }
+  design = Design { inside, thickness: 10_000, panels, front_offset }
   expect inspection.problems_of(design).any(problem => problem is :uncovered(_))
   expect draw(design).panels.size == 200
 }

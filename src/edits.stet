@@ -7,7 +7,7 @@ import server/saved_state { Tx }
 import server/verbs { Verbs }
 import ./access { Viewer }
 import ./cartons { CartonReply }
-import ./design { Design, Hole, Name, Panel }
+import ./design { Design, FrontOffset, Hole, Name, Panel }
 import ./merge { Verdict }
 import ./paging { Page, Wanted }
 import ./problem { Problem }
@@ -52,11 +52,12 @@ data Draft is Json {
   thickness: Length,
   panels: Map<Name, Panel?>,
   holes: Map<Name, Hole?>,
+  front_offset: FrontOffset,
 }
 
 fn Draft.of(design: Design) -> Draft {
-  Design { inside, thickness, panels, holes } = design
-  Draft { inside, thickness, panels: as_optional(panels), holes: as_optional(holes) }
+  Design { inside, thickness, panels, holes, front_offset } = design
+  Draft { inside, thickness, panels: as_optional(panels), holes: as_optional(holes), front_offset }
 }
 
 fn Draft.design(self) -> Design {
@@ -65,6 +66,7 @@ fn Draft.design(self) -> Design {
     thickness: @thickness,
     panels: remaining(@panels),
     holes: remaining(@holes),
+    front_offset: @front_offset,
   }
 }
 

@@ -95,18 +95,19 @@ pub fn lay_out(design: Design) -> Layout {
 }
 
 // The front panel has its bottom left corner at the sheet's (0, 0). Folded, it rests against the
-// middle of the front of the contents, whose own corner is at (0, 0, 0).
+// middle of the front of the contents, whose own corner is at (0, 0, 0), and is then moved by the
+// design's offset.
 fn place_front(design: Design, panel: Panel) -> Placed {
   proved require design.has_size(panel)
   claim is_in_front(design, result)
 
   (width, height) = (design.measure(panel.width), design.measure(panel.height))
   flat = Rect { x: Span.starting(0, width), y: Span.starting(0, height) }
-  contents = design.contents()
+  (contents, offset) = (design.contents(), design.front_offset)
   corner = Point {
-    x: half(contents.x.size() - width),
-    y: -half(design.board()),
-    z: half(contents.z.size() - height),
+    x: half(contents.x.size() - width) + design.measure(offset.x),
+    y: -half(design.board()) + design.measure(offset.y),
+    z: half(contents.z.size() - height) + design.measure(offset.z),
   }
 
   Placed { flat, pose: Pose.upright(corner), hinge: none, generation: 0 }

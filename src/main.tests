@@ -197,6 +197,64 @@ test "a snug box has two layers on top and one below, once its front is raised" 
   })
 }
 
+test "only designers move the front, and a resize from an old base leaves it" with scenarios {
+  with_server(() => {
+    ann = sign_up("ann")
+    carton = new_carton(ann)
+    sam = add_person(ann, carton, "sam", "sales")
+    expect send(ann, carton, 1, tuck_behind_front).status() == 200
+
+    moved = `{"front_offset": {"y": -0.4}}`
+    held = send(ann, carton, 1, moved)
+    expect held.json_at("problems") == `[{"kind":"conflict","field":"front_offset.y"}]`
+    expect sam.post("{carton}/held/{held.text_at("id")}/retry", "").status() == 403
+    expect send(sam, carton, 1, moved).status() == 403
+    expect send(sam, carton, 2, `{"front_offset": null}`).status() == 403
+
+    // The second changes nothing of revision 1's offset.
+    for changes in [
+      `{"inside": {"length": 300}}`,
+      `{"inside": {"depth": 99}, "front_offset": null}`,
+    ] {
+      expect send(sam, carton, 1, changes).text_at("design.front_offset.y") == "-thickness"
+    }
+
+    expect ann.get(carton).int_at("revision") == 4
+  })
+}
+
+test "whatever is left out of a front offset, or is null, is 0" with scenarios {
+  offset = each(`null`, `{}`, `{"x": null}`, `{"x": 0, "y": "-0", "z": null}`)
+  with_server(() => {
+    ann = sign_up("ann")
+    created = ann.post(
+      "/cartons",
+      carton_json.replace(`"thickness": 0.5`, `"thickness": 0.5, "front_offset": ` + offset),
+    )
+    expect created.json_at("design.front_offset") == `{"x":"0","y":"0","z":"0"}`
+
+    carton = new_carton(ann)
+    expect ann.get(carton).json_at("drawing") == created.json_at("drawing")
+    expect send(ann, carton, 1, `{"front_offset": ` + offset + "}").int_at("revision") == 1
+  })
+}
+
+test "an edit of a front offset keeps what it leaves out, and clears what's null" with scenarios {
+  (offset, expected) = each(
+    (`{"x": 1}`, `{"x":"1","y":"-thickness","z":"0"}`),
+    (`{"y": null, "z": -2}`, `{"x":"0","y":"0","z":"-2"}`),
+    (`null`, `{"x":"0","y":"0","z":"0"}`),
+  )
+
+  with_server(() => {
+    ann = sign_up("ann")
+    carton = new_carton(ann)
+    expect send(ann, carton, 1, tuck_behind_front).status() == 200
+    held = send(ann, carton, 2, `{"front_offset": ` + offset + "}")
+    expect held.json_at("proposed.front_offset") == expected
+  })
+}
+
 test "a held edit is merged once the design has room for it" with scenarios {
   with_server(() => {
     ann = sign_up("ann")
@@ -258,6 +316,8 @@ test "a malformed edit gets 400" with scenarios {
     (1, `{"thickness": null}`),
     (1, `{"inside": {"height": 5}}`),
     (1, `{"panels": {"tab": {"width": 5}}}`),
+    (1, `{"front_offset": {"w": 5}}`),
+    (1, `{"front_offset": {"x": "length/4"}}`),
   )
 
   with_server(() => {

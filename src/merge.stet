@@ -3,7 +3,7 @@
 import ./conflicts {
   change_different_fields, clash_at, clash_in_hole, clash_in_panel, different_fields_never_clash,
 }
-import ./design { Design, Hole, Name, Panel }
+import ./design { Design, FrontOffset, Hole, Name, Panel }
 import ./inspection
 import ./problem { Conflict, Problem }
 import ./sizes { Inside }
@@ -22,6 +22,9 @@ pub spec fn loses_nothing(base: Design, current: Design, proposed: Design, merge
     and keeps_both(base.thickness, current.thickness, proposed.thickness, merged.thickness)
     and keeps_panels(base.panels, current.panels, proposed.panels, merged.panels)
     and keeps_holes(base.holes, current.holes, proposed.holes, merged.holes)
+    and keeps_offset(
+      base.front_offset, current.front_offset, proposed.front_offset, merged.front_offset,
+    )
 }
 
 type Panels = Map<Name, Panel>
@@ -43,6 +46,17 @@ spec fn keeps_inside(base: Inside, current: Inside, proposed: Inside, merged: In
   keeps_both(base.length, current.length, proposed.length, merged.length)
     and keeps_both(base.width, current.width, proposed.width, merged.width)
     and keeps_both(base.depth, current.depth, proposed.depth, merged.depth)
+}
+
+spec fn keeps_offset(
+  base: FrontOffset,
+  current: FrontOffset,
+  proposed: FrontOffset,
+  merged: FrontOffset,
+) -> Bool {
+  keeps_both(base.x, current.x, proposed.x, merged.x)
+    and keeps_both(base.y, current.y, proposed.y, merged.y)
+    and keeps_both(base.z, current.z, proposed.z, merged.z)
 }
 
 // A part that isn't there has none for each field, so this covers additions and removals too.
@@ -139,7 +153,8 @@ fn Merger.design(edit self, base: Design, current: Design, proposed: Design) -> 
   thickness = @value("thickness", base.thickness, current.thickness, proposed.thickness)
   panels = @panels(base.panels, current.panels, proposed.panels)
   holes = @holes(base.holes, current.holes, proposed.holes)
-  Design { inside, thickness, panels, holes }
+  front_offset = @offset(base.front_offset, current.front_offset, proposed.front_offset)
+  Design { inside, thickness, panels, holes, front_offset }
 }
 
 fn Merger.inside(edit self, base: Inside, current: Inside, proposed: Inside) -> Inside {
@@ -147,6 +162,18 @@ fn Merger.inside(edit self, base: Inside, current: Inside, proposed: Inside) -> 
   width = @value("inside.width", base.width, current.width, proposed.width)
   depth = @value("inside.depth", base.depth, current.depth, proposed.depth)
   Inside { length, width, depth }
+}
+
+fn Merger.offset(
+  edit self,
+  base: FrontOffset,
+  current: FrontOffset,
+  proposed: FrontOffset,
+) -> FrontOffset {
+  x = @value("front_offset.x", base.x, current.x, proposed.x)
+  y = @value("front_offset.y", base.y, current.y, proposed.y)
+  z = @value("front_offset.z", base.z, current.z, proposed.z)
+  FrontOffset { x, y, z }
 }
 
 fn Merger.panels(edit self, base: Panels, current: Panels, proposed: Panels) -> Panels {

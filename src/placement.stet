@@ -54,17 +54,19 @@ pub spec fn lies_as_designed(design: Design, layout: Layout, name: Name) -> Bool
   follows_crease(design, crease, parent, placed)
 }
 
-// It starts at the sheet's (0, 0), and stands upright against the middle of the contents' front.
+// It starts at the sheet's (0, 0), and stands upright, at the design's offset from resting against
+// the middle of the contents' front.
 pub spec fn is_in_front(design: Design, panel: Placed) -> Bool {
   opaque
   (left, near, bottom) = panel.pose.landing(Spot { x: panel.flat.x.from, y: panel.flat.y.from })
   (right, far, top) = panel.pose.landing(Spot { x: panel.flat.x.to, y: panel.flat.y.to })
+  offset = design.front_offset
   panel.flat.x.from == 0
     and panel.flat.y.from == 0
     and panel.pose.is_upright()
-    and left + right == millionths(design.inside.length)
-    and bottom + top == millionths(design.inside.depth)
-    and near + far == -millionths(design.thickness)
+    and left + right == millionths(design.inside.length) + 2 * design.measure(offset.x).units
+    and bottom + top == millionths(design.inside.depth) + 2 * design.measure(offset.z).units
+    and near + far == -millionths(design.thickness) + 2 * design.measure(offset.y).units
 }
 
 pub spec fn follows_crease(design: Design, crease: Crease, parent: Placed, child: Placed) -> Bool {

@@ -67,6 +67,7 @@ test "sales staff change only the inside dimensions" {
     each(
       `{"inside": {"length": 300}}`,
       `{"panels": {"seam": {"width": 20}}, "thickness": 1}`,
+      `{"panels": {"seam": {"width": 20}}, "front_offset": {"x": "thickness - 0.5"}}`,
       `{"panels": {"seam": {"width": 20}}, "holes": {"left_hand": null}}`,
     )
   )
