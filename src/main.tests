@@ -8,7 +8,7 @@ import server/scenarios { Reply, TestClient, anonymous, as_user, kill, start }
 import server/two_worlds
 import server/verbs { Verbs }
 import ./design { Design, Name, Panel }
-import ./model { Changes, Choice, Field, Model, Outcome, Proposal }
+import ./model { first_design, Changes, Choice, Field, Model, Outcome, Proposal }
 import ./samples { carton_json }
 
 fn with_server(scenario: fn()) { scenarios.run(main, scenario) }
@@ -562,7 +562,8 @@ fn outcome_of(reply: Reply) -> Outcome {
 
 fn compare_with_model(actions: [Action]) {
   ann = sign_up("ann")
-  created = ann.post("/cartons", carton_json.replace(`"thickness": 0.5`, `"thickness": 1`))
+  design = samples.carton_with(first_design)
+  created = ann.post("/cartons", json.object().put("title", "Model").put("design", design).finish())
   carton = "/cartons/{created.text_at("id")}"
   sam = add_person(ann, carton, "sam", "sales")
   var model = Model("ann"), held = List<(Text, Proposal)>()
@@ -597,7 +598,9 @@ fn compare_with_model(actions: [Action]) {
     expect shown.int_at("revision") == model.revisions.size
     expect shown.text_at("author") == model.latest().author
     for i, field in Field.all {
-      expect shown.json_at("design.{field.path}") == "{model.latest().values[i]}.000"
+      value = model.latest().values[i]
+      written = if field is :front_y { json.quote("{value}") } else { "{value}.000" }
+      expect shown.json_at("design.{field.path}") == written
     }
 
     expect listed.int_at("items.size") == held.size and held.all(((id, _)) => listed.contains(id))

@@ -1,3 +1,4 @@
+import json
 import ./problem { HoleInPanel }
 import ./samples { carton, carton_with }
 
@@ -24,6 +25,22 @@ test "different fields of one part are merged" {
     `{"holes": {"left_hand": {"height": 30}}}`,
   ) == :accepted(carton_with(`{"holes": {"left_hand": {"width": 60, "height": 30}}}`))
 }
+
+test "each part of the front's offset is a field of its own" {
+  (mine, theirs) = (each("x", "y", "z"), each("x", "y", "z"))
+
+  // In this board, both formulas come to 0.
+  first = "{json.quote(theirs)}: {json.quote("thickness - 0.5")}"
+  second = "{json.quote(mine)}: {json.quote("2*thickness - 1")}"
+  verdict = after_both(offset_by(first), offset_by(second))
+  if mine == theirs {
+    expect verdict == conflict_at("front_offset.{mine}")
+  } else {
+    expect verdict == :accepted(carton_with(offset_by("{first}, {second}")))
+  }
+}
+
+fn offset_by(members: Str) -> Text { `{"front_offset": {` + members + "}}" }
 
 test "an addition and a removal are both kept" {
   added = `{"holes": {"vent": ` + extra_hole + "}}"

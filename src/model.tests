@@ -1,12 +1,21 @@
 // A plain model of one carton's revisions and held edits, written from README.md and NOTES.md. Its
-// design is five numbers of the sample carton, each with so few values that edits often meet.
+// design is six numbers of the sample carton, each with so few values that edits often meet.
 pub table Field | path: Str                         | values: [Int; 3] {
   length        | "inside.length"                   | [200, 300, 400]
   depth         | "inside.depth"                    | [150, 60, 100]
   thickness     | "thickness"                       | [1, 2, 3]
   hole_height   | "holes.left_hand.height"          | [20, 10, 30]
   hole_distance | "holes.left_hand.anchor.distance" | [25, 50, 80]
+  front_y       | "front_offset.y"                  | [0, -1, -2]
 }
+
+// These changes to the sample give it each field's first value, and room for its front to move.
+pub const first_design: Str = """
+  \{"thickness": 1, "panels": \{
+    "right": \{"width": "width + thickness + 2"}, "left": \{"width": "width + thickness + 2"},
+    "lid": \{"height": "width + thickness + 2"},
+    "floor_back": \{"height": "0.5*width + 0.5*thickness + 2"}}}
+  """
 
 pub type Choice = Int where 0 <= it <= 2
 pub type Changes = List<(Field, Choice)> where it.size <= 2
