@@ -101,11 +101,13 @@ For every design that's accepted ([guarantees](src/guarantees.stet), [placement]
 - Every hole is exactly its distance from its edge and at its offset along it, and is clear of its
   panel's borders and of other holes.
 
-For the `drawing` ([drawing](src/drawing.stet), [measuring](src/measuring.stet)):
+For the `drawing` ([drawing](src/drawing.stet), [measuring](src/measuring.stet), [moving](src/moving.stet)):
 - It's the drawing of the saved revision that the reply names. It has each panel, crease and hole of
   that layout and nothing else, and each folded point is where its flat one lands.
 - Measured from its own points, panels and holes have their sizes and places, no panels overlap when
   flat, every side is covered, and every glue flap lies against its panel.
+- Two revisions that differ only in `front_offset` have the same flat points, and every folded point
+  is moved by the difference.
 
 For the `problems` of a design ([faults](src/faults.stet)):
 - Each one is real: the two panels do overlap, nothing covers any of the `gap`, and so on.

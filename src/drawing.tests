@@ -43,6 +43,24 @@ test "the sample closes at any size, and its hand hole stays 25 below the top" (
   expect wall.flat[2].y - hole.flat[2].y == 25 and wall.folded[2].z - hole.folded[2].z == 25
 }
 
+test "moving the front moves every folded point, and no flat one" (front_offset: FrontOffset) {
+  design = Design { ..carton(), front_offset }
+  (before, after) = (draw(carton()), draw(design))
+  (x, y, z) =
+    (design.measure(front_offset.x), design.measure(front_offset.y), design.measure(front_offset.z))
+  for (was, now) in [
+    (before.panels, after.panels),
+    (before.creases, after.creases),
+    (before.holes, after.holes),
+  ] {
+    expect now.keys() == was.keys()
+    for name, drawn in was {
+      folded = drawn.folded.map(point => Point { x: point.x + x, y: point.y + y, z: point.z + z })
+      expect now[name] == Shape { flat: drawn.flat, folded }
+    }
+  }
+}
+
 // The claims are only about calls that return, so they wouldn't notice an overflow.
 test "the longest chain of the largest panels is inspected and drawn" {
   huge = Formula.read("100*length + 100*width + 100*depth + 100*thickness + 10000")

@@ -154,6 +154,14 @@ pub spec fn Pose.agrees_with(self, other: Pose, spot: Spot) -> Bool {
   @landing(spot) == other.landing(spot)
 }
 
+// Whether it's the other, moved by these millionths of a millimetre and not turned.
+pub spec fn Pose.is_shifted_from(self, other: Pose, x: Int, y: Int, z: Int) -> Bool {
+  (@across, @up, @behind) == (other.across, other.up, other.behind)
+    and @origin.x.units == other.origin.x.units + x
+    and @origin.y.units == other.origin.y.units + y
+    and @origin.z.units == other.origin.z.units + z
+}
+
 pub spec fn Pose.is_upright(self) -> Bool { @across is :right and @up is :top and @behind is :back }
 
 // Whether the next panel is a quarter turn from this one, over this edge. Folded inward, it leads
