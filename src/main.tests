@@ -255,6 +255,45 @@ test "an edit of a front offset keeps what it leaves out, and clears what's null
   })
 }
 
+test "a resize that leaves a hole less than 3 mm of board is held" with scenarios {
+  with_server(() => {
+    ann = sign_up("ann")
+    carton = new_carton(ann)
+    sam = add_person(ann, carton, "sam", "sales")
+    for (width, kind) in [("75.999", "thin_rim"), ("70.5", "thin_rim"), ("60", "hole_outside")] {
+      held = send(sam, carton, 1, `{"inside": {"width": ` + width + "}}")
+      expect held.status() == 202 and held.int_at("problems.size") == 2
+      for i, wall in ["right", "left"] {
+        expect held.json_at("problems.{i}")
+          == json.object().put("kind", kind).put("hole", "{wall}_hand").put("panel", wall).finish()
+      }
+
+      expect sam.post("{carton}/held/{held.text_at("id")}/retry", "").status() == 202
+    }
+
+    expect send(sam, carton, 1, `{"inside": {"width": 76}}`).status() == 200
+
+    refused = ann.post("/cartons", carton_json.replace(`"width": 120`, `"width": 75.999`))
+    expect refused.status() == 422 and refused.text_at("problems.0.kind") == "thin_rim"
+  })
+}
+
+test "a hole less than 3 mm from another is held" with scenarios {
+  vent = """
+    \{"holes": \{"vent": \{"width": 10, "height": 10,
+      "anchor": \{"panel": "right", "edge": "top", "distance": 47.999, "offset": 25}}}}
+    """
+
+  with_server(() => {
+    ann = sign_up("ann")
+    carton = new_carton(ann)
+    held = send(ann, carton, 1, vent)
+    expect held.status() == 202
+    expect held.json_at("problems") == `[{"kind":"holes_close","holes":["right_hand","vent"]}]`
+    expect send(ann, carton, 1, vent.replace("47.999", "48")).status() == 200
+  })
+}
+
 test "a held edit is merged once the design has room for it" with scenarios {
   with_server(() => {
     ann = sign_up("ann")
