@@ -1,7 +1,7 @@
 // What an accepted design is proved to be like. These say what may and may not be true of each
 // point, and share none of the arithmetic on rectangles by which inspection.stet decides.
 import ./design { Design, Name }
-import ./layout { Cutouts, Layout, Placed }
+import ./layout { Cutout, Cutouts, Layout, Placed }
 import ./placement { is_one_piece }
 import ./plane { Spot }
 import ./sizes { millionths }
@@ -141,6 +141,33 @@ pub spec fn has_board_between_holes(cutouts: Cutouts) -> Bool {
       }
     }
   }
+}
+
+// The plant's minimums, without which a carton would tear. A revision that was saved before they
+// came in makes a carton, but may not meet them.
+pub spec fn is_sturdy(layout: Layout, cutouts: Cutouts) -> Bool {
+  (every _, hole in cutouts { has_wide_rim(layout, hole) }) and every first, a in cutouts {
+    every second, b in cutouts {
+      if first != second and a.panel == b.panel { are_well_apart(a, b) }
+    }
+  }
+}
+
+// The hole is at least 3 mm from every border of its panel.
+pub spec fn has_wide_rim(layout: Layout, hole: Cutout) -> Bool {
+  layout.get(hole.panel) is some(panel)
+    and hole.flat.x.from.units - panel.flat.x.from.units >= 3_000_000
+    and panel.flat.x.to.units - hole.flat.x.to.units >= 3_000_000
+    and hole.flat.y.from.units - panel.flat.y.from.units >= 3_000_000
+    and panel.flat.y.to.units - hole.flat.y.to.units >= 3_000_000
+}
+
+// The holes are at least 3 mm apart along the sheet's x or along its y.
+pub spec fn are_well_apart(a: Cutout, b: Cutout) -> Bool {
+  a.flat.x.from.units - b.flat.x.to.units >= 3_000_000
+    or b.flat.x.from.units - a.flat.x.to.units >= 3_000_000
+    or a.flat.y.from.units - b.flat.y.to.units >= 3_000_000
+    or b.flat.y.from.units - a.flat.y.to.units >= 3_000_000
 }
 
 pub spec fn is_in_board(design: Design, panel: Placed, point: Point) -> Bool {

@@ -7,7 +7,7 @@ import ./faults {
 }
 import ./guarantees {
   both_claim, has_board_around_holes, has_board_between_holes, is_apart_when_flat,
-  is_apart_when_folded, is_closed_on, is_glued, is_in_board, is_in_contents, is_wall,
+  is_apart_when_folded, is_closed_on, is_glued, is_in_board, is_in_contents, is_sturdy, is_wall,
   leaves_room_for_contents, makes_a_carton, meet_at, places_every_panel,
 }
 import ./layout { cut_holes, lay_out, Cutouts, Layout, Placed }
@@ -42,6 +42,9 @@ pub fn problems_of(design: Design) -> List<Problem> {
   }
 
   claim if result.is_empty() { has_board_between_holes(cut_holes(design, lay_out(design))) }
+  claim if result.is_empty() {
+    is_sturdy(lay_out(design), cut_holes(design, lay_out(design)))
+  }
 
   // No design is held without cause, and nothing is named falsely.
   claim if not is_too_large(design)
