@@ -1,8 +1,6 @@
 # Notes
 
 ## Open questions
-- **How much board does a hole need around it?** Here any will do. A floor that's cut away to a
-  0.05 mm rim is accepted.
 - **How much glue or crease is enough?** Here any is. A glue flap 0.001 mm wide is accepted, and so
   is a crease of that length. The plant could give minimums.
 
@@ -21,6 +19,8 @@
     can't change `front_offset`.
 11. A saved revision never changes, and a carton never goes back to an old one.
 12. Moving the front never changes the flat pattern.
+13. Nothing is accepted with a hole less than 3 mm from a border of its panel, or less than 3 mm from
+    another hole in that panel along both x and y.
 
 ## Other rules
 - A side is covered by panels that are at most three board thicknesses clear of the contents. Edges
@@ -33,8 +33,10 @@
 - Folded panels at right angles may meet at the middle of the board. Parallel ones need its whole
   thickness.
 - Problems come in stages: conflicts first, then too many parts, then panels that have no size, are
-  detached or could each be the front, and then the rest. No panel is called detached while several
-  could be the front, and glue isn't checked while holes touch each other.
+  detached or could each be the front, and then the rest, except for the minimums of rule 13. Those
+  come last: they're named only if there's no other problem, and then all of them are. No panel is
+  called detached while several could be the front, and glue isn't checked while holes touch each
+  other.
 - A panel that has no size joins nothing, so the panels beyond it are detached.
 - Edits conflict field by field. A crease or a hole's anchor counts as one field, and so does a part
   that's added or removed. Sending the value that a field had at the base isn't a change.

@@ -83,6 +83,8 @@ be sent again safely if it has an `Idempotency-Key` header.
 | `blocks_contents` | A `panel` that takes some of the contents' space |
 | `glue_misses` | The `flap` and its `panel` |
 | `hole_outside`, `holes_touch` | A `hole` without board all around it in its `panel`, or the two `holes` |
+| `thin_rim` | A `hole` that's less than 3 mm from a border of its `panel` |
+| `holes_close` | Two `holes` in one panel that aren't 3 mm apart along the sheet's x or along its y |
 | `too_many_parts` | Nothing. A design has at most 200 panels and 200 holes |
 
 ## What's proved
@@ -98,8 +100,8 @@ For every design that's accepted ([guarantees](src/guarantees.stet), [placement]
 - Each of the six sides of the contents is covered all over, by panels that are at most three
   thicknesses clear of it. The box may still have slits along its edges.
 - Some of every glue flap, however little, lies against its panel where neither has a hole.
-- Every hole is exactly its distance from its edge and at its offset along it, and is clear of its
-  panel's borders and of other holes.
+- Every hole is exactly its distance from its edge and at its offset along it, and is at least 3 mm
+  from its panel's borders, and from the panel's other holes along x or y.
 
 For the `drawing` ([drawing](src/drawing.stet), [measuring](src/measuring.stet), [moving](src/moving.stet)):
 - It's the drawing of the saved revision that the reply names. It has each panel, crease and hole of

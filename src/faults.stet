@@ -2,8 +2,8 @@
 // share none of the arithmetic on rectangles by which inspection.stet decides.
 import ./design { Design, Name }
 import ./guarantees {
-  both_claim, extent, has_board_around, has_board_between_holes, is_closed_on, is_in_board,
-  is_in_contents, is_wall, meet_at, places_every_panel,
+  are_well_apart, both_claim, extent, has_board_around, has_board_between_holes, has_wide_rim,
+  is_closed_on, is_in_board, is_in_contents, is_wall, meet_at, places_every_panel,
 }
 import ./layout { Cutouts, Layout }
 import ./plane { Rect, Spot }
@@ -17,6 +17,7 @@ pub spec fn is_real(design: Design, layout: Layout, cutouts: Cutouts, problem: P
     or is_open_side(design, layout, problem)
     or is_missed_glue(design, layout, cutouts, problem)
     or is_clash(design, layout, cutouts, problem)
+    or is_weakness(layout, cutouts, problem)
 }
 
 // Glue is left out while holes touch each other.
@@ -45,6 +46,11 @@ spec fn is_clash(design: Design, layout: Layout, cutouts: Cutouts, problem: Prob
     or is_blocking(design, layout, problem)
     or is_stray_hole(design, layout, cutouts, problem)
     or is_touching(cutouts, problem)
+}
+
+// The problem is true, and is about board that would tear.
+pub spec fn is_weakness(layout: Layout, cutouts: Cutouts, problem: Problem) -> Bool {
+  is_thin_rim(layout, cutouts, problem) or is_close_pair(cutouts, problem)
 }
 
 pub spec fn is_too_large(design: Design) -> Bool {
@@ -171,4 +177,23 @@ pub spec fn is_touching(cutouts: Cutouts, problem: Problem) -> Bool {
     and cutouts.get(first) is some(a)
     and cutouts.get(second) is some(b)
     and any spot: Spot { a.flat.has(spot) and b.flat.has(spot) }
+}
+
+pub spec fn is_thin_rim(layout: Layout, cutouts: Cutouts, problem: Problem) -> Bool {
+  opaque
+  :thin_rim(named) = problem else return false
+  cutouts.get(named.hole) is some(hole)
+    and hole.panel == named.panel
+    and not has_wide_rim(layout, hole)
+}
+
+pub spec fn is_close_pair(cutouts: Cutouts, problem: Problem) -> Bool {
+  opaque
+  :holes_close(named) = problem else return false
+  (first, second) = named.holes
+  first < second
+    and cutouts.get(first) is some(a)
+    and cutouts.get(second) is some(b)
+    and a.panel == b.panel
+    and not are_well_apart(a, b)
 }

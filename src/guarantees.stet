@@ -146,11 +146,7 @@ pub spec fn has_board_between_holes(cutouts: Cutouts) -> Bool {
 // The plant's minimums, without which a carton would tear. A revision that was saved before they
 // came in makes a carton, but may not meet them.
 pub spec fn is_sturdy(layout: Layout, cutouts: Cutouts) -> Bool {
-  (every _, hole in cutouts { has_wide_rim(layout, hole) }) and every first, a in cutouts {
-    every second, b in cutouts {
-      if first != second and a.panel == b.panel { are_well_apart(a, b) }
-    }
-  }
+  (every _, hole in cutouts { has_wide_rim(layout, hole) }) and keeps_holes_apart(cutouts)
 }
 
 // The hole is at least 3 mm from every border of its panel.
@@ -160,6 +156,14 @@ pub spec fn has_wide_rim(layout: Layout, hole: Cutout) -> Bool {
     and panel.flat.x.to.units - hole.flat.x.to.units >= 3_000_000
     and hole.flat.y.from.units - panel.flat.y.from.units >= 3_000_000
     and panel.flat.y.to.units - hole.flat.y.to.units >= 3_000_000
+}
+
+pub spec fn keeps_holes_apart(cutouts: Cutouts) -> Bool {
+  every first, a in cutouts {
+    every second, b in cutouts {
+      if first != second and a.panel == b.panel { are_well_apart(a, b) }
+    }
+  }
 }
 
 // The holes are at least 3 mm apart along the sheet's x or along its y.

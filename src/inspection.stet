@@ -1,14 +1,14 @@
 // Decides whether a design makes a carton, and says what's wrong if it doesn't.
 import ./design { Design, Name }
 import ./faults {
-  could_be_front, has_a_rival, is_bare, is_blocking, is_flat_overlap, is_folded_overlap,
-  is_laid_out, is_missed_glue, is_open_side, is_real, is_stray_hole, is_too_large, is_touching,
-  is_unplaced, names_every_fault, names_side,
+  could_be_front, has_a_rival, is_bare, is_blocking, is_close_pair, is_flat_overlap,
+  is_folded_overlap, is_laid_out, is_missed_glue, is_open_side, is_real, is_stray_hole, is_thin_rim,
+  is_too_large, is_touching, is_unplaced, is_weakness, names_every_fault, names_side,
 }
 import ./guarantees {
-  both_claim, has_board_around_holes, has_board_between_holes, is_apart_when_flat,
+  both_claim, has_board_around_holes, has_board_between_holes, has_wide_rim, is_apart_when_flat,
   is_apart_when_folded, is_closed_on, is_glued, is_in_board, is_in_contents, is_sturdy, is_wall,
-  leaves_room_for_contents, makes_a_carton, meet_at, places_every_panel,
+  keeps_holes_apart, leaves_room_for_contents, makes_a_carton, meet_at, places_every_panel,
 }
 import ./layout { cut_holes, lay_out, Cutouts, Layout, Placed }
 import ./placement { is_drawn_as_designed, is_one_piece }
@@ -16,6 +16,8 @@ import ./plane { Rect, Span }
 import ./problem { GlueJoint, HoleInPanel, OnePanel, OpenSide, Problem, TwoHoles, TwoPanels }
 import ./sizes { half, Mm }
 import ./space { Axis, Block, Point, Side }
+
+part weaknesses
 
 // The most panels that a design may have, and also the most holes. Checks compare every pair.
 const max_parts = 200
@@ -48,7 +50,8 @@ pub fn problems_of(design: Design) -> List<Problem> {
 
   // No design is held without cause, and nothing is named falsely.
   claim if not is_too_large(design)
-      and makes_a_carton(design, lay_out(design), cut_holes(design, lay_out(design))) {
+      and makes_a_carton(design, lay_out(design), cut_holes(design, lay_out(design)))
+      and is_sturdy(lay_out(design), cut_holes(design, lay_out(design))) {
     result.is_empty()
   }
 
@@ -68,6 +71,19 @@ pub fn problems_of(design: Design) -> List<Problem> {
     names_every_fault(design, lay_out(design), cut_holes(design, lay_out(design)), result)
   }
 
+  // Weaknesses are named only if there's no other problem, and then all of them are.
+  claim if not is_too_large(design)
+      and makes_a_carton(design, lay_out(design), cut_holes(design, lay_out(design))) {
+    every problem: Problem {
+      result.has(problem)
+        == is_weakness(lay_out(design), cut_holes(design, lay_out(design)), problem)
+    }
+  } else {
+    every problem in result {
+      not is_weakness(lay_out(design), cut_holes(design, lay_out(design)), problem)
+    }
+  }
+
   if design.panels.size > max_parts or design.holes.size > max_parts { return [:too_many_parts] }
 
   layout = lay_out(design)
@@ -76,7 +92,11 @@ pub fn problems_of(design: Design) -> List<Problem> {
   unplaced = unplaced_panels(design, layout)
   if not unplaced.is_empty() { return unplaced }
 
-  faults_of(design, layout, cut_holes(design, layout))
+  cutouts = cut_holes(design, layout)
+  faults = faults_of(design, layout, cutouts)
+  if not faults.is_empty() { return faults }
+
+  weaknesses_of(layout, cutouts)
 }
 
 // A design that has passed. A proof about a change to the store doesn't know what was checked
@@ -157,7 +177,10 @@ fn has_several_fronts(design: Design) -> Bool {
 }
 
 fn faults_of(design: Design, layout: Layout, cutouts: Cutouts) -> List<Problem> {
-  claim every problem in result { is_real(design, layout, cutouts, problem) }
+  claim every problem in result {
+    is_real(design, layout, cutouts, problem) and not is_weakness(layout, cutouts, problem)
+  }
+
   claim names_every_fault(design, layout, cutouts, result)
   claim if makes_a_carton(design, layout, cutouts) { result.is_empty() }
   claim if result.is_empty() and places_every_panel(design, layout) and is_one_piece(layout) {

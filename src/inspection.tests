@@ -215,7 +215,8 @@ test "a hole that no longer fits its panel is named" {
     `{"kind":"hole_outside","hole":"left_hand","panel":"left"}`,
   ]
 
-  expect found(`{"inside": {"depth": 44.501}}`) == []
+  expect found(`{"inside": {"depth": 44.501}}`)
+    == outside.map(problem => problem.replace("hole_outside", "thin_rim"))
   expect found(`{"inside": {"depth": 44.5}}`) == outside
   expect found(`{"inside": {"width": 70}}`) == outside
 }
@@ -227,8 +228,54 @@ test "a hole needs a panel" {
 
 test "holes need board between them" {
   moved = `{"holes": {"left_hand": {"anchor": {"panel": "right", "distance": `
-  expect found(moved + "45.001}}}}") == []
+  expect found(moved + "48}}}}") == []
+  expect found(moved + "45.001}}}}")
+    == [`{"kind":"holes_close","holes":["left_hand","right_hand"]}`]
   expect found(moved + "45}}}}") == [`{"kind":"holes_touch","holes":["left_hand","right_hand"]}`]
+}
+
+// A 10 mm square hole, as a member of a design's holes.
+fn vent(name: Str, panel: Str, edge: Str, distance: Str, offset: Str) -> Text {
+  """
+    "{name}": \{"width": 10, "height": 10, "anchor": \{
+      "panel": "{panel}", "edge": "{edge}", "distance": {distance}, "offset": {offset}}}
+    """
+}
+
+fn found_in_holes(holes: [Text]) -> List<Text> { found(`{"holes": {` + holes.join(", ") + "}}") }
+
+test "a hole needs 3 mm of board toward every border" {
+  edge = each("left", "right", "bottom", "top")
+  expect found_in_holes([vent("vent", "lid", edge, "3", "3")]) == []
+  expect found_in_holes([vent("vent", "lid", edge, "2.999", "3")])
+    == [`{"kind":"thin_rim","hole":"vent","panel":"lid"}`]
+}
+
+test "two holes need 3 mm between them along just one axis" {
+  // They're 3.25 mm apart along the diagonal at the last of these.
+  (x, y, is_enough) = each(
+    ("63", "50", true),
+    ("37", "50", true),
+    ("50", "63", true),
+    ("61", "37", true),
+    ("37.001", "50", false),
+    ("50", "62.999", false),
+    ("62.3", "62.3", false),
+  )
+
+  problems = found_in_holes([vent("b", "lid", "left", "50", "50"), vent("a", "lid", "left", x, y)])
+  expect problems == if is_enough { [] } else { [`{"kind":"holes_close","holes":["a","b"]}`] }
+}
+
+test "holes that are close across a crease have only thin rims" {
+  expect found_in_holes([
+    vent("a", "front", "top", "1", "50"),
+    vent("b", "lid", "bottom", "1", "50"),
+  ])
+    == [
+      `{"kind":"thin_rim","hole":"a","panel":"front"}`,
+      `{"kind":"thin_rim","hole":"b","panel":"lid"}`,
+    ]
 }
 
 test "a design has at most 200 panels and 200 holes" {

@@ -26,7 +26,7 @@ pub type Values = List<Int>
 pub data Version { values: Values, author: Text }
 pub data Proposal { base: Int, values: Values, author: Text }
 
-// The problems are the fields that conflict, or else "hole_outside".
+// The problems are the fields that conflict, or else the kind of the hole's problem.
 pub type Outcome = forbidden | merged | held(List<Text>)
 
 // `revisions[0]` is revision 1.
@@ -60,9 +60,9 @@ pub fn Model.merge(edit self, proposal: Proposal, is_by_sales: Bool) -> Outcome 
   if not conflicts.is_empty() { return :held(conflicts) }
 
   wall = values[Int(Field.depth)] + values[Int(Field.thickness)]
-  if values[Int(Field.hole_distance)] + values[Int(Field.hole_height)] >= wall {
-    return :held(["hole_outside"])
-  }
+  rim = wall - values[Int(Field.hole_distance)] - values[Int(Field.hole_height)]
+  if rim <= 0 { return :held(["hole_outside"]) }
+  if rim < 3 { return :held(["thin_rim"]) }
 
   if values != @latest().values { @revisions.push(Version { values, author: proposal.author }) }
   :merged

@@ -17,6 +17,11 @@ pub fn Span.between(a: Mm, b: Mm) -> Span { Span { from: min(a, b), to: max(a, b
 // Whether the other is inside this one, and clear of both its ends.
 pub fn Span.surrounds(self, other: Span) -> Bool { @from < other.from and other.to < @to }
 
+// The same, but it may reach them.
+pub fn Span.contains(self, other: Span) -> Bool { @from <= other.from and other.to <= @to }
+
+pub fn Span.grown(self, margin: Mm) -> Span { Span { from: @from - margin, to: @to + margin } }
+
 pub fn Span.touches(self, other: Span) -> Bool { @from <= other.to and other.from <= @to }
 
 // The part that's in both, which is empty if they're apart or only touch.
@@ -87,6 +92,11 @@ pub fn Rect.touches(self, other: Rect) -> Bool {
 }
 
 pub fn Rect.surrounds(self, other: Rect) -> Bool { @x.surrounds(other.x) and @y.surrounds(other.y) }
+
+pub fn Rect.contains(self, other: Rect) -> Bool { @x.contains(other.x) and @y.contains(other.y) }
+
+// With a margin added on all four sides.
+pub fn Rect.grown(self, margin: Mm) -> Rect { Rect { x: @x.grown(margin), y: @y.grown(margin) } }
 
 pub fn Rect.common(self, other: Rect) -> Rect {
   Rect { x: @x.common(other.x), y: @y.common(other.y) }

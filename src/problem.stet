@@ -15,6 +15,8 @@ pub type Problem =
   | glue_misses(GlueJoint)
   | hole_outside(HoleInPanel)
   | holes_touch(TwoHoles)
+  | thin_rim(HoleInPanel)
+  | holes_close(TwoHoles)
   | conflict(Conflict)
 
 pub Problem is Json { tag = :member("kind") }
