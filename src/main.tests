@@ -294,6 +294,27 @@ test "a hole less than 3 mm from another is held" with scenarios {
   })
 }
 
+test "a seam that has no 5 mm square to glue is held" with scenarios {
+  slot = """
+    \{"holes": \{"slot": \{"width": 7, "height": 142,
+      "anchor": \{"panel": "seam", "edge": "left", "distance": 4, "offset": 4}}}}
+    """
+
+  (changes, weak, enough) = each<(Text, Str, Str)>(
+    (`{"panels": {"seam": {"width": 4.999}}}`, "4.999", "5"),
+    (slot, "142", "141"),
+  )
+
+  with_server(() => {
+    ann = sign_up("ann")
+    carton = new_carton(ann)
+    held = send(ann, carton, 1, changes)
+    expect held.status() == 202
+    expect held.json_at("problems") == `[{"kind":"weak_glue","flap":"seam","panel":"left"}]`
+    expect send(ann, carton, 1, changes.replace(weak, enough)).status() == 200
+  })
+}
+
 test "a held edit is merged once the design has room for it" with scenarios {
   with_server(() => {
     ann = sign_up("ann")
