@@ -3,7 +3,7 @@
 import ./design { Design, Name }
 import ./layout { Cutout, Cutouts, Layout, Placed }
 import ./placement { is_one_piece }
-import ./plane { Spot }
+import ./plane { Rect, Spot }
 import ./sizes { millionths }
 import ./space { Axis, Point, Side }
 
@@ -145,8 +145,14 @@ pub spec fn has_board_between_holes(cutouts: Cutouts) -> Bool {
 
 // The plant's minimums, without which a carton would tear. A revision that was saved before they
 // came in makes a carton, but may not meet them.
-pub spec fn is_sturdy(layout: Layout, cutouts: Cutouts) -> Bool {
-  (every _, hole in cutouts { has_wide_rim(layout, hole) }) and keeps_holes_apart(cutouts)
+pub spec fn is_sturdy(design: Design, layout: Layout, cutouts: Cutouts) -> Bool {
+  has_wide_rims(layout, cutouts)
+    and keeps_holes_apart(cutouts)
+    and is_firmly_glued(design, layout, cutouts)
+}
+
+pub spec fn has_wide_rims(layout: Layout, cutouts: Cutouts) -> Bool {
+  every _, hole in cutouts { has_wide_rim(layout, hole) }
 }
 
 // The hole is at least 3 mm from every border of its panel.
@@ -172,6 +178,32 @@ pub spec fn are_well_apart(a: Cutout, b: Cutout) -> Bool {
     or b.flat.x.from.units - a.flat.x.to.units >= 3_000_000
     or a.flat.y.from.units - b.flat.y.to.units >= 3_000_000
     or b.flat.y.from.units - a.flat.y.to.units >= 3_000_000
+}
+
+pub spec fn is_firmly_glued(design: Design, layout: Layout, cutouts: Cutouts) -> Bool {
+  every name, panel in design.panels {
+    if panel.glued_to is some(target) {
+      any square: Rect { meet_over(design, layout, cutouts, name, target, square) }
+    }
+  }
+}
+
+// The square is 5 by 5 mm, and the two panels meet at every point that's in line with it.
+pub spec fn meet_over(
+  design: Design,
+  layout: Layout,
+  cutouts: Cutouts,
+  first: Name,
+  second: Name,
+  square: Rect,
+) -> Bool {
+  opaque
+  flap = layout.get(first) else return false
+  square.is_square(5_000_000) and every point: Point {
+    if square.covers(point.seen_along(flap.pose.normal())) {
+      meet_at(design, layout, cutouts, first, second, point)
+    }
+  }
 }
 
 pub spec fn is_in_board(design: Design, panel: Placed, point: Point) -> Bool {

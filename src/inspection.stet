@@ -6,9 +6,10 @@ import ./faults {
   is_too_large, is_touching, is_unplaced, is_weakness, names_every_fault, names_side,
 }
 import ./guarantees {
-  both_claim, has_board_around_holes, has_board_between_holes, has_wide_rim, is_apart_when_flat,
-  is_apart_when_folded, is_closed_on, is_glued, is_in_board, is_in_contents, is_sturdy, is_wall,
-  keeps_holes_apart, leaves_room_for_contents, makes_a_carton, meet_at, places_every_panel,
+  both_claim, has_board_around_holes, has_board_between_holes, has_wide_rim, has_wide_rims,
+  is_apart_when_flat, is_apart_when_folded, is_closed_on, is_glued, is_in_board, is_in_contents,
+  is_sturdy, is_wall, keeps_holes_apart, leaves_room_for_contents, makes_a_carton, meet_at,
+  places_every_panel,
 }
 import ./layout { cut_holes, lay_out, Cutouts, Layout, Placed }
 import ./placement { is_drawn_as_designed, is_one_piece }
@@ -45,13 +46,13 @@ pub fn problems_of(design: Design) -> List<Problem> {
 
   claim if result.is_empty() { has_board_between_holes(cut_holes(design, lay_out(design))) }
   claim if result.is_empty() {
-    is_sturdy(lay_out(design), cut_holes(design, lay_out(design)))
+    is_sturdy(design, lay_out(design), cut_holes(design, lay_out(design)))
   }
 
   // No design is held without cause, and nothing is named falsely.
   claim if not is_too_large(design)
       and makes_a_carton(design, lay_out(design), cut_holes(design, lay_out(design)))
-      and is_sturdy(lay_out(design), cut_holes(design, lay_out(design))) {
+      and is_sturdy(design, lay_out(design), cut_holes(design, lay_out(design))) {
     result.is_empty()
   }
 
@@ -96,7 +97,7 @@ pub fn problems_of(design: Design) -> List<Problem> {
   faults = faults_of(design, layout, cutouts)
   if not faults.is_empty() { return faults }
 
-  weaknesses_of(layout, cutouts)
+  weaknesses_of(design, layout, cutouts)
 }
 
 // A design that has passed. A proof about a change to the store doesn't know what was checked

@@ -63,6 +63,11 @@ pub spec fn Rect.offset_of(self, edge: Edge, other: Rect) -> Int {
   }
 }
 
+// `side` is in millionths of a millimetre.
+pub spec fn Rect.is_square(self, side: Int) -> Bool {
+  @x.to.units - @x.from.units == side == @y.to.units - @y.from.units
+}
+
 pub fn Rect.is_empty(self) -> Bool { @x.is_empty() or @y.is_empty() }
 
 pub fn Rect.overlaps(self, other: Rect) -> Bool {

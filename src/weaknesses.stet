@@ -4,15 +4,15 @@ part of inspection
 // The least board between a hole and its panel's border, or another hole.
 const min_rim: Mm = 3
 
-fn weaknesses_of(layout: Layout, cutouts: Cutouts) -> List<Problem> {
-  claim result.is_empty() == is_sturdy(layout, cutouts)
+fn weaknesses_of(design: Design, layout: Layout, cutouts: Cutouts) -> List<Problem> {
+  claim result.is_empty() == is_sturdy(design, layout, cutouts)
   claim every problem: Problem { result.has(problem) == is_weakness(layout, cutouts, problem) }
 
   thin_rims(layout, cutouts) + close_holes(cutouts)
 }
 
 fn thin_rims(layout: Layout, cutouts: Cutouts) -> List<Problem> {
-  claim result.is_empty() == every _, hole in cutouts { has_wide_rim(layout, hole) }
+  claim result.is_empty() == has_wide_rims(layout, cutouts)
   claim every problem: Problem { result.has(problem) == is_thin_rim(layout, cutouts, problem) }
 
   var problems = List<Problem>()
