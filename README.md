@@ -85,6 +85,7 @@ be sent again safely if it has an `Idempotency-Key` header.
 | `hole_outside`, `holes_touch` | A `hole` without board all around it in its `panel`, or the two `holes` |
 | `thin_rim` | A `hole` that's less than 3 mm from a border of its `panel` |
 | `holes_close` | Two `holes` in one panel that aren't 3 mm apart along the sheet's x or along its y |
+| `weak_glue` | A `flap` that doesn't lie against its `panel` over any 5 by 5 mm square without a hole |
 | `too_many_parts` | Nothing. A design has at most 200 panels and 200 holes |
 
 ## What's proved
@@ -99,7 +100,7 @@ For every design that's accepted ([guarantees](src/guarantees.stet), [placement]
   its edge may reach the middle of another's board.
 - Each of the six sides of the contents is covered all over, by panels that are at most three
   thicknesses clear of it. The box may still have slits along its edges.
-- Some of every glue flap, however little, lies against its panel where neither has a hole.
+- Every glue flap lies against its panel over a whole 5 by 5 mm square, in which neither has a hole.
 - Every hole is exactly its distance from its edge and at its offset along it, and is at least 3 mm
   from its panel's borders, and from the panel's other holes along x or y.
 

@@ -3,7 +3,7 @@
 import ./design { Design, Name }
 import ./guarantees {
   are_well_apart, both_claim, extent, has_board_around, has_board_between_holes, has_wide_rim,
-  is_closed_on, is_in_board, is_in_contents, is_wall, meet_at, places_every_panel,
+  is_closed_on, is_in_board, is_in_contents, is_wall, meet_at, meet_over, places_every_panel,
 }
 import ./layout { Cutouts, Layout }
 import ./plane { Rect, Spot }
@@ -17,7 +17,7 @@ pub spec fn is_real(design: Design, layout: Layout, cutouts: Cutouts, problem: P
     or is_open_side(design, layout, problem)
     or is_missed_glue(design, layout, cutouts, problem)
     or is_clash(design, layout, cutouts, problem)
-    or is_weakness(layout, cutouts, problem)
+    or is_weakness(design, layout, cutouts, problem)
 }
 
 // Glue is left out while holes touch each other.
@@ -49,8 +49,15 @@ spec fn is_clash(design: Design, layout: Layout, cutouts: Cutouts, problem: Prob
 }
 
 // The problem is true, and is about board that would tear.
-pub spec fn is_weakness(layout: Layout, cutouts: Cutouts, problem: Problem) -> Bool {
-  is_thin_rim(layout, cutouts, problem) or is_close_pair(cutouts, problem)
+pub spec fn is_weakness(
+  design: Design,
+  layout: Layout,
+  cutouts: Cutouts,
+  problem: Problem,
+) -> Bool {
+  is_thin_rim(layout, cutouts, problem)
+    or is_close_pair(cutouts, problem)
+    or is_weak_glue(design, layout, cutouts, problem)
 }
 
 pub spec fn is_too_large(design: Design) -> Bool {
@@ -196,4 +203,19 @@ pub spec fn is_close_pair(cutouts: Cutouts, problem: Problem) -> Bool {
     and cutouts.get(second) is some(b)
     and a.panel == b.panel
     and not are_well_apart(a, b)
+}
+
+pub spec fn is_weak_glue(
+  design: Design,
+  layout: Layout,
+  cutouts: Cutouts,
+  problem: Problem,
+) -> Bool {
+  opaque
+  :weak_glue(joint) = problem else return false
+  design.panels.get(joint.flap) is some(flap)
+    and flap.glued_to == some(joint.panel)
+    and every square: Rect {
+      not meet_over(design, layout, cutouts, joint.flap, joint.panel, square)
+    }
 }

@@ -3,17 +3,17 @@ import ./design { Design, Name }
 import ./faults {
   could_be_front, has_a_rival, is_bare, is_blocking, is_close_pair, is_flat_overlap,
   is_folded_overlap, is_laid_out, is_missed_glue, is_open_side, is_real, is_stray_hole, is_thin_rim,
-  is_too_large, is_touching, is_unplaced, is_weakness, names_every_fault, names_side,
+  is_too_large, is_touching, is_unplaced, is_weak_glue, is_weakness, names_every_fault, names_side,
 }
 import ./guarantees {
   both_claim, has_board_around_holes, has_board_between_holes, has_wide_rim, has_wide_rims,
-  is_apart_when_flat, is_apart_when_folded, is_closed_on, is_glued, is_in_board, is_in_contents,
-  is_sturdy, is_wall, keeps_holes_apart, leaves_room_for_contents, makes_a_carton, meet_at,
-  places_every_panel,
+  is_apart_when_flat, is_apart_when_folded, is_closed_on, is_firmly_glued, is_glued, is_in_board,
+  is_in_contents, is_sturdy, is_wall, keeps_holes_apart, leaves_room_for_contents, makes_a_carton,
+  meet_at, meet_over, places_every_panel,
 }
 import ./layout { cut_holes, lay_out, Cutouts, Layout, Placed }
 import ./placement { is_drawn_as_designed, is_one_piece }
-import ./plane { Rect, Span }
+import ./plane { Rect, Span, Spot }
 import ./problem { GlueJoint, HoleInPanel, OnePanel, OpenSide, Problem, TwoHoles, TwoPanels }
 import ./sizes { half, Mm }
 import ./space { Axis, Block, Point, Side }
@@ -77,11 +77,11 @@ pub fn problems_of(design: Design) -> List<Problem> {
       and makes_a_carton(design, lay_out(design), cut_holes(design, lay_out(design))) {
     every problem: Problem {
       result.has(problem)
-        == is_weakness(lay_out(design), cut_holes(design, lay_out(design)), problem)
+        == is_weakness(design, lay_out(design), cut_holes(design, lay_out(design)), problem)
     }
   } else {
     every problem in result {
-      not is_weakness(lay_out(design), cut_holes(design, lay_out(design)), problem)
+      not is_weakness(design, lay_out(design), cut_holes(design, lay_out(design)), problem)
     }
   }
 
@@ -179,7 +179,7 @@ fn has_several_fronts(design: Design) -> Bool {
 
 fn faults_of(design: Design, layout: Layout, cutouts: Cutouts) -> List<Problem> {
   claim every problem in result {
-    is_real(design, layout, cutouts, problem) and not is_weakness(layout, cutouts, problem)
+    is_real(design, layout, cutouts, problem) and not is_weakness(design, layout, cutouts, problem)
   }
 
   claim names_every_fault(design, layout, cutouts, result)
@@ -426,8 +426,8 @@ fn missed_glue(design: Design, layout: Layout, cutouts: Cutouts) -> List<Problem
   problems
 }
 
-// Returns a point of the flap where its face lies right against its panel's, and neither has a
-// hole.
+// Returns a point that's in line with where the flap's face lies right against its panel's, and
+// neither has a hole.
 fn glue_point(design: Design, layout: Layout, cutouts: Cutouts, joint: GlueJoint) -> Point? {
   claim if result is some(point) {
     meet_at(design, layout, cutouts, joint.flap, joint.panel, point)
@@ -439,14 +439,38 @@ fn glue_point(design: Design, layout: Layout, cutouts: Cutouts, joint: GlueJoint
     }
   }
 
+  contact = try contact_at(design, layout, cutouts, joint)
+  patch = try contact.area.gap(contact.holes)
+  Block.extruded(contact.normal, Span { from: 0, to: 0 }, patch).lowest_corner()
+}
+
+// Where a flap and its panel lie face to face, and the holes of both, all seen along `normal`.
+data Contact { normal: Axis, area: Rect, holes: List<Rect> }
+
+// Returns none unless the two are parallel, and one thickness apart.
+fn contact_at(design: Design, layout: Layout, cutouts: Cutouts, joint: GlueJoint) -> Contact? {
+  claim every point: Point {
+    meet_at(design, layout, cutouts, joint.flap, joint.panel, point)
+      == (result is some(contact)
+        and contact.area.covers(point.seen_along(contact.normal))
+        and every hole in contact.holes { not hole.covers(point.seen_along(contact.normal)) })
+  }
+
+  claim if result is some(contact) {
+    layout.get(joint.flap)?.pose.normal() == some(contact.normal)
+      and every hole in contact.holes { not hole.is_empty() }
+  }
+
   flap = try layout.get(joint.flap)
   target = try layout.get(joint.panel)
   if flap.pose.normal() != target.pose.normal() { return none }
   if (flap.level() - target.level()).abs() != design.board() { return none }
 
-  holes = holes_in(cutouts, joint.flap, flap) + holes_in(cutouts, joint.panel, target)
-  patch = try flap.outline().common(target.outline()).gap(holes)
-  Block.extruded(flap.pose.normal(), Span.starting(flap.level(), 0), patch).lowest_corner()
+  Contact {
+    normal: flap.pose.normal(),
+    area: flap.outline().common(target.outline()),
+    holes: holes_in(cutouts, joint.flap, flap) + holes_in(cutouts, joint.panel, target),
+  }
 }
 
 // The outlines of a folded panel's holes.
@@ -468,6 +492,8 @@ fn holes_in(cutouts: Cutouts, name: Name, panel: Placed) -> List<Rect> {
       }
     }
   }
+
+  claim every hole in result { not hole.is_empty() }
 
   var holes = List<Rect>()
   for _, cutout in cutouts {

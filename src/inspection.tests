@@ -209,6 +209,29 @@ test "a glue flap misses a panel that has a hole just there" {
   expect found(`{"panels": {` + over_window + `}, "holes": {"window": ` + window + "}}").has(missed)
 }
 
+test "only the part of a flap that lies against its panel counts toward its square" {
+  // The floor flap is 60.25 mm deep, and the flap that it's glued to starts this far back.
+  shifted = `{"bottom_right": {"width": 20, "crease": {"offset": 55.25}}}`
+  expect found_in_panels(shifted) == []
+  expect found_in_panels(shifted.replace("55.25", "55.251"))
+    == [`{"kind":"weak_glue","flap":"floor_front","panel":"bottom_right"}`]
+}
+
+test "a glued square may touch the holes of both the flap and its panel" {
+  // Between them, these two slots leave a strip 5 mm wide, down the middle of the seam.
+  slots = """
+    \{"holes": \{
+      "in_flap": \{"width": 1, "height": 144,
+        "anchor": \{"panel": "seam", "edge": "right", "distance": 4, "offset": 3}},
+      "in_wall": \{"width": 1, "height": 144,
+        "anchor": \{"panel": "left", "edge": "right", "distance": 10, "offset": 3}}}}
+    """
+
+  expect found(slots) == []
+  expect found(slots.replace(`"distance": 10`, `"distance": 9.999`))
+    == [`{"kind":"weak_glue","flap":"seam","panel":"left"}`]
+}
+
 test "a hole that no longer fits its panel is named" {
   outside: List<Text> = [
     `{"kind":"hole_outside","hole":"right_hand","panel":"right"}`,

@@ -182,3 +182,60 @@ pub fn Rect.gap(self, patches: [Rect]) -> Rect? {
   above = Rect { x: column, y: Span { from: patch.y.to, to: @y.to } }
   left.gap(rest) else right.gap(rest) else below.gap(rest) else above.gap(rest)
 }
+
+// All of the part is in this rectangle, and none of it is under a patch.
+pub spec fn Rect.leaves_bare(self, part: Rect, patches: [Rect]) -> Bool {
+  every spot: Spot {
+    if part.covers(spot) {
+      @covers(spot) and every patch in patches { not patch.covers(spot) }
+    }
+  }
+}
+
+// Returns a square of this rectangle that no patch overlaps, or none if there's no room for one.
+pub fn Rect.bare_square(self, side: Mm, patches: [Rect]) -> Rect? {
+  proved require side > 0 and every patch in patches { not patch.is_empty() }
+  claim if result is some(square) {
+    square.is_square(side.units) and @leaves_bare(square, patches)
+  }
+
+  claim if result is none {
+    every square: Rect {
+      not (square.is_square(side.units) and @leaves_bare(square, patches))
+    }
+  }
+
+  // This looks for the square's bottom left corner. Its last spot is one unit short of its far
+  // border, so a square that fits exactly leaves a gap of one unit.
+  reach = side - Mm.units(1)
+  corners = Rect {
+    x: Span { from: @x.from, to: @x.to - reach },
+    y: Span { from: @y.from, to: @y.to - reach },
+  }
+
+  ruled_out = patches.map(patch => patch.stretched_back(reach))
+  prove every square: Rect {
+    if square.is_square(side.units) and @leaves_bare(square, patches) {
+      corners.covers(square.corner())
+        and every area in ruled_out { not area.covers(square.corner()) }
+    }
+  } by {
+    prove square.covers(square.corner())
+    prove square.covers(Spot { x: square.x.to - Mm.units(1), y: square.y.to - Mm.units(1) })
+    prove every patch in patches { not square.overlaps(patch) }
+  }
+
+  free = try corners.gap(ruled_out)
+  prove free.covers(free.corner())
+  Rect { x: Span.starting(free.x.from, side), y: Span.starting(free.y.from, side) }
+}
+
+pub spec fn Rect.corner(self) -> Spot { Spot { x: @x.from, y: @y.from } }
+
+// With its left and bottom borders moved out.
+fn Rect.stretched_back(self, distance: Mm) -> Rect {
+  Rect {
+    x: Span { from: @x.from - distance, to: @x.to },
+    y: Span { from: @y.from - distance, to: @y.to },
+  }
+}

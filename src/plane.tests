@@ -19,3 +19,31 @@ test "a gap is found just when a square of the grid is bare" (area: Patch, patch
 
   expect (area.rect().gap(patches.map(patch => patch.rect())) is none) == (bare == 0)
 }
+
+type Side = Int where 1 <= it <= 3
+
+test "a bare square is found just when the grid has one" (
+  area: Patch,
+  side: Side,
+  drawn: List<Patch>,
+) {
+  patches = drawn.filter(patch => not patch.rect().is_empty())
+  var has_room = false
+  for left in 0..10 {
+    for bottom in 0..10 {
+      var bare = 0
+      for x in left..left + side {
+        for y in bottom..bottom + side {
+          if area.has_square(x, y) and not patches.any(patch => patch.has_square(x, y)) {
+            bare += 1
+          }
+        }
+      }
+
+      if bare == side * side { has_room = true }
+    }
+  }
+
+  found = area.rect().bare_square(Mm(side), patches.map(patch => patch.rect()))
+  expect (found is not none) == has_room
+}

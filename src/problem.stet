@@ -17,6 +17,7 @@ pub type Problem =
   | holes_touch(TwoHoles)
   | thin_rim(HoleInPanel)
   | holes_close(TwoHoles)
+  | weak_glue(GlueJoint)
   | conflict(Conflict)
 
 pub Problem is Json { tag = :member("kind") }

@@ -46,6 +46,15 @@ pub spec fn Point.seen_along(self, axis: Axis) -> Spot {
   }
 }
 
+// A point that's at this spot when it's seen along the axis.
+pub spec fn Point.in_line_with(spot: Spot, axis: Axis) -> Point {
+  match axis {
+    :x => Point { x: 0, y: spot.x, z: spot.y }
+    :y => Point { x: spot.x, y: 0, z: spot.y }
+    :z => Point { x: spot.x, y: spot.y, z: 0 }
+  }
+}
+
 pub fn Point.moved(self, toward: Side, distance: Mm) -> Point {
   match toward {
     :left => Point { ..self, x: @x - distance }

@@ -4,11 +4,16 @@ part of inspection
 // The least board between a hole and its panel's border, or another hole.
 const min_rim: Mm = 3
 
+// The side of the least square over which a flap is glued.
+const min_glue: Mm = 5
+
 fn weaknesses_of(design: Design, layout: Layout, cutouts: Cutouts) -> List<Problem> {
   claim result.is_empty() == is_sturdy(design, layout, cutouts)
-  claim every problem: Problem { result.has(problem) == is_weakness(layout, cutouts, problem) }
+  claim every problem: Problem {
+    result.has(problem) == is_weakness(design, layout, cutouts, problem)
+  }
 
-  thin_rims(layout, cutouts) + close_holes(cutouts)
+  thin_rims(layout, cutouts) + close_holes(cutouts) + weak_glue(design, layout, cutouts)
 }
 
 fn thin_rims(layout: Layout, cutouts: Cutouts) -> List<Problem> {
@@ -39,4 +44,81 @@ fn close_holes(cutouts: Cutouts) -> List<Problem> {
   clashes =
     clashing_pairs(cutouts, (a, b) => a.flat.grown(min_rim).overlaps(b.flat) and a.panel == b.panel)
   clashes.map(holes => Problem.holes_close(TwoHoles { holes }))
+}
+
+fn weak_glue(design: Design, layout: Layout, cutouts: Cutouts) -> List<Problem> {
+  claim result.is_empty() == is_firmly_glued(design, layout, cutouts)
+  claim every problem: Problem {
+    result.has(problem) == is_weak_glue(design, layout, cutouts, problem)
+  }
+
+  var problems = List<Problem>()
+  for name, panel in design.panels {
+    invariant every problem: Problem {
+      problems.has(problem)
+        == (is_weak_glue(design, layout, cutouts, problem)
+          and problem is :weak_glue(named)
+          and not _rest.has(named.flap))
+    }
+
+    target = panel.glued_to else continue
+    joint = GlueJoint { flap: name, panel: target }
+    if glue_square(design, layout, cutouts, joint) is none { problems.push(:weak_glue(joint)) }
+  }
+
+  problems
+}
+
+fn glue_square(design: Design, layout: Layout, cutouts: Cutouts, joint: GlueJoint) -> Rect? {
+  claim if result is some(square) {
+    meet_over(design, layout, cutouts, joint.flap, joint.panel, square)
+  }
+
+  claim if result is none {
+    every square: Rect {
+      not meet_over(design, layout, cutouts, joint.flap, joint.panel, square)
+    }
+  }
+
+  // Each spot of a square is in line with some point, so `meet_over` covers all of it.
+  prove every square: Rect {
+    if meet_over(design, layout, cutouts, joint.flap, joint.panel, square) {
+      layout.get(joint.flap) is some(flap) and square.covers(square.corner()) and every spot: Spot {
+        if square.covers(spot) {
+          meet_at(
+            design,
+            layout,
+            cutouts,
+            joint.flap,
+            joint.panel,
+            Point.in_line_with(spot, flap.pose.normal()),
+          )
+        }
+      }
+    }
+  }
+
+  contact = try contact_at(design, layout, cutouts, joint)
+  prove every square: Rect {
+    if meet_over(design, layout, cutouts, joint.flap, joint.panel, square) {
+      contact.area.leaves_bare(square, contact.holes)
+    }
+  } by {
+    prove every spot: Spot {
+      if square.covers(spot) {
+        meet_at(
+          design,
+          layout,
+          cutouts,
+          joint.flap,
+          joint.panel,
+          Point.in_line_with(spot, contact.normal),
+        )
+          and contact.area.covers(spot)
+          and every hole in contact.holes { not hole.covers(spot) }
+      }
+    }
+  }
+
+  contact.area.bare_square(min_glue, contact.holes)
 }
