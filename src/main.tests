@@ -315,6 +315,30 @@ test "a seam that has no 5 mm square to glue is held" with scenarios {
   })
 }
 
+test "a flap that hangs by less than 5 mm is held" with scenarios {
+  narrow = `{"panels": {"top_right": {"width": 4.999}}}`
+  with_server(() => {
+    ann = sign_up("ann")
+    carton = new_carton(ann)
+    held = send(ann, carton, 1, narrow)
+    expect held.status() == 202
+    expect held.json_at("problems") == `[{"kind":"short_crease","panel":"top_right"}]`
+    expect send(ann, carton, 1, narrow.replace("4.999", "5")).status() == 200
+  })
+}
+
+test "every weakness is named, but only once there's no other problem" with scenarios {
+  slivers = `{"panels": {"top_right": {"width": 0.5}, "seam": {"width": 0.5}`
+  with_server(() => {
+    ann = sign_up("ann")
+    carton = new_carton(ann)
+    expect outcome_of(send(ann, carton, 1, slivers + "}}")) == :held(["weak_glue", "short_crease"])
+
+    open = send(ann, carton, 1, slivers + `, "lid": {"height": 100}}}`)
+    expect outcome_of(open) == :held(["uncovered"]) and open.text_at("problems.0.side") == "top"
+  })
+}
+
 test "a held edit is merged once the design has room for it" with scenarios {
   with_server(() => {
     ann = sign_up("ann")
