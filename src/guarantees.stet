@@ -149,6 +149,7 @@ pub spec fn is_sturdy(design: Design, layout: Layout, cutouts: Cutouts) -> Bool 
   has_wide_rims(layout, cutouts)
     and keeps_holes_apart(cutouts)
     and is_firmly_glued(design, layout, cutouts)
+    and has_long_creases(layout)
 }
 
 pub spec fn has_wide_rims(layout: Layout, cutouts: Cutouts) -> Bool {
@@ -202,6 +203,26 @@ pub spec fn meet_over(
   square.is_square(5_000_000) and every point: Point {
     if square.covers(point.seen_along(flap.pose.normal())) {
       meet_at(design, layout, cutouts, first, second, point)
+    }
+  }
+}
+
+pub spec fn has_long_creases(layout: Layout) -> Bool {
+  every _, panel in layout { hangs_firmly(layout, panel) }
+}
+
+// Two spots that the panel shares with its parent are at least 5 mm apart. The front has no parent.
+pub spec fn hangs_firmly(layout: Layout, panel: Placed) -> Bool {
+  opaque
+  hinge = panel.hinge else return true
+  parent = layout.get(hinge.parent) else return false
+  any from: Spot {
+    any to: Spot {
+      panel.flat.has(from)
+        and parent.flat.has(from)
+        and panel.flat.has(to)
+        and parent.flat.has(to)
+        and (to.x.units - from.x.units >= 5_000_000 or to.y.units - from.y.units >= 5_000_000)
     }
   }
 }
