@@ -1,7 +1,7 @@
 # Notes
 
 ## Open questions
-- **How much crease is enough?** Here any is. A crease 0.001 mm long is accepted.
+None.
 
 ## What must always hold
 1. An accepted pattern is one connected piece.
@@ -22,6 +22,7 @@
     another hole in that panel along both x and y.
 14. Nothing is accepted unless each glue flap lies against its panel over a whole 5 by 5 mm square,
     parallel to their edges, in which neither has a hole. The square may touch a hole or a border.
+15. Nothing is accepted with a panel that shares less than 5 mm with its parent.
 
 ## Other rules
 - A side is covered by panels that are at most three board thicknesses clear of the contents. Edges
@@ -34,7 +35,7 @@
 - Folded panels at right angles may meet at the middle of the board. Parallel ones need its whole
   thickness.
 - Problems come in stages: conflicts first, then too many parts, then panels that have no size, are
-  detached or could each be the front, and then the rest, except for the minimums from rule 13 on. Those
+  detached or could each be the front, and then the rest, except for the minimums of rules 13 to 15. Those
   come last: they're named only if there's no other problem, and then all of them are. No panel is
   called detached while several could be the front, and glue isn't checked while holes touch each
   other.

@@ -86,6 +86,7 @@ be sent again safely if it has an `Idempotency-Key` header.
 | `thin_rim` | A `hole` that's less than 3 mm from a border of its `panel` |
 | `holes_close` | Two `holes` in one panel that aren't 3 mm apart along the sheet's x or along its y |
 | `weak_glue` | A `flap` that doesn't lie against its `panel` over any 5 by 5 mm square without a hole |
+| `short_crease` | A `panel` that shares less than 5 mm with its parent |
 | `too_many_parts` | Nothing. A design has at most 200 panels and 200 holes |
 
 ## What's proved
@@ -94,8 +95,8 @@ For every design that's accepted ([guarantees](src/guarantees.stet), [placement]
 - All its panels are laid out, at the sizes that their formulas come to, as one connected piece.
 - The front stands exactly its `front_offset` from resting against the middle of the contents' front.
   Every other panel lies at the edge and offset that its crease gives, and is folded at a right
-  angle, the way that its crease says. The crease is all that the two panels share, has some length,
-  and holds together when folded.
+  angle, the way that its crease says. The crease is all that the two panels share, is at least 5 mm
+  long, and holds together when folded.
 - No two panels overlap when flat. Folded, none goes into the contents or through another, though
   its edge may reach the middle of another's board.
 - Each of the six sides of the contents is covered all over, by panels that are at most three

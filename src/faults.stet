@@ -2,8 +2,9 @@
 // share none of the arithmetic on rectangles by which inspection.stet decides.
 import ./design { Design, Name }
 import ./guarantees {
-  are_well_apart, both_claim, extent, has_board_around, has_board_between_holes, has_wide_rim,
-  is_closed_on, is_in_board, is_in_contents, is_wall, meet_at, meet_over, places_every_panel,
+  are_well_apart, both_claim, extent, hangs_firmly, has_board_around, has_board_between_holes,
+  has_wide_rim, is_closed_on, is_in_board, is_in_contents, is_wall, meet_at, meet_over,
+  places_every_panel,
 }
 import ./layout { Cutouts, Layout }
 import ./plane { Rect, Spot }
@@ -58,6 +59,7 @@ pub spec fn is_weakness(
   is_thin_rim(layout, cutouts, problem)
     or is_close_pair(cutouts, problem)
     or is_weak_glue(design, layout, cutouts, problem)
+    or is_short_crease(layout, problem)
 }
 
 pub spec fn is_too_large(design: Design) -> Bool {
@@ -218,4 +220,10 @@ pub spec fn is_weak_glue(
     and every square: Rect {
       not meet_over(design, layout, cutouts, joint.flap, joint.panel, square)
     }
+}
+
+pub spec fn is_short_crease(layout: Layout, problem: Problem) -> Bool {
+  opaque
+  :short_crease(named) = problem else return false
+  layout.get(named.panel) is some(panel) and not hangs_firmly(layout, panel)
 }

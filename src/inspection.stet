@@ -2,17 +2,20 @@
 import ./design { Design, Name }
 import ./faults {
   could_be_front, has_a_rival, is_bare, is_blocking, is_close_pair, is_flat_overlap,
-  is_folded_overlap, is_laid_out, is_missed_glue, is_open_side, is_real, is_stray_hole, is_thin_rim,
-  is_too_large, is_touching, is_unplaced, is_weak_glue, is_weakness, names_every_fault, names_side,
+  is_folded_overlap, is_laid_out, is_missed_glue, is_open_side, is_real, is_short_crease,
+  is_stray_hole, is_thin_rim, is_too_large, is_touching, is_unplaced, is_weak_glue, is_weakness,
+  names_every_fault, names_side,
 }
 import ./guarantees {
-  both_claim, has_board_around_holes, has_board_between_holes, has_wide_rim, has_wide_rims,
-  is_apart_when_flat, is_apart_when_folded, is_closed_on, is_firmly_glued, is_glued, is_in_board,
-  is_in_contents, is_sturdy, is_wall, keeps_holes_apart, leaves_room_for_contents, makes_a_carton,
-  meet_at, meet_over, places_every_panel,
+  both_claim, hangs_firmly, has_board_around_holes, has_board_between_holes, has_long_creases,
+  has_wide_rim, has_wide_rims, is_apart_when_flat, is_apart_when_folded, is_closed_on,
+  is_firmly_glued, is_glued, is_in_board, is_in_contents, is_sturdy, is_wall, keeps_holes_apart,
+  leaves_room_for_contents, makes_a_carton, meet_at, meet_over, places_every_panel,
 }
 import ./layout { cut_holes, lay_out, Cutouts, Layout, Placed }
-import ./placement { is_drawn_as_designed, is_one_piece }
+import ./placement {
+  hangs_in, has_whole_hinge, is_drawn_as_designed, is_one_piece, lies_as_designed,
+}
 import ./plane { Rect, Span, Spot }
 import ./problem { GlueJoint, HoleInPanel, OnePanel, OpenSide, Problem, TwoHoles, TwoPanels }
 import ./sizes { half, Mm }
@@ -96,6 +99,12 @@ pub fn problems_of(design: Design) -> List<Problem> {
   cutouts = cut_holes(design, layout)
   faults = faults_of(design, layout, cutouts)
   if not faults.is_empty() { return faults }
+
+  prove every name, panel in layout { has_whole_hinge(layout, panel) } by {
+    prove hangs_in(layout, name)
+      and lies_as_designed(design, layout, name)
+      and is_drawn_as_designed(design, name, panel)
+  }
 
   weaknesses_of(design, layout, cutouts)
 }

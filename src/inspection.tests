@@ -301,6 +301,22 @@ test "holes that are close across a crease have only thin rims" {
     ]
 }
 
+test "a crease is only as long as what an overhanging panel shares with its parent" {
+  // The lid is 200.5 mm wide, and this tab hangs over one end of its far edge.
+  (enough, short) = each(("-25", "-25.001"), ("195.5", "195.501"))
+  tab = `{"tab": {"width": 30, "height": 10, "crease": {"parent": "lid", "edge": "top", "fold": "outward", "offset": `
+  expect found_in_panels(tab + enough + "}}}") == []
+  expect found_in_panels(tab + short + "}}}") == [`{"kind":"short_crease","panel":"tab"}`]
+}
+
+test "an upright crease needs 5 mm too" {
+  expect found_in_panels(`{"seam": {"height": 5}}`) == []
+  expect found_in_panels(`{"seam": {"height": 4.999}}`) == [
+    `{"kind":"weak_glue","flap":"seam","panel":"left"}`,
+    `{"kind":"short_crease","panel":"seam"}`,
+  ]
+}
+
 test "a design has at most 200 panels and 200 holes" {
   var design = carton()
   (panel, hole) = (design.panels["lid"], design.holes["left_hand"])

@@ -11,6 +11,9 @@ import ./space { Block, Point, Pose }
 // A crease as it's drawn, along the border that a panel shares with its parent.
 pub data Hinge { parent: Name, from: Spot, to: Spot }
 
+// It runs either to the right or up.
+pub fn Hinge.length(self) -> Mm { max(@to.x - @from.x, @to.y - @from.y) }
+
 // `generation` counts the creases between it and the front panel.
 pub type Placed {
   pub readonly flat: Rect,

@@ -78,6 +78,14 @@ pub spec fn follows_crease(design: Design, crease: Crease, parent: Placed, child
     and is_whole_border(hinge, parent.flat, child.flat)
 }
 
+// If the panel has a hinge, that's all that it shares with its parent.
+pub spec fn has_whole_hinge(layout: Layout, panel: Placed) -> Bool {
+  hinge = panel.hinge else return true
+  layout.get(hinge.parent) is some(parent)
+    and joins(hinge, parent, panel)
+    and is_whole_border(hinge, parent.flat, panel.flat)
+}
+
 // The hinge runs along all that the two panels have in common, and no further.
 spec fn is_whole_border(hinge: Hinge, a: Rect, b: Rect) -> Bool {
   every spot: Spot {

@@ -18,6 +18,7 @@ pub type Problem =
   | thin_rim(HoleInPanel)
   | holes_close(TwoHoles)
   | weak_glue(GlueJoint)
+  | short_crease(OnePanel)
   | conflict(Conflict)
 
 pub Problem is Json { tag = :member("kind") }

@@ -7,13 +7,21 @@ const min_rim: Mm = 3
 // The side of the least square over which a flap is glued.
 const min_glue: Mm = 5
 
+// The least length that a panel shares with its parent.
+const min_crease: Mm = 5
+
 fn weaknesses_of(design: Design, layout: Layout, cutouts: Cutouts) -> List<Problem> {
+  proved require every _, panel in layout { has_whole_hinge(layout, panel) }
+
   claim result.is_empty() == is_sturdy(design, layout, cutouts)
   claim every problem: Problem {
     result.has(problem) == is_weakness(design, layout, cutouts, problem)
   }
 
-  thin_rims(layout, cutouts) + close_holes(cutouts) + weak_glue(design, layout, cutouts)
+  thin_rims(layout, cutouts)
+    + close_holes(cutouts)
+    + weak_glue(design, layout, cutouts)
+    + short_creases(layout)
 }
 
 fn thin_rims(layout: Layout, cutouts: Cutouts) -> List<Problem> {
@@ -121,4 +129,33 @@ fn glue_square(design: Design, layout: Layout, cutouts: Cutouts, joint: GlueJoin
   }
 
   contact.area.bare_square(min_glue, contact.holes)
+}
+
+fn short_creases(layout: Layout) -> List<Problem> {
+  proved require every _, panel in layout { has_whole_hinge(layout, panel) }
+
+  claim result.is_empty() == has_long_creases(layout)
+  claim every problem: Problem { result.has(problem) == is_short_crease(layout, problem) }
+
+  var problems = List<Problem>()
+  for name, panel in layout {
+    invariant every problem: Problem {
+      problems.has(problem)
+        == (is_short_crease(layout, problem)
+          and problem is :short_crease(named)
+          and not _rest.has(named.panel))
+    }
+
+    is_short = panel.hinge is some(hinge) and hinge.length() < min_crease
+    prove is_short == not hangs_firmly(layout, panel) by {
+      prove has_whole_hinge(layout, panel)
+      if panel.hinge is some(hinge) {
+        prove panel.flat.has(hinge.from) and panel.flat.has(hinge.to)
+      }
+    }
+
+    if is_short { problems.push(:short_crease(OnePanel { panel: name })) }
+  }
+
+  problems
 }
