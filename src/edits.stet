@@ -119,7 +119,7 @@ fn submit(
 
     viewer.permit_edit(base.design, sent.proposed)
     match judge(state, viewer, sent) {
-      :accepted(design) => accept(edit state, tx, viewer, design, sent.author)
+      :accepted(passed) => accept(edit state, tx, viewer, passed.design, sent.author)
       :held(problems) => {
         edit_id = tx.new_id()
         state.held.insert((id, edit_id), Private(id, sent))
@@ -185,9 +185,9 @@ fn retry(caller: SignedIn<Text>, request: Request, id: Str, edit_id: Str) -> Res
     held = viewer.held_edit(state, edit_id)
     viewer.permit_edit(base_of(state, viewer, held), held.proposed)
     match judge(state, viewer, held) {
-      :accepted(design) => {
+      :accepted(passed) => {
         state.held.remove((id, edit_id))
-        accept(edit state, tx, viewer, design, held.author)
+        accept(edit state, tx, viewer, passed.design, held.author)
       }
       :held(problems) => Accepted(Outcome.held(held_reply(edit_id, held, problems))).respond()
     }

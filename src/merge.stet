@@ -4,11 +4,11 @@ import ./conflicts {
   change_different_fields, clash_at, clash_in_hole, clash_in_panel, different_fields_never_clash,
 }
 import ./design { Design, FrontOffset, Hole, Name, Panel }
-import ./inspection
+import ./inspection { Passed }
 import ./problem { Conflict, Problem }
 import ./sizes { Inside }
 
-pub type Verdict = accepted(Design) | held(List<Problem>)
+pub type Verdict = accepted(Passed) | held(List<Problem>)
 
 // Whatever either side changed is in the merge, and nothing else is.
 pub spec fn keeps_both<T: Exact + Equal>(base: T, current: T, proposed: T, merged: T) -> Bool {
@@ -75,15 +75,14 @@ spec fn keeps_hole(base: Hole?, current: Hole?, proposed: Hole?, merged: Hole?) 
 
 // An edit is accepted if it conflicts with nobody else's, and the merged design makes a carton.
 pub fn judge(base: Design, current: Design, proposed: Design) -> Verdict {
-  claim if result is :accepted(design) { loses_nothing(base, current, proposed, design) }
-  claim if result is :accepted(design) { inspection.problems_of(design).is_empty() }
+  claim if result is :accepted(passed) { loses_nothing(base, current, proposed, passed.design) }
   claim if result is :held(problems) { not problems.is_empty() }
 
   // However old its base is, an edit of the inside dimensions changes nothing else.
-  claim if result is :accepted(design) and proposed.is_resize_of(base) {
-    design.is_resize_of(current)
+  claim if result is :accepted(passed) and proposed.is_resize_of(base) {
+    passed.design.is_resize_of(current)
   } by {
-    if result is :accepted(design) { resizing_keeps_parts(base, current, proposed, design) }
+    if result is :accepted(passed) { resizing_keeps_parts(base, current, proposed, passed.design) }
   }
 
   // Edits to different fields never conflict.
@@ -103,7 +102,7 @@ pub fn judge(base: Design, current: Design, proposed: Design) -> Verdict {
   claim if combine(base, current, proposed) returns (merged, []) {
     if inspection.problems_of(merged) returns problems {
       if problems.is_empty() {
-        result is :accepted(design) and identical(design, merged)
+        result is :accepted(passed) and identical(passed.design, merged)
       } else {
         result is :held(named) and named == problems
       }
@@ -115,8 +114,10 @@ pub fn judge(base: Design, current: Design, proposed: Design) -> Verdict {
     return :held(conflicts.map(field => Problem.conflict(Conflict { field })))
   }
 
-  problems = inspection.problems_of(merged)
-  if problems.is_empty() { :accepted(merged) } else { :held(problems) }
+  match inspection.inspect(merged) {
+    :passed(passed) => :accepted(passed)
+    :refused(problems) => :held(problems)
+  }
 }
 
 proof fn resizing_keeps_parts(base: Design, current: Design, proposed: Design, merged: Design) {

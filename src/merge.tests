@@ -7,6 +7,11 @@ fn after_both(first: Str, second: Str) -> Verdict {
   judge(carton(), carton_with(first), carton_with(second))
 }
 
+fn accepted(design: Design) -> Verdict {
+  :passed(passed) = inspection.inspect(design) else panic("the test's design has problems")
+  :accepted(passed)
+}
+
 fn conflict_at(field: Str) -> Verdict { :held([:conflict(Conflict { field })]) }
 
 const extra_hole =
@@ -14,7 +19,7 @@ const extra_hole =
 
 test "new dimensions and a changed flap are both kept, in either order" {
   (sales, designer) = (`"inside": {"length": 300}`, `"panels": {"seam": {"width": 20}}`)
-  both = Verdict.accepted(carton_with("\{{sales}, {designer}}"))
+  both = accepted(carton_with("\{{sales}, {designer}}"))
   expect after_both("\{{sales}}", "\{{designer}}") == both
   expect after_both("\{{designer}}", "\{{sales}}") == both
 }
@@ -23,7 +28,7 @@ test "different fields of one part are merged" {
   expect after_both(
     `{"holes": {"left_hand": {"width": 60}}}`,
     `{"holes": {"left_hand": {"height": 30}}}`,
-  ) == :accepted(carton_with(`{"holes": {"left_hand": {"width": 60, "height": 30}}}`))
+  ) == accepted(carton_with(`{"holes": {"left_hand": {"width": 60, "height": 30}}}`))
 }
 
 test "each part of the front's offset is a field of its own" {
@@ -36,7 +41,7 @@ test "each part of the front's offset is a field of its own" {
   if mine == theirs {
     expect verdict == conflict_at("front_offset.{mine}")
   } else {
-    expect verdict == :accepted(carton_with(offset_by("{first}, {second}")))
+    expect verdict == accepted(carton_with(offset_by("{first}, {second}")))
   }
 }
 
@@ -44,14 +49,14 @@ fn offset_by(members: Str) -> Text { `{"front_offset": {` + members + "}}" }
 
 test "an addition and a removal are both kept" {
   added = `{"holes": {"vent": ` + extra_hole + "}}"
-  both = Verdict.accepted(carton_with(`{"holes": {"left_hand": null, "vent": ` + extra_hole + "}}"))
+  both = accepted(carton_with(`{"holes": {"left_hand": null, "vent": ` + extra_hole + "}}"))
   expect after_both(added, `{"holes": {"left_hand": null}}`) == both
   expect after_both(`{"holes": {"left_hand": null}}`, added) == both
 }
 
 test "the same change from both is no conflict" {
   change = each(`{"thickness": 1}`, `{"panels": {"top_left": null}}`)
-  expect after_both(change, change) == :accepted(carton_with(change))
+  expect after_both(change, change) == accepted(carton_with(change))
 }
 
 test "different values for one field conflict" {
