@@ -57,8 +57,8 @@ fn largest_design() -> Design {
   var holes = Map<Text, Hole>()
   for i in 0..200 {
     holes[long_name("vent", i)] = Hole {
-      width: 2,
-      height: 2,
+      width: 1,
+      height: 1,
       anchor: Anchor { distance: 4 * i + 5, offset: 4 * i + 5 },
     }
   }
@@ -93,6 +93,20 @@ fn worst_design() -> Design {
     width: 1000,
     height: 1000,
     anchor: Anchor { distance: 1, offset: 1 },
+  }
+
+  design
+}
+
+// Each glued strip lies under 200 slits, which leave it no square anywhere.
+fn weakest_design() -> Design {
+  var design = largest_design()
+  for i in 0..200 {
+    design.holes[long_name("vent", i)] = Hole {
+      width: 995,
+      height: 1,
+      anchor: Anchor { distance: 3, offset: 5 * i + 1 },
+    }
   }
 
   design
@@ -138,6 +152,13 @@ fn main() {
 
   if held.problems.count(problem => problem.kind == "holes_touch") != 100 * 99 + 199 {
     panic("not every pair of touching holes was named")
+  }
+
+  weakened = Clock.monotonic()
+  weak = api.post_json<Held>("/cartons/{id}/edits?base=2", json.encode(weakest_design()))
+  Log.line("holding the weakest design took {Clock.monotonic() - weakened}")
+  if weak.problems.count(problem => problem.kind == "weak_glue") != 97 {
+    panic("not every weak joint was named")
   }
 
   _ = exec.stop(server, :kill, 0s)
