@@ -16,7 +16,8 @@ None.
    uncovered side is named, in the stages below. Edits to different fields never conflict.
 10. Sales staff change only the inside dimensions, even by a retry or from an old base. So they
     can't change `front_offset`.
-11. A saved revision never changes, and a carton never goes back to an old one.
+11. A saved revision never changes, and a carton never goes back to an old one. One from before
+    `front_offset` and the minimums opens with the same drawing, and its carton can be edited.
 12. Moving the front never changes the flat pattern.
 13. Nothing is accepted with a hole less than 3 mm from a border of its panel, or less than 3 mm from
     another hole in that panel along both x and y.
@@ -45,6 +46,8 @@ None.
 - Each of `front_offset`'s `x`, `y` and `z` is a field of its own. An edit keeps those that it leaves
   out, and a null is the same as 0. A reply's design always has all three.
 - An edit that leaves the design as it is makes no revision.
+- An old revision may break the minimums. An edit is judged on the whole merged design, so it's held
+  unless it mends them, even if it changes nothing.
 - A held edit is never merged until someone retries it. The revision then has its first author's name.
 - Designers may change the inside dimensions too.
 - Sales staff may retry any held edit that changes only the inside dimensions, and withdraw their
