@@ -142,7 +142,6 @@ proof fn panels_move_with_the_front(
   } else {
     prove is_in_front(first, a[name]) and is_in_front(second, b[name])
     prove a[name].flat == b[name].flat
-    prove is_moved(a[name], b[name], shift_between(first, second))
   }
 }
 
@@ -176,8 +175,6 @@ proof fn holes_stay(first: Design, second: Design, a: Layout, b: Layout, name: N
 
   if first.holes.get(name) is some(hole) {
     prove second.holes.get(name) == some(hole)
-    prove is_cut(first, a, cut_holes(first, a), name, hole)
     prove is_cut(second, b, cut_holes(second, b), name, hole)
-    prove a.get(hole.anchor.panel)?.flat == b.get(hole.anchor.panel)?.flat
   }
 }

@@ -220,7 +220,6 @@ pub fn Rect.bare_square(self, side: Mm, patches: [Rect]) -> Rect? {
         and every area in ruled_out { not area.covers(square.corner()) }
     }
   } by {
-    prove square.covers(square.corner())
     prove square.covers(Spot { x: square.x.to - Mm.units(1), y: square.y.to - Mm.units(1) })
     prove every patch in patches { not square.overlaps(patch) }
   }

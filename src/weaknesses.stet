@@ -107,27 +107,6 @@ fn glue_square(design: Design, layout: Layout, cutouts: Cutouts, joint: GlueJoin
   }
 
   contact = try contact_at(design, layout, cutouts, joint)
-  prove every square: Rect {
-    if meet_over(design, layout, cutouts, joint.flap, joint.panel, square) {
-      contact.area.leaves_bare(square, contact.holes)
-    }
-  } by {
-    prove every spot: Spot {
-      if square.covers(spot) {
-        meet_at(
-          design,
-          layout,
-          cutouts,
-          joint.flap,
-          joint.panel,
-          Point.in_line_with(spot, contact.normal),
-        )
-          and contact.area.covers(spot)
-          and every hole in contact.holes { not hole.covers(spot) }
-      }
-    }
-  }
-
   contact.area.bare_square(min_glue, contact.holes)
 }
 
@@ -147,13 +126,7 @@ fn short_creases(layout: Layout) -> List<Problem> {
     }
 
     is_short = panel.hinge is some(hinge) and hinge.length() < min_crease
-    prove is_short == not hangs_firmly(layout, panel) by {
-      prove has_whole_hinge(layout, panel)
-      if panel.hinge is some(hinge) {
-        prove panel.flat.has(hinge.from) and panel.flat.has(hinge.to)
-      }
-    }
-
+    prove is_short == not hangs_firmly(layout, panel)
     if is_short { problems.push(:short_crease(OnePanel { panel: name })) }
   }
 
