@@ -1,7 +1,8 @@
 # Notes
 
 ## Open questions
-None.
+- **May a front offset follow the inside dimensions?** Here it may, like any formula. Sales staff can't
+  change the formula, but if a designer wrote `-0.01*width`, their resize changes what it comes to.
 
 ## What must always hold
 1. An accepted pattern is one connected piece.
@@ -36,10 +37,9 @@ None.
 - Folded panels at right angles may meet at the middle of the board. Parallel ones need its whole
   thickness.
 - Problems come in stages: conflicts first, then too many parts, then panels that have no size, are
-  detached or could each be the front, and then the rest, except for the minimums of rules 13 to 15. Those
-  come last: they're named only if there's no other problem, and then all of them are. No panel is
-  called detached while several could be the front, and glue isn't checked while holes touch each
-  other.
+  detached or could each be the front, and then the rest. The minimums of rules 13 to 15 come last:
+  they're named only if there's no other problem, and then all of them are. No panel is called
+  detached while several could be the front, and glue isn't checked while holes touch each other.
 - A panel that has no size joins nothing, so the panels beyond it are detached.
 - Edits conflict field by field. A crease or a hole's anchor counts as one field, and so does a part
   that's added or removed. Sending the value that a field had at the base isn't a change.

@@ -117,6 +117,8 @@ For the `problems` of a design ([faults](src/faults.stet)):
 - Each one is real: the two panels do overlap, nothing covers any of the `gap`, and so on.
 - None is left out, within the stages that NOTES.md gives. So if there aren't too many parts and
   every panel is laid out, every overlapping pair and every uncovered side is named.
+- `thin_rim`, `holes_close`, `weak_glue` and `short_crease` are named only if there's no other
+  problem, and then all of them are.
 - A design that keeps all the rules above, and hasn't too many parts, is accepted.
 
 For a merge ([merge](src/merge.stet), [conflicts](src/conflicts.stet)):
@@ -127,7 +129,7 @@ For a merge ([merge](src/merge.stet), [conflicts](src/conflicts.stet)):
   problems.
 
 For every route, and checked again on every save ([state](src/state.stet)):
-- A saved revision is a design that's accepted, and it never changes afterward.
+- A revision is saved only if its design is accepted, and it never changes afterward.
 - A revision that sales staff save differs from the latest only in its inside dimensions, even by a
   retry or from an old base. Nobody can make an old revision the latest again.
 - Only a carton's people can change it, and only its designers can set roles or remove others.
@@ -137,6 +139,9 @@ same way whatever is stored, even if there's no such carton.
 
 **A hole counts as board,** in all of these rules except for glue. So a side with a hole of any size
 is still covered, and a tab that goes through a slot is named as overlapping the slot's panel.
+
+**An older revision may be below the minimums** of 3 and 5 mm. It can still be read, but an edit of it
+is held unless it mends them.
 
 **Where the proofs stop.** They trust sign-in and the store. They begin with a design that has been
 read, and end before a reply is written as JSON. They cover the calls that return, so they don't
@@ -148,6 +153,8 @@ rule out a panic or a request that runs out of time.
 - Reading and writing JSON and formulas, and applying an edit's changes to its base.
 - That the routes save, hold and reply as the merge decided, that they let people do what they may,
   and who may withdraw an edit. Generated edits are compared with a [plain model](src/model.tests).
+- That a [store from before](test/upgrade.stet) `front_offset` and the minimums opens with the same
+  drawing, and that its carton can be edited.
 - That no route tells an outsider anything of a carton, as by a count or a status.
 - That the largest designs don't overflow or take too long, and that edits survive crashes and races.
 
