@@ -1,8 +1,8 @@
 # Notes
 
 ## Open questions
-- **May a front offset follow the inside dimensions?** Here it may, like any formula. Sales staff can't
-  change the formula, but if a designer wrote `-0.01*width`, their resize changes what it comes to.
+- **May a sheet be longer than 10 m?** Here it may not, since its sizes are typed lengths like any
+  other. So a design whose blank is longer than that can only be accepted without a sheet.
 
 ## What must always hold
 1. An accepted pattern is one connected piece.
@@ -16,15 +16,21 @@
 9. Every problem that's named is real, counting holes as board, and every overlapping pair and
    uncovered side is named, in the stages below. Edits to different fields never conflict.
 10. Sales staff change only the inside dimensions, even by a retry or from an old base. So they
-    can't change `front_offset`.
+    can't change `front_offset` or the `sheet`.
 11. A saved revision never changes, and a carton never goes back to an old one. One from before
-    `front_offset` and the minimums opens with the same drawing, and its carton can be edited.
+    `front_offset`, the minimums or sheets opens with the same drawing and has a die, even if it's
+    below the minimums, and its carton can be edited.
 12. Moving the front never changes the flat pattern.
 13. Nothing is accepted with a hole less than 3 mm from a border of its panel, or less than 3 mm from
     another hole in that panel along both x and y.
 14. Nothing is accepted unless each glue flap lies against its panel over a whole 5 by 5 mm square,
     parallel to their edges, in which neither has a hole. The square may touch a hole or a border.
 15. Nothing is accepted with a panel that shares less than 5 mm with its parent.
+16. A die makes exactly its revision's pattern. Every stretch of border is in just one cut or crease,
+    no line lies anywhere else, and no cut runs along a crease.
+17. Nothing is accepted whose blank doesn't fit inside its sheet's margins.
+18. The blanks that are counted on a sheet do fit, and another row or column wouldn't.
+19. No title can break a die's SVG file, or add to it.
 
 ## Other rules
 - A side is covered by panels that are at most three board thicknesses clear of the contents. Edges
@@ -37,14 +43,21 @@
 - Folded panels at right angles may meet at the middle of the board. Parallel ones need its whole
   thickness.
 - Problems come in stages: conflicts first, then too many parts, then panels that have no size, are
-  detached or could each be the front, and then the rest. The minimums of rules 13 to 15 come last:
-  they're named only if there's no other problem, and then all of them are. No panel is called
-  detached while several could be the front, and glue isn't checked while holes touch each other.
+  detached or could each be the front, and then the rest. The minimums of rules 13 to 15 and the
+  sheet of rule 17 come last: they're named only if there's no other problem, and then all of them
+  are. No panel is called detached while several could be the front, and glue isn't checked while
+  holes touch each other.
 - A panel that has no size joins nothing, so the panels beyond it are detached.
-- Edits conflict field by field. A crease or a hole's anchor counts as one field, and so does a part
-  that's added or removed. Sending the value that a field had at the base isn't a change.
+- Edits conflict field by field. A crease, a hole's anchor or the sheet counts as one field, and so
+  does a part that's added or removed. Sending the value that a field had at the base isn't a change.
 - Each of `front_offset`'s `x`, `y` and `z` is a field of its own. An edit keeps those that it leaves
   out, and a null is the same as 0. A reply's design always has all three.
+- A front offset may follow the inside dimensions, so a resize by sales staff can change what it
+  comes to.
+- An edit of the sheet keeps the parts of its base's sheet that it leaves out. A reply's design has
+  all four parts, or no `sheet` at all.
+- A sheet whose margins leave no room is well formed, and every blank is too big for it.
+- In an SVG file's title, a character that XML forbids is shown as U+FFFD.
 - An edit that leaves the design as it is makes no revision.
 - An old revision may break the minimums. An edit is judged on the whole merged design, so it's held
   unless it mends them, even if it changes nothing.
