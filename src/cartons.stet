@@ -7,6 +7,7 @@ import server/saved_state { Tx }
 import server/verbs { Verbs }
 import ./access { Viewer }
 import ./design { Design }
+import ./die { die_for, Die }
 import ./drawing { Drawing }
 import ./inspection { Passed }
 import ./paging { Page, Wanted }
@@ -18,6 +19,7 @@ pub fn add_routes(edit router: http.Router<Text>) {
   router.write("POST /cartons", create)
   router.read("GET /cartons/:id", show)
   router.read("GET /cartons/:id/revisions/:number", show_revision)
+  router.read("GET /cartons/:id/revisions/:number/die", show_die)
 }
 
 pub data CartonReply is Json {
@@ -119,4 +121,12 @@ fn show_revision(caller: SignedIn<Text>, request: Request, id: Str, number: Int)
     request,
     state => revision_reply(state, access.viewer_for(state, caller, id), number),
   )
+}
+
+fn show_die(caller: SignedIn<Text>, request: Request, id: Str, number: Int) -> Die {
+  database.read(request, state => revision_die(state, access.viewer_for(state, caller, id), number))
+}
+
+fn revision_die(state: State, viewer: Viewer, number: Int) -> Die {
+  die_for(error.found(viewer.revision(state, number)).design)
 }

@@ -339,6 +339,33 @@ test "every weakness is named, but only once there's no other problem" with scen
   })
 }
 
+test "a carton's people get each revision's die, and nobody else does" with scenarios {
+  with_server(() => {
+    ann = sign_up("ann")
+    carton = new_carton(ann)
+    sam = add_person(ann, carton, "sam", "sales")
+    die = ann.get("{carton}/revisions/1/die")
+    expect die.int_at("cuts.size") == 44 and die.int_at("creases.size") == 11
+    expect die.json_at("cuts.0")
+      == `{"from":{"x":0.000000,"y":-60.250000},"to":{"x":200.500000,"y":-60.250000}}`
+    expect die.json_at("creases.0")
+      == `{"panel":"back","fold":"inward","from":{"x":321.000000,"y":0.500000},"to":{"x":321.000000,"y":151.000000}}`
+    expect die.json_at("cut_length") == "2822.000000"
+    expect die.json_at("crease_length") == "1683.500000"
+    expect sam.get("{carton}/revisions/1/die").body == die.body
+
+    eve = sign_up("eve")
+    expect eve.get("{carton}/revisions/1/die").status() == 404
+    for person in [ann, sam, eve] {
+      expect person.get("{carton}/revisions/2/die").status() == 404
+    }
+
+    _ = send(ann, carton, 1, `{"panels": {"top_right": {"crease": {"offset": 0}}}}`)
+    expect ann.get("{carton}/revisions/2/die").int_at("cuts.size") == 42
+    expect ann.get("{carton}/revisions/1/die").body == die.body
+  })
+}
+
 test "a held edit is merged once the design has room for it" with scenarios {
   with_server(() => {
     ann = sign_up("ann")
@@ -787,6 +814,11 @@ fn set_up_customer(name: Str) -> Customer {
     1,
     `{"holes": {"left_hand": {"width": 60}, "right_hand": {"width": 60}}}`,
   )
+
+  // A die has no title, so it takes a panel's name to tell one customer's from another's.
+  box = designer.post("/cartons", plain_box.replace("back", "{name}-back")).text_at("id")
+  _ = designer.get("/cartons/{box}/revisions/1/die")
+
   sales = add_person(designer, path, "{name}-sales", "sales")
   spare = add_person(designer, path, "{name}-spare", "designer")
   Customer {

@@ -15,6 +15,12 @@ pub fn carton_with(changes: Str) -> Design {
   json.decode_strict<Design>(tree.json())
 }
 
+// Changes that add a tab, a third of which hangs over the left end of the lid.
+pub const overhanging_tab = """
+  \{"panels": \{"tab": \{"width": 30, "height": 20,
+    "crease": \{"parent": "lid", "edge": "top", "offset": -10, "fold": "outward"}}}}
+  """
+
 pub fn merge_into(edit tree: json.Tree, changes: json.Node) {
   for json.Member { name, value: change } in changes.entries() {
     match (tree.remove(name), change.tree()) {

@@ -1,0 +1,57 @@
+// The lines that a die cuts and creases to make a design's flat pattern.
+import json { Json }
+import ./design { Design, Name }
+import ./layout { cut_holes, lay_out, Cutouts, Layout }
+import ./lines { Line }
+import ./plane { Spot }
+import ./sizes { Mm }
+import ./space { Fold }
+
+// In both of these, `from` is the left or lower end.
+pub data Cut { from: Spot, to: Spot }
+pub data CreaseLine { panel: Name, fold: Fold, from: Spot, to: Spot }
+
+pub data Die { cuts: List<Cut>, creases: List<CreaseLine>, cut_length: Mm, crease_length: Mm }
+pub Die is Json
+
+// The design has to be a saved revision's, but may be one that wouldn't be accepted today.
+pub fn die_for(design: Design) -> Die {
+  layout = lay_out(design)
+  creases = creases_of(design, layout)
+  cuts = cuts_of(borders_of(layout, cut_holes(design, layout)), creases)
+  Die {
+    cuts,
+    creases,
+    cut_length: cuts.sum(cut => distance(cut.from, cut.to)),
+    crease_length: creases.sum(crease => distance(crease.from, crease.to)),
+  }
+}
+
+fn distance(from: Spot, to: Spot) -> Mm { (to.x - from.x) + (to.y - from.y) }
+
+fn creases_of(design: Design, layout: Layout) -> List<CreaseLine> {
+  var creases = List<CreaseLine>()
+  for name, panel in layout {
+    hinge = panel.hinge else continue
+    crease = design.panels[name].crease else panic("a panel that has a hinge has a crease")
+    creases.push(CreaseLine { panel: name, fold: crease.fold, from: hinge.from, to: hinge.to })
+  }
+
+  creases.sorted_by(crease => crease.panel[..])
+}
+
+fn borders_of(layout: Layout, cutouts: Cutouts) -> List<Line> {
+  var borders = List<Line>()
+  for _, panel in layout { borders += lines.sides_of(panel.flat) }
+  for _, hole in cutouts { borders += lines.sides_of(hole.flat) }
+  borders
+}
+
+fn cuts_of(borders: [Line], creases: [CreaseLine]) -> List<Cut> {
+  var left = lines.join(borders)
+  for crease in creases {
+    left = lines.without(left, Line.between(crease.from, crease.to))
+  }
+
+  left.map(line => Cut { from: line.start(), to: line.end() })
+}

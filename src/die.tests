@@ -1,0 +1,150 @@
+import ./design { Anchor, Crease, Hole, Panel }
+import ./plane { Edge, Rect }
+import ./samples { carton, carton_with, overhanging_tab }
+import ./sizes { Formula, Length }
+
+fn cut(x1: Mm, y1: Mm, x2: Mm, y2: Mm) -> Cut {
+  Cut { from: Spot { x: x1, y: y1 }, to: Spot { x: x2, y: y2 } }
+}
+
+test "the sample's die cuts around it, and through none of its creases" {
+  die = die_for(carton())
+  expect die.cuts.size == 44 and die.creases.size == 11
+  expect die.cut_length == 2822 and die.crease_length == 1683.5
+  expect die.cuts[0] == cut(0, -60.25, 200.5, -60.25)
+  expect die.cuts[43] == cut(642.5, 0.5, 642.5, 151)
+  expect die.cuts.has(cut(0, 150.75, 0, 272))
+  expect die.creases[0] == CreaseLine {
+    panel: "back",
+    fold: :inward,
+    from: Spot { x: 321, y: 0.5 },
+    to: Spot { x: 321, y: 151 },
+  }
+}
+
+test "there's one cut where two panels touch without a crease" {
+  die = die_for(carton_with(`{"panels": {"top_right": {"crease": {"offset": 0}}}}`))
+  expect die.cuts.size == 42 and die.cut_length == 2782
+  expect die.cuts.filter(it => it.from.x == 200.5 == it.to.x and it.to.y > 1)
+    == [cut(200.5, 151, 200.5, 272)]
+}
+
+test "a panel that overhangs its parent is cut on both sides of its crease" {
+  die = die_for(carton_with(overhanging_tab))
+  expect die.cuts.size == 48 and die.cut_length == 2882 and die.crease_length == 1703.5
+  expect die.cuts.filter(it => it.from.y == 272 == it.to.y)
+    == [cut(-10, 272, 0, 272), cut(20, 272, 200.5, 272)]
+  expect die.creases.has(CreaseLine {
+    panel: "tab",
+    fold: :outward,
+    from: Spot { x: 0, y: 272 },
+    to: Spot { x: 20, y: 272 },
+  })
+}
+
+test "a design that's below the minimums has a die" {
+  die = die_for(carton_with(`{"panels": {"seam": {"width": 0.5}}}`))
+  expect die.cuts.size == 44 and die.cut_length == 2793
+}
+
+// The rest compares dies with a plain model, on patterns whose sizes are a few whole millimetres.
+type Cells = Int where 1 <= it <= 4
+type Shift = Int where -3 <= it <= 3
+
+data Flap {
+  parent: u8,
+  edge: Edge,
+  offset: Shift,
+  width: Cells,
+  height: Cells,
+  fold: Fold,
+  has_hole: Bool,
+}
+
+type Flaps = List<Flap> where it.size <= 20
+
+fn fixed(size: Int) -> Formula { Formula.read("{size}") else panic("it's valid") }
+
+// Leaves out each flap that would miss its parent, or overlap another panel.
+fn pattern_of(flaps: [Flap]) -> Design {
+  var design = Design { ..carton(), panels: Map(), holes: Map() }
+  design.panels["front"] = Panel { width: fixed(4), height: fixed(3) }
+  for i, flap in flaps {
+    name: Name = "{i}"
+    parent = design.panels.keys()[Int(flap.parent) % design.panels.size]
+    crease = Crease { parent, edge: flap.edge, offset: fixed(flap.offset), fold: flap.fold }
+    design.panels[name] = Panel { width: fixed(flap.width), height: fixed(flap.height), crease }
+
+    layout = lay_out(design)
+    if not (layout.get(name) is some(placed)
+        and layout.all((other, panel) => other == name or not panel.flat.overlaps(placed.flat))) {
+      _ = design.panels.swap_remove(name)
+    } else if flap.has_hole and flap.width >= 3 and flap.height >= 3 {
+      anchor = Anchor { panel: name, edge: :left, distance: 1, offset: fixed(1) }
+      design.holes[name] = Hole { width: 1, height: 1, anchor }
+    }
+  }
+
+  design
+}
+
+fn cells_of(rect: Rect) -> List<(Int, Int)> {
+  var cells = List<(Int, Int)>()
+  for x in rect.x.from.to_int(:down)..rect.x.to.to_int(:down) {
+    for y in rect.y.from.to_int(:down)..rect.y.to.to_int(:down) { cells.push((x, y)) }
+  }
+
+  cells
+}
+
+// Which panel each square millimetre of board belongs to.
+fn board_of(design: Design) -> Map<(Int, Int), Name> {
+  var board = Map<(Int, Int), Name>()
+  layout = lay_out(design)
+  for name, panel in layout {
+    for cell in cells_of(panel.flat) { board[cell] = name }
+  }
+
+  for _, hole in cut_holes(design, layout) {
+    for cell in cells_of(hole.flat) { _ = board.swap_remove(cell) }
+  }
+
+  board
+}
+
+// Walks along every line of the grid, and looks at the squares on its two sides.
+fn plain_lines(design: Design) -> (List<Cut>, List<CreaseLine>) {
+  board = board_of(design)
+  reach = 2 + (board.map((cell, _) => max(cell.0.abs(), cell.1.abs())).max() else 0)
+  var cuts = List<Cut>(), creases = Map<Name, CreaseLine>()
+  for (dx, dy) in [(1, 0), (0, 1)] {
+    for level in -reach..reach {
+      var was_cut = false
+      for along in -reach..reach {
+        (x, y) = if dx == 1 { (along, level) } else { (level, along) }
+        (from, to) = (Spot { x: Mm(x), y: Mm(y) }, Spot { x: Mm(x + dx), y: Mm(y + dy) })
+        (one, other) = (board.get((x, y)), board.get((x - dy, y - dx)))
+        var is_cut = one != other
+        for (side, opposite) in [(one, other), (other, one)] {
+          panel = side else continue
+          if design.panels[panel].crease is some(crease) and opposite == some(crease.parent) {
+            creases.get_or_insert(panel, CreaseLine { panel, fold: crease.fold, from, to }).to = to
+            is_cut = false
+          }
+        }
+
+        if is_cut and was_cut { cuts[cuts.size - 1].to = to }
+        if is_cut and not was_cut { cuts.push(Cut { from, to }) }
+        was_cut = is_cut
+      }
+    }
+  }
+
+  (cuts, creases.keys().sorted().map(name => creases[name]))
+}
+
+test "a die has the lines that a walk over the grid finds" (flaps: Flaps) {
+  design = pattern_of(flaps)
+  die = die_for(design)
+  expect (die.cuts, die.creases) == plain_lines(design)
+}
