@@ -1,5 +1,6 @@
 // The lines that a die cuts and creases to make a design's flat pattern.
 import json { Json }
+import ./blank { area_of, blank_of, in_square_mm }
 import ./design { Design, Name }
 import ./layout { cut_holes, lay_out, Cutouts, Layout }
 import ./lines { Line }
@@ -11,19 +12,39 @@ import ./space { Fold }
 pub data Cut { from: Spot, to: Spot }
 pub data CreaseLine { panel: Name, fold: Fold, from: Spot, to: Spot }
 
-pub data Die { cuts: List<Cut>, creases: List<CreaseLine>, cut_length: Mm, crease_length: Mm }
+// `x` and `y` are its bottom left corner.
+pub data Blank { x: Mm, y: Mm, width: Mm, height: Mm }
+
+pub data Die {
+  cuts: List<Cut>,
+  creases: List<CreaseLine>,
+  cut_length: Mm,
+  crease_length: Mm,
+  blank: Blank,
+  area: Int,  // in square millimetres
+}
+
 pub Die is Json
 
 // The design has to be a saved revision's, but may be one that wouldn't be accepted today.
 pub fn die_for(design: Design) -> Die {
   layout = lay_out(design)
+  cutouts = cut_holes(design, layout)
   creases = creases_of(design, layout)
-  cuts = cuts_of(borders_of(layout, cut_holes(design, layout)), creases)
+  cuts = cuts_of(borders_of(layout, cutouts), creases)
+  blank = blank_of(layout) else panic("a saved revision has panels")
   Die {
     cuts,
     creases,
     cut_length: cuts.sum(cut => distance(cut.from, cut.to)),
     crease_length: creases.sum(crease => distance(crease.from, crease.to)),
+    blank: Blank {
+      x: blank.x.from,
+      y: blank.y.from,
+      width: blank.x.size(),
+      height: blank.y.size(),
+    },
+    area: in_square_mm(area_of(layout, cutouts)),
   }
 }
 

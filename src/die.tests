@@ -1,7 +1,7 @@
 import ./design { Anchor, Crease, Hole, Panel }
 import ./plane { Edge, Rect }
 import ./samples { carton, carton_with, overhanging_tab }
-import ./sizes { Formula, Length }
+import ./sizes { Formula, Inside }
 
 fn cut(x1: Mm, y1: Mm, x2: Mm, y2: Mm) -> Cut {
   Cut { from: Spot { x: x1, y: y1 }, to: Spot { x: x2, y: y2 } }
@@ -11,6 +11,8 @@ test "the sample's die cuts around it, and through none of its creases" {
   die = die_for(carton())
   expect die.cuts.size == 44 and die.creases.size == 11
   expect die.cut_length == 2822 and die.crease_length == 1683.5
+  expect die.blank == Blank { x: -15, y: -60.25, width: 657.5, height: 332.25 }
+  expect die.area == 166498
   expect die.cuts[0] == cut(0, -60.25, 200.5, -60.25)
   expect die.cuts[43] == cut(642.5, 0.5, 642.5, 151)
   expect die.cuts.has(cut(0, 150.75, 0, 272))
@@ -32,6 +34,7 @@ test "there's one cut where two panels touch without a crease" {
 test "a panel that overhangs its parent is cut on both sides of its crease" {
   die = die_for(carton_with(overhanging_tab))
   expect die.cuts.size == 48 and die.cut_length == 2882 and die.crease_length == 1703.5
+  expect die.area == 167098
   expect die.cuts.filter(it => it.from.y == 272 == it.to.y)
     == [cut(-10, 272, 0, 272), cut(20, 272, 200.5, 272)]
   expect die.creases.has(CreaseLine {
@@ -44,7 +47,41 @@ test "a panel that overhangs its parent is cut on both sides of its crease" {
 
 test "a design that's below the minimums has a die" {
   die = die_for(carton_with(`{"panels": {"seam": {"width": 0.5}}}`))
-  expect die.cuts.size == 44 and die.cut_length == 2793
+  expect die.cuts.size == 44 and die.cut_length == 2793 and die.blank.width == 643
+}
+
+fn fixed(size: Str) -> Formula { Formula.read(size) else panic("it's valid") }
+
+// A row of panels that all have this size.
+fn row_of(count: Int, width: Str, height: Str) -> Design {
+  panel = Panel { width: fixed(width), height: fixed(height) }
+  var design = Design {
+    ..carton(),
+    panels: Map.of_pairs<Name, Panel>([("0", panel)]),
+    holes: Map(),
+  }
+
+  for i in 1..count {
+    design.panels["{i}"] = Panel { ..panel, crease: Crease { parent: "{i - 1}", edge: :right } }
+  }
+
+  design
+}
+
+test "an area is rounded only once, and a half goes up" {
+  expect die_for(row_of(1, "2.5", "1")).area == 3
+  expect die_for(row_of(1, "2.499", "1")).area == 2
+  expect die_for(row_of(3, "1.5", "1")).area == 5
+  expect die_for(row_of(5, "0.3", "1")).area == 2
+}
+
+test "the longest row of the largest panels has a die" {
+  huge = "100*length + 100*width + 100*depth + 100*thickness + 10000"
+  inside = Inside { length: 10_000, width: 10_000, depth: 10_000 }
+  die = die_for(Design { ..row_of(200, huge, huge), inside, thickness: 10_000 })
+  expect die.blank == Blank { x: 0, y: 0, width: 802_000_000, height: 4_010_000 }
+  expect die.cuts.size == 4 and die.cut_length == 1_612_020_000
+  expect die.crease_length == 797_990_000 and die.area == 200 * 4_010_000 * 4_010_000
 }
 
 // The rest compares dies with a plain model, on patterns whose sizes are a few whole millimetres.
@@ -63,24 +100,24 @@ data Flap {
 
 type Flaps = List<Flap> where it.size <= 20
 
-fn fixed(size: Int) -> Formula { Formula.read("{size}") else panic("it's valid") }
+fn whole(size: Int) -> Formula { fixed("{size}") }
 
 // Leaves out each flap that would miss its parent, or overlap another panel.
 fn pattern_of(flaps: [Flap]) -> Design {
   var design = Design { ..carton(), panels: Map(), holes: Map() }
-  design.panels["front"] = Panel { width: fixed(4), height: fixed(3) }
+  design.panels["front"] = Panel { width: whole(4), height: whole(3) }
   for i, flap in flaps {
     name: Name = "{i}"
     parent = design.panels.keys()[Int(flap.parent) % design.panels.size]
-    crease = Crease { parent, edge: flap.edge, offset: fixed(flap.offset), fold: flap.fold }
-    design.panels[name] = Panel { width: fixed(flap.width), height: fixed(flap.height), crease }
+    crease = Crease { parent, edge: flap.edge, offset: whole(flap.offset), fold: flap.fold }
+    design.panels[name] = Panel { width: whole(flap.width), height: whole(flap.height), crease }
 
     layout = lay_out(design)
     if not (layout.get(name) is some(placed)
         and layout.all((other, panel) => other == name or not panel.flat.overlaps(placed.flat))) {
       _ = design.panels.swap_remove(name)
     } else if flap.has_hole and flap.width >= 3 and flap.height >= 3 {
-      anchor = Anchor { panel: name, edge: :left, distance: 1, offset: fixed(1) }
+      anchor = Anchor { panel: name, edge: :left, distance: 1, offset: whole(1) }
       design.holes[name] = Hole { width: 1, height: 1, anchor }
     }
   }
@@ -147,4 +184,14 @@ test "a die has the lines that a walk over the grid finds" (flaps: Flaps) {
   design = pattern_of(flaps)
   die = die_for(design)
   expect (die.cuts, die.creases) == plain_lines(design)
+}
+
+test "a die's blank and area are those of the squares of board" (flaps: Flaps) {
+  design = pattern_of(flaps)
+  (die, cells) = (die_for(design), board_of(design).keys())
+  expect die.area == cells.size
+
+  (xs, ys) = (cells.map(cell => Mm(cell.0)), cells.map(cell => Mm(cell.1)))
+  expect xs.min() == die.blank.x and xs.max() == die.blank.x + die.blank.width - 1
+  expect ys.min() == die.blank.y and ys.max() == die.blank.y + die.blank.height - 1
 }

@@ -352,6 +352,9 @@ test "a carton's people get each revision's die, and nobody else does" with scen
       == `{"panel":"back","fold":"inward","from":{"x":321.000000,"y":0.500000},"to":{"x":321.000000,"y":151.000000}}`
     expect die.json_at("cut_length") == "2822.000000"
     expect die.json_at("crease_length") == "1683.500000"
+    expect die.json_at("blank")
+      == `{"x":-15.000000,"y":-60.250000,"width":657.500000,"height":332.250000}`
+    expect die.json_at("area") == "166498"
     expect sam.get("{carton}/revisions/1/die").body == die.body
 
     eve = sign_up("eve")

@@ -29,6 +29,11 @@ pub fn Span.common(self, other: Span) -> Span {
   Span { from: max(@from, other.from), to: min(@to, other.to) }
 }
 
+// The least span that contains both.
+pub fn Span.around(self, other: Span) -> Span {
+  Span { from: min(@from, other.from), to: max(@to, other.to) }
+}
+
 pub data Spot { x: Mm, y: Mm }
 pub data Rect { x: Span, y: Span }
 
@@ -106,6 +111,13 @@ pub fn Rect.grown(self, margin: Mm) -> Rect { Rect { x: @x.grown(margin), y: @y.
 pub fn Rect.common(self, other: Rect) -> Rect {
   Rect { x: @x.common(other.x), y: @y.common(other.y) }
 }
+
+pub fn Rect.around(self, other: Rect) -> Rect {
+  Rect { x: @x.around(other.x), y: @y.around(other.y) }
+}
+
+// In squares whose side is a millionth of a millimetre. An Int would hold only 9 m² of them.
+pub fn Rect.area(self) -> i128 { i128(@x.size().units) * @y.size().units }
 
 // Counterclockwise from the bottom left.
 pub fn Rect.corners(self) -> List<Spot> {
