@@ -8,6 +8,7 @@ import server/verbs { Verbs }
 import ./access { Viewer }
 import ./design { Design }
 import ./die { die_for, Die }
+import ./die_svg { svg_of }
 import ./drawing { Drawing }
 import ./inspection { Passed }
 import ./paging { Page, Wanted }
@@ -20,6 +21,7 @@ pub fn add_routes(edit router: http.Router<Text>) {
   router.read("GET /cartons/:id", show)
   router.read("GET /cartons/:id/revisions/:number", show_revision)
   router.read("GET /cartons/:id/revisions/:number/die", show_die)
+  router.read("GET /cartons/:id/revisions/:number/die.svg", show_die_svg)
 }
 
 pub data CartonReply is Json {
@@ -125,6 +127,15 @@ fn show_revision(caller: SignedIn<Text>, request: Request, id: Str, number: Int)
 
 fn show_die(caller: SignedIn<Text>, request: Request, id: Str, number: Int) -> Die {
   database.read(request, state => revision_die(state, access.viewer_for(state, caller, id), number))
+}
+
+fn show_die_svg(caller: SignedIn<Text>, request: Request, id: Str, number: Int) -> Response {
+  svg = database.read(request, state => {
+    viewer = access.viewer_for(state, caller, id)
+    svg_of(revision_die(state, viewer, number), "{viewer.carton(state).title}, revision {number}")
+  })
+
+  http.bytes(200, "image/svg+xml", svg.into_bytes())
 }
 
 fn revision_die(state: State, viewer: Viewer, number: Int) -> Die {

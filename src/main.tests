@@ -369,6 +369,31 @@ test "a carton's people get each revision's die, and nobody else does" with scen
   })
 }
 
+test "a carton's people get its die as an SVG file, and nobody else does" with scenarios {
+  with_server(() => {
+    ann = sign_up("ann")
+    created = ann.post("/cartons", carton_json.replace("Carry carton", "Fish & <chips>"))
+    carton = "/cartons/{created.text_at("id")}"
+    sam = add_person(ann, carton, "sam", "sales")
+    _ = send(ann, carton, 1, samples.overhanging_tab)
+
+    svg = ann.get("{carton}/revisions/2/die.svg")
+    expect svg.header("content-type") == "image/svg+xml; charset=utf-8"
+    expect svg.body.contains("<title>Fish &amp; &lt;chips&gt;, revision 2</title>")
+    expect svg.body.contains(`viewBox="0 0 657.5 352.25"`) and svg.body.count("<line ") == 60
+    expect sam.get("{carton}/revisions/2/die.svg").body == svg.body
+
+    first = ann.get("{carton}/revisions/1/die.svg").body
+    expect first.contains(", revision 1</title>") and first.count("<line ") == 55
+
+    eve = sign_up("eve")
+    expect eve.get("{carton}/revisions/1/die.svg").status() == 404
+    for person in [ann, sam, eve] {
+      expect person.get("{carton}/revisions/3/die.svg").status() == 404
+    }
+  })
+}
+
 test "a held edit is merged once the design has room for it" with scenarios {
   with_server(() => {
     ann = sign_up("ann")
@@ -799,6 +824,7 @@ fn set_up_customer(name: Str) -> Customer {
   id = designer.post("/cartons", carton_with_seam_first("{name} carton")).text_at("id")
   path = "/cartons/{id}"
   _ = designer.get("{path}/revisions/1")
+  _ = designer.get("{path}/revisions/1/die.svg")
   _ = send(designer, path, 1, shallower)
   held = send(designer, path, 1, lower_hole).text_at("id")
   _ = send(designer, path, 2, `{"inside": {"depth": 100}}`)
