@@ -13,6 +13,7 @@ pub spec fn clash_at(field: [u8], base: Design, current: Design, proposed: Desig
   clash_in_inside(field, base.inside, current.inside, proposed.inside)
     or clash_in_offset(field, base.front_offset, current.front_offset, proposed.front_offset)
     or (field == "thickness" and clash(base.thickness, current.thickness, proposed.thickness))
+    or (field == "sheet" and clash(base.sheet, current.sheet, proposed.sheet))
     or (any name: Name {
       clash_in_panel(
         field,
@@ -97,6 +98,7 @@ pub spec fn change_different_fields(base: Design, current: Design, proposed: Des
     and one_changed(base.front_offset.x, current.front_offset.x, proposed.front_offset.x)
     and one_changed(base.front_offset.y, current.front_offset.y, proposed.front_offset.y)
     and one_changed(base.front_offset.z, current.front_offset.z, proposed.front_offset.z)
+    and one_changed(base.sheet, current.sheet, proposed.sheet)
     and every name: Name {
       share_panel(base.panels.get(name), current.panels.get(name), proposed.panels.get(name))
         and share_hole(base.holes.get(name), current.holes.get(name), proposed.holes.get(name))

@@ -1,7 +1,7 @@
 // A carton as people describe it. It may be one that can't be made.
 import json { Json }
 import ./plane { Edge, Span }
-import ./sizes { in_mm, Formula, Inside, Length, Mm }
+import ./sizes { in_mm, Clearance, Formula, Inside, Length, Mm }
 import ./space { Block, Fold }
 
 const name_characters = ascii_set_where(c => c is 'a'..='z' | '0'..='9' | '_' | '-')
@@ -43,12 +43,36 @@ pub FrontOffset is StandIn {
   }
 }
 
+// The board that blanks are cut from. `margin` is kept clear on all four sides, and `gap` is the
+// least distance between two blanks.
+pub data Sheet { width: Length, height: Length, margin: Clearance = 0, gap: Clearance = 0 }
+
+// As for an offset, a margin or a gap that's left out or null is read as 0.
+pub data WrittenSheet {
+  width: Length,
+  height: Length,
+  margin: Clearance? = none,
+  gap: Clearance? = none,
+}
+
+pub Sheet is StandIn {
+  fn stand_in(self) -> WrittenSheet {
+    WrittenSheet { width: @width, height: @height, margin: @margin, gap: @gap }
+  }
+
+  fn from_stand_in(take written: WrittenSheet) -> Sheet? {
+    WrittenSheet { width, height, margin, gap } = written
+    Sheet { width, height, margin: margin else 0, gap: gap else 0 }
+  }
+}
+
 pub data Design {
   inside: Inside,
   thickness: Length,
   panels: Map<Name, Panel>,
   holes: Map<Name, Hole> = Map(),
   front_offset: FrontOffset = FrontOffset {},
+  sheet: Sheet? = none,
 }
 
 pub Design is Json
@@ -77,7 +101,8 @@ pub fn Design.is_resize_of(self, earlier: Design) -> Bool {
     == (@thickness == earlier.thickness
       and @panels == earlier.panels
       and @holes == earlier.holes
-      and @front_offset == earlier.front_offset)
+      and @front_offset == earlier.front_offset
+      and @sheet == earlier.sheet)
 
   self == Design { ..earlier, inside: @inside }
 }

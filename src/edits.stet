@@ -7,7 +7,7 @@ import server/saved_state { Tx }
 import server/verbs { Verbs }
 import ./access { Viewer }
 import ./cartons { CartonReply }
-import ./design { Design, FrontOffset, Hole, Name, Panel }
+import ./design { Design, FrontOffset, Hole, Name, Panel, Sheet }
 import ./merge { Verdict }
 import ./paging { Page, Wanted }
 import ./problem { Problem }
@@ -53,11 +53,19 @@ data Draft is Json {
   panels: Map<Name, Panel?>,
   holes: Map<Name, Hole?>,
   front_offset: FrontOffset,
+  sheet: Sheet?,
 }
 
 fn Draft.of(design: Design) -> Draft {
-  Design { inside, thickness, panels, holes, front_offset } = design
-  Draft { inside, thickness, panels: as_optional(panels), holes: as_optional(holes), front_offset }
+  Design { inside, thickness, panels, holes, front_offset, sheet } = design
+  Draft {
+    inside,
+    thickness,
+    panels: as_optional(panels),
+    holes: as_optional(holes),
+    front_offset,
+    sheet,
+  }
 }
 
 fn Draft.design(self) -> Design {
@@ -67,6 +75,7 @@ fn Draft.design(self) -> Design {
     panels: remaining(@panels),
     holes: remaining(@holes),
     front_offset: @front_offset,
+    sheet: @sheet,
   }
 }
 

@@ -9,7 +9,7 @@ import server/two_worlds
 import server/verbs { Verbs }
 import ./design { Design, Name, Panel }
 import ./model { first_design, Changes, Choice, Field, Model, Outcome, Proposal }
-import ./samples { carton_json }
+import ./samples { carton_json, standard_sheet }
 
 fn with_server(scenario: fn()) { scenarios.run(main, scenario) }
 
@@ -255,6 +255,45 @@ test "an edit of a front offset keeps what it leaves out, and clears what's null
   })
 }
 
+test "an edit of a sheet keeps what it leaves out, and a null is 0 or removes it" with scenarios {
+  with_server(() => {
+    ann = sign_up("ann")
+    carton = new_carton(ann)
+    expect send(ann, carton, 1, standard_sheet).status() == 200
+    merged = send(ann, carton, 2, `{"sheet": {"height": 1022.75, "margin": null}}`)
+    expect merged.json_at("design.sheet")
+      == `{"width":1400.000,"height":1022.750,"margin":0.000,"gap":3.000}`
+
+    kill()
+    start([])
+    expect ann.get(carton).json_at("design") == merged.json_at("design")
+    expect send(ann, carton, 3, `{"sheet": {"margin": 0}}`).int_at("revision") == 3
+    expect send(ann, carton, 3, `{"sheet": {"width": null}}`).status() == 400
+    expect send(ann, carton, 3, `{"sheet": null}`).json_at("design")
+      == ann.get("{carton}/revisions/1").json_at("design")
+  })
+}
+
+test "only designers change the sheet, and a resize from an old base leaves it" with scenarios {
+  with_server(() => {
+    ann = sign_up("ann")
+    carton = new_carton(ann)
+    sam = add_person(ann, carton, "sam", "sales")
+    expect send(sam, carton, 1, standard_sheet).status() == 403
+    sheet = send(ann, carton, 1, standard_sheet).json_at("design.sheet")
+    expect send(sam, carton, 2, `{"sheet": null}`).status() == 403
+    expect send(sam, carton, 2, `{"sheet": {"gap": 0}}`).status() == 403
+
+    held = send(ann, carton, 1, `{"sheet": {"width": 1600, "height": 1200}}`)
+    expect held.json_at("problems") == `[{"kind":"conflict","field":"sheet"}]`
+    expect sam.post("{carton}/held/{held.text_at("id")}/retry", "").status() == 403
+
+    // Revision 1 has no sheet, so this null changes nothing.
+    resized = send(sam, carton, 1, `{"inside": {"length": 300}, "sheet": null}`)
+    expect resized.int_at("revision") == 3 and resized.json_at("design.sheet") == sheet
+  })
+}
+
 test "a resize that leaves a hole less than 3 mm of board is held" with scenarios {
   with_server(() => {
     ann = sign_up("ann")
@@ -457,6 +496,13 @@ test "a malformed edit gets 400" with scenarios {
     (1, `{"panels": {"tab": {"width": 5}}}`),
     (1, `{"front_offset": {"w": 5}}`),
     (1, `{"front_offset": {"x": "length/4"}}`),
+    (1, `{"sheet": {"width": 1400}}`),
+    (1, `{"sheet": {"width": 1400, "height": null}}`),
+    (1, `{"sheet": {"width": 0, "height": 1020}}`),
+    (1, `{"sheet": {"width": "2*length", "height": 1020}}`),
+    (1, `{"sheet": {"width": 1400, "height": 1020, "gap": -1}}`),
+    (1, `{"sheet": {"width": 1400, "height": 1020, "margin": -0.001}}`),
+    (1, `{"sheet": {"width": 1400, "height": 1020, "grain": 1}}`),
   )
 
   with_server(() => {

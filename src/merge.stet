@@ -25,6 +25,7 @@ pub spec fn loses_nothing(base: Design, current: Design, proposed: Design, merge
     and keeps_offset(
       base.front_offset, current.front_offset, proposed.front_offset, merged.front_offset,
     )
+    and keeps_both(base.sheet, current.sheet, proposed.sheet, merged.sheet)
 }
 
 type Panels = Map<Name, Panel>
@@ -155,7 +156,8 @@ fn Merger.design(edit self, base: Design, current: Design, proposed: Design) -> 
   panels = @panels(base.panels, current.panels, proposed.panels)
   holes = @holes(base.holes, current.holes, proposed.holes)
   front_offset = @offset(base.front_offset, current.front_offset, proposed.front_offset)
-  Design { inside, thickness, panels, holes, front_offset }
+  sheet = @value("sheet", base.sheet, current.sheet, proposed.sheet)
+  Design { inside, thickness, panels, holes, front_offset, sheet }
 }
 
 fn Merger.inside(edit self, base: Inside, current: Inside, proposed: Inside) -> Inside {

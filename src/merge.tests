@@ -1,6 +1,6 @@
 import json
 import ./problem { HoleInPanel }
-import ./samples { carton, carton_with }
+import ./samples { carton, carton_with, standard_sheet }
 
 // Two people start from the sample, and the first one's changes are already accepted.
 fn after_both(first: Str, second: Str) -> Verdict {
@@ -81,6 +81,12 @@ test "one person's distance isn't put on another's edge" {
     `{"holes": {"left_hand": {"anchor": {"edge": "bottom"}}}}`,
     `{"holes": {"left_hand": {"anchor": {"distance": 30}}}}`,
   ) == conflict_at("holes.left_hand.anchor")
+}
+
+test "a sheet is one field, so changes to two of its parts conflict" {
+  theirs = carton_with(standard_sheet.replace("1400", "1500"))
+  mine = each(carton_with(standard_sheet.replace("1020", "1100")), carton())
+  expect judge(carton_with(standard_sheet), theirs, mine) == conflict_at("sheet")
 }
 
 test "edits that each make a carton are held if together they don't" {

@@ -21,6 +21,9 @@ pub const overhanging_tab = """
     "crease": \{"parent": "lid", "edge": "top", "offset": -10, "fold": "outward"}}}}
   """
 
+// Changes that give the design a sheet.
+pub const standard_sheet = `{"sheet": {"width": 1400, "height": 1020, "margin": 10, "gap": 3}}`
+
 pub fn merge_into(edit tree: json.Tree, changes: json.Node) {
   for json.Member { name, value: change } in changes.entries() {
     match (tree.remove(name), change.tree()) {

@@ -8,11 +8,12 @@ pub type Mm = Decimal(6)
 // A length that someone types, in millimetres.
 pub type Measure = Decimal(3)
 pub type Length = Measure where 0 < it <= 10_000
+pub type Clearance = Measure where 0 <= it <= 10_000
 
-pub fn in_mm(length: Length) -> Mm { Mm.units(length.units * 1000) }
+pub fn in_mm(length: Clearance) -> Mm { Mm.units(length.units * 1000) }
 
 // For claims, which count in an Mm's units. A Length's are thousandths of a millimetre.
-pub spec fn millionths(length: Length) -> Int { length.units * 1000 }
+pub spec fn millionths(length: Clearance) -> Int { length.units * 1000 }
 
 pub fn half(length: Mm) -> Mm { length.div(2, :down) }
 

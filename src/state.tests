@@ -68,6 +68,7 @@ test "sales staff change only the inside dimensions" {
       `{"inside": {"length": 300}}`,
       `{"panels": {"seam": {"width": 20}}, "thickness": 1}`,
       `{"panels": {"seam": {"width": 20}}, "front_offset": {"x": "thickness - 0.5"}}`,
+      `{"panels": {"seam": {"width": 20}}, "sheet": {"width": 1400, "height": 1020}}`,
       `{"panels": {"seam": {"width": 20}}, "holes": {"left_hand": null}}`,
     )
   )
