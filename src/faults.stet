@@ -2,9 +2,9 @@
 // share none of the arithmetic on rectangles by which inspection.stet decides.
 import ./design { Design, Name }
 import ./guarantees {
-  are_well_apart, both_claim, extent, hangs_firmly, has_board_around, has_board_between_holes,
-  has_wide_rim, is_closed_on, is_in_board, is_in_contents, is_wall, meet_at, meet_over,
-  places_every_panel,
+  are_well_apart, both_claim, extent, fits_its_sheet, fits_on, hangs_firmly, has_board_around,
+  has_board_between_holes, has_wide_rim, is_closed_on, is_in_board, is_in_contents, is_wall,
+  meet_at, meet_over, places_every_panel,
 }
 import ./layout { Cutouts, Layout }
 import ./plane { Rect, Spot }
@@ -18,7 +18,7 @@ pub spec fn is_real(design: Design, layout: Layout, cutouts: Cutouts, problem: P
     or is_open_side(design, layout, problem)
     or is_missed_glue(design, layout, cutouts, problem)
     or is_clash(design, layout, cutouts, problem)
-    or is_weakness(design, layout, cutouts, problem)
+    or is_in_last_stage(design, layout, cutouts, problem)
 }
 
 // Glue is left out while holes touch each other.
@@ -47,6 +47,16 @@ spec fn is_clash(design: Design, layout: Layout, cutouts: Cutouts, problem: Prob
     or is_blocking(design, layout, problem)
     or is_stray_hole(design, layout, cutouts, problem)
     or is_touching(cutouts, problem)
+}
+
+// The problem is true, and is of a kind that waits until the design makes a carton.
+pub spec fn is_in_last_stage(
+  design: Design,
+  layout: Layout,
+  cutouts: Cutouts,
+  problem: Problem,
+) -> Bool {
+  is_oversize(design, layout, problem) or is_weakness(design, layout, cutouts, problem)
 }
 
 // The problem is true, and is about board that would tear.
@@ -186,6 +196,19 @@ pub spec fn is_touching(cutouts: Cutouts, problem: Problem) -> Bool {
     and cutouts.get(first) is some(a)
     and cutouts.get(second) is some(b)
     and any spot: Spot { a.flat.has(spot) and b.flat.has(spot) }
+}
+
+// The pattern doesn't fit its sheet. It would fit the one that's named, and no narrower or lower
+// one.
+pub spec fn is_oversize(design: Design, layout: Layout, problem: Problem) -> Bool {
+  opaque
+  :too_big_for_sheet(named) = problem else return false
+  sheet = design.sheet else return false
+  (width, height) = (named.needs.width.units, named.needs.height.units)
+  not fits_its_sheet(design, layout)
+    and fits_on(layout, sheet.margin, width, height)
+    and not fits_on(layout, sheet.margin, width - 1, height)
+    and not fits_on(layout, sheet.margin, width, height - 1)
 }
 
 pub spec fn is_thin_rim(layout: Layout, cutouts: Cutouts, problem: Problem) -> Bool {

@@ -4,7 +4,7 @@ import ./design { Design, Name }
 import ./layout { Cutout, Cutouts, Layout, Placed }
 import ./placement { is_one_piece }
 import ./plane { Rect, Spot }
-import ./sizes { millionths }
+import ./sizes { millionths, Clearance }
 import ./space { Axis, Point, Side }
 
 pub spec fn makes_a_carton(design: Design, layout: Layout, cutouts: Cutouts) -> Bool {
@@ -223,6 +223,21 @@ pub spec fn hangs_firmly(layout: Layout, panel: Placed) -> Bool {
         and panel.flat.has(to)
         and parent.flat.has(to)
         and (to.x.units - from.x.units >= 5_000_000 or to.y.units - from.y.units >= 5_000_000)
+    }
+  }
+}
+
+pub spec fn fits_its_sheet(design: Design, layout: Layout) -> Bool {
+  sheet = design.sheet else return true
+  fits_on(layout, sheet.margin, millionths(sheet.width), millionths(sheet.height))
+}
+
+// No two borders are too far apart for a sheet of this size, with the margin on both sides.
+pub spec fn fits_on(layout: Layout, margin: Clearance, width: Int, height: Int) -> Bool {
+  every _, a in layout {
+    every _, b in layout {
+      a.flat.x.to.units - b.flat.x.from.units + 2 * millionths(margin) <= width
+        and a.flat.y.to.units - b.flat.y.from.units + 2 * millionths(margin) <= height
     }
   }
 }

@@ -1,24 +1,28 @@
 // Decides whether a design makes a carton, and says what's wrong if it doesn't.
+import ./blank { blank_of }
 import ./design { Design, Name }
 import ./faults {
   could_be_front, has_a_rival, is_bare, is_blocking, is_close_pair, is_flat_overlap,
-  is_folded_overlap, is_laid_out, is_missed_glue, is_open_side, is_real, is_short_crease,
-  is_stray_hole, is_thin_rim, is_too_large, is_touching, is_unplaced, is_weak_glue, is_weakness,
-  names_every_fault, names_side,
+  is_folded_overlap, is_in_last_stage, is_laid_out, is_missed_glue, is_open_side, is_oversize,
+  is_real, is_short_crease, is_stray_hole, is_thin_rim, is_too_large, is_touching, is_unplaced,
+  is_weak_glue, is_weakness, names_every_fault, names_side,
 }
 import ./guarantees {
-  both_claim, hangs_firmly, has_board_around_holes, has_board_between_holes, has_long_creases,
-  has_wide_rim, has_wide_rims, is_apart_when_flat, is_apart_when_folded, is_closed_on,
-  is_firmly_glued, is_glued, is_in_board, is_in_contents, is_sturdy, is_wall, keeps_holes_apart,
-  leaves_room_for_contents, makes_a_carton, meet_at, meet_over, places_every_panel,
+  both_claim, fits_its_sheet, hangs_firmly, has_board_around_holes, has_board_between_holes,
+  has_long_creases, has_wide_rim, has_wide_rims, is_apart_when_flat, is_apart_when_folded,
+  is_closed_on, is_firmly_glued, is_glued, is_in_board, is_in_contents, is_sturdy, is_wall,
+  keeps_holes_apart, leaves_room_for_contents, makes_a_carton, meet_at, meet_over,
+  places_every_panel,
 }
 import ./layout { cut_holes, lay_out, Cutouts, Layout, Placed }
 import ./placement {
   hangs_in, has_whole_hinge, is_drawn_as_designed, is_one_piece, lies_as_designed,
 }
 import ./plane { Rect, Span, Spot }
-import ./problem { GlueJoint, HoleInPanel, OnePanel, OpenSide, Problem, TwoHoles, TwoPanels }
-import ./sizes { half, Mm }
+import ./problem {
+  GlueJoint, HoleInPanel, OnePanel, OpenSide, Oversize, Problem, SheetSize, TwoHoles, TwoPanels,
+}
+import ./sizes { half, in_mm, Mm }
 import ./space { Axis, Block, Point, Side }
 
 part weaknesses
@@ -52,10 +56,13 @@ pub fn problems_of(design: Design) -> List<Problem> {
     is_sturdy(design, lay_out(design), cut_holes(design, lay_out(design)))
   }
 
+  claim if result.is_empty() { fits_its_sheet(design, lay_out(design)) }
+
   // No design is held without cause, and nothing is named falsely.
   claim if not is_too_large(design)
       and makes_a_carton(design, lay_out(design), cut_holes(design, lay_out(design)))
-      and is_sturdy(design, lay_out(design), cut_holes(design, lay_out(design))) {
+      and is_sturdy(design, lay_out(design), cut_holes(design, lay_out(design)))
+      and fits_its_sheet(design, lay_out(design)) {
     result.is_empty()
   }
 
@@ -75,16 +82,16 @@ pub fn problems_of(design: Design) -> List<Problem> {
     names_every_fault(design, lay_out(design), cut_holes(design, lay_out(design)), result)
   }
 
-  // Weaknesses are named only if there's no other problem, and then all of them are.
+  // The last stage's problems are named only if there's no other, and then all of them are.
   claim if not is_too_large(design)
       and makes_a_carton(design, lay_out(design), cut_holes(design, lay_out(design))) {
     every problem: Problem {
       result.has(problem)
-        == is_weakness(design, lay_out(design), cut_holes(design, lay_out(design)), problem)
+        == is_in_last_stage(design, lay_out(design), cut_holes(design, lay_out(design)), problem)
     }
   } else {
     every problem in result {
-      not is_weakness(design, lay_out(design), cut_holes(design, lay_out(design)), problem)
+      not is_in_last_stage(design, lay_out(design), cut_holes(design, lay_out(design)), problem)
     }
   }
 
@@ -106,7 +113,7 @@ pub fn problems_of(design: Design) -> List<Problem> {
       and is_drawn_as_designed(design, name, panel)
   }
 
-  weaknesses_of(design, layout, cutouts)
+  oversize_blank(design, layout) + weaknesses_of(design, layout, cutouts)
 }
 
 // A design that has passed. A proof about a change to the store doesn't know what was checked
@@ -188,7 +195,8 @@ fn has_several_fronts(design: Design) -> Bool {
 
 fn faults_of(design: Design, layout: Layout, cutouts: Cutouts) -> List<Problem> {
   claim every problem in result {
-    is_real(design, layout, cutouts, problem) and not is_weakness(design, layout, cutouts, problem)
+    is_real(design, layout, cutouts, problem)
+      and not is_in_last_stage(design, layout, cutouts, problem)
   }
 
   claim names_every_fault(design, layout, cutouts, result)
@@ -545,6 +553,17 @@ fn touching_holes(cutouts: Cutouts) -> List<Problem> {
 
   clashes = clashing_pairs(cutouts, (a, b) => a.flat.touches(b.flat))
   clashes.map(holes => Problem.holes_touch(TwoHoles { holes }))
+}
+
+fn oversize_blank(design: Design, layout: Layout) -> List<Problem> {
+  claim result.is_empty() == fits_its_sheet(design, layout)
+  claim every problem: Problem { result.has(problem) == is_oversize(design, layout, problem) }
+
+  sheet = design.sheet else return []
+  least = (blank_of(layout) else return []).grown(in_mm(sheet.margin))
+  needs = SheetSize { width: least.x.size(), height: least.y.size() }
+  if needs.width <= in_mm(sheet.width) and needs.height <= in_mm(sheet.height) { return [] }
+  [:too_big_for_sheet(Oversize { needs })]
 }
 
 // Lists each pair once, with its names in alphabetical order.

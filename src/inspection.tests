@@ -317,6 +317,31 @@ test "an upright crease needs 5 mm too" {
   ]
 }
 
+fn too_big(width: Mm, height: Mm) -> Problem {
+  :too_big_for_sheet(Oversize { needs: SheetSize { width, height } })
+}
+
+fn problems_on(sheet: Str) -> List<Problem> { problems_of(carton_with(`{"sheet": ` + sheet + "}")) }
+
+test "a blank may fit its sheet exactly, but isn't turned to make it fit" {
+  expect problems_on(`{"width": 657.5, "height": 332.25, "gap": 50}`) == []
+
+  small = each(
+    `{"width": 657.499, "height": 332.25}`,
+    `{"width": 657.5, "height": 332.249}`,
+    `{"width": 400, "height": 700}`,
+  )
+  expect problems_on(small) == [too_big(657.5, 332.25)]
+}
+
+test "a sheet's margin is kept clear on all four sides" {
+  sheet = `{"width": 677.5, "height": 352.25, "margin": 10}`
+  expect problems_on(sheet) == []
+  expect problems_on(sheet.replace("677.5", "677.499")) == [too_big(677.5, 352.25)]
+  expect problems_on(sheet.replace("352.25", "352.249")) == [too_big(677.5, 352.25)]
+  expect problems_on(sheet.replace("10", "10000")) == [too_big(20_657.5, 20_332.25)]
+}
+
 test "a design has at most 200 panels and 200 holes" {
   var design = carton()
   (panel, hole) = (design.panels["lid"], design.holes["left_hand"])

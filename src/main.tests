@@ -10,6 +10,7 @@ import server/verbs { Verbs }
 import ./design { Design, Name, Panel }
 import ./model { first_design, Changes, Choice, Field, Model, Outcome, Proposal }
 import ./samples { carton_json, standard_sheet }
+import ./sizes { Mm }
 
 fn with_server(scenario: fn()) { scenarios.run(main, scenario) }
 
@@ -430,6 +431,74 @@ test "a carton's people get its die as an SVG file, and nobody else does" with s
     for person in [ann, sam, eve] {
       expect person.get("{carton}/revisions/3/die.svg").status() == 404
     }
+  })
+}
+
+fn too_big_for_sheet(width: Mm, height: Mm) -> Text {
+  needs = json.object().put("width", width).put("height", height)
+  "[{json.object().put("kind", "too_big_for_sheet").object("needs", needs).finish()}]"
+}
+
+test "a sheet that's too small for the blank is held, or refused at first" with scenarios {
+  sheet = each(`{"width": 657.499, "height": 332.25}`, `{"width": 400, "height": 700}`)
+  with_server(() => {
+    ann = sign_up("ann")
+    held = send(ann, new_carton(ann), 1, `{"sheet": ` + sheet + "}")
+    expect held.status() == 202 and held.json_at("problems") == too_big_for_sheet(657.5, 332.25)
+
+    refused = ann.post(
+      "/cartons",
+      carton_json.replace(`"thickness": 0.5`, `"thickness": 0.5, "sheet": ` + sheet),
+    )
+    expect refused.status() == 422 and refused.json_at("problems") == held.json_at("problems")
+  })
+}
+
+test "a resize that outgrows the sheet is held until the sheet is removed" with scenarios {
+  with_server(() => {
+    ann = sign_up("ann")
+    carton = new_carton(ann)
+    sam = add_person(ann, carton, "sam", "sales")
+    expect send(ann, carton, 1, standard_sheet).int_at("revision") == 2
+
+    held = send(sam, carton, 1, `{"inside": {"length": 561.251}}`)
+    expect held.status() == 202
+    expect held.json_at("problems") == too_big_for_sheet(1400.002, 431.81275)
+    retry = "{carton}/held/{held.text_at("id")}/retry"
+    expect sam.post(retry, "").status() == 202
+
+    expect send(ann, carton, 2, `{"sheet": null}`).status() == 200
+    expect sam.post(retry, "").json_at("design.inside.length") == "561.251"
+  })
+}
+
+test "of a sheet and a resize too long for it that arrive together, one is held" with scenarios {
+  with_server(() => {
+    ann = sign_up("ann")
+    carton = new_carton(ann)
+    sent = [
+      (ann, standard_sheet),
+      (add_person(ann, carton, "sam", "sales"), `{"inside": {"length": 600}}`),
+    ]
+    statuses = simulate(
+      only: [],
+      () => tasks.map_index(2, i => send(sent[i].0, carton, 1, sent[i].1).status()),
+    )
+    expect statuses.sorted() == [200, 202]
+  })
+}
+
+test "a blank that's too big is named with the weaknesses, and only then" with scenarios {
+  changes =
+    standard_sheet.trim_suffix("}") + `, "inside": {"length": 600}, "panels": {"seam": {"width": 4}`
+  with_server(() => {
+    ann = sign_up("ann")
+    carton = new_carton(ann)
+    expect outcome_of(send(ann, carton, 1, changes + "}}"))
+      == :held(["too_big_for_sheet", "weak_glue"])
+
+    open = send(ann, carton, 1, changes + `, "lid": {"height": 100}}}`)
+    expect outcome_of(open) == :held(["uncovered"]) and open.text_at("problems.0.side") == "top"
   })
 }
 
@@ -857,7 +926,7 @@ test "an outsider can't tell whether an edit was merged or held" with scenarios 
 // The access test looks for optional fields only in a map's first entry. The sample starts with the
 // front, which has neither `crease` nor `glued_to`, so this starts with a glue flap instead.
 fn carton_with_seam_first(title: Str) -> Text {
-  sample = samples.carton() catch _ { panic("the sample is valid") }
+  sample = samples.carton_with(standard_sheet) catch _ { panic("the sample is valid") }
   var panels = Map.of_pairs<Name, Panel>([("seam", sample.panels["seam"])])
   for name, panel in sample.panels { panels[name] = panel }
   json.object().put("title", title).put("design", Design { ..sample, panels }).finish()

@@ -1,6 +1,7 @@
 // The reasons for which a design isn't accepted, as clients are told them.
 import json { Json }
 import ./design { Name }
+import ./sizes { Mm }
 import ./space { Block, Side }
 
 pub type Problem =
@@ -15,6 +16,7 @@ pub type Problem =
   | glue_misses(GlueJoint)
   | hole_outside(HoleInPanel)
   | holes_touch(TwoHoles)
+  | too_big_for_sheet(Oversize)
   | thin_rim(HoleInPanel)
   | holes_close(TwoHoles)
   | weak_glue(GlueJoint)
@@ -31,6 +33,10 @@ pub data TwoHoles { holes: (Name, Name) }
 
 // `gap` is a part of that side of the contents which nothing covers. There may be others.
 pub data OpenSide { side: Side, gap: Block }
+
+// `needs` is the least sheet that would do, with its margins.
+pub data Oversize { needs: SheetSize }
+pub data SheetSize { width: Mm, height: Mm }
 
 // Someone else has given this field another value. It's a path, as in "panels.lid.height".
 pub data Conflict { field: Text }

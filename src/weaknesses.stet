@@ -1,4 +1,4 @@
-// The last stage of an inspection, which finds where a carton that closes would tear.
+// Finds where a carton that closes would tear, in the last stage of an inspection.
 part of inspection
 
 // The least board between a hole and its panel's border, or another hole.
