@@ -1,6 +1,6 @@
 // The lines that a die cuts and creases to make a design's flat pattern.
 import json { Json }
-import ./blank { area_of, blank_of, in_square_mm }
+import ./blank { area_of, blank_of, in_square_mm, per_sheet, PerSheet }
 import ./design { Design, Name }
 import ./layout { cut_holes, lay_out, Cutouts, Layout }
 import ./lines { Line }
@@ -22,9 +22,10 @@ pub data Die {
   crease_length: Mm,
   blank: Blank,
   area: Int,  // in square millimetres
+  per_sheet: PerSheet?,
 }
 
-pub Die is Json
+pub Die is Json { writes_null = true }
 
 // The design has to be a saved revision's, but may be one that wouldn't be accepted today.
 pub fn die_for(design: Design) -> Die {
@@ -33,6 +34,7 @@ pub fn die_for(design: Design) -> Die {
   creases = creases_of(design, layout)
   cuts = cuts_of(borders_of(layout, cutouts), creases)
   blank = blank_of(layout) else panic("a saved revision has panels")
+  area = area_of(layout, cutouts)
   Die {
     cuts,
     creases,
@@ -44,7 +46,8 @@ pub fn die_for(design: Design) -> Die {
       width: blank.x.size(),
       height: blank.y.size(),
     },
-    area: in_square_mm(area_of(layout, cutouts)),
+    area: in_square_mm(area),
+    per_sheet: design.sheet.map(sheet => per_sheet(sheet, blank, area)),
   }
 }
 

@@ -394,7 +394,7 @@ test "a carton's people get each revision's die, and nobody else does" with scen
     expect die.json_at("crease_length") == "1683.500000"
     expect die.json_at("blank")
       == `{"x":-15.000000,"y":-60.250000,"width":657.500000,"height":332.250000}`
-    expect die.json_at("area") == "166498"
+    expect die.json_at("area") == "166498" and die.json_at("per_sheet") == "null"
     expect sam.get("{carton}/revisions/1/die").body == die.body
 
     eve = sign_up("eve")
@@ -431,6 +431,40 @@ test "a carton's people get its die as an SVG file, and nobody else does" with s
     for person in [ann, sam, eve] {
       expect person.get("{carton}/revisions/3/die.svg").status() == 404
     }
+  })
+}
+
+// Sends an edit that has to merge, and returns what the new revision's sheet gives.
+fn per_sheet_after(person: TestClient, carton: Str, base: Int, changes: Str) -> Text {
+  revision = send(person, carton, base, changes).int_at("revision")
+  person.get("{carton}/revisions/{revision}/die").json_at("per_sheet")
+}
+
+test "a die says how many blanks its sheet gives, and how much is wasted" with scenarios {
+  with_server(() => {
+    ann = sign_up("ann")
+    carton = new_carton(ann)
+    expect per_sheet_after(ann, carton, 1, standard_sheet)
+      == `{"columns":2,"rows":2,"count":4,"waste":53.4}`
+    expect per_sheet_after(ann, carton, 2, `{"sheet": {"height": 1022.75}}`)
+      == `{"columns":2,"rows":3,"count":6,"waste":30.2}`
+    expect per_sheet_after(ann, carton, 3, `{"sheet": {"height": 1022.749}}`)
+      == `{"columns":2,"rows":2,"count":4,"waste":53.5}`
+    expect ann.get("{carton}/revisions/1/die").json_at("per_sheet") == "null"
+  })
+}
+
+test "a blank that fits its sheet exactly is merged, and counted" with scenarios {
+  with_server(() => {
+    ann = sign_up("ann")
+    expect per_sheet_after(ann, new_carton(ann), 1, `{"sheet": {"width": 657.5, "height": 332.25}}`)
+      == `{"columns":1,"rows":1,"count":1,"waste":23.8}`
+
+    carton = new_carton(ann)
+    sam = add_person(ann, carton, "sam", "sales")
+    _ = send(ann, carton, 1, standard_sheet)
+    expect per_sheet_after(sam, carton, 1, `{"inside": {"length": 561.25}}`)
+      == `{"columns":1,"rows":2,"count":2,"waste":46.1}`
   })
 }
 
