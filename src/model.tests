@@ -1,5 +1,5 @@
 // A plain model of one carton's revisions and held edits, written from README.md and NOTES.md. Its
-// design is six numbers of the sample carton, each with so few values that edits often meet.
+// design is seven numbers of the sample carton, each with so few values that edits often meet.
 pub table Field | path: Str                         | values: [Int; 3] {
   length        | "inside.length"                   | [200, 300, 400]
   depth         | "inside.depth"                    | [150, 60, 100]
@@ -7,11 +7,12 @@ pub table Field | path: Str                         | values: [Int; 3] {
   hole_height   | "holes.left_hand.height"          | [20, 10, 30]
   hole_distance | "holes.left_hand.anchor.distance" | [25, 50, 80]
   front_y       | "front_offset.y"                  | [0, -1, -2]
+  sheet_width   | "sheet.width"                     | [1086, 889, 684]
 }
 
 // These changes to the sample give it each field's first value, and room for its front to move.
 pub const first_design: Str = """
-  \{"thickness": 1, "panels": \{
+  \{"thickness": 1, "sheet": \{"width": 1086, "height": 1000, "margin": 10}, "panels": \{
     "right": \{"width": "width + thickness + 2"}, "left": \{"width": "width + thickness + 2"},
     "lid": \{"height": "width + thickness + 2"},
     "floor_back": \{"height": "0.5*width + 0.5*thickness + 2"}}}
@@ -26,7 +27,7 @@ pub type Values = List<Int>
 pub data Version { values: Values, author: Text }
 pub data Proposal { base: Int, values: Values, author: Text }
 
-// The problems are the fields that conflict, or else the kind of the hole's problem.
+// The problems are the fields that conflict, or else the kinds of the design's problems.
 pub type Outcome = forbidden | merged | held(List<Text>)
 
 // `revisions[0]` is revision 1.
@@ -51,7 +52,7 @@ pub fn Model.merge(edit self, proposal: Proposal, is_by_sales: Bool) -> Outcome 
     if proposal.values[i] == seen[i] { continue }
     if is_by_sales and not field.path.starts_with("inside.") { return :forbidden }
     if values[i] != seen[i] and values[i] != proposal.values[i] {
-      conflicts.push(field.path.trim_suffix(".distance"))
+      conflicts.push(field.path.trim_suffix(".distance").trim_suffix(".width"))
     }
 
     values[i] = proposal.values[i]
@@ -62,7 +63,13 @@ pub fn Model.merge(edit self, proposal: Proposal, is_by_sales: Bool) -> Outcome 
   wall = values[Int(Field.depth)] + values[Int(Field.thickness)]
   rim = wall - values[Int(Field.hole_distance)] - values[Int(Field.hole_height)]
   if rim <= 0 { return :held(["hole_outside"]) }
-  if rim < 3 { return :held(["thin_rim"]) }
+
+  // The blank is as wide as the seam and the four walls.
+  blank = 15 + 2 * values[Int(Field.length)] + 2 * 122 + 5 * values[Int(Field.thickness)]
+  var last_stage = List<Text>()
+  if blank + 2 * 10 > values[Int(Field.sheet_width)] { last_stage.push("too_big_for_sheet") }
+  if rim < 3 { last_stage.push("thin_rim") }
+  if not last_stage.is_empty() { return :held(last_stage) }
 
   if values != @latest().values { @revisions.push(Version { values, author: proposal.author }) }
   :merged
