@@ -14,18 +14,29 @@ data Panel { width: Text, height: Text, crease: Crease? = none, glued_to: Text? 
 data Anchor { panel: Text = "lid", edge: Text = "left", distance: Int, offset: Int }
 data Hole { width: Int, height: Int, anchor: Anchor }
 data Inside { length: Int = 1000, width: Int = 1000, depth: Int = 100 }
+data Sheet { width: Int = 10_000, height: Int = 10_000 }
 
 data Design is Json {
   inside: Inside = Inside {},
   thickness: Int = 1,
   panels: Map<Text, Panel>,
   holes: Map<Text, Hole>,
+  sheet: Sheet = Sheet {},
 }
 
 data NewCarton is Json { title: Text, design: Design }
 
 data Drawing { panels: Map<Text, json.RawJson>, holes: Map<Text, json.RawJson> }
 data Carton is Json { id: Text, revision: Int, drawing: Drawing }
+data PerSheet { count: Int }
+
+data Die is Json {
+  cuts: List<json.RawJson>,
+  creases: List<json.RawJson>,
+  area: Int,
+  per_sheet: PerSheet,
+}
+
 data Problem { kind: Text }
 data Held is Json { id: Text, problems: List<Problem> }
 
@@ -142,6 +153,19 @@ fn main() {
   }
 
   Log.line("creating and resizing the largest design took {Clock.monotonic() - began}")
+
+  asked = Clock.monotonic()
+  die = api.get_json<Die>("/cartons/{id}/revisions/2/die")
+  svg = api.get("/cartons/{id}/revisions/2/die.svg").text()
+  Log.line("its die and its SVG file took {Clock.monotonic() - asked}")
+  if die.creases.size != 199 or svg.count("<line ") != die.cuts.size + 199 {
+    panic("the largest die has the wrong lines")
+  }
+
+  walls = 2001 * 103 + 2001 * 104 + 2 * 1001 * 101 + 2 * 2001 * 1001
+  if die.area != walls + 97 * 5 * (2000 + 1000) - 200 or die.per_sheet.count != 3 {
+    panic("the largest die takes the wrong amount of board")
+  }
 
   sent = Clock.monotonic()
   held = api.post_json<Held>("/cartons/{id}/edits?base=2", json.encode(worst_design()))

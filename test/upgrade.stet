@@ -1,6 +1,7 @@
-// Starts the built server on a store that was written before `front_offset` and the minimums. Its
-// one carton is the sample, whose revision 2 has a seam 0.5 mm wide. An edit that shortens its lid
-// is held. old_drawing.json is the drawing that the old server gave for that revision.
+// Starts the built server on a store that was written before `front_offset`, the minimums and
+// sheets. Its one carton is the sample, whose revision 2 has a seam 0.5 mm wide. An edit that
+// shortens its lid is held. old_drawing.json is the drawing that the old server gave for
+// revision 2.
 import exec
 import io
 import json { Json }
@@ -10,11 +11,15 @@ import web
 const old_store = embed "old_store/"
 const old_drawing: Str = embed "old_drawing.json"
 
+type Mm = Decimal(6)
+
 data Login is Json { name: Text, password: Text }
 data Joined is Json { token: Text }
 data Item { id: Text }
 data Page is Json { items: List<Item> }
 data Carton is Json { revision: Int, drawing: json.RawJson }
+data Blank { width: Mm }
+data Die is Json { cuts: List<json.RawJson>, cut_length: Mm, blank: Blank, per_sheet: json.RawJson }
 data Problem { kind: Text }
 data Held is Json { id: Text, problems: List<Problem> }
 
@@ -37,6 +42,13 @@ fn main() {
   id = api.get_json<Page>("/cartons").items[0].id
   saved = api.get_json<Carton>("/cartons/{id}/revisions/2")
   if json.encode(saved.drawing) != old_drawing.trim() { panic("the drawing has changed") }
+
+  die = api.get_json<Die>("/cartons/{id}/revisions/2/die")
+  if die.cuts.size != 44 or die.cut_length != 2793 or die.blank.width != 643 {
+    panic("the old revision has the wrong die")
+  }
+
+  if json.encode(die.per_sheet) != "null" { panic("the old revision has a sheet") }
 
   old_edit = api.get_json<Page>("/cartons/{id}/held").items[0].id
   if not api.get_json<Held>("/cartons/{id}/held/{old_edit}").is_only_for("uncovered") {
