@@ -139,5 +139,11 @@ fn show_die_svg(caller: SignedIn<Text>, request: Request, id: Str, number: Int) 
 }
 
 fn revision_die(state: State, viewer: Viewer, number: Int) -> Die {
+  // It's the die of the saved revision that was asked for.
+  claim if succeeds {
+    state.design_at(viewer.carton_id(), number) is some(design)
+      and identical(result, die_for(design))
+  }
+
   die_for(error.found(viewer.revision(state, number)).design)
 }
