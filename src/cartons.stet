@@ -87,6 +87,9 @@ fn create(caller: SignedIn<Text>, request: Request, new: NewCarton) -> Response 
 
 // Returns the new carton's id.
 fn add_carton(edit state: State, edit tx: Tx, title: Title, passed: Passed) -> Text {
+  // `Passed` claims this, but the proof of the store's rule for a new carton needs it said here.
+  prove inspection.problems_of(passed.design).is_empty()
+
   id = tx.new_id()
   name = error.found(tx.members.get(tx.user_id)).name
   state.cartons.insert(id, Private(id, Carton { title, creator: tx.user_id, latest: 1 }))
