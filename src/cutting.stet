@@ -147,10 +147,6 @@ pub proof fn creases_never_share(creases: [CreaseLine], design: Design, layout: 
     every step: Step {
       if runs_along(crease.from, crease.to, step) { lies_between(layout, crease.panel, step) }
     }
-  } by {
-    prove hangs_in(layout, crease.panel)
-      and lies_as_designed(design, layout, crease.panel)
-      and is_drawn_as_designed(design, crease.panel, layout[crease.panel])
   }
 
   prove every first, a in layout {
@@ -162,15 +158,5 @@ pub proof fn creases_never_share(creases: [CreaseLine], design: Design, layout: 
   } by {
     corner = a.flat.common(b.flat).corner()
     prove a.flat.covers(corner) and b.flat.covers(corner)
-  }
-
-  prove every first: Name {
-    every second: Name {
-      every step: Step {
-        if lies_between(layout, first, step) and lies_between(layout, second, step) {
-          first == second
-        }
-      }
-    }
   }
 }

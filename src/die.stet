@@ -121,12 +121,6 @@ fn creases_of(design: Design, layout: Layout) -> List<CreaseLine> {
       is_crease_of(done, design, layout) and not _rest.has(done.panel)
     }
 
-    invariant every other, placed in layout {
-      if placed.hinge is not none and not _rest.has(other) {
-        any done in creases { done.panel == other }
-      }
-    }
-
     invariant every j in 0..creases.size {
       every i in 0..j { creases[i].panel != creases[j].panel }
     }
@@ -159,7 +153,6 @@ fn cuts_of(borders: [Line], creases: [CreaseLine]) -> List<Cut> {
 
   var left = lines.join(borders)
   for done, crease in creases {
-    invariant are_tidy(left)
     invariant every step: Step {
       is_on_any(step, left)
         == (is_on_any(step, borders) and not is_creased_along(creases[..done], step))

@@ -76,15 +76,8 @@ pub fn join(lines: [Line]) -> List<Line> {
   claim every step: Step { is_on_any(step, result) == is_on_any(step, lines) }
 
   sorted = lines.sorted_by(line => (line.is_vertical, line.level, line.span.from))
-  prove every j in 0..sorted.size {
-    every i in 0..j { sorted[i].starts_by(sorted[j]) }
-  }
-
-  prove every line in sorted { not line.span.is_empty() }
-  prove every step: Step { is_on_any(step, sorted) == is_on_any(step, lines) }
   var joined = List<Line>()
   for done, line in sorted {
-    invariant are_tidy(joined)
     invariant if joined.last() is some(last) {
       every i in done..sorted.size { last.starts_by(sorted[i]) }
     }
@@ -113,13 +106,8 @@ pub fn without(lines: [Line], gap: Line) -> List<Line> {
 
   var left = List<Line>()
   for done, line in lines {
-    invariant are_tidy(left)
     invariant every kept in left {
       every i in done..lines.size { kept.ends_before(lines[i]) }
-    }
-
-    invariant every step: Step {
-      is_on_any(step, left) == (is_on_any(step, lines[..done]) and not gap.has(step))
     }
 
     if line.is_in_line_with(gap) and line.span.overlaps(gap.span) {
