@@ -36,7 +36,8 @@
 - A side is covered by panels that are at most three board thicknesses clear of the contents. Edges
   needn't meet, so a box may have slits along them.
 - The contents are solid, so a divider is held as blocking them.
-- A hole counts as board, except for glue. So a handle that comes up through a slot is an overlap.
+- A hole counts as board, except for glue and in a die. So a handle that comes up through a slot is
+  an overlap.
 - A box needn't have a glue flap. Only where panels end up is checked, and no order of folding.
 - Panels may touch when flat, where the sheet is cut between them. A panel may overhang its parent's
   edge, and the crease is then the part that they share.

@@ -2,7 +2,7 @@
 
 An HTTP service where designers and sales staff edit one flat box pattern together. Each edit is
 merged with the others, laid out flat and folded. The reply has both sets of coordinates, or else
-the edit is held and the reply names what's wrong.
+the edit is held and the reply names what's wrong. Each revision also has the lines for its die.
 
 **It's only for the plant's own network.** Anyone who can reach it may sign up, and may put any member
 on a carton without their consent, even as its last designer. There's no quota of bytes either, so
@@ -26,10 +26,12 @@ that. Then, in another shell:
     # This one is held, with {"kind":"uncovered","side":"top", ...} in its "problems".
     post "/cartons/$ID/edits?base=3" '{"panels": {"lid": {"height": 100}}}'
 
+    curl -s "127.0.0.1:8080/cartons/$ID/revisions/3/die.svg" -H "Authorization: Bearer $TOKEN" > die.svg
+
 ## Designs
 
 [examples/carton.json](examples/carton.json) is a whole one. Lengths are in millimetres, with up to
-three decimal places, and nothing is rounded.
+three decimal places, and no length is rounded.
 
 - `inside` is the `length`, `width` and `depth` of the contents, and `thickness` is the board's.
 - A **panel** has a `width` and a `height` on the flat sheet, measured to the middle of the board at
@@ -46,11 +48,37 @@ three decimal places, and nothing is rounded.
   thickness apart, so that their faces touch.
 - A **hole** has a `width`, a `height` and an `anchor`: its `panel`, an `edge`, a fixed `distance`
   from that edge, and an `offset` along it, which may be a formula.
+- An optional **sheet** has a `width`, a `height`, a `margin` to keep clear on all four sides, and a
+  `gap` between blanks. They're numbers and never formulas, and the last two are 0 if they're left
+  out or null. The blank has to fit inside the margins. A design without a sheet has no limit.
 
 A reply's `drawing` has `panels`, `creases` and `holes` by name, each with `flat` points and the
 `folded` points where those land. Corners go counterclockwise from the bottom left. Flat, (0, 0) is
 the front panel's bottom left corner. Folded, the contents run from (0, 0, 0) to (length, width,
 depth), with x to the right, y to the back and z up.
+
+## Dies
+
+A revision's die is in the drawing's flat coordinates. A line's `from` is its left or lower end, and
+its `to` is the other.
+
+| Field | What it is |
+|-|-|
+| `cuts` | The lines along every border of a panel or a hole that isn't a crease. Panels that touch share one, and those that meet end to end are joined. The horizontal ones come first, by y and then x, and then the vertical ones, by x and then y |
+| `creases` | A line for each `panel` that has a parent, with its `fold`, in order of name |
+| `cut_length`, `crease_length` | The exact totals |
+| `blank` | The smallest rectangle around the pattern: its bottom left `x` and `y`, `width` and `height` |
+| `area` | The panels less the holes, to the nearest square millimetre |
+| `per_sheet` | The most `columns` and `rows` of blanks that fit the sheet, their `count`, and `waste`, the percentage of the whole sheet that ends up in no carton, to one decimal place. It's null without a sheet |
+
+`area` and `waste` are rounded once, from exact values, with halves going up.
+
+**Blanks are never turned, because of the grain, and never nested.** They stand in straight rows and
+columns, with their rectangles at least `gap` apart.
+
+The SVG file has the same lines at full size, printed side toward you and top up, on a page that's
+exactly the blank. Its groups are `cuts` (black), `creases-inward` (dashed red) and `creases-outward`
+(dashed blue), and its `title` has the carton's title and the revision.
 
 ## Routes
 
@@ -61,6 +89,8 @@ depth), with x to the right, y to the back and z up.
 | `GET /cartons` | Lists the cartons that you're on |
 | `GET /cartons/:id` | The latest `revision`, with its `design` and `drawing` |
 | `GET /cartons/:id/revisions/:number` | The same for any revision. They count from 1 |
+| `GET /cartons/:id/revisions/:number/die` | That revision's die |
+| `GET /cartons/:id/revisions/:number/die.svg` | Its lines, as an SVG file |
 | `POST /cartons/:id/edits?base=N` | Takes the changes to revision N's design, where a null removes a part or clears a field. Gives 200 and `"status":"merged"` with the carton, or 202 and `"status":"held"` with the edit's `id` and `problems` |
 | `GET /cartons/:id/held` | Lists the held edits |
 | `GET /cartons/:id/held/:edit` | Shows one, with the `problems` that merging it would have now |
@@ -83,6 +113,7 @@ be sent again safely if it has an `Idempotency-Key` header.
 | `blocks_contents` | A `panel` that takes some of the contents' space |
 | `glue_misses` | The `flap` and its `panel` |
 | `hole_outside`, `holes_touch` | A `hole` without board all around it in its `panel`, or the two `holes` |
+| `too_big_for_sheet` | The `width` and `height` of the least sheet that the blank `needs`, margins included |
 | `thin_rim` | A `hole` that's less than 3 mm from a border of its `panel` |
 | `holes_close` | Two `holes` in one panel that aren't 3 mm apart along the sheet's x or along its y |
 | `weak_glue` | A `flap` that doesn't lie against its `panel` over any 5 by 5 mm square without a hole |
@@ -104,6 +135,7 @@ For every design that's accepted ([guarantees](src/guarantees.stet), [placement]
 - Every glue flap lies against its panel over a whole 5 by 5 mm square, in which neither has a hole.
 - Every hole is exactly its distance from its edge and at its offset along it, and is at least 3 mm
   from its panel's borders, and from the panel's other holes along x or y.
+- If it has a sheet, the whole pattern fits inside that sheet's margins.
 
 For the `drawing` ([drawing](src/drawing.stet), [measuring](src/measuring.stet), [moving](src/moving.stet)):
 - It's the drawing of the saved revision that the reply names. It has each panel, crease and hole of
@@ -113,12 +145,24 @@ For the `drawing` ([drawing](src/drawing.stet), [measuring](src/measuring.stet),
 - Two revisions that differ only in `front_offset` have the same flat points, and every folded point
   is moved by the difference.
 
+For a die ([die](src/die.stet), [cutting](src/cutting.stet), [blank](src/blank.stet)), even that of a
+revision that's below the minimums:
+- It's the die of the saved revision that was asked for.
+- Every stretch of a panel's or a hole's border is in just one cut or crease, no line lies anywhere
+  else, and no cut runs along a crease. Cuts are joined, and in their order.
+- Each panel that has a parent has one crease, in order of name, along all that the two share and
+  with the design's `fold`.
+- The lengths are the lines' totals, and the blank is the smallest rectangle around the panels.
+- The blanks that are counted fit the sheet, and another row or column wouldn't.
+- `area` and `waste` are the exact values, rounded once.
+
 For the `problems` of a design ([faults](src/faults.stet)):
-- Each one is real: the two panels do overlap, nothing covers any of the `gap`, and so on.
+- Each one is real: the two panels do overlap, nothing covers any of the `gap`, no sheet smaller
+  than the one that a blank `needs` would do, and so on.
 - None is left out, within the stages that NOTES.md gives. So if there aren't too many parts and
   every panel is laid out, every overlapping pair and every uncovered side is named.
-- `thin_rim`, `holes_close`, `weak_glue` and `short_crease` are named only if there's no other
-  problem, and then all of them are.
+- `too_big_for_sheet`, `thin_rim`, `holes_close`, `weak_glue` and `short_crease` are named only if
+  there's no other problem, and then all of them are.
 - A design that keeps all the rules above, and hasn't too many parts, is accepted.
 
 For a merge ([merge](src/merge.stet), [conflicts](src/conflicts.stet)):
@@ -137,15 +181,15 @@ For every route, and checked again on every save ([state](src/state.stet)):
 A carton's rows can be read only for its people. The check that refuses anyone else does so in the
 same way whatever is stored, even if there's no such carton.
 
-**A hole counts as board,** in all of these rules except for glue. So a side with a hole of any size
+**A hole counts as board,** in all of these rules except for glue and dies. So a side with a hole of any size
 is still covered, and a tab that goes through a slot is named as overlapping the slot's panel.
 
 **An older revision may be below the minimums** of 3 and 5 mm. It can still be read, but an edit of it
 is held unless it mends them.
 
 **Where the proofs stop.** They trust sign-in and the store. They begin with a design that has been
-read, and end before a reply is written as JSON. They cover the calls that return, so they don't
-rule out a panic or a request that runs out of time.
+read, and end before a reply is written as JSON or SVG. They cover the calls that return, so they
+don't rule out a panic or a request that runs out of time.
 
 **Only checked on every save:** a carton keeps a designer, and the quotas in NOTES.md.
 
@@ -153,8 +197,9 @@ rule out a panic or a request that runs out of time.
 - Reading and writing JSON and formulas, and applying an edit's changes to its base.
 - That the routes save, hold and reply as the merge decided, that they let people do what they may,
   and who may withdraw an edit. Generated edits are compared with a [plain model](src/model.tests).
-- That a [store from before](test/upgrade.stet) `front_offset` and the minimums opens with the same
-  drawing, and that its carton can be edited.
+- That a [store from before](test/upgrade.stet) `front_offset`, the minimums and sheets opens with
+  the same drawing, that it has a die, and that its carton can be edited.
+- That the SVG file has the die's lines, and that no title breaks it or adds to it.
 - That no route tells an outsider anything of a carton, as by a count or a status.
 - That the largest designs don't overflow or take too long, and that edits survive crashes and races.
 
