@@ -1,8 +1,9 @@
 # Notes
 
 ## Open questions
-- **May a sheet be longer than 10 m?** Here it may not, since its sizes are typed lengths like any
-  other. So a design whose blank is longer than that can only be accepted without a sheet.
+- **Should blanks that touch share a cut in `sheet.svg`?** With a `gap` of 0, two blanks' borders can
+  lie on one line, and the ticket has no such case. Here they share one cut, since rule 16 allows no
+  stretch to be cut twice. So that file can have fewer cuts than `count` times one blank's.
 
 ## What must always hold
 1. An accepted pattern is one connected piece.
@@ -27,10 +28,12 @@
     parallel to their edges, in which neither has a hole. The square may touch a hole or a border.
 15. Nothing is accepted with a panel that shares less than 5 mm with its parent.
 16. A die makes exactly its revision's pattern. Every stretch of border is in just one cut or crease,
-    no line lies anywhere else, and no cut runs along a crease.
+    no line lies anywhere else, and no cut runs along a crease. That goes for a whole sheet's die too.
 17. Nothing is accepted whose blank doesn't fit inside its sheet's margins.
 18. The blanks that are counted on a sheet do fit, and another row or column wouldn't.
 19. No title can break a die's SVG file, or add to it.
+20. A sheet's die has just the blanks that `per_sheet` counts, each of them whole and inside the
+    margins.
 
 ## Other rules
 - A side is covered by panels that are at most three board thicknesses clear of the contents. Edges
@@ -58,6 +61,8 @@
 - An edit of the sheet keeps the parts of its base's sheet that it leaves out. A reply's design has
   all four parts, or no `sheet` at all.
 - A sheet whose margins leave no room is well formed, and every blank is too big for it.
+- A sheet's sizes are at most 10,000 mm, like any typed length. So a design whose blank is longer
+  than that can only be accepted without a sheet.
 - In an SVG file's title, a character that XML forbids is shown as U+FFFD.
 - An edit that leaves the design as it is makes no revision.
 - An old revision may break the minimums. An edit is judged on the whole merged design, so it's held
