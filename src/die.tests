@@ -1,4 +1,5 @@
 import ./design { Anchor, Crease, Hole, Panel }
+import ./patterns { fixed, pattern_of, Flaps }
 import ./plane { Edge, Rect }
 import ./samples { carton, carton_with, overhanging_tab }
 import ./sizes { Formula, Inside }
@@ -50,8 +51,6 @@ test "a design that's below the minimums has a die" {
   expect die.cuts.size == 44 and die.cut_length == 2793 and die.blank.width == 643
 }
 
-fn fixed(size: Str) -> Formula { Formula.read(size) else panic("it's valid") }
-
 // A row of panels that all have this size.
 fn row_of(count: Int, width: Str, height: Str) -> Design {
   panel = Panel { width: fixed(width), height: fixed(height) }
@@ -85,46 +84,6 @@ test "the longest row of the largest panels has a die" {
 }
 
 // The rest compares dies with a plain model, on patterns whose sizes are a few whole millimetres.
-type Cells = Int where 1 <= it <= 4
-type Shift = Int where -3 <= it <= 3
-
-data Flap {
-  parent: u8,
-  edge: Edge,
-  offset: Shift,
-  width: Cells,
-  height: Cells,
-  fold: Fold,
-  has_hole: Bool,
-}
-
-type Flaps = List<Flap> where it.size <= 20
-
-fn whole(size: Int) -> Formula { fixed("{size}") }
-
-// Leaves out each flap that would miss its parent, or overlap another panel.
-fn pattern_of(flaps: [Flap]) -> Design {
-  var design = Design { ..carton(), panels: Map(), holes: Map() }
-  design.panels["front"] = Panel { width: whole(4), height: whole(3) }
-  for i, flap in flaps {
-    name: Name = "{i}"
-    parent = design.panels.keys()[Int(flap.parent) % design.panels.size]
-    crease = Crease { parent, edge: flap.edge, offset: whole(flap.offset), fold: flap.fold }
-    design.panels[name] = Panel { width: whole(flap.width), height: whole(flap.height), crease }
-
-    layout = lay_out(design)
-    if not (layout.get(name) is some(placed)
-        and layout.all((other, panel) => other == name or not panel.flat.overlaps(placed.flat))) {
-      _ = design.panels.swap_remove(name)
-    } else if flap.has_hole and flap.width >= 3 and flap.height >= 3 {
-      anchor = Anchor { panel: name, edge: :left, distance: 1, offset: whole(1) }
-      design.holes[name] = Hole { width: 1, height: 1, anchor }
-    }
-  }
-
-  design
-}
-
 fn cells_of(rect: Rect) -> List<(Int, Int)> {
   var cells = List<(Int, Int)>()
   for x in rect.x.from.to_int(:down)..rect.x.to.to_int(:down) {
