@@ -1,5 +1,7 @@
 import ./die { die_for }
-import ./samples { carton, carton_with, overhanging_tab }
+import ./design { Design, Sheet }
+import ./samples { carton, carton_with, overhanging_tab, rect, standard_sheet }
+import ./sheet_die { sheet_die_for }
 
 fn between(text: Str, start: Str, end: Str) -> Text {
   rest = text.cut_text(start).1 else panic("it has no {start}")
@@ -21,14 +23,23 @@ test "the page is the blank, and each kind of line has its own group and color" 
   expect groups[2].contains(`<line x1="15" y1="20" x2="35" y2="20"/>`)
 }
 
-// With the tab, the sample's blank has its top left corner at (-15, 292).
-fn read_back(svg: Str, id: Str) -> List<(Spot, Spot)> {
+// A group's lines, as points on the page.
+fn lines_in(svg: Str, id: Str) -> List<(Spot, Spot)> {
   group(svg, id).lines().filter(it => it.starts_with("<line ")).map(element => {
     at = ["x1", "y1", "x2", "y2"].map(
       name => Mm.read(attribute(element, name)) else panic("no number")
     )
-    (Spot { x: at[0] - 15, y: 292 - at[1] }, Spot { x: at[2] - 15, y: 292 - at[3] })
+    ends(at[0], at[1], at[2], at[3])
   })
+}
+
+fn ends(x1: Mm, y1: Mm, x2: Mm, y2: Mm) -> (Spot, Spot) {
+  (Spot { x: x1, y: y1 }, Spot { x: x2, y: y2 })
+}
+
+// With the tab, the sample's blank has its top left corner at (-15, 292).
+fn read_back(svg: Str, id: Str) -> List<(Spot, Spot)> {
+  lines_in(svg, id).map(((from, to)) => ends(from.x - 15, 292 - from.y, to.x - 15, 292 - to.y))
 }
 
 test "the file has the die's own lines, with the top up" {
@@ -39,6 +50,62 @@ test "the file has the die's own lines, with the top up" {
     expect read_back(svg, "creases-{fold.name}")
       == die.creases.filter(it => it.fold == fold).map(it => (it.from, it.to))
   }
+}
+
+const group_ids: List<Text> = ["cuts", "creases-inward", "creases-outward"]
+
+fn sheet_svg(design: Design) -> Text { sheet_svg_of(sheet_die_for(design), "Tea") }
+fn line_counts(svg: Str) -> List<Int> { group_ids.map(id => lines_in(svg, id).size) }
+
+// The smallest rectangle around all the lines.
+fn reach_of(svg: Str) -> Rect? {
+  spots = group_ids.flat_map(id => lines_in(svg, id)).flat_map(((from, to)) => [from, to])
+  (xs, ys) = (spots.map(it => it.x), spots.map(it => it.y))
+  rect(try xs.min(), try ys.min(), try xs.max(), try ys.max())
+}
+
+test "a sheet's page is the sheet, with its spare board at the right and the top" {
+  svg = sheet_svg(carton_with(standard_sheet))
+  expect attribute(svg, "width") == "1400mm" and attribute(svg, "height") == "1020mm"
+  expect attribute(svg, "viewBox") == "0 0 1400 1020"
+  expect between(svg, "<title>", "</title>") == "Tea, 4 up"
+  expect line_counts(svg) == [176, 44, 0] and reach_of(svg) == rect(10, 342.5, 1328, 1010)
+  expect lines_in(svg, "cuts").has(ends(25, 1010, 225.5, 1010))
+  expect lines_in(svg, "cuts").has(ends(685.5, 674.75, 886, 674.75))
+}
+
+test "a row that just fits reaches the top margin" {
+  svg = sheet_svg(carton_with(standard_sheet.replace("1020", "1022.75")))
+  expect between(svg, "<title>", "</title>") == "Tea, 6 up"
+  expect line_counts(svg) == [264, 66, 0] and reach_of(svg) == rect(10, 10, 1328, 1012.75)
+}
+
+test "each blank on a sheet has its outward creases" {
+  svg = sheet_svg(Design {
+    ..carton_with(overhanging_tab),
+    sheet: carton_with(standard_sheet).sheet,
+  })
+
+  expect line_counts(svg) == [192, 44, 4]
+  expect Set.of(lines_in(svg, "creases-outward")) == Set.of([
+    ends(25, 322.5, 45, 322.5),
+    ends(685.5, 322.5, 705.5, 322.5),
+    ends(25, 677.75, 45, 677.75),
+    ends(685.5, 677.75, 705.5, 677.75),
+  ])
+}
+
+test "a sheet that's exactly the blank has the blank's own file" {
+  sheet = Sheet { width: 657.5, height: 332.25, gap: each(3, 0) }
+  expect sheet_svg(Design { ..carton(), sheet }) == svg_of(die_for(carton()), "Tea, 1 up")
+}
+
+// Each blank's two floors reach its bottom, and the lid of the one below lies against the first.
+test "with no gap, the cut between a lid and the floor above it is drawn once" {
+  svg = sheet_svg(Design { ..carton(), sheet: Sheet { width: 657.5, height: 664.5 } })
+  expect line_counts(svg)[1] == 22
+  expect lines_in(svg, "cuts").filter(((from, to)) => from.y == 332.25 == to.y)
+    == [ends(15, 332.25, 215.5, 332.25), ends(336, 332.25, 537, 332.25)]
 }
 
 test "a title is escaped, and loses only what XML forbids" {
