@@ -8,11 +8,12 @@ import server/verbs { Verbs }
 import ./access { Viewer }
 import ./design { Design }
 import ./die { die_for, Die }
-import ./die_svg { svg_of }
+import ./die_svg { sheet_svg_of, svg_of }
 import ./drawing { Drawing }
 import ./inspection { Passed }
 import ./paging { Page, Wanted }
 import ./problem { Problem }
+import ./sheet_die { sheet_die_for, SheetDie }
 import ./state { database, Carton, Revision, Seat, State, Title }
 
 pub fn add_routes(edit router: http.Router<Text>) {
@@ -22,6 +23,7 @@ pub fn add_routes(edit router: http.Router<Text>) {
   router.read("GET /cartons/:id/revisions/:number", show_revision)
   router.read("GET /cartons/:id/revisions/:number/die", show_die)
   router.read("GET /cartons/:id/revisions/:number/die.svg", show_die_svg)
+  router.read("GET /cartons/:id/revisions/:number/sheet.svg", show_sheet_svg)
 }
 
 pub data CartonReply is Json {
@@ -135,11 +137,26 @@ fn show_die(caller: SignedIn<Text>, request: Request, id: Str, number: Int) -> D
 fn show_die_svg(caller: SignedIn<Text>, request: Request, id: Str, number: Int) -> Response {
   svg = database.read(request, state => {
     viewer = access.viewer_for(state, caller, id)
-    svg_of(revision_die(state, viewer, number), "{viewer.carton(state).title}, revision {number}")
+    svg_of(revision_die(state, viewer, number), file_title(state, viewer, number))
   })
 
-  http.bytes(200, "image/svg+xml", svg.into_bytes())
+  svg_response(svg)
 }
+
+fn show_sheet_svg(caller: SignedIn<Text>, request: Request, id: Str, number: Int) -> Response {
+  svg = database.read(request, state => {
+    viewer = access.viewer_for(state, caller, id)
+    sheet_svg_of(revision_sheet_die(state, viewer, number), file_title(state, viewer, number))
+  })
+
+  svg_response(svg)
+}
+
+fn file_title(state: State, viewer: Viewer, number: Int) -> Text {
+  "{viewer.carton(state).title}, revision {number}"
+}
+
+fn svg_response(take svg: Text) -> Response { http.bytes(200, "image/svg+xml", svg.into_bytes()) }
 
 fn revision_die(state: State, viewer: Viewer, number: Int) -> Die {
   // It's the die of the saved revision that was asked for.
@@ -149,4 +166,15 @@ fn revision_die(state: State, viewer: Viewer, number: Int) -> Die {
   }
 
   die_for(error.found(viewer.revision(state, number)).design)
+}
+
+fn revision_sheet_die(state: State, viewer: Viewer, number: Int) -> SheetDie {
+  design = error.found(viewer.revision(state, number)).design
+  sheet_die_for(design) catch refusal {
+    fail match refusal {
+      :no_sheet => error.conflict("This revision has no sheet.", code: "no_sheet")
+      :too_many_lines =>
+        error.conflict("This sheet has too many lines to draw.", code: "too_many_lines")
+    }
+  }
 }

@@ -468,6 +468,81 @@ test "a blank that fits its sheet exactly is merged, and counted" with scenarios
   })
 }
 
+fn sheet_svg(person: TestClient, carton: Str, revision: Int) -> Reply {
+  person.get("{carton}/revisions/{revision}/sheet.svg")
+}
+
+fn refusal_in(reply: Reply) -> (Int, Text) { (reply.status(), reply.text_at("error")) }
+
+// src/die_svg.tests looks at where the lines of these files lie.
+test "each revision keeps its own file for a whole sheet" with scenarios {
+  with_server(() => {
+    ann = sign_up("ann")
+    carton = "/cartons/{ann.post("/cartons", carton_json).text_at("id")}"
+    _ = send(ann, carton, 1, standard_sheet)
+    svg = sheet_svg(ann, carton, 2)
+    expect svg.header("content-type") == "image/svg+xml; charset=utf-8"
+    expect svg.body.contains(`width="1400mm" height="1020mm" viewBox="0 0 1400 1020"`)
+    expect svg.body.contains("<title>Carry carton, revision 2, 4 up</title>")
+    expect svg.body.count("<line ") == 176 + 44
+
+    _ = send(ann, carton, 2, `{"sheet": {"height": 1022.75}}`)
+    taller = sheet_svg(ann, carton, 3).body
+    expect taller.contains("<title>Carry carton, revision 3, 6 up</title>")
+    expect taller.count("<line ") == 264 + 66
+    expect sheet_svg(ann, carton, 2).body == svg.body
+  })
+}
+
+test "a sheet of one blank has the file of its die, but for the count" with scenarios {
+  with_server(() => {
+    ann = sign_up("ann")
+    created = ann.post("/cartons", carton_json.replace("Carry carton", "Fish & <chips>"))
+    carton = "/cartons/{created.text_at("id")}"
+    _ = send(ann, carton, 1, `{"sheet": {"width": 657.5, "height": 332.25, "gap": 3}}`)
+    svg = sheet_svg(ann, carton, 2).body
+    expect svg.contains("<title>Fish &amp; &lt;chips&gt;, revision 2, 1 up</title>")
+    expect svg.replace(", 1 up", "") == ann.get("{carton}/revisions/2/die.svg").body
+  })
+}
+
+test "only a carton's people get a sheet's file, or learn that it has no sheet" with scenarios {
+  with_server(() => {
+    ann = sign_up("ann")
+    carton = new_carton(ann)
+    sam = add_person(ann, carton, "sam", "sales")
+    _ = send(ann, carton, 1, standard_sheet)
+    expect sheet_svg(sam, carton, 2).status() == 200
+    expect sheet_svg(sam, carton, 2).body == sheet_svg(ann, carton, 2).body
+    expect refusal_in(sheet_svg(sam, carton, 1)) == (409, "no_sheet")
+
+    eve = sign_up("eve")
+    for revision in [1, 2] { expect sheet_svg(eve, carton, revision).status() == 404 }
+    for person in [ann, sam, eve] { expect sheet_svg(person, carton, 3).status() == 404 }
+  })
+}
+
+test "a sheet of too many lines has no file, but is merged and has its die" with scenarios {
+  with_server(() => {
+    ann = sign_up("ann")
+    carton = new_carton(ann)
+    _ = send(ann, carton, 1, """
+      \{"inside": \{"length": 80, "width": 80, "depth": 60},
+        "sheet": \{"width": 8600, "height": 6700, "gap": 3}}
+      """)
+
+    svg = sheet_svg(ann, carton, 2).body
+    (cuts, creases) = svg.cut_text("creases-inward")
+    expect svg.contains(", revision 2, 900 up</title>")
+    expect cuts.count("<line ") == 39_600 and creases?.count("<line ") == 9_900
+
+    expect send(ann, carton, 2, `{"sheet": {"height": 6900}}`).text_at("status") == "merged"
+    expect ann.get("{carton}/revisions/3/die").int_at("per_sheet.count") == 925
+    expect ann.get("{carton}/revisions/3/die.svg").status() == 200
+    expect refusal_in(sheet_svg(ann, carton, 3)) == (409, "too_many_lines")
+  })
+}
+
 fn too_big_for_sheet(width: Mm, height: Mm) -> Text {
   needs = json.object().put("width", width).put("height", height)
   "[{json.object().put("kind", "too_big_for_sheet").object("needs", needs).finish()}]"
@@ -974,6 +1049,7 @@ fn set_up_customer(name: Str) -> Customer {
   path = "/cartons/{id}"
   _ = designer.get("{path}/revisions/1")
   _ = designer.get("{path}/revisions/1/die.svg")
+  _ = sheet_svg(designer, path, 1)
   _ = send(designer, path, 1, shallower)
   held = send(designer, path, 1, lower_hole).text_at("id")
   _ = send(designer, path, 2, `{"inside": {"depth": 100}}`)
