@@ -14,7 +14,7 @@ data Panel { width: Text, height: Text, crease: Crease? = none, glued_to: Text? 
 data Anchor { panel: Text = "lid", edge: Text = "left", distance: Int, offset: Int }
 data Hole { width: Int, height: Int, anchor: Anchor }
 data Inside { length: Int = 1000, width: Int = 1000, depth: Int = 100 }
-data Sheet { width: Int = 10_000, height: Int = 10_000 }
+data Sheet { width: Int = 10_000, height: Int = 10_000, gap: Int = 0 }
 
 data Design is Json {
   inside: Inside = Inside {},
@@ -123,6 +123,28 @@ fn weakest_design() -> Design {
   design
 }
 
+// Its blank is 30 by 40 mm, with 20 cuts and 5 creases. The sheet has 50 columns of 40, which makes
+// the most lines that a file may have.
+fn fullest_sheet() -> Design {
+  hole = Hole { width: 1, height: 1, anchor: Anchor { distance: 4, offset: 4 } }
+  Design {
+    inside: Inside { length: 9, width: 9, depth: 9 },
+    panels: Map.of_pairs<Text, Panel>([
+      ("front", Panel { width: "10", height: "10" }),
+      ("left", panel("10", "10", "front", "left")),
+      ("right", panel("10", "10", "front", "right")),
+      ("floor", panel("10", "10", "front", "bottom")),
+      ("lid", panel("10", "10", "front", "top")),
+      ("back", panel("10", "10", "lid", "top")),
+    ]),
+    holes: Map.of_pairs<Text, Hole>([
+      ("upper", hole),
+      ("lower", Hole { ..hole, anchor: Anchor { ..hole.anchor, panel: "floor" } }),
+    ]),
+    sheet: Sheet { width: 50 * 31, height: 40 * 41, gap: 1 },
+  }
+}
+
 // Starts the server, and waits until it says that it's ready.
 fn start() -> exec.Child {
   program = settings.program("PROGRAM") else panic("PROGRAM isn't set")
@@ -165,6 +187,23 @@ fn main() {
   walls = 2001 * 103 + 2001 * 104 + 2 * 1001 * 101 + 2 * 2001 * 1001
   if die.area != walls + 97 * 5 * (2000 + 1000) - 200 or die.per_sheet.count != 3 {
     panic("the largest die takes the wrong amount of board")
+  }
+
+  three_up = api.get("/cartons/{id}/revisions/2/sheet.svg").text()
+  if three_up.cut_text("creases-inward").1?.count("<line ") != 3 * 199 {
+    panic("the largest design's sheet has the wrong creases")
+  }
+
+  cube = api.post_json<Carton>("/cartons", json.encode(NewCarton {
+    title: "Cube",
+    design: fullest_sheet(),
+  })).id
+
+  drawn = Clock.monotonic()
+  fullest = api.get("/cartons/{cube}/revisions/1/sheet.svg").text()
+  Log.line("the fullest sheet's SVG file took {Clock.monotonic() - drawn}")
+  if not fullest.contains(", 2000 up</title>") or fullest.count("<line ") != 50_000 {
+    panic("the fullest sheet has the wrong lines")
   }
 
   sent = Clock.monotonic()
