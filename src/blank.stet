@@ -71,7 +71,7 @@ spec fn fit_in_line(sheet: Sheet, side: Length, size: Int, count: Int) -> Bool {
     <= millionths(side)
 }
 
-spec fn is_the_most(sheet: Sheet, side: Length, size: Int, count: Int) -> Bool {
+pub spec fn is_the_most(sheet: Sheet, side: Length, size: Int, count: Int) -> Bool {
   count >= 1
     and fit_in_line(sheet, side, size, count)
     and not fit_in_line(sheet, side, size, count + 1)

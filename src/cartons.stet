@@ -169,6 +169,12 @@ fn revision_die(state: State, viewer: Viewer, number: Int) -> Die {
 }
 
 fn revision_sheet_die(state: State, viewer: Viewer, number: Int) -> SheetDie {
+  // It's the die of the saved revision that was asked for.
+  claim if succeeds {
+    state.design_at(viewer.carton_id(), number) is some(saved)
+      and identical(result, sheet_die_for(saved))
+  }
+
   design = error.found(viewer.revision(state, number)).design
   sheet_die_for(design) catch refusal {
     fail match refusal {

@@ -15,7 +15,7 @@ pub fn svg_of(die: Die, title: Str) -> Text {
 pub fn sheet_svg_of(die: SheetDie, title: Str) -> Text {
   (width, height) = (in_mm(die.sheet.width), in_mm(die.sheet.height))
   page = Rect { x: Span.starting(0, width), y: Span.starting(0, height) }
-  file_of(page, die.cuts, die.creases, "{title}, {die.count} up")
+  file_of(page, die.cuts, die.creases, "{title}, {die.places.size} up")
 }
 
 fn file_of(page: Rect, cuts: [Cut], creases: [CreaseLine], title: Str) -> Text {

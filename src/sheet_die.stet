@@ -1,13 +1,18 @@
 // The die for a whole sheet, which has a design's pattern at each place that `per_sheet` counts.
-import ./blank { PerSheet }
+import ./blank { is_the_most, PerSheet }
+import ./cutting { are_joined_and_in_order, cuts_nothing_twice, is_straight }
 import ./design { Design, Sheet }
 import ./die { die_for, Blank, CreaseLine, Cut, Die }
-import ./lines { Line }
+import ./lines { is_on_any, Line, Step }
 import ./plane { Spot }
 import ./sizes { in_mm, Mm }
+import ./tiling {
+  are_apart, are_inside_margins, are_the_places, lands_along, repeats_creases, repeats_cuts,
+  stands_at,
+}
 
-// Its points are measured from the sheet's bottom left corner.
-pub data SheetDie { sheet: Sheet, count: Int, cuts: List<Cut>, creases: List<CreaseLine> }
+// Its points are measured from the sheet's bottom left corner. `places` are the blanks' own.
+pub data SheetDie { sheet: Sheet, places: List<Spot>, cuts: List<Cut>, creases: List<CreaseLine> }
 
 pub type NoSheetDie = no_sheet | too_many_lines
 
@@ -16,6 +21,27 @@ const max_lines = 50_000
 
 // The design has to be a saved revision's.
 pub fn sheet_die_for(design: Design) -> SheetDie {
+  spec one = die_for(design)
+  claim (fails NoSheetDie.no_sheet) == (design.sheet is none)
+  claim succeeds
+    == (design.sheet is not none
+      and one.per_sheet is some(counted)
+      and counted.count * (one.cuts.size + one.creases.size) <= 50_000)
+  claim if succeeds {
+    design.sheet == some(result.sheet)
+      and one.per_sheet is some(counted)
+      and result.places.size == counted.count
+      and are_the_places(result.places, result.sheet, one.blank, counted)
+  }
+
+  claim if succeeds { are_inside_margins(result.places, result.sheet, one.blank) }
+  claim if succeeds { are_apart(result.places, result.sheet, one.blank) }
+  claim if succeeds { repeats_cuts(result.cuts, one, result.places) }
+  claim if succeeds { repeats_creases(result.creases, one, result.places) }
+  claim if succeeds {
+    are_joined_and_in_order(result.cuts) and cuts_nothing_twice(result.cuts)
+  }
+
   sheet = design.sheet else fail NoSheetDie.no_sheet
   die = die_for(design)
   counted = die.per_sheet else panic("a design that has a sheet has its blanks counted")
@@ -24,19 +50,37 @@ pub fn sheet_die_for(design: Design) -> SheetDie {
   }
 
   places = places_on(sheet, die.blank, counted)
-  SheetDie {
-    sheet,
-    count: counted.count,
-    cuts: cuts_at(die, places),
-    creases: creases_at(die, places),
-  }
+  SheetDie { sheet, places, cuts: cuts_at(die, places), creases: creases_at(die, places) }
 }
 
 // Each blank's bottom left corner, row by row from the bottom.
 fn places_on(sheet: Sheet, blank: Blank, counted: PerSheet) -> List<Spot> {
+  proved require blank.width >= 0,
+    is_the_most(sheet, sheet.width, blank.width.units, counted.columns)
+  proved require blank.height >= 0,
+    is_the_most(sheet, sheet.height, blank.height.units, counted.rows)
+  claim are_inside_margins(result, sheet, blank)
+  claim are_the_places(result, sheet, blank, counted) and are_apart(result, sheet, blank)
+
   var places = List<Spot>()
   for row in 0..counted.rows {
+    invariant every place in places {
+      any r in 0..row {
+        any c in 0..counted.columns { stands_at(place, sheet, blank, c, r) }
+      }
+    }
+
+    spec below = places.size
     for column in 0..counted.columns {
+      invariant places.size == below + column
+      invariant every i in 0..below {
+        any r in 0..row {
+          any c in 0..counted.columns { stands_at(places[i], sheet, blank, c, r) }
+        }
+      }
+
+      invariant every i in below..places.size { stands_at(places[i], sheet, blank, i - below, row) }
+
       places.push(Spot {
         x: start_of(sheet, blank.width, column),
         y: start_of(sheet, blank.height, row),
@@ -54,17 +98,39 @@ fn start_of(sheet: Sheet, size: Mm, before: Int) -> Mm {
 
 // With no gap, blanks touch. Joining leaves one cut between them, where two knives couldn't stand.
 fn cuts_at(die: Die, places: [Spot]) -> List<Cut> {
+  proved require every cut in die.cuts { is_straight(cut.from, cut.to) }
+  claim are_joined_and_in_order(result) and repeats_cuts(result, die, places)
+
   var borders = List<Line>()
-  for place in places {
-    for cut in die.cuts {
-      borders.push(Line.between(moved(cut.from, die.blank, place), moved(cut.to, die.blank, place)))
+  for done, place in places {
+    invariant every step: Step {
+      is_on_any(step, borders) == any earlier in places[..done] {
+        any cut in die.cuts { lands_along(cut.from, cut.to, die.blank, earlier, step) }
+      }
     }
+
+    borders += borders_at(die, place)
   }
 
   lines.join(borders).map(line => Cut { from: line.start(), to: line.end() })
 }
 
+fn borders_at(die: Die, place: Spot) -> List<Line> {
+  proved require every cut in die.cuts { is_straight(cut.from, cut.to) }
+  claim every line in result { not line.span.is_empty() }
+  claim every step: Step {
+    is_on_any(step, result)
+      == any cut in die.cuts { lands_along(cut.from, cut.to, die.blank, place, step) }
+  }
+
+  die.cuts.map(
+    cut => Line.between(moved(cut.from, die.blank, place), moved(cut.to, die.blank, place))
+  )
+}
+
 fn creases_at(die: Die, places: [Spot]) -> List<CreaseLine> {
+  claim repeats_creases(result, die, places)
+
   places.flat_map(place => die.creases.map(crease => CreaseLine {
     ..crease,
     from: moved(crease.from, die.blank, place),

@@ -9,7 +9,7 @@ fn cut(x1: Mm, y1: Mm, x2: Mm, y2: Mm) -> Cut {
 
 test "blanks start inside the bottom left margins, and follow a gap apart" {
   die = sheet_die_for(carton_with(standard_sheet))
-  expect die.count == 4 and die.cuts.size == 176 and die.creases.size == 44
+  expect die.places.size == 4 and die.cuts.size == 176 and die.creases.size == 44
   expect die.cuts.has(cut(25, 10, 225.5, 10)) and die.cuts.has(cut(685.5, 345.25, 886, 345.25))
 }
 
@@ -102,6 +102,6 @@ test "a sheet's die has the lines of the blanks that can be laid on it, and none
 
   die = sheet_die_for(Design { ..design, sheet })
   stretches = stretches_of(die.cuts, die.creases)
-  expect (die.count, Set.of(stretches)) == laid_one_by_one(one, sheet)
+  expect (die.places.size, Set.of(stretches)) == laid_one_by_one(one, sheet)
   expect Set.of(stretches.map(it => (it.x, it.y, it.is_vertical))).size == stretches.size
 }
