@@ -3,12 +3,14 @@ import ./blank { is_the_most, PerSheet }
 import ./cutting { are_joined_and_in_order, cuts_nothing_twice, is_straight }
 import ./design { Design, Sheet }
 import ./die { die_for, Blank, CreaseLine, Cut, Die }
+import ./guarantees { has_board_around_holes }
+import ./layout { cut_holes, lay_out }
 import ./lines { is_on_any, Line, Step }
 import ./plane { Spot }
 import ./sizes { in_mm, Mm }
 import ./tiling {
-  are_apart, are_inside_margins, are_the_places, lands_along, repeats_creases, repeats_cuts,
-  stands_at,
+  are_apart, are_inside_margins, are_the_places, cuts_no_crease, keeps_margins_clear, lands_along,
+  repeats_creases, repeats_cuts, stands_at,
 }
 
 // Its points are measured from the sheet's bottom left corner. `places` are the blanks' own.
@@ -22,6 +24,8 @@ const max_lines = 50_000
 // The design has to be a saved revision's.
 pub fn sheet_die_for(design: Design) -> SheetDie {
   spec one = die_for(design)
+  spec has_holes_inside =
+    has_board_around_holes(design, lay_out(design), cut_holes(design, lay_out(design)))
   claim (fails NoSheetDie.no_sheet) == (design.sheet is none)
   claim succeeds
     == (design.sheet is not none
@@ -42,6 +46,12 @@ pub fn sheet_die_for(design: Design) -> SheetDie {
     are_joined_and_in_order(result.cuts) and cuts_nothing_twice(result.cuts)
   }
 
+  // Every accepted design has its holes inside their panels, as `problems_of` claims.
+  claim if succeeds and has_holes_inside {
+    keeps_margins_clear(result.cuts, result.creases, result.sheet)
+      and cuts_no_crease(result.cuts, result.creases)
+  }
+
   sheet = design.sheet else fail NoSheetDie.no_sheet
   die = die_for(design)
   counted = die.per_sheet else panic("a design that has a sheet has its blanks counted")
@@ -50,7 +60,16 @@ pub fn sheet_die_for(design: Design) -> SheetDie {
   }
 
   places = places_on(sheet, die.blank, counted)
-  SheetDie { sheet, places, cuts: cuts_at(die, places), creases: creases_at(die, places) }
+  whole = SheetDie { sheet, places, cuts: cuts_at(die, places), creases: creases_at(die, places) }
+  prove if has_holes_inside {
+    keeps_margins_clear(whole.cuts, whole.creases, sheet)
+      and cuts_no_crease(whole.cuts, whole.creases)
+  } by {
+    tiling.lines_stay_in_blank(design, die)
+    tiling.neighbors_do_no_harm(die, whole)
+  }
+
+  whole
 }
 
 // Each blank's bottom left corner, row by row from the bottom.
