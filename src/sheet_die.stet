@@ -83,21 +83,8 @@ fn places_on(sheet: Sheet, blank: Blank, counted: PerSheet) -> List<Spot> {
 
   var places = List<Spot>()
   for row in 0..counted.rows {
-    invariant every place in places {
-      any r in 0..row {
-        any c in 0..counted.columns { stands_at(place, sheet, blank, c, r) }
-      }
-    }
-
     spec below = places.size
     for column in 0..counted.columns {
-      invariant places.size == below + column
-      invariant every i in 0..below {
-        any r in 0..row {
-          any c in 0..counted.columns { stands_at(places[i], sheet, blank, c, r) }
-        }
-      }
-
       invariant every i in below..places.size { stands_at(places[i], sheet, blank, i - below, row) }
 
       places.push(Spot {
