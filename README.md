@@ -80,6 +80,17 @@ The SVG file has the same lines at full size, printed side toward you and top up
 exactly the blank. Its groups are `cuts` (black), `creases-inward` (dashed red) and `creases-outward`
 (dashed blue), and its `title` has the carton's title and the revision.
 
+`sheet.svg` is drawn the same way, on a page that's exactly the sheet, whose own edge isn't drawn. It
+has the pattern at each place that `per_sheet` counts. The first blank stands in the bottom left
+corner, just inside the margins, and the others follow to the right and upward, exactly `gap` apart.
+Its `title` ends with the count, as in `Carry carton, revision 2, 4 up`. With a `gap` of 0, blanks that
+touch share one cut, and cuts that meet end to end are joined.
+
+**A sheet's file has at most 50,000 lines.** If `count` times the number of one blank's cuts and
+creases is more, even where some would be shared, it gets 409 with the `error` `too_many_lines`. Such
+a design is still accepted, and has its `die` and `die.svg`. A revision without a sheet gets 409 with
+`no_sheet`.
+
 ## Routes
 
 | Route | What it does |
@@ -91,6 +102,7 @@ exactly the blank. Its groups are `cuts` (black), `creases-inward` (dashed red) 
 | `GET /cartons/:id/revisions/:number` | The same for any revision. They count from 1 |
 | `GET /cartons/:id/revisions/:number/die` | That revision's die |
 | `GET /cartons/:id/revisions/:number/die.svg` | Its lines, as an SVG file |
+| `GET /cartons/:id/revisions/:number/sheet.svg` | The die for its whole sheet, as an SVG file |
 | `POST /cartons/:id/edits?base=N` | Takes the changes to revision N's design, where a null removes a part or clears a field. Gives 200 and `"status":"merged"` with the carton, or 202 and `"status":"held"` with the edit's `id` and `problems` |
 | `GET /cartons/:id/held` | Lists the held edits |
 | `GET /cartons/:id/held/:edit` | Shows one, with the `problems` that merging it would have now |
@@ -156,6 +168,14 @@ revision that's below the minimums:
 - The blanks that are counted fit the sheet, and another row or column wouldn't.
 - `area` and `waste` are the exact values, rounded once.
 
+For a whole sheet's die ([sheet_die](src/sheet_die.stet), [tiling](src/tiling.stet)):
+- It's that of the saved revision that was asked for. A design has none just if it has no sheet, or
+  is over the limit of 50,000 lines.
+- It has a blank at each column and row that `per_sheet` counts and no others, from the bottom left
+  margins and exactly `gap` apart. Each is inside the margins, and so is every line.
+- It has all of each blank's cuts, and all its creases with their folds, and no other line.
+- No stretch is cut twice, and no cut runs along a crease, even where blanks touch.
+
 For the `problems` of a design ([faults](src/faults.stet)):
 - Each one is real: the two panels do overlap, nothing covers any of the `gap`, no sheet smaller
   than the one that a blank `needs` would do, and so on.
@@ -199,7 +219,8 @@ don't rule out a panic or a request that runs out of time.
   and who may withdraw an edit. Generated edits are compared with a [plain model](src/model.tests).
 - That a [store from before](test/upgrade.stet) `front_offset`, the minimums and sheets opens with
   the same drawing, that it has a die, and that its carton can be edited.
-- That the SVG file has the die's lines, and that no title breaks it or adds to it.
+- That each SVG file has its die's lines, page and title, and that no title breaks it or adds to it.
+- That no stretch of a whole sheet is creased twice, and which 409 a sheet without a file gets.
 - That no route tells an outsider anything of a carton, as by a count or a status.
 - That the largest designs don't overflow or take too long, and that edits survive crashes and races.
 

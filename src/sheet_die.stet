@@ -13,7 +13,8 @@ import ./tiling {
   repeats_creases, repeats_cuts, stands_at,
 }
 
-// Its points are measured from the sheet's bottom left corner. `places` are the blanks' own.
+// Its points are measured from the sheet's bottom left corner. A place is where a blank's bottom
+// left corner stands.
 pub data SheetDie { sheet: Sheet, places: List<Spot>, cuts: List<Cut>, creases: List<CreaseLine> }
 
 pub type NoSheetDie = no_sheet | too_many_lines
