@@ -141,7 +141,8 @@ For every design that's accepted ([guarantees](src/guarantees.stet), [placement]
   angle, the way that its crease says. The crease is all that the two panels share, is at least 5 mm
   long, and holds together when folded.
 - No two panels overlap when flat. Folded, none goes into the contents or through another, though
-  its edge may reach the middle of another's board.
+  its edge may reach the middle of another's board. So a panel can pass between two that meet edge
+  to edge, even with no room for its thickness.
 - Each of the six sides of the contents is covered all over, by panels that are at most three
   thicknesses clear of it. The box may still have slits along its edges.
 - Every glue flap lies against its panel over a whole 5 by 5 mm square, in which neither has a hole.
@@ -150,8 +151,8 @@ For every design that's accepted ([guarantees](src/guarantees.stet), [placement]
 - If it has a sheet, the whole pattern fits inside that sheet's margins.
 
 For the `drawing` ([drawing](src/drawing.stet), [measuring](src/measuring.stet), [moving](src/moving.stet)):
-- It's the drawing of the saved revision that the reply names. It has each panel, crease and hole of
-  that layout and nothing else, and each folded point is where its flat one lands.
+- It's the drawing of the saved revision that the reply names. It has each of that design's panels,
+  creases and holes and nothing else, and each folded point is where its flat one lands.
 - Measured from its own points, panels and holes have their sizes and places, no panels overlap when
   flat, every side is covered, and every glue flap lies against its panel.
 - Two revisions that differ only in `front_offset` have the same flat points, and every folded point
@@ -169,10 +170,10 @@ revision that's below the minimums:
 - `area` and `waste` are the exact values, rounded once.
 
 For a whole sheet's die ([sheet_die](src/sheet_die.stet), [tiling](src/tiling.stet)):
-- It's that of the saved revision that was asked for. A design has none just if it has no sheet, or
-  is over the limit of 50,000 lines.
-- It has a blank at each column and row that `per_sheet` counts and no others, from the bottom left
-  margins and exactly `gap` apart. Each is inside the margins, and so is every line.
+- It's the die of the saved revision that was asked for. It's refused if that has no sheet or is
+  over the limit of 50,000 lines, and never otherwise.
+- It has just the blanks that `per_sheet` counts. They start at the bottom left, just inside the
+  margins, and stand exactly `gap` apart. Every blank and every line is inside the margins.
 - It has all of each blank's cuts, and all its creases with their folds, and no other line.
 - No stretch is cut twice, and no cut runs along a crease, even where blanks touch.
 
@@ -183,14 +184,17 @@ For the `problems` of a design ([faults](src/faults.stet)):
   every panel is laid out, every overlapping pair and every uncovered side is named.
 - `too_big_for_sheet`, `thin_rim`, `holes_close`, `weak_glue` and `short_crease` are named only if
   there's no other problem, and then all of them are.
-- A design that keeps all the rules above, and hasn't too many parts, is accepted.
+- A design is accepted if it keeps the rules in the first list above, and has at most 200 panels and
+  200 holes.
 
 For a merge ([merge](src/merge.stet), [conflicts](src/conflicts.stet)):
 - An edit is merged from its base into the latest revision. The result has every change from both
-  sides, and no others.
+  sides, and no others. A change is a difference from the base. So if you send the value that a
+  field had there, and someone has changed it since, their value stays, with no conflict.
 - The conflicts are just the fields that both sides changed to different values, so edits to
-  different fields never conflict. With no conflict, an edit is held only for the merged design's
-  problems.
+  different fields never conflict. A whole `crease`, `anchor` or `sheet` is one field, and so is a
+  part that's added or removed. So a new `gap` does conflict with someone else's new `margin`.
+- With no conflict, an edit is held only for the merged design's problems.
 
 For every route, and checked again on every save ([state](src/state.stet)):
 - A revision is saved only if its design is accepted, and it never changes afterward.
@@ -198,18 +202,18 @@ For every route, and checked again on every save ([state](src/state.stet)):
   retry or from an old base. Nobody can make an old revision the latest again.
 - Only a carton's people can change it, and only its designers can set roles or remove others.
 
-A carton's rows can be read only for its people. The check that refuses anyone else does so in the
-same way whatever is stored, even if there's no such carton.
+Only a carton's people can read what's stored for it. The check that refuses anyone else gives the
+same answer whether or not the carton exists.
 
-**A hole counts as board,** in all of these rules except for glue and dies. So a side with a hole of any size
-is still covered, and a tab that goes through a slot is named as overlapping the slot's panel.
+**A hole counts as board,** in all of these rules except for glue and dies. So a side with a hole of
+any size is still covered, and a tab that goes through a slot is named as overlapping the slot's panel.
 
 **An older revision may be below the minimums** of 3 and 5 mm. It can still be read, but an edit of it
 is held unless it mends them.
 
-**Where the proofs stop.** They trust sign-in and the store. They begin with a design that has been
-read, and end before a reply is written as JSON or SVG. They cover the calls that return, so they
-don't rule out a panic or a request that runs out of time.
+**Where the proofs stop.** They trust sign-in and the store. They begin once a request has been read,
+and end before its reply is written as JSON or SVG. They don't rule out a request that fails with a
+panic or runs out of time.
 
 **Only checked on every save:** a carton keeps a designer, and the quotas in NOTES.md.
 
@@ -224,4 +228,5 @@ don't rule out a panic or a request that runs out of time.
 - That no route tells an outsider anything of a carton, as by a count or a status.
 - That the largest designs don't overflow or take too long, and that edits survive crashes and races.
 
-It doesn't check that the panels can be swung into place in some order, only where they end up.
+The service doesn't check that the panels can be folded into place in some order, only where they
+end up.
