@@ -14,7 +14,7 @@
 - **Repeats, races and restarts:** 190 edits from 16 callers, with a kill partway and then every
   request sent again under its key. None was lost or merged twice. Of 16 rival resizes, one merged.
 - **Limits:** 200 panels and 200 holes, 8,500 panels, crossing slits over a glue flap, 10 MB of
-  problems, 333,000 blanks on a sheet, and 1,001 held edits. Of the four large designs that were
+  problems, 333,000 blanks on a sheet, and 1,001 held edits. Of the five large designs that were
   timed, none took 0.1 s.
 - **A data file cut short:** after a clean stop, the server refuses to start. After a kill, the store
   takes the cut for an unfinished write, logs that, and starts with the revisions before it.
