@@ -52,3 +52,63 @@ examples/carton.json, and gets 200 with `"status":"merged"` unless it says other
 6. **A revision can bear the name of someone who has been removed.** Bob's resize is held for a
    conflict, and Bob is taken off the carton. Ann undoes her own change and retries his. The new
    revision's `author` is Bob, and it doesn't show that Ann merged it. Should it?
+
+## 2027-01-07, of d837f3f
+
+**No bug was found.** This review looked where the one above didn't, again on the built server:
+
+- **Edits and drawings:** 7,200 random edits and retries from old bases, with parts named like `null`
+  and `1e3`. A separate model agreed on each patch, merge and conflict, and on the drawing and `die` of
+  all 2,738 new revisions. They read the same after a kill. It didn't judge the other `problems`.
+- **Requests:** a key reused for another base, body or carton, or by a stranger. Another list's `from`,
+  odd revision numbers, nulls at each depth of an edit, logging out, and README.md's own commands.
+- **Limits:** 100,000 revisions from five callers, and 10,000 cartons, with a kill afterward. Each
+  stopped at its limit with 409. A blank 778 km long didn't overflow. With 48 callers editing the
+  largest design and fetching a 900 up sheet, all 2,400 requests got 200 in under 2 s each.
+- **The data folder:** it opens through a link, and a second server on it is refused. So is a start
+  after one bit was flipped. With no room to write, an edit gets 507 and no earlier one is lost.
+- **Data replaced while in use:** if the folder is removed, or it or its files are swapped, edits get
+  503, though one was still answered "merged" just after the folder was swapped. If an older copy is
+  written over the open files, edits go on being "merged", and the next start refuses the data as
+  damaged. So stop the server before restoring a backup.
+
+### For the owner to decide
+The six above are still open. The written rules allow these too. Each edit is of revision 1 of
+examples/carton.json, and gets 200 with `"status":"merged"`.
+
+7. **A box that can't be folded is accepted.** These two hooks end up locked into each other above
+   the lid. Whichever of their eight creases is folded last, one panel has to swing through another.
+   Moving several creases at once, or bending the board, wasn't tried. Should that be held?
+
+       {"panels": {
+         "a": {"width": 20, "height": 40, "crease": {"parent": "lid", "edge": "left", "offset": 60, "fold": "outward"}},
+         "b": {"width": 130, "height": 40, "crease": {"parent": "a", "edge": "left", "fold": "outward"}},
+         "c": {"width": 20, "height": 40, "crease": {"parent": "b", "edge": "left"}},
+         "d": {"width": 50, "height": 40, "crease": {"parent": "c", "edge": "left"}},
+         "e": {"width": 50, "height": 40, "crease": {"parent": "lid", "edge": "right", "offset": 60, "fold": "outward"}},
+         "f": {"width": 130, "height": 40, "crease": {"parent": "e", "edge": "right", "fold": "outward"}},
+         "g": {"width": 20, "height": 40, "crease": {"parent": "f", "edge": "right", "fold": "outward"}},
+         "h": {"width": 50, "height": 40, "crease": {"parent": "g", "edge": "right", "fold": "outward"}}}}
+
+8. **A lid can be too long to shut, by half the board's thickness.** Here the back rises 20 mm past
+   the lid, and its inner face is at y = 120. The lid reaches y = 123.5, which is 3.5 mm into it.
+   Should an edge that isn't a crease have to stop at the other panel's face?
+
+       {"thickness": 7, "panels": {"back": {"height": "depth + 3*thickness + 20"}}}
+
+9. **In thick board, a slit can be as wide as a finger.** Here the back ends at z = 160.5 and the
+   lid's underside is at 171, so the box is open by 10.5 mm along its whole length. Should a slit
+   have a greatest width?
+
+       {"thickness": 7, "panels": {"front": {"height": "depth + 5*thickness"}}, "front_offset": {"z": "thickness"}}
+
+10. **A hand hole can be glued shut.** With `{"panels": {"seam": {"width": 110}}}`, the seam is glued
+    to `left` and lies behind all of `left_hand`. Should a hole that another panel covers be named?
+11. **Removing a part that the base doesn't have does nothing, without a word.** After
+    `{"holes": {"lefthand": null}}`, which misspells `left_hand`, the hole is still cut. The same goes
+    for a hole that was added after the base. Should that get 400, as a misspelled field does?
+12. **A stranger can take away the replies to someone's repeats.** Ann creates a carton with an
+    `Idempotency-Key`. Eve puts Ann on a carton of her own, and takes her off again. Ann's repeat then
+    gets 409 `already_done`, with no carton id. So does the repeat of a held edit whose reply was over
+    1 MiB. Nothing is done twice, but README.md doesn't name this reply. Should a removal withhold
+    only that carton's replies?
