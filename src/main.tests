@@ -647,6 +647,64 @@ test "an edit that conflicts is held until it's withdrawn" with scenarios {
   })
 }
 
+fn conflict_at(field: Str) -> Text {
+  "[{json.object().put("kind", "conflict").put("field", field).finish()}]"
+}
+
+test "a value from the base conflicts with a later change, until that's undone" with scenarios {
+  with_server(() => {
+    ann = sign_up("ann")
+    carton = new_carton(ann)
+    expect send(ann, carton, 1, `{"inside": {"length": 300}}`).int_at("revision") == 2
+    sent = send(ann, carton, 1, `{"inside": {"length": 200, "depth": 160}}`)
+    expect sent.status() == 202 and sent.json_at("problems") == conflict_at("inside.length")
+    expect ann.get(carton).json_at("design.inside.depth") == "150.000"
+
+    kill()
+    start([])
+    held = "{carton}/held/{sent.text_at("id")}"
+    expect ann.get(held).json_at("problems") == conflict_at("inside.length")
+    expect ann.post("{held}/retry", "").status() == 202
+
+    expect send(ann, carton, 2, `{"inside": {"length": 200}}`).int_at("revision") == 3
+    merged = ann.post("{held}/retry", "")
+    expect merged.int_at("revision") == 4
+    expect merged.json_at("design.inside") == `{"length":200.000,"width":120.000,"depth":160.000}`
+  })
+}
+
+test "naming any of a crease, a sheet or a removed part names all of it" with scenarios {
+  with_server(() => {
+    ann = sign_up("ann")
+    carton = new_carton(ann)
+    expect send(ann, carton, 1, """
+      \{"holes": \{"left_hand": null}, "panels": \{"seam": \{"crease": \{"offset": 0.75}}},
+        "sheet": \{"width": 1400, "height": 1020}}
+      """)
+        .int_at("revision")
+      == 2
+
+    for (changes, field) in [
+      (`{"holes": {"left_hand": {"width": 70}}}`, "holes.left_hand"),
+      (`{"panels": {"seam": {"crease": {"edge": "left"}}}}`, "panels.seam.crease"),
+      (`{"sheet": null}`, "sheet"),
+    ] {
+      held = send(ann, carton, 1, changes)
+      expect held.status() == 202 and held.json_at("problems") == conflict_at(field)
+    }
+
+    for changes in [
+      `{"holes": {"left_hand": null}}`,
+      `{"panels": {"seam": {"width": 15}}}`,
+      `{"panels": {"seam": {"crease": {}}}}`,
+      `{"holes": {"left_hand": {"anchor": {}}}}`,
+    ] {
+      merged = send(ann, carton, 1, changes)
+      expect merged.status() == 200 and merged.int_at("revision") == 2
+    }
+  })
+}
+
 test "an edit that's retried and withdrawn at once is either merged or dropped" with scenarios {
   with_server(() => {
     ann = sign_up("ann")
