@@ -1047,6 +1047,14 @@ test "a retry from an old base agrees with the model, whoever sends it" with sce
   with_server(() => compare_with_model(opening + [retry]))
 }
 
+test "a field that's sent as it was at the base conflicts only with its change" with scenarios {
+  changed = each(Field.all)
+  resent = Field.all.map(field => Action.submit(by_sales: false, age: 1, changes: [(field, 0)]))
+  with_server(() => {
+    compare_with_model([Action.submit(by_sales: false, age: 0, changes: [(changed, 1)])] + resent)
+  })
+}
+
 // The next two tests try each word of their scene in each input, so they use the plainest box.
 const plain_box = """
   \{"title": "Box", "design": \{

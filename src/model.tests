@@ -25,7 +25,7 @@ pub type Changes = List<(Field, Choice)> where it.size <= 2
 pub type Values = List<Int>
 
 pub data Version { values: Values, author: Text }
-pub data Proposal { base: Int, values: Values, author: Text }
+pub data Proposal { base: Int, values: Values, named: List<Field>, author: Text }
 
 // The problems are the fields that conflict, or else the kinds of the design's problems.
 pub type Outcome = forbidden | merged | held(List<Text>)
@@ -42,15 +42,18 @@ pub fn Model.latest(self) -> Version { @revisions[@revisions.size - 1] }
 pub fn Model.propose(self, author: Str, base: Int, changes: Changes) -> Proposal {
   var values = copy @revisions[base - 1].values
   for (field, choice) in changes { values[Int(field)] = field.values[choice] }
-  Proposal { base, values, author }
+  Proposal { base, values, named: changes.map(((field, _)) => field), author }
 }
 
 pub fn Model.merge(edit self, proposal: Proposal, is_by_sales: Bool) -> Outcome {
   seen = copy @revisions[proposal.base - 1].values
   var values = copy @latest().values, conflicts = List<Text>()
   for i, field in Field.all {
-    if proposal.values[i] == seen[i] { continue }
-    if is_by_sales and not field.path.starts_with("inside.") { return :forbidden }
+    if not proposal.named.has(field) { continue }
+    if is_by_sales and proposal.values[i] != seen[i] and not field.path.starts_with("inside.") {
+      return :forbidden
+    }
+
     if values[i] != seen[i] and values[i] != proposal.values[i] {
       conflicts.push(field.path.trim_suffix(".distance").trim_suffix(".width"))
     }
