@@ -9,6 +9,7 @@ import ./access { Viewer }
 import ./cartons { CartonReply }
 import ./design { Design, FrontOffset, Hole, Name, Panel, Sheet }
 import ./merge { Verdict }
+import ./naming { named_in }
 import ./paging { Page, Wanted }
 import ./problem { Problem }
 import ./sizes { Inside, Length }
@@ -110,6 +111,7 @@ fn submit(
   request: Request,
   id: Str,
   query: Base,
+  body: http.Later<json.Doc>,
   changes: http.Patch<Draft>,
 ) -> Response {
   database.write(request, caller, (state, tx) => {
@@ -122,6 +124,7 @@ fn submit(
     sent = Edit {
       base: query.base,
       proposed: changes.applied_to(Draft.of(base.design)).design(),
+      named: named_in(body.read().root()),
       author: viewer.name(),
       at: tx.now,
     }
@@ -139,7 +142,8 @@ fn submit(
 }
 
 fn judge(state: State, viewer: Viewer, sent: Edit) -> Verdict {
-  merge.judge(base_of(state, viewer, sent), viewer.latest_revision(state).design, sent.proposed)
+  current = viewer.latest_revision(state).design
+  merge.judge(base_of(state, viewer, sent), current, sent.proposed, sent.named)
 }
 
 fn base_of(state: State, viewer: Viewer, sent: Edit) -> Design {
@@ -224,7 +228,7 @@ pub fn merges_the_right_revisions(state: State, viewer: Viewer, sent: Edit) -> P
   proof_only(
     state.design_at(viewer.carton_id(), sent.base) is some(base)
       and state.current(viewer.carton_id()) is some(current)
-      and identical(verdict, merge.judge(base, current, sent.proposed))
+      and identical(verdict, merge.judge(base, current, sent.proposed, sent.named))
   )
 }
 

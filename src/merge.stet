@@ -1,10 +1,12 @@
 // Merges an edit with what others have changed since its author last looked. Throughout, `base` is
 // what the author saw, `proposed` is what they made of it, and `current` is what's accepted now.
+// `named` has the fields that the author sent.
 import ./conflicts {
   change_different_fields, clash_at, clash_in_hole, clash_in_panel, different_fields_never_clash,
 }
 import ./design { Design, FrontOffset, Hole, Name, Panel }
 import ./inspection { Passed }
+import ./naming { Named }
 import ./problem { Conflict, Problem }
 import ./sizes { Inside }
 
@@ -74,9 +76,58 @@ spec fn keeps_hole(base: Hole?, current: Hole?, proposed: Hole?, merged: Hole?) 
     and keeps_both(base?.anchor, current?.anchor, proposed?.anchor, merged?.anchor)
 }
 
+// Each field that the edit names has the edit's value, whatever it was at the base or has been
+// since.
+pub spec fn has_what_was_named(named: Named, proposed: Design, merged: Design) -> Bool {
+  agree(named, "inside.length", proposed.inside.length, merged.inside.length)
+    and agree(named, "inside.width", proposed.inside.width, merged.inside.width)
+    and agree(named, "inside.depth", proposed.inside.depth, merged.inside.depth)
+    and agree(named, "thickness", proposed.thickness, merged.thickness)
+    and agree(named, "front_offset.x", proposed.front_offset.x, merged.front_offset.x)
+    and agree(named, "front_offset.y", proposed.front_offset.y, merged.front_offset.y)
+    and agree(named, "front_offset.z", proposed.front_offset.z, merged.front_offset.z)
+    and agree(named, "sheet", proposed.sheet, merged.sheet)
+    and has_named_panels(named, proposed.panels, merged.panels)
+    and has_named_holes(named, proposed.holes, merged.holes)
+}
+
+spec fn has_named_panels(named: Named, proposed: Panels, merged: Panels) -> Bool {
+  every name: Name {
+    has_named_panel(named, "panels." + name, proposed.get(name), merged.get(name))
+  }
+}
+
+spec fn has_named_holes(named: Named, proposed: Holes, merged: Holes) -> Bool {
+  every name: Name {
+    has_named_hole(named, "holes." + name, proposed.get(name), merged.get(name))
+  }
+}
+
+spec fn has_named_panel(named: Named, path: [u8], proposed: Panel?, merged: Panel?) -> Bool {
+  if not named.has(path) { return true }
+  (some(sent), some(kept)) = (proposed, merged) else return proposed == merged
+  agree(named, path + ".width", sent.width, kept.width)
+    and agree(named, path + ".height", sent.height, kept.height)
+    and agree(named, path + ".crease", sent.crease, kept.crease)
+    and agree(named, path + ".glued_to", sent.glued_to, kept.glued_to)
+}
+
+spec fn has_named_hole(named: Named, path: [u8], proposed: Hole?, merged: Hole?) -> Bool {
+  if not named.has(path) { return true }
+  (some(sent), some(kept)) = (proposed, merged) else return proposed == merged
+  agree(named, path + ".width", sent.width, kept.width)
+    and agree(named, path + ".height", sent.height, kept.height)
+    and agree(named, path + ".anchor", sent.anchor, kept.anchor)
+}
+
+spec fn agree<T: Exact + Equal>(named: Named, path: [u8], proposed: T, merged: T) -> Bool {
+  not named.has(path) or merged == proposed
+}
+
 // An edit is accepted if it conflicts with nobody else's, and the merged design makes a carton.
-pub fn judge(base: Design, current: Design, proposed: Design) -> Verdict {
+pub fn judge(base: Design, current: Design, proposed: Design, named: Named) -> Verdict {
   claim if result is :accepted(passed) { loses_nothing(base, current, proposed, passed.design) }
+  claim if result is :accepted(passed) { has_what_was_named(named, proposed, passed.design) }
   claim if result is :held(problems) { not problems.is_empty() }
 
   // However old its base is, an edit of the inside dimensions changes nothing else.
@@ -105,7 +156,7 @@ pub fn judge(base: Design, current: Design, proposed: Design) -> Verdict {
       if problems.is_empty() {
         result is :accepted(passed) and identical(passed.design, merged)
       } else {
-        result is :held(named) and named == problems
+        result is :held(listed) and listed == problems
       }
     }
   }

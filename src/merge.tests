@@ -1,10 +1,11 @@
 import json
+import ./naming { named_in }
 import ./problem { HoleInPanel }
 import ./samples { carton, carton_with, standard_sheet }
 
 // Two people start from the sample, and the first one's changes are already accepted.
 fn after_both(first: Str, second: Str) -> Verdict {
-  judge(carton(), carton_with(first), carton_with(second))
+  judge(carton(), carton_with(first), carton_with(second), named_in(json.parse(second).root()))
 }
 
 fn accepted(design: Design) -> Verdict {
@@ -86,7 +87,7 @@ test "one person's distance isn't put on another's edge" {
 test "a sheet is one field, so changes to two of its parts conflict" {
   theirs = carton_with(standard_sheet.replace("1400", "1500"))
   mine = each(carton_with(standard_sheet.replace("1020", "1100")), carton())
-  expect judge(carton_with(standard_sheet), theirs, mine) == conflict_at("sheet")
+  expect judge(carton_with(standard_sheet), theirs, mine, Set.of(["sheet"])) == conflict_at("sheet")
 }
 
 test "edits that each make a carton are held if together they don't" {

@@ -5,6 +5,7 @@ import server/saved_state { Tx }
 import server/store
 import ./design { Design }
 import ./inspection
+import ./naming { Named }
 
 pub type Title = Text where 1 <= it.char_count() <= 200
 
@@ -22,8 +23,9 @@ pub CartonIndexes is store.Indexes<Text, Private<Carton>> {
 // An accepted design. `author` is a member's name.
 pub data Revision { design: Design, author: Text, at: Moment }
 
-// What `author` made of the revision numbered `base`.
-pub data Edit { base: Int, proposed: Design, author: Text, at: Moment }
+// What `author` made of the revision numbered `base`. An edit that was held before `named` was kept
+// names nothing, so only its differences from its base count.
+pub data Edit { base: Int, proposed: Design, named: Named = Set(), author: Text, at: Moment }
 
 pub type Role = designer | sales
 pub Role is Json
