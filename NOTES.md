@@ -1,9 +1,9 @@
 # Notes
 
 ## Open questions
-- **Should blanks that touch share a cut in `sheet.svg`?** With a `gap` of 0, two blanks' borders can
-  lie on one line, and the ticket has no such case. Here they share one cut, since rule 16 allows no
-  stretch to be cut twice. So that file can have fewer cuts than `count` times one blank's.
+- **Should sales staff get 403 for merely naming a designer's field?** Here they don't, if they send
+  the value that it had at their base, such as `"sheet": null` where there was none. Their edit
+  merges if the field still has that value, and otherwise it's held with a `conflict`.
 
 ## What must always hold
 1. An accepted pattern is one connected piece.
@@ -11,11 +11,12 @@
 3. Folded, it covers all six sides of the contents, and no panel goes through another.
 4. Every glue flap meets its assigned panel when folded.
 5. A hole keeps its exact distance from its chosen edge, however its panel is resized.
-6. A merge never loses anybody's change. An edit is merged whole, or it's held whole.
+6. A merge never loses anybody's change. An edit is merged whole, or it's held whole. Once
+   it's merged, the carton has every value that it named.
 7. Only the people on a carton can see or change it.
 8. The drawing shows the accepted design, with each panel and hole at its edge and offset.
 9. Every problem that's named is real, counting holes as board, and every overlapping pair and
-   uncovered side is named, in the stages below. Edits to different fields never conflict.
+   uncovered side is named, in the stages below. Edits that name different fields never conflict.
 10. Sales staff change only the inside dimensions, even by a retry or from an old base. So they
     can't change `front_offset` or the `sheet`.
 11. A saved revision never changes, and a carton never goes back to an old one. One from before
@@ -53,7 +54,9 @@
   holes touch each other.
 - A panel that has no size joins nothing, so the panels beyond it are detached.
 - Edits conflict field by field. A crease, a hole's anchor or the sheet counts as one field, and so
-  does a part that's added or removed. Sending the value that a field had at the base isn't a change.
+  does a part that's added or removed. Only values are compared, so a field that has been changed and
+  changed back since the base has no conflict.
+- An edit that was held before named fields were kept counts only where it differs from its base.
 - Each of `front_offset`'s `x`, `y` and `z` is a field of its own. An edit keeps those that it leaves
   out, and a null is the same as 0. A reply's design always has all three.
 - A front offset may follow the inside dimensions, so a resize by sales staff can change what it

@@ -57,6 +57,17 @@ A reply's `drawing` has `panels`, `creases` and `holes` by name, each with `flat
 the front panel's bottom left corner. Folded, the contents run from (0, 0, 0) to (length, width,
 depth), with x to the right, y to the back and z up.
 
+## Edits
+
+An edit has the shape of a design, with just the fields to set. **Send only what you mean to set.**
+Every field that it names counts, even with the value that it had at the base. If someone has since
+given that field another value than yours, or removed its part, the edit is held with a `conflict`.
+
+- A `crease`, an `anchor` or the `sheet` is one field, and naming any of it names it all. So a new
+  `gap` conflicts with someone else's new `margin`. A part that's added or removed is one field too.
+- A null `front_offset` names all three of its fields, and an empty object names nothing.
+- A retry is judged in the same way, against the carton as it is then.
+
 ## Dies
 
 A revision's die is in the drawing's flat coordinates. A line's `from` is its left or lower end, and
@@ -189,11 +200,9 @@ For the `problems` of a design ([faults](src/faults.stet)):
 
 For a merge ([merge](src/merge.stet), [conflicts](src/conflicts.stet)):
 - An edit is merged from its base into the latest revision. The result has every change from both
-  sides, and no others. A change is a difference from the base. So if you send the value that a
-  field had there, and someone has changed it since, their value stays, with no conflict.
-- The conflicts are just the fields that both sides changed to different values, so edits to
-  different fields never conflict. A whole `crease`, `anchor` or `sheet` is one field, and so is a
-  part that's added or removed. So a new `gap` does conflict with someone else's new `margin`.
+  sides, and no others, and has the edit's value in every field that the edit names.
+- The conflicts are just the fields that the edit names or changes, and that have been changed since
+  its base to another value than the edit's. So edits that name different fields never conflict.
 - With no conflict, an edit is held only for the merged design's problems.
 
 For every route, and checked again on every save ([state](src/state.stet)):
@@ -218,7 +227,8 @@ panic or runs out of time.
 **Only checked on every save:** a carton keeps a designer, and the quotas in NOTES.md.
 
 **Only tested:**
-- Reading and writing JSON and formulas, and applying an edit's changes to its base.
+- Reading and writing JSON and formulas, applying an edit's changes to its base, and finding which
+  fields it names.
 - That the routes save, hold and reply as the merge decided, that they let people do what they may,
   and who may withdraw an edit. Generated edits are compared with a [plain model](src/model.tests).
 - That a [store from before](test/upgrade.stet) `front_offset`, the minimums and sheets opens with

@@ -212,10 +212,14 @@ test "only designers move the front, and a resize from an old base leaves it" wi
     expect send(sam, carton, 1, moved).status() == 403
     expect send(sam, carton, 2, `{"front_offset": null}`).status() == 403
 
-    // The second changes nothing of revision 1's offset.
+    // This changes nothing of revision 1's offset, but it does name it.
+    stale = send(sam, carton, 1, `{"inside": {"depth": 99}, "front_offset": null}`)
+    expect stale.json_at("problems") == conflict_at("front_offset.y")
+    expect sam.post("{carton}/held/{stale.text_at("id")}/retry", "").status() == 202
+
     for changes in [
       `{"inside": {"length": 300}}`,
-      `{"inside": {"depth": 99}, "front_offset": null}`,
+      `{"inside": {"depth": 99}, "front_offset": {}}`,
     ] {
       expect send(sam, carton, 1, changes).text_at("design.front_offset.y") == "-thickness"
     }
@@ -289,8 +293,12 @@ test "only designers change the sheet, and a resize from an old base leaves it" 
     expect held.json_at("problems") == `[{"kind":"conflict","field":"sheet"}]`
     expect sam.post("{carton}/held/{held.text_at("id")}/retry", "").status() == 403
 
-    // Revision 1 has no sheet, so this null changes nothing.
-    resized = send(sam, carton, 1, `{"inside": {"length": 300}, "sheet": null}`)
+    // Revision 1 has no sheet, so this null changes nothing of it, but it does name the sheet.
+    stale = send(sam, carton, 1, `{"inside": {"length": 300}, "sheet": null}`)
+    expect stale.json_at("problems") == conflict_at("sheet")
+    expect sam.post("{carton}/held/{stale.text_at("id")}/retry", "").status() == 202
+
+    resized = send(sam, carton, 1, `{"inside": {"length": 300}}`)
     expect resized.int_at("revision") == 3 and resized.json_at("design.sheet") == sheet
   })
 }
@@ -958,11 +966,7 @@ type Actions = List<Action> where it.size <= 30
 fn patch_for(changes: Changes) -> Text {
   var patch = json.parse(`{}`).root().tree()
   for (field, choice) in changes {
-    var member = "{field.values[choice]}"
-    for _, name in reverse field.path.split('.').list() {
-      member = "\{{json.quote(name)}: {member}}"
-    }
-
+    member = samples.edit_of(field.path, "{field.values[choice]}")
     samples.merge_into(edit patch, json.parse(member).root())
   }
 

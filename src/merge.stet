@@ -2,7 +2,7 @@
 // what the author saw, `proposed` is what they made of it, and `current` is what's accepted now.
 // `named` has the fields that the author sent.
 import ./conflicts {
-  change_different_fields, clash_at, clash_in_hole, clash_in_panel, different_fields_never_clash,
+  clash_at, clash_in_hole, clash_in_panel, different_fields_never_clash, share_a_field,
 }
 import ./design { Design, FrontOffset, Hole, Name, Panel }
 import ./inspection { Passed }
@@ -137,21 +137,21 @@ pub fn judge(base: Design, current: Design, proposed: Design, named: Named) -> V
     if result is :accepted(passed) { resizing_keeps_parts(base, current, proposed, passed.design) }
   }
 
-  // Edits to different fields never conflict.
-  claim if change_different_fields(base, current, proposed) and result is :held(problems) {
+  // Edits that name different fields never conflict.
+  claim if not share_a_field(named, base, current, proposed) and result is :held(problems) {
     every problem in problems { problem is not :conflict(_) }
   } by {
-    different_fields_never_clash(base, current, proposed)
+    different_fields_never_clash(named, base, current, proposed)
   }
 
   // A conflict names each field that they clash over, and no other.
   claim every field: Text {
-    clash_at(field, base, current, proposed)
+    clash_at(field, named, base, current, proposed)
       == (result is :held(problems) and problems.has(:conflict(Conflict { field })))
   }
 
   // If there's none, the verdict is that of the merged design.
-  claim if combine(base, current, proposed) returns (merged, []) {
+  claim if combine(base, current, proposed, named) returns (merged, []) {
     if inspection.problems_of(merged) returns problems {
       if problems.is_empty() {
         result is :accepted(passed) and identical(passed.design, merged)
@@ -161,7 +161,7 @@ pub fn judge(base: Design, current: Design, proposed: Design, named: Named) -> V
     }
   }
 
-  (merged, conflicts) = combine(base, current, proposed)
+  (merged, conflicts) = combine(base, current, proposed, named)
   if not conflicts.is_empty() {
     return :held(conflicts.map(field => Problem.conflict(Conflict { field })))
   }
@@ -187,19 +187,20 @@ proof fn resizing_keeps_parts(base: Design, current: Design, proposed: Design, m
 }
 
 // Returns the merged design, and the fields that conflict. It's only of use if there are none.
-fn combine(base: Design, current: Design, proposed: Design) -> (Design, List<Text>) {
+fn combine(base: Design, current: Design, proposed: Design, named: Named) -> (Design, List<Text>) {
   claim if result.1.is_empty() { loses_nothing(base, current, proposed, result.0) }
+  claim if result.1.is_empty() { has_what_was_named(named, proposed, result.0) }
   claim every field: Text {
-    result.1.has(field) == clash_at(field, base, current, proposed)
+    result.1.has(field) == clash_at(field, named, base, current, proposed)
   }
 
-  var merger = Merger {}
+  var merger = Merger { named }
   merged = merger.design(base, current, proposed)
   (merged, merger.conflicts)
 }
 
-// Collects the paths of the fields that both sides changed, to different values.
-type Merger { conflicts: List<Text> = [] }
+// Collects the paths of the fields that both sides set, to different values.
+type Merger { named: read Named, conflicts: List<Text> = [] }
 
 fn Merger.design(edit self, base: Design, current: Design, proposed: Design) -> Design {
   inside = @inside(base.inside, current.inside, proposed.inside)
@@ -232,7 +233,9 @@ fn Merger.offset(
 
 fn Merger.panels(edit self, base: Panels, current: Panels, proposed: Panels) -> Panels {
   claim if @conflicts.is_empty() {
-    (old @conflicts).is_empty() and keeps_panels(base, current, proposed, result)
+    (old @conflicts).is_empty()
+      and keeps_panels(base, current, proposed, result)
+      and has_named_panels(@named, proposed, result)
   }
 
   claim every field: Text {
@@ -240,6 +243,7 @@ fn Merger.panels(edit self, base: Panels, current: Panels, proposed: Panels) -> 
       == ((old @conflicts).has(field) or any name: Name {
         clash_in_panel(
           field,
+          @named,
           "panels." + name,
           base.get(name),
           current.get(name),
@@ -255,6 +259,7 @@ fn Merger.panels(edit self, base: Panels, current: Panels, proposed: Panels) -> 
       (old @conflicts).is_empty() and every other: Name {
         if names[..done].has(other) {
           keeps_panel(base.get(other), current.get(other), proposed.get(other), merged.get(other))
+            and has_named_panel(@named, "panels." + other, proposed.get(other), merged.get(other))
         } else {
           not merged.has(other)
         }
@@ -266,6 +271,7 @@ fn Merger.panels(edit self, base: Panels, current: Panels, proposed: Panels) -> 
         == ((old @conflicts).has(field) or any other in names[..done] {
           clash_in_panel(
             field,
+            @named,
             "panels." + other,
             base.get(other),
             current.get(other),
@@ -285,12 +291,15 @@ fn Merger.panels(edit self, base: Panels, current: Panels, proposed: Panels) -> 
 // means nothing along another's edge.
 fn Merger.panel(edit self, path: Str, base: Panel?, current: Panel?, proposed: Panel?) -> Panel? {
   claim if @conflicts.is_empty() {
-    (old @conflicts).is_empty() and keeps_panel(base, current, proposed, result)
+    (old @conflicts).is_empty()
+      and keeps_panel(base, current, proposed, result)
+      and has_named_panel(@named, path, proposed, result)
   }
 
   claim every field: Text {
     @conflicts.has(field)
-      == ((old @conflicts).has(field) or clash_in_panel(field, path, base, current, proposed))
+      == ((old @conflicts).has(field)
+        or clash_in_panel(field, @named, path, base, current, proposed))
   }
 
   (some(seen), some(theirs), some(mine)) =
@@ -304,13 +313,22 @@ fn Merger.panel(edit self, path: Str, base: Panel?, current: Panel?, proposed: P
 
 fn Merger.holes(edit self, base: Holes, current: Holes, proposed: Holes) -> Holes {
   claim if @conflicts.is_empty() {
-    (old @conflicts).is_empty() and keeps_holes(base, current, proposed, result)
+    (old @conflicts).is_empty()
+      and keeps_holes(base, current, proposed, result)
+      and has_named_holes(@named, proposed, result)
   }
 
   claim every field: Text {
     @conflicts.has(field)
       == ((old @conflicts).has(field) or any name: Name {
-        clash_in_hole(field, "holes." + name, base.get(name), current.get(name), proposed.get(name))
+        clash_in_hole(
+          field,
+          @named,
+          "holes." + name,
+          base.get(name),
+          current.get(name),
+          proposed.get(name),
+        )
       })
   }
 
@@ -321,6 +339,7 @@ fn Merger.holes(edit self, base: Holes, current: Holes, proposed: Holes) -> Hole
       (old @conflicts).is_empty() and every other: Name {
         if names[..done].has(other) {
           keeps_hole(base.get(other), current.get(other), proposed.get(other), merged.get(other))
+            and has_named_hole(@named, "holes." + other, proposed.get(other), merged.get(other))
         } else {
           not merged.has(other)
         }
@@ -332,6 +351,7 @@ fn Merger.holes(edit self, base: Holes, current: Holes, proposed: Holes) -> Hole
         == ((old @conflicts).has(field) or any other in names[..done] {
           clash_in_hole(
             field,
+            @named,
             "holes." + other,
             base.get(other),
             current.get(other),
@@ -350,12 +370,15 @@ fn Merger.holes(edit self, base: Holes, current: Holes, proposed: Holes) -> Hole
 // An anchor is merged whole, so that a distance is always from the edge that its author chose.
 fn Merger.hole(edit self, path: Str, base: Hole?, current: Hole?, proposed: Hole?) -> Hole? {
   claim if @conflicts.is_empty() {
-    (old @conflicts).is_empty() and keeps_hole(base, current, proposed, result)
+    (old @conflicts).is_empty()
+      and keeps_hole(base, current, proposed, result)
+      and has_named_hole(@named, path, proposed, result)
   }
 
   claim every field: Text {
     @conflicts.has(field)
-      == ((old @conflicts).has(field) or clash_in_hole(field, path, base, current, proposed))
+      == ((old @conflicts).has(field)
+        or clash_in_hole(field, @named, path, base, current, proposed))
   }
 
   (some(seen), some(theirs), some(mine)) =
@@ -378,7 +401,7 @@ fn Merger.value<T: Equal + Copy + Owned>(
   current: T,
   proposed: T,
 ) -> T {
-  if proposed == base { return current }
+  if proposed == base and not @named.has(path) { return current }
   if current != base and current != proposed { @conflicts.push(path) }
   proposed
 }

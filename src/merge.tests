@@ -97,3 +97,35 @@ test "edits that each make a carton are held if together they don't" {
   expect after_both(shallow, lower)
     == :held([:hole_outside(HoleInPanel { hole: "left_hand", panel: "left" })])
 }
+
+// A path to a value of the sample, what the sample has there, and something else.
+const values: List<(Text, Text, Text)> = [
+  ("inside.length", "200", "300"),
+  ("inside.width", "120", "130"),
+  ("inside.depth", "150", "160"),
+  ("thickness", "0.5", "1"),
+  ("front_offset.x", "0", "1"),
+  ("front_offset.y", "null", "1"),
+  ("front_offset.z", "0", "1"),
+  ("sheet", "null", `{"width": 1400, "height": 1020}`),
+  ("panels.seam.width", "15", "20"),
+  ("panels.seam.height", `"depth"`, "100"),
+  ("panels.seam.crease", `{"edge": "left"}`, `{"offset": 1}`),
+  ("panels.seam.glued_to", `"left"`, "null"),
+  ("panels.front.crease", "null", `{"parent": "lid", "edge": "top"}`),
+  ("panels.lid.glued_to", "null", `"top_left"`),
+  ("holes.left_hand.width", "70", "60"),
+  ("holes.left_hand.height", "20", "10"),
+  ("holes.left_hand.anchor", `{"distance": 25}`, `{"offset": 30}`),
+]
+
+test "any field that's sent as it was conflicts with a change to it, and to no other" {
+  (changed, _, other_value) = each(values)
+  (sent, base_value, _) = each(values)
+  verdict = after_both(samples.edit_of(changed, other_value), samples.edit_of(sent, base_value))
+  if sent == changed {
+    expect verdict == conflict_at(sent)
+  } else {
+    expect verdict == after_both(samples.edit_of(changed, other_value), `{}`)
+  }
+}

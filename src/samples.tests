@@ -24,6 +24,13 @@ pub const overhanging_tab = """
 // Changes that give the design a sheet.
 pub const standard_sheet = `{"sheet": {"width": 1400, "height": 1020, "margin": 10, "gap": 3}}`
 
+// Changes that put this JSON at a path, such as "inside.length".
+pub fn edit_of(path: Str, value: Str) -> Text {
+  var changes: Text = value
+  for _, name in reverse path.split('.').list() { changes = "\{{json.quote(name)}: {changes}}" }
+  changes
+}
+
 pub fn merge_into(edit tree: json.Tree, changes: json.Node) {
   for json.Member { name, value: change } in changes.entries() {
     match (tree.remove(name), change.tree()) {
