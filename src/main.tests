@@ -730,6 +730,31 @@ test "an edit that's retried and withdrawn at once is either merged or dropped" 
   })
 }
 
+fn field_refused_in(reply: Reply) -> Text? {
+  if reply.status() == 400 { reply.text_at("field") } else { none }
+}
+
+const add_vent = """
+  \{"holes": \{"vent": \{"width": 10, "height": 10,
+    "anchor": \{"panel": "right", "edge": "top", "distance": 48, "offset": 25}}}}
+  """
+
+test "a null for a part that the base doesn't have gets 400, and nothing is kept" with scenarios {
+  with_server(() => {
+    ann = sign_up("ann")
+    carton = new_carton(ann)
+    misspelled = send(ann, carton, 1, `{"holes": {"lefthand": null}, "inside": {"length": 300}}`)
+    expect field_refused_in(misspelled) == "holes.lefthand"
+    expect field_refused_in(send(ann, carton, 1, `{"panels": {"lidd": null}}`)) == "panels.lidd"
+    expect ann.get(carton).int_at("revision") == 1
+    expect ann.get("{carton}/held").int_at("items.size") == 0
+
+    expect send(ann, carton, 1, add_vent).int_at("revision") == 2
+    expect field_refused_in(send(ann, carton, 1, `{"holes": {"vent": null}}`)) == "holes.vent"
+    expect send(ann, carton, 2, `{"holes": {"vent": null}}`).int_at("revision") == 3
+  })
+}
+
 test "a malformed edit gets 400" with scenarios {
   (base, changes) = each(
     (0, `{}`),
