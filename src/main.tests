@@ -755,6 +755,28 @@ test "a null for a part that the base doesn't have gets 400, and nothing is kept
   })
 }
 
+test "a null removes the part that it names from its base, or else it's refused" with scenarios {
+  base = each(1, 2)
+  with_server(() => {
+    ann = sign_up("ann")
+    carton = new_carton(ann)
+    _ = send(ann, carton, 1, add_vent.replace(`{"holes"`, `{"panels": {"top_left": null}, "holes"`))
+    seen = json.parse(ann.get("{carton}/revisions/{base}").body)
+
+    // Each of these is tried as a panel and as a hole. One has been added, and one removed.
+    for name in ["top_right", "left_hand", "vent", "top_left", "width", "null", "Left hand"] {
+      for parts in ["panels", "holes"] {
+        reply = send(ann, carton, base, samples.edit_of("{parts}.{name}", "null"))
+        if seen.at("design").at(parts).at(name).has_value() {
+          expect reply.status() == 200 and not reply.json_at("design.{parts}").contains(name)
+        } else {
+          expect field_refused_in(reply) == "{parts}.{name}"
+        }
+      }
+    }
+  })
+}
+
 test "a malformed edit gets 400" with scenarios {
   (base, changes) = each(
     (0, `{}`),
