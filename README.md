@@ -66,6 +66,8 @@ given that field another value than yours, or removed its part, the edit is held
 - A `crease`, an `anchor` or the `sheet` is one field, and naming any of it names it all. So a new
   `gap` conflicts with someone else's new `margin`. A part that's added or removed is one field too.
 - A null `front_offset` names all three of its fields, and an empty object names nothing.
+- A null for a panel or a hole removes it. If the base has no such part, the edit gets 400 with that
+  part as its `field`, and nothing of it is merged or held.
 - A retry is judged in the same way, against the carton as it is then.
 
 ## Dies

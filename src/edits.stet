@@ -103,6 +103,25 @@ fn remaining<T: Copy + Owned>(optional: Map<Name, T?>) -> Map<Name, T> {
   parts
 }
 
+// What the changes make of their base.
+fn proposal(base: Design, changes: http.Patch<Draft>) -> Design {
+  draft = changes.applied_to(Draft.of(base))
+  check_removals("panels", base.panels, draft.panels)
+  check_removals("holes", base.holes, draft.holes)
+  draft.design()
+}
+
+// A null for a part that the base doesn't have would remove nothing.
+fn check_removals<T: Copy + Owned>(path: Str, base: Map<Name, T>, optional: Map<Name, T?>) {
+  claim succeeds == every name, part in optional { part is not none or base.has(name) }
+
+  for name, part in optional {
+    if part is none {
+      _ = error.check_field("{path}.{name}", base.get(name), "isn't in the base revision")
+    }
+  }
+}
+
 // The revision that the author was looking at.
 data Base is http.Query { base: Int }
 
@@ -123,7 +142,7 @@ fn submit(
     )
     sent = Edit {
       base: query.base,
-      proposed: changes.applied_to(Draft.of(base.design)).design(),
+      proposed: proposal(base.design, changes),
       named: named_in(body.read().root()),
       author: viewer.name(),
       at: tx.now,
