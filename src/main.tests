@@ -387,6 +387,46 @@ test "every weakness is named, but only once there's no other problem" with scen
   })
 }
 
+const blocked_hand = `{"kind":"hole_blocked","hole":"left_hand","flap":"seam"}`
+
+test "a seam that's glued across a hand hole is held" with scenarios {
+  with_server(() => {
+    ann = sign_up("ann")
+    for changes in [
+      `{"panels": {"seam": {"width": 110}}}`,
+      `{"panels": {"seam": {"width": 25.501}}}`,
+      `{"inside": {"width": 98.999}}`,
+      `{"inside": {"width": 80}}`,
+      `{"inside": {"width": 76}}`,
+    ] {
+      held = send(ann, new_carton(ann), 1, changes)
+      expect held.status() == 202 and held.json_at("problems") == "[{blocked_hand}]"
+    }
+
+    for changes in [`{"panels": {"seam": {"width": 25.5}}}`, `{"inside": {"width": 99}}`] {
+      expect send(ann, new_carton(ann), 1, changes).status() == 200
+    }
+
+    refused = ann.post("/cartons", carton_json.replace(`"width": 120`, `"width": 80`))
+    expect refused.status() == 422 and refused.json_at("problems") == "[{blocked_hand}]"
+  })
+}
+
+test "a seam may be glued around a hand hole, if it has that hole too" with scenarios {
+  changes = """
+    \{"panels": \{"seam": \{"width": 110}}, "holes": \{"seam_hand": \{"width": 70, "height": 20,
+      "anchor": \{"panel": "seam", "edge": "top", "distance": 24.75, "offset": 14.5}}}}
+    """
+
+  with_server(() => {
+    ann = sign_up("ann")
+    carton = new_carton(ann)
+    held = send(ann, carton, 1, changes.replace("70", "69.999"))
+    expect held.status() == 202 and held.json_at("problems") == "[{blocked_hand}]"
+    expect send(ann, carton, 1, changes).status() == 200
+  })
+}
+
 test "a carton's people get each revision's die, and nobody else does" with scenarios {
   with_server(() => {
     ann = sign_up("ann")
