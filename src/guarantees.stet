@@ -227,6 +227,32 @@ pub spec fn hangs_firmly(layout: Layout, panel: Placed) -> Bool {
   }
 }
 
+pub spec fn keeps_holes_open(design: Design, layout: Layout, cutouts: Cutouts) -> Bool {
+  every flap, _ in design.panels {
+    every _, hole in cutouts {
+      every point: Point { not blocks_at(design, layout, cutouts, flap, hole, point) }
+    }
+  }
+}
+
+// The flap is glued to the hole's panel, and has board in line with this point of the hole.
+pub spec fn blocks_at(
+  design: Design,
+  layout: Layout,
+  cutouts: Cutouts,
+  flap: Name,
+  hole: Cutout,
+  point: Point,
+) -> Bool {
+  a = layout.get(flap) else return false
+  b = layout.get(hole.panel) else return false
+  design.panels.get(flap)?.glued_to == some(hole.panel)
+    and a.pose.normal() == b.pose.normal()
+    and b.pose.is_over(hole.flat, point)
+    and a.pose.is_over(a.flat, point)
+    and every _, own in cutouts { not (own.panel == flap and a.pose.is_over(own.flat, point)) }
+}
+
 pub spec fn fits_its_sheet(design: Design, layout: Layout) -> Bool {
   sheet = design.sheet else return true
   fits_on(layout, sheet.margin, millionths(sheet.width), millionths(sheet.height))
