@@ -143,6 +143,7 @@ be sent again safely if it has an `Idempotency-Key` header.
 | `holes_close` | Two `holes` in one panel that aren't 3 mm apart along the sheet's x or along its y |
 | `weak_glue` | A `flap` that doesn't lie against its `panel` over any 5 by 5 mm square without a hole |
 | `short_crease` | A `panel` that shares less than 5 mm with its parent |
+| `hole_blocked` | A `hole`, and a `flap` that's glued to its panel and has board over some of it |
 | `too_many_parts` | Nothing. A design has at most 200 panels and 200 holes |
 
 ## What's proved
@@ -159,6 +160,7 @@ For every design that's accepted ([guarantees](src/guarantees.stet), [placement]
 - Each of the six sides of the contents is covered all over, by panels that are at most three
   thicknesses clear of it. The box may still have slits along its edges.
 - Every glue flap lies against its panel over a whole 5 by 5 mm square, in which neither has a hole.
+- No glue flap has board over any part of a hole in the panel that it's glued to.
 - Every hole is exactly its distance from its edge and at its offset along it, and is at least 3 mm
   from its panel's borders, and from the panel's other holes along x or y.
 - If it has a sheet, the whole pattern fits inside that sheet's margins.
@@ -195,8 +197,8 @@ For the `problems` of a design ([faults](src/faults.stet)):
   than the one that a blank `needs` would do, and so on.
 - None is left out, within the stages that NOTES.md gives. So if there aren't too many parts and
   every panel is laid out, every overlapping pair and every uncovered side is named.
-- `too_big_for_sheet`, `thin_rim`, `holes_close`, `weak_glue` and `short_crease` are named only if
-  there's no other problem, and then all of them are.
+- `too_big_for_sheet`, `thin_rim`, `holes_close`, `weak_glue`, `short_crease` and `hole_blocked` are
+  named only if there's no other problem, and then all of them are.
 - A design is accepted if it keeps the rules in the first list above, and has at most 200 panels and
   200 holes.
 

@@ -2,9 +2,9 @@
 // share none of the arithmetic on rectangles by which inspection.stet decides.
 import ./design { Design, Name }
 import ./guarantees {
-  are_well_apart, both_claim, extent, fits_its_sheet, fits_on, hangs_firmly, has_board_around,
-  has_board_between_holes, has_wide_rim, is_closed_on, is_in_board, is_in_contents, is_wall,
-  meet_at, meet_over, places_every_panel,
+  are_well_apart, blocks_at, both_claim, extent, fits_its_sheet, fits_on, hangs_firmly,
+  has_board_around, has_board_between_holes, has_wide_rim, is_closed_on, is_in_board,
+  is_in_contents, is_wall, meet_at, meet_over, places_every_panel,
 }
 import ./layout { Cutouts, Layout }
 import ./plane { Rect, Spot }
@@ -56,7 +56,9 @@ pub spec fn is_in_last_stage(
   cutouts: Cutouts,
   problem: Problem,
 ) -> Bool {
-  is_oversize(design, layout, problem) or is_weakness(design, layout, cutouts, problem)
+  is_oversize(design, layout, problem)
+    or is_weakness(design, layout, cutouts, problem)
+    or is_blocked_hole(design, layout, cutouts, problem)
 }
 
 // The problem is true, and is about board that would tear.
@@ -249,4 +251,16 @@ pub spec fn is_short_crease(layout: Layout, problem: Problem) -> Bool {
   opaque
   :short_crease(named) = problem else return false
   layout.get(named.panel) is some(panel) and not hangs_firmly(layout, panel)
+}
+
+pub spec fn is_blocked_hole(
+  design: Design,
+  layout: Layout,
+  cutouts: Cutouts,
+  problem: Problem,
+) -> Bool {
+  opaque
+  :hole_blocked(named) = problem else return false
+  cutouts.get(named.hole) is some(hole)
+    and any point: Point { blocks_at(design, layout, cutouts, named.flap, hole, point) }
 }

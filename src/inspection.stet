@@ -2,10 +2,10 @@
 import ./blank { blank_of }
 import ./design { Design, Name }
 import ./faults {
-  could_be_front, has_a_rival, is_bare, is_blocking, is_close_pair, is_flat_overlap,
-  is_folded_overlap, is_in_last_stage, is_laid_out, is_missed_glue, is_open_side, is_oversize,
-  is_real, is_short_crease, is_stray_hole, is_thin_rim, is_too_large, is_touching, is_unplaced,
-  is_weak_glue, is_weakness, names_every_fault, names_side,
+  could_be_front, has_a_rival, is_bare, is_blocked_hole, is_blocking, is_close_pair,
+  is_flat_overlap, is_folded_overlap, is_in_last_stage, is_laid_out, is_missed_glue, is_open_side,
+  is_oversize, is_real, is_short_crease, is_stray_hole, is_thin_rim, is_too_large, is_touching,
+  is_unplaced, is_weak_glue, is_weakness, names_every_fault, names_side,
 }
 import ./guarantees {
   both_claim, fits_its_sheet, hangs_firmly, has_board_around_holes, has_board_between_holes,
@@ -20,12 +20,13 @@ import ./placement {
 }
 import ./plane { Rect, Span, Spot }
 import ./problem {
-  GlueJoint, HoleInPanel, OnePanel, OpenSide, Oversize, Problem, SheetSize, TwoHoles, TwoPanels,
+  BlockedHole, GlueJoint, HoleInPanel, OnePanel, OpenSide, Oversize, Problem, SheetSize, TwoHoles,
+  TwoPanels,
 }
 import ./sizes { half, in_mm, Mm }
 import ./space { Axis, Block, Point, Side }
 
-part weaknesses
+part obstructions, weaknesses
 
 // The most panels that a design may have, and also the most holes. Checks compare every pair.
 const max_parts = 200
@@ -66,6 +67,7 @@ pub fn problems_of(design: Design) -> List<Problem> {
   claim if not is_too_large(design)
       and makes_a_carton(design, lay_out(design), cut_holes(design, lay_out(design)))
       and is_sturdy(design, lay_out(design), cut_holes(design, lay_out(design)))
+      and keeps_holes_open(design, lay_out(design), cut_holes(design, lay_out(design)))
       and fits_its_sheet(design, lay_out(design)) {
     result.is_empty()
   }
@@ -117,7 +119,9 @@ pub fn problems_of(design: Design) -> List<Problem> {
       and is_drawn_as_designed(design, name, panel)
   }
 
-  oversize_blank(design, layout) + weaknesses_of(design, layout, cutouts)
+  oversize_blank(design, layout)
+    + weaknesses_of(design, layout, cutouts)
+    + blocked_holes(design, layout, cutouts)
 }
 
 // A design that has passed. A proof about a change to the store doesn't know what was checked

@@ -227,9 +227,41 @@ test "a glued square may touch the holes of both the flap and its panel" {
         "anchor": \{"panel": "left", "edge": "right", "distance": 10, "offset": 3}}}}
     """
 
-  expect found(slots) == []
+  blocked = `{"kind":"hole_blocked","hole":"in_wall","flap":"seam"}`
+  expect found(slots) == [blocked]
   expect found(slots.replace(`"distance": 10`, `"distance": 9.999`))
-    == [`{"kind":"weak_glue","flap":"seam","panel":"left"}`]
+    == [`{"kind":"weak_glue","flap":"seam","panel":"left"}`, blocked]
+
+  // This seam stops at the wall's slot.
+  expect found(slots.replace(`{"holes"`, `{"panels": {"seam": {"width": 10}}, "holes"`)) == []
+}
+
+test "each flap is named with each hole that it's over, in just the panel that it's glued to" {
+  // Both floor flaps lie over these holes, but only the front one is glued there.
+  holes = [
+    vent("a", "bottom_right", "top", "10", "55"),
+    vent("b", "bottom_right", "top", "30", "55"),
+  ]
+  expect found_in_holes(holes) == [
+    `{"kind":"hole_blocked","hole":"a","flap":"floor_front"}`,
+    `{"kind":"hole_blocked","hole":"b","flap":"floor_front"}`,
+  ]
+
+  // Only the back one is over the first of these, and the second is in the flap itself.
+  expect found_in_holes([vent("a", "bottom_right", "top", "10", "60")]) == []
+  expect found_in_holes([vent("a", "seam", "top", "50", "3").replace("10", "9")]) == []
+}
+
+test "the board between a flap's own holes still blocks a hole" {
+  hole = vent("a", "bottom_right", "top", "10", "10").replace(`"height": 10`, `"height": 23`)
+  own = [
+    vent("b", "floor_front", "right", "10", "40"),
+    vent("c", "floor_front", "right", "23", "40"),
+  ]
+  expect found_in_holes([hole] + own) == [`{"kind":"hole_blocked","hole":"a","flap":"floor_front"}`]
+
+  whole = own[0].replace(`"width": 10`, `"width": 23`)
+  expect found_in_holes([hole, whole]) == []
 }
 
 test "a hole that no longer fits its panel is named" {

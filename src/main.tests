@@ -310,7 +310,13 @@ test "a resize that leaves a hole less than 3 mm of board is held" with scenario
     sam = add_person(ann, carton, "sam", "sales")
     for (width, kind) in [("75.999", "thin_rim"), ("70.5", "thin_rim"), ("60", "hole_outside")] {
       held = send(sam, carton, 1, `{"inside": {"width": ` + width + "}}")
-      expect held.status() == 202 and held.int_at("problems.size") == 2
+      expect held.status() == 202
+      if kind == "thin_rim" {
+        expect held.int_at("problems.size") == 3 and held.json_at("problems.2") == blocked_hand
+      } else {
+        expect held.int_at("problems.size") == 2
+      }
+
       for i, wall in ["right", "left"] {
         expect held.json_at("problems.{i}")
           == json.object().put("kind", kind).put("hole", "{wall}_hand").put("panel", wall).finish()
@@ -319,6 +325,8 @@ test "a resize that leaves a hole less than 3 mm of board is held" with scenario
       expect sam.post("{carton}/held/{held.text_at("id")}/retry", "").status() == 202
     }
 
+    // At this width, the rims are wide enough, but the seam would be over this hole.
+    expect send(ann, carton, 1, `{"holes": {"left_hand": null}}`).status() == 200
     expect send(sam, carton, 1, `{"inside": {"width": 76}}`).status() == 200
 
     refused = ann.post("/cartons", carton_json.replace(`"width": 120`, `"width": 75.999`))
@@ -574,10 +582,14 @@ test "a sheet of too many lines has no file, but is merged and has its die" with
   with_server(() => {
     ann = sign_up("ann")
     carton = new_carton(ann)
-    _ = send(ann, carton, 1, """
+    small = """
       \{"inside": \{"length": 80, "width": 80, "depth": 60},
         "sheet": \{"width": 8600, "height": 6700, "gap": 3}}
-      """)
+      """
+    expect send(ann, carton, 1, small).json_at("problems") == "[{blocked_hand}]"
+
+    narrow_hand = `{"holes": {"left_hand": {"width": 40, "anchor": {"offset": 20}}}, "inside"`
+    _ = send(ann, carton, 1, small.replace(`{"inside"`, narrow_hand))
 
     svg = sheet_svg(ann, carton, 2).body
     (cuts, creases) = svg.cut_text("creases-inward")

@@ -21,6 +21,7 @@ pub type Problem =
   | holes_close(TwoHoles)
   | weak_glue(GlueJoint)
   | short_crease(OnePanel)
+  | hole_blocked(BlockedHole)  // The flap is glued to the hole's panel, and lies over the hole.
   | conflict(Conflict)
 
 pub Problem is Json { tag = :member("kind") }
@@ -29,6 +30,7 @@ pub data OnePanel { panel: Name }
 pub data TwoPanels { panels: (Name, Name) }
 pub data GlueJoint { flap: Name, panel: Name }
 pub data HoleInPanel { hole: Name, panel: Name }
+pub data BlockedHole { hole: Name, flap: Name }
 pub data TwoHoles { holes: (Name, Name) }
 
 // `gap` is a part of that side of the contents which nothing covers. There may be others.

@@ -65,12 +65,13 @@ fn largest_design() -> Design {
     }
   }
 
+  // The vents are between the glued strips.
   var holes = Map<Text, Hole>()
   for i in 0..200 {
     holes[long_name("vent", i)] = Hole {
       width: 1,
       height: 1,
-      anchor: Anchor { distance: 4 * i + 5, offset: 4 * i + 5 },
+      anchor: Anchor { edge: "right", distance: 10 * (i % 97) + 12, offset: 4 * i + 5 },
     }
   }
 
@@ -109,7 +110,7 @@ fn worst_design() -> Design {
   design
 }
 
-// Each glued strip lies under 200 slits, which leave it no square anywhere.
+// Each glued strip lies under 200 slits, which leave it no square anywhere, and blocks them all.
 fn weakest_design() -> Design {
   var design = largest_design()
   for i in 0..200 {
@@ -222,6 +223,10 @@ fn main() {
   Log.line("holding the weakest design took {Clock.monotonic() - weakened}")
   if weak.problems.count(problem => problem.kind == "weak_glue") != 97 {
     panic("not every weak joint was named")
+  }
+
+  if weak.problems.count(problem => problem.kind == "hole_blocked") != 97 * 200 {
+    panic("not every blocked hole was named")
   }
 
   _ = exec.stop(server, :kill, 0s)
