@@ -435,6 +435,71 @@ test "a seam may be glued around a hand hole, if it has that hole too" with scen
   })
 }
 
+fn too_tight(first: Str, second: Str) -> Text {
+  json.object().put("kind", "too_tight").put("panels", (first, second)).finish()
+}
+
+test "a lid that reaches into a taller back is held" with scenarios {
+  taller = `{"thickness": 7, "panels": {"back": {"height": "depth + 3*thickness + 20"}`
+  with_server(() => {
+    ann = sign_up("ann")
+    expect send(ann, new_carton(ann), 1, `{"thickness": 7}`).status() == 200
+
+    carton = new_carton(ann)
+    for lid in ["", `, "lid": {"height": "width + 0.5*thickness + 0.001"}`] {
+      held = send(ann, carton, 1, taller + lid + "}}")
+      expect held.status() == 202 and held.json_at("problems") == "[{too_tight("back", "lid")}]"
+    }
+
+    shorter = `, "lid": {"height": "width + 0.5*thickness"}`
+    expect send(ann, carton, 1, taller + shorter + "}}").status() == 200
+  })
+}
+
+test "a flap that reaches into the front's board is held" with scenarios {
+  offset = "panels.top_right.crease.offset"
+  with_server(() => {
+    ann = sign_up("ann")
+    carton = new_carton(ann)
+    for value in ["0", "0.249"] {
+      held = send(ann, carton, 1, samples.edit_of(offset, value))
+      expect held.status() == 202
+      expect held.json_at("problems") == "[{too_tight("front", "top_right")}]"
+    }
+
+    expect send(ann, carton, 1, samples.edit_of(offset, "0.25")).status() == 200
+  })
+}
+
+test "a panel that passes between two flaps is held, unless they leave it room" with scenarios {
+  changes = """
+    \{"panels": \{
+      "a": \{"width": 50, "height": 40,
+        "crease": \{"parent": "lid", "edge": "top", "fold": "outward"}},
+      "b": \{"width": 50, "height": 40,
+        "crease": \{"parent": "lid", "edge": "top", "offset": 50, "fold": "outward"}},
+      "post": \{"width": 10, "height": 60,
+        "crease": \{"parent": "lid", "edge": "top", "offset": 110, "fold": "outward"}},
+      "roof": \{"width": 75, "height": 20,
+        "crease": \{"parent": "post", "edge": "top", "offset": -60}},
+      "blade": \{"width": 40, "height": 30,
+        "crease": \{"parent": "roof", "edge": "left", "offset": -10}}}}
+    """
+
+  with_server(() => {
+    ann = sign_up("ann")
+    carton = new_carton(ann)
+    held = send(ann, carton, 1, changes)
+    expect held.status() == 202
+    expect held.json_at("problems") == "[{too_tight("a", "blade")},{too_tight("b", "blade")}]"
+
+    parted = changes
+      .replace(`"a": {"width": 50`, `"a": {"width": 49.75`)
+      .replace(`"offset": 50`, `"offset": 50.25`)
+    expect send(ann, carton, 1, parted).status() == 200
+  })
+}
+
 test "a carton's people get each revision's die, and nobody else does" with scenarios {
   with_server(() => {
     ann = sign_up("ann")
