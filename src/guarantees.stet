@@ -253,6 +253,24 @@ pub spec fn blocks_at(
     and every _, own in cutouts { not (own.panel == flap and a.pose.is_over(own.flat, point)) }
 }
 
+pub spec fn leaves_room_for_board(design: Design, layout: Layout) -> Bool {
+  every _, a in layout {
+    every _, b in layout {
+      every point: Point { not goes_into(design, a, b, point) }
+    }
+  }
+}
+
+// The two are at right angles, and the middle of the first one's board is at this point, where the
+// second has board on both sides of it.
+pub spec fn goes_into(design: Design, a: Placed, b: Placed, point: Point) -> Bool {
+  a.pose.normal() != b.pose.normal()
+    and point.on(a.pose.normal()) == a.pose.level()
+    and a.pose.is_over(a.flat, point)
+    and is_in_board(design, b, point)
+    and b.pose.straddles(b.flat, point, a.pose.normal())
+}
+
 pub spec fn fits_its_sheet(design: Design, layout: Layout) -> Bool {
   sheet = design.sheet else return true
   fits_on(layout, sheet.margin, millionths(sheet.width), millionths(sheet.height))

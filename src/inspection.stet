@@ -11,8 +11,8 @@ import ./guarantees {
   both_claim, fits_its_sheet, hangs_firmly, has_board_around_holes, has_board_between_holes,
   has_long_creases, has_wide_rim, has_wide_rims, is_apart_when_flat, is_apart_when_folded,
   is_closed_on, is_firmly_glued, is_glued, is_in_board, is_in_contents, is_sturdy, is_wall,
-  keeps_holes_apart, keeps_holes_open, leaves_room_for_contents, makes_a_carton, meet_at, meet_over,
-  places_every_panel,
+  keeps_holes_apart, keeps_holes_open, leaves_room_for_board, leaves_room_for_contents,
+  makes_a_carton, meet_at, meet_over, places_every_panel,
 }
 import ./layout { cut_holes, lay_out, Cutouts, Layout, Placed }
 import ./placement {
@@ -61,6 +61,7 @@ pub fn problems_of(design: Design) -> List<Problem> {
     keeps_holes_open(design, lay_out(design), cut_holes(design, lay_out(design)))
   }
 
+  claim if result.is_empty() { leaves_room_for_board(design, lay_out(design)) }
   claim if result.is_empty() { fits_its_sheet(design, lay_out(design)) }
 
   // No design is held without cause, and nothing is named falsely.

@@ -212,9 +212,13 @@ spec fn spans(span: Span, toward: Side, at: Int) -> Bool {
 // Whether the point is in the middle of the board, with some of the part on either side of it along
 // the axis.
 pub spec fn Pose.passes(self, part: Rect, point: Point, axis: Axis) -> Bool {
+  point.on(@behind.axis) == @level() and @straddles(part, point, axis)
+}
+
+// The same for any point that's in line with that one, seen square on.
+pub spec fn Pose.straddles(self, part: Rect, point: Point, axis: Axis) -> Bool {
   (span, toward) = if @across.axis == axis { (part.x, @across) } else { (part.y, @up) }
-  point.on(@behind.axis) == @level()
-    and @is_over(part, point)
+  @is_over(part, point)
     and toward.axis == axis
     and span.from.units < @unfolded(toward, point) < span.to.units
 }
