@@ -37,23 +37,25 @@
     margins.
 21. Nothing is accepted with board of a glue flap over any part of a hole in the panel that it's
     glued to. The flap may reach the hole's border, and covers nothing where it has a hole itself.
+22. Nothing is accepted with the middle of one panel's board inside the board of another that's at
+    right angles to it. It may touch the other's face, or lie along its border.
 
 ## Other rules
 - A side is covered by panels that are at most three board thicknesses clear of the contents. Edges
   needn't meet, so a box may have slits along them.
 - The contents are solid, so a divider is held as blocking them.
 - A hole counts as board, except for glue and in a die. So a handle that comes up through a slot is
-  an overlap.
+  an overlap, and an edge that rests in a slot is too tight.
 - Only a flap that's glued to a hole's panel can block it. Any other panel may lie over a hole, and a
   flap's own holes may be covered.
 - A box needn't have a glue flap. Only where panels end up is checked, and no order of folding.
 - Panels may touch when flat, where the sheet is cut between them. A panel may overhang its parent's
   edge, and the crease is then the part that they share.
-- Folded panels at right angles may meet at the middle of the board. Parallel ones need its whole
-  thickness.
+- Folded panels at right angles are `overlap_folded` if their middles cross, and `too_tight` if they
+  only break rule 22. Parallel ones need the board's whole thickness.
 - Problems come in stages: conflicts first, then too many parts, then panels that have no size, are
-  detached or could each be the front, and then the rest. Rules 13 to 15, 17 and 21 come last:
-  they're named only if there's no other problem, and then all of them are. No panel is called
+  detached or could each be the front, and then the rest. Rules 13 to 15, 17, 21 and 22 come
+  last: they're named only if there's no other problem, and then all of them are. No panel is called
   detached while several could be the front, and glue isn't checked while holes touch each other.
 - A panel that has no size joins nothing, so the panels beyond it are detached.
 - Edits conflict field by field. A crease, a hole's anchor or the sheet counts as one field, and so

@@ -144,6 +144,7 @@ be sent again safely if it has an `Idempotency-Key` header.
 | `weak_glue` | A `flap` that doesn't lie against its `panel` over any 5 by 5 mm square without a hole |
 | `short_crease` | A `panel` that shares less than 5 mm with its parent |
 | `hole_blocked` | A `hole`, and a `flap` that's glued to its panel and has board over some of it |
+| `too_tight` | Two `panels` at right angles, where the middle of one's board is inside the other's board |
 | `too_many_parts` | Nothing. A design has at most 200 panels and 200 holes |
 
 ## What's proved
@@ -154,9 +155,9 @@ For every design that's accepted ([guarantees](src/guarantees.stet), [placement]
   Every other panel lies at the edge and offset that its crease gives, and is folded at a right
   angle, the way that its crease says. The crease is all that the two panels share, is at least 5 mm
   long, and holds together when folded.
-- No two panels overlap when flat. Folded, none goes into the contents or through another, though
-  its edge may reach the middle of another's board. So a panel can pass between two that meet edge
-  to edge, even with no room for its thickness.
+- No two panels overlap when flat. Folded, none goes into the contents or through another. Where two
+  are at right angles, the middle of one's board is nowhere inside the other's board, though it may
+  touch its face or lie along its border.
 - Each of the six sides of the contents is covered all over, by panels that are at most three
   thicknesses clear of it. The box may still have slits along its edges.
 - Every glue flap lies against its panel over a whole 5 by 5 mm square, in which neither has a hole.
@@ -197,8 +198,8 @@ For the `problems` of a design ([faults](src/faults.stet)):
   than the one that a blank `needs` would do, and so on.
 - None is left out, within the stages that NOTES.md gives. So if there aren't too many parts and
   every panel is laid out, every overlapping pair and every uncovered side is named.
-- `too_big_for_sheet`, `thin_rim`, `holes_close`, `weak_glue`, `short_crease` and `hole_blocked` are
-  named only if there's no other problem, and then all of them are.
+- `too_big_for_sheet`, `thin_rim`, `holes_close`, `weak_glue`, `short_crease`, `hole_blocked` and
+  `too_tight` are named only if there's no other problem, and then all of them are.
 - A design is accepted if it keeps the rules in the first list above, and has at most 200 panels and
   200 holes.
 

@@ -2,7 +2,7 @@
 // share none of the arithmetic on rectangles by which inspection.stet decides.
 import ./design { Design, Name }
 import ./guarantees {
-  are_well_apart, blocks_at, both_claim, extent, fits_its_sheet, fits_on, hangs_firmly,
+  are_well_apart, blocks_at, both_claim, extent, fits_its_sheet, fits_on, goes_into, hangs_firmly,
   has_board_around, has_board_between_holes, has_wide_rim, is_closed_on, is_in_board,
   is_in_contents, is_wall, meet_at, meet_over, places_every_panel,
 }
@@ -59,6 +59,7 @@ pub spec fn is_in_last_stage(
   is_oversize(design, layout, problem)
     or is_weakness(design, layout, cutouts, problem)
     or is_blocked_hole(design, layout, cutouts, problem)
+    or is_tight_pair(design, layout, problem)
 }
 
 // The problem is true, and is about board that would tear.
@@ -263,4 +264,16 @@ pub spec fn is_blocked_hole(
   :hole_blocked(named) = problem else return false
   cutouts.get(named.hole) is some(hole)
     and any point: Point { blocks_at(design, layout, cutouts, named.flap, hole, point) }
+}
+
+pub spec fn is_tight_pair(design: Design, layout: Layout, problem: Problem) -> Bool {
+  opaque
+  :too_tight(named) = problem else return false
+  (first, second) = named.panels
+  first < second
+    and layout.get(first) is some(a)
+    and layout.get(second) is some(b)
+    and any point: Point {
+      goes_into(design, a, b, point) or goes_into(design, b, a, point)
+    }
 }

@@ -4,8 +4,8 @@ import ./design { Design, Name }
 import ./faults {
   could_be_front, has_a_rival, is_bare, is_blocked_hole, is_blocking, is_close_pair,
   is_flat_overlap, is_folded_overlap, is_in_last_stage, is_laid_out, is_missed_glue, is_open_side,
-  is_oversize, is_real, is_short_crease, is_stray_hole, is_thin_rim, is_too_large, is_touching,
-  is_unplaced, is_weak_glue, is_weakness, names_every_fault, names_side,
+  is_oversize, is_real, is_short_crease, is_stray_hole, is_thin_rim, is_tight_pair, is_too_large,
+  is_touching, is_unplaced, is_weak_glue, is_weakness, names_every_fault, names_side,
 }
 import ./guarantees {
   both_claim, fits_its_sheet, hangs_firmly, has_board_around_holes, has_board_between_holes,
@@ -69,6 +69,7 @@ pub fn problems_of(design: Design) -> List<Problem> {
       and makes_a_carton(design, lay_out(design), cut_holes(design, lay_out(design)))
       and is_sturdy(design, lay_out(design), cut_holes(design, lay_out(design)))
       and keeps_holes_open(design, lay_out(design), cut_holes(design, lay_out(design)))
+      and leaves_room_for_board(design, lay_out(design))
       and fits_its_sheet(design, lay_out(design)) {
     result.is_empty()
   }
@@ -123,6 +124,7 @@ pub fn problems_of(design: Design) -> List<Problem> {
   oversize_blank(design, layout)
     + weaknesses_of(design, layout, cutouts)
     + blocked_holes(design, layout, cutouts)
+    + tight_pairs(design, layout)
 }
 
 // A design that has passed. A proof about a change to the store doesn't know what was checked
@@ -242,16 +244,7 @@ fn folded_overlaps(design: Design, layout: Layout) -> List<Problem> {
     result.has(problem) == is_folded_overlap(design, layout, problem)
   }
 
-  var bodies = Map<Name, Body>()
-  for name, panel in layout {
-    invariant every done, _ in bodies { layout.has(done) }
-    invariant every done, placed in layout {
-      _rest.has(done) or (bodies.get(done) is some(body) and is_body_of(design, body, placed))
-    }
-
-    bodies[name] = Body.of(design, panel)
-  }
-
+  bodies = bodies_of(design, layout)
   prove every first, a in layout {
     every second, b in layout {
       bodies[first].collides_with(bodies[second])
@@ -275,6 +268,25 @@ fn folded_overlaps(design: Design, layout: Layout) -> List<Problem> {
 
 // The space that a folded panel takes, without its thickness and with it.
 data Body { normal: Axis, middle: Block, solid: Block }
+
+fn bodies_of(design: Design, layout: Layout) -> Map<Name, Body> {
+  claim every name, _ in result { layout.has(name) }
+  claim every name, panel in layout {
+    result.get(name) is some(body) and is_body_of(design, body, panel)
+  }
+
+  var bodies = Map<Name, Body>()
+  for name, panel in layout {
+    invariant every done, _ in bodies { layout.has(done) }
+    invariant every done, placed in layout {
+      _rest.has(done) or (bodies.get(done) is some(body) and is_body_of(design, body, placed))
+    }
+
+    bodies[name] = Body.of(design, panel)
+  }
+
+  bodies
+}
 
 fn Body.of(design: Design, panel: Placed) -> Body {
   claim is_body_of(design, result, panel)

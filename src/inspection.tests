@@ -168,13 +168,23 @@ test "flaps collide if their layers are less than a thickness apart" {
 }
 
 test "a flap can't go through a wall" {
-  expect found_in_panels(`{"lid": {"height": "width + thickness + 5"}}`) == []
+  // A lid may go over one, if the wall stops at its face.
+  longer = `{"lid": {"height": "width + thickness + 5"}`
+  expect found_in_panels(longer + "}") == [`{"kind":"too_tight","panels":["back","lid"]}`]
+  expect found_in_panels(longer + `, "back": {"height": "depth + 2.5*thickness"}}`) == []
 
   // The back wall is taller than the right one, so this flap runs into it when flat too.
   expect found_in_panels(`{"top_right": {"width": "width + thickness"}}`) == [
     `{"kind":"overlap_flat","panels":["back","top_right"]}`,
     `{"kind":"overlap_folded","panels":["back","top_right"]}`,
   ]
+}
+
+test "panels that are too tight are named only once there's no other problem" {
+  tight = `{"top_right": {"crease": {"offset": 0}}`
+  expect found_in_panels(tight + "}") == [`{"kind":"too_tight","panels":["front","top_right"]}`]
+  expect found_in_panels(tight + `, "seam": {"glued_to": "right"}}`)
+    == [`{"kind":"glue_misses","flap":"seam","panel":"right"}`]
 }
 
 test "a panel can't take the contents' space" {

@@ -524,8 +524,9 @@ test "a carton's people get each revision's die, and nobody else does" with scen
       expect person.get("{carton}/revisions/2/die").status() == 404
     }
 
-    _ = send(ann, carton, 1, `{"panels": {"top_right": {"crease": {"offset": 0}}}}`)
-    expect ann.get("{carton}/revisions/2/die").int_at("cuts.size") == 42
+    // Flat, this lid touches the flap beside it, and they share one cut.
+    _ = send(ann, carton, 1, `{"panels": {"lid": {"width": "length + 1.5*thickness"}}}`)
+    expect ann.get("{carton}/revisions/2/die").int_at("cuts.size") == 45
     expect ann.get("{carton}/revisions/1/die").body == die.body
   })
 }

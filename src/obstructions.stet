@@ -59,3 +59,19 @@ fn board_over(flap: Placed, own_holes: [Rect], opening: Rect) -> Point? {
   patch = try flap.outline().common(opening).gap(own_holes)
   Block.extruded(flap.pose.normal(), Span { from: 0, to: 0 }, patch).lowest_corner()
 }
+
+fn tight_pairs(design: Design, layout: Layout) -> List<Problem> {
+  claim result.is_empty() == leaves_room_for_board(design, layout)
+  claim every problem: Problem {
+    result.has(problem) == is_tight_pair(design, layout, problem)
+  }
+
+  bodies = bodies_of(design, layout)
+  clashes = clashing_pairs(bodies, (a, b) => a.enters(b) or b.enters(a))
+  clashes.map(panels => Problem.too_tight(TwoPanels { panels }))
+}
+
+// Its middle may touch the other's face, or lie along the other's border as it does at a crease.
+fn Body.enters(self, other: Body) -> Bool {
+  @normal != other.normal and @middle.overlaps(other.solid)
+}

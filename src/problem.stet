@@ -22,6 +22,7 @@ pub type Problem =
   | weak_glue(GlueJoint)
   | short_crease(OnePanel)
   | hole_blocked(BlockedHole)  // The flap is glued to the hole's panel, and lies over the hole.
+  | too_tight(TwoPanels)       // They're at right angles, and one's middle is in the other's board.
   | conflict(Conflict)
 
 pub Problem is Json { tag = :member("kind") }
