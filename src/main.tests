@@ -114,6 +114,34 @@ test "an edit adds a part, and clears a field with a null" with scenarios {
   })
 }
 
+test "a null makes a crease's offset 0, and its fold inward" with scenarios {
+  with_server(() => {
+    ann = sign_up("ann")
+    carton = new_carton(ann)
+    expect send(ann, carton, 1, samples.overhanging_tab).int_at("revision") == 2
+
+    merged = send(ann, carton, 2, `{"panels": {"tab": {"crease": {"offset": null}}}}`)
+    expect merged.status() == 200 and merged.int_at("revision") == 3
+    expect merged.json_at("design.panels.tab.crease")
+      == `{"parent":"lid","edge":"top","offset":"0","fold":"outward"}`
+
+    held = send(ann, carton, 3, `{"panels": {"tab": {"crease": {"fold": null}}}}`)
+    expect held.json_at("problems") == `[{"kind":"overlap_folded","panels":["back","tab"]}]`
+  })
+}
+
+test "a new carton's crease may have a null offset and fold" with scenarios {
+  lid = `"parent": "front", "edge": "top"`
+  with_server(() => {
+    ann = sign_up("ann")
+    created = ann.post("/cartons", carton_json.replace(lid, lid + `, "offset": null, "fold": null`))
+    expect created.status() == 201
+
+    sample = ann.get(new_carton(ann))
+    for part in ["design", "drawing"] { expect created.json_at(part) == sample.json_at(part) }
+  })
+}
+
 test "an edit that changes nothing makes no revision" with scenarios {
   with_server(() => {
     ann = sign_up("ann")
