@@ -142,6 +142,63 @@ test "a new carton's crease may have a null offset and fold" with scenarios {
   })
 }
 
+// The path of each member of an object, at any depth.
+// allow(may-not-terminate): it walks down a design, which is at most four objects deep.
+fn paths_in(object: json.Node) -> List<Text> {
+  var paths = List<Text>()
+  for json.Member { name, value } in object.as_object() else return [] {
+    paths.push(name)
+    paths.append(paths_in(value).map(path => "{name}.{path}"))
+  }
+
+  paths
+}
+
+// The design that the service read, whether it was merged or held, or none if it was refused.
+fn design_read(reply: Reply) -> Design? {
+  if reply.status() == 400 { return none }
+  json.decode<Design>(reply.json_at(if reply.status() == 202 { "proposed" } else { "design" }))
+}
+
+fn create_from(designer: TestClient, design: Str) -> Reply {
+  designer.post("/cartons", `{"title": "Box", "design": ` + design + "}")
+}
+
+test "a null is the same as leaving a field out of a design, except for its holes" with scenarios {
+  // Its front offset, its sheet and its tab's crease have nothing at a default.
+  moved = samples.carton_with(
+    `{"front_offset": {"x": "thickness - 0.5", "y": "thickness - 0.5", "z": "thickness - 0.5"}}`
+  )
+  whole = json.encode(Design {
+    ..samples.carton_with(samples.overhanging_tab),
+    front_offset: moved.front_offset,
+    sheet: samples.carton_with(standard_sheet).sheet,
+  })
+
+  with_server(() => {
+    ann = sign_up("ann")
+    for path in paths_in(json.parse(whole).root()) {
+      names = path.split('.').list()
+      var without = json.parse(whole).tree(), with_null = json.parse(whole).tree()
+      _ = without.remove_at(names)
+      _ = with_null.put_at(names, :null)
+      expected = if path == "holes" { none } else { json.try_decode<Design>(without.json()) }
+      carton = "/cartons/{create_from(ann, whole).text_at("id")}"
+      expect design_read(send(ann, carton, 1, samples.edit_of(path, "null"))) == expected
+
+      // A new carton has no part to remove.
+      created = create_from(ann, with_null.json())
+      if expected is none or names is ["panels" | "holes", _] {
+        expect created.status() == 400
+      } else {
+        same = create_from(ann, without.json())
+        shown = if same.status() == 201 { "design" } else { "problems" }
+        expect created.status() == same.status() and created.json_at(shown) == same.json_at(shown)
+      }
+    }
+  })
+}
+
 test "an edit that changes nothing makes no revision" with scenarios {
   with_server(() => {
     ann = sign_up("ann")
