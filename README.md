@@ -52,6 +52,17 @@ three decimal places, and no length is rounded.
   `gap` between blanks. They're numbers and never formulas, and the last two are 0 if they're left
   out or null. The blank has to fit inside the margins. A design without a sheet has no limit.
 
+In an edit or a new carton, just these fields take a null. Any other gets 400, including all of
+`panels` or `holes`, though an edit may remove one panel or hole with a null.
+
+| Field | A null means |
+|-|-|
+| A panel's `crease` or `glued_to`, or the `sheet` | It has none |
+| A crease's `offset` | 0 |
+| A crease's `fold` | `inward` |
+| `front_offset`, or its `x`, `y` or `z` | 0 |
+| The sheet's `margin` or `gap` | 0 |
+
 A reply's `drawing` has `panels`, `creases` and `holes` by name, each with `flat` points and the
 `folded` points where those land. Corners go counterclockwise from the bottom left. Flat, (0, 0) is
 the front panel's bottom left corner. Folded, the contents run from (0, 0, 0) to (length, width,
@@ -116,7 +127,7 @@ a design is still accepted, and has its `die` and `die.svg`. A revision without 
 | `GET /cartons/:id/revisions/:number/die` | That revision's die |
 | `GET /cartons/:id/revisions/:number/die.svg` | Its lines, as an SVG file |
 | `GET /cartons/:id/revisions/:number/sheet.svg` | The die for its whole sheet, as an SVG file |
-| `POST /cartons/:id/edits?base=N` | Takes the changes to revision N's design, where a null removes a part or clears a field. Gives 200 and `"status":"merged"` with the carton, or 202 and `"status":"held"` with the edit's `id` and `problems` |
+| `POST /cartons/:id/edits?base=N` | Takes an [edit](#edits) of revision N's design. Gives 200 and `"status":"merged"` with the carton, or 202 and `"status":"held"` with the edit's `id` and `problems` |
 | `GET /cartons/:id/held` | Lists the held edits |
 | `GET /cartons/:id/held/:edit` | Shows one, with the `problems` that merging it would have now |
 | `POST /cartons/:id/held/:edit/retry` | Tries to merge it again, and replies as for a new edit |

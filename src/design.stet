@@ -14,6 +14,20 @@ pub type Name = Text
 // from the left or the bottom.
 pub data Crease { parent: Name, edge: Edge, offset: Formula = sizes.zero, fold: Fold = :inward }
 
+// An offset or a fold that's left out or null is read as its default.
+pub data WrittenCrease { parent: Name, edge: Edge, offset: Formula? = none, fold: Fold? = none }
+
+pub Crease is StandIn {
+  fn stand_in(self) -> WrittenCrease {
+    WrittenCrease { parent: @parent, edge: @edge, offset: @offset, fold: @fold }
+  }
+
+  fn from_stand_in(take written: WrittenCrease) -> Crease? {
+    WrittenCrease { parent, edge, offset, fold } = take written
+    Crease { parent, edge, offset: offset else sizes.zero, fold: fold else :inward }
+  }
+}
+
 // `width` and `height` are along the flat sheet's x and y. Only the front panel has no crease. A
 // glue flap is a panel that's `glued_to` another.
 pub data Panel { width: Formula, height: Formula, crease: Crease? = none, glued_to: Name? = none }

@@ -986,6 +986,9 @@ test "a malformed edit gets 400" with scenarios {
     (2, `{}`),
     (1, `[]`),
     (1, `{"thickness": null}`),
+    (1, `{"panels": {"lid": {"crease": {"edge": null}}}}`),
+    (1, `{"holes": {"left_hand": {"anchor": {"offset": null}}}}`),
+    (1, `{"holes": null}`),
     (1, `{"inside": {"height": 5}}`),
     (1, `{"panels": {"tab": {"width": 5}}}`),
     (1, `{"front_offset": {"w": 5}}`),
