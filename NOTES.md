@@ -19,9 +19,9 @@
    uncovered side is named, in the stages below. Edits that name different fields never conflict.
 10. Sales staff change only the inside dimensions, even by a retry or from an old base. So they
     can't change `front_offset` or the `sheet`.
-11. A saved revision never changes, and a carton never goes back to an old one. One from before
-    `front_offset`, the minimums or sheets opens with the same drawing and has a die, even if it's
-    below the minimums, and its carton can be edited.
+11. A saved revision never changes, and a carton never goes back to an old one. Every older revision
+    and held edit still opens. A revision has the same drawing and die, even if it breaks rules 13 to
+    15, 21 or 22, and its carton can be edited.
 12. Moving the front never changes the flat pattern.
 13. Nothing is accepted with a hole less than 3 mm from a border of its panel, or less than 3 mm from
     another hole in that panel along both x and y.
@@ -73,8 +73,8 @@
   than that can only be accepted without a sheet.
 - In an SVG file's title, a character that XML forbids is shown as U+FFFD.
 - An edit that leaves the design as it is makes no revision.
-- An old revision may break the minimums. An edit is judged on the whole merged design, so it's held
-  unless it mends them, even if it changes nothing.
+- An edit is judged on the whole merged design. So if an old revision breaks a newer rule, an edit is
+  held unless it mends that, even if it changes nothing.
 - A held edit is never merged until someone retries it. The revision then has its first author's name.
 - Designers may change the inside dimensions too.
 - Sales staff may retry any held edit that changes only the inside dimensions, and withdraw their

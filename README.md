@@ -233,8 +233,9 @@ same answer whether or not the carton exists.
 **A hole counts as board,** in all of these rules except for glue and dies. So a side with a hole of
 any size is still covered, and a tab that goes through a slot is named as overlapping the slot's panel.
 
-**An older revision may be below the minimums** of 3 and 5 mm. It can still be read, but an edit of it
-is held unless it mends them.
+**An older revision may be below the minimums** of 3 and 5 mm, or have a blocked hole or panels that
+are too tight. It can still be read, with its die, but an edit of it is held unless it mends them.
+An edit that was held before named fields counted is judged only by how it differs from its base.
 
 **Where the proofs stop.** They trust sign-in and the store. They begin once a request has been read,
 and end before its reply is written as JSON or SVG. They don't rule out a request that fails with a
@@ -249,6 +250,8 @@ panic or runs out of time.
   and who may withdraw an edit. Generated edits are compared with a [plain model](src/model.tests).
 - That a [store from before](test/upgrade.stet) `front_offset`, the minimums and sheets opens with
   the same drawing, that it has a die, and that its carton can be edited.
+- That [one from before](test/upgrade_tight.stet) `hole_blocked` and `too_tight` opens with the same
+  drawing and die, and that its held edit keeps the old rule.
 - That each SVG file has its die's lines, page and title, and that no title breaks it or adds to it.
 - That no stretch of a whole sheet is creased twice, and which 409 a sheet without a file gets.
 - That no route tells an outsider anything of a carton, as by a count or a status.

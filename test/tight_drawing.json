@@ -1,0 +1,1 @@
+{"panels":{"front":{"flat":[{"x":0.000000,"y":0.000000},{"x":200.500000,"y":0.000000},{"x":200.500000,"y":151.500000},{"x":0.000000,"y":151.500000}],"folded":[{"x":-0.250000,"y":-0.250000,"z":-0.750000},{"x":200.250000,"y":-0.250000,"z":-0.750000},{"x":200.250000,"y":-0.250000,"z":150.750000},{"x":-0.250000,"y":-0.250000,"z":150.750000}]},"right":{"flat":[{"x":200.500000,"y":0.500000},{"x":281.000000,"y":0.500000},{"x":281.000000,"y":151.000000},{"x":200.500000,"y":151.000000}],"folded":[{"x":200.250000,"y":-0.250000,"z":-0.250000},{"x":200.250000,"y":80.250000,"z":-0.250000},{"x":200.250000,"y":80.250000,"z":150.250000},{"x":200.250000,"y":-0.250000,"z":150.250000}]},"seam":{"flat":[{"x":-15.000000,"y":0.750000},{"x":0.000000,"y":0.750000},{"x":0.000000,"y":150.750000},{"x":-15.000000,"y":150.750000}],"folded":[{"x":-0.250000,"y":14.750000,"z":0.000000},{"x":-0.250000,"y":-0.250000,"z":0.000000},{"x":-0.250000,"y":-0.250000,"z":150.000000},{"x":-0.250000,"y":14.750000,"z":150.000000}]},"lid":{"flat":[{"x":0.000000,"y":151.500000},{"x":200.500000,"y":151.500000},{"x":200.500000,"y":232.000000},{"x":0.000000,"y":232.000000}],"folded":[{"x":-0.250000,"y":-0.250000,"z":150.750000},{"x":200.250000,"y":-0.250000,"z":150.750000},{"x":200.250000,"y":80.250000,"z":150.750000},{"x":-0.250000,"y":80.250000,"z":150.750000}]},"floor_front":{"flat":[{"x":0.000000,"y":-40.250000},{"x":200.500000,"y":-40.250000},{"x":200.500000,"y":0.000000},{"x":0.000000,"y":0.000000}],"folded":[{"x":-0.250000,"y":40.000000,"z":-0.750000},{"x":200.250000,"y":40.000000,"z":-0.750000},{"x":200.250000,"y":-0.250000,"z":-0.750000},{"x":-0.250000,"y":-0.250000,"z":-0.750000}]},"back":{"flat":[{"x":281.000000,"y":0.000000},{"x":482.000000,"y":0.000000},{"x":482.000000,"y":151.500000},{"x":281.000000,"y":151.500000}],"folded":[{"x":200.250000,"y":80.250000,"z":-0.750000},{"x":-0.750000,"y":80.250000,"z":-0.750000},{"x":-0.750000,"y":80.250000,"z":150.750000},{"x":200.250000,"y":80.250000,"z":150.750000}]},"top_right":{"flat":[{"x":200.500000,"y":151.000000},{"x":280.500000,"y":151.000000},{"x":280.500000,"y":191.000000},{"x":200.500000,"y":191.000000}],"folded":[{"x":200.250000,"y":-0.250000,"z":150.250000},{"x":200.250000,"y":79.750000,"z":150.250000},{"x":160.250000,"y":79.750000,"z":150.250000},{"x":160.250000,"y":-0.250000,"z":150.250000}]},"bottom_right":{"flat":[{"x":200.750000,"y":-49.500000},{"x":280.750000,"y":-49.500000},{"x":280.750000,"y":0.500000},{"x":200.750000,"y":0.500000}],"folded":[{"x":150.250000,"y":0.000000,"z":-0.250000},{"x":150.250000,"y":80.000000,"z":-0.250000},{"x":200.250000,"y":80.000000,"z":-0.250000},{"x":200.250000,"y":0.000000,"z":-0.250000}]},"left":{"flat":[{"x":482.000000,"y":0.500000},{"x":562.500000,"y":0.500000},{"x":562.500000,"y":151.000000},{"x":482.000000,"y":151.000000}],"folded":[{"x":-0.750000,"y":80.250000,"z":-0.250000},{"x":-0.750000,"y":-0.250000,"z":-0.250000},{"x":-0.750000,"y":-0.250000,"z":150.250000},{"x":-0.750000,"y":80.250000,"z":150.250000}]},"floor_back":{"flat":[{"x":281.000000,"y":-40.250000},{"x":482.000000,"y":-40.250000},{"x":482.000000,"y":0.000000},{"x":281.000000,"y":0.000000}],"folded":[{"x":200.250000,"y":40.000000,"z":-0.750000},{"x":-0.750000,"y":40.000000,"z":-0.750000},{"x":-0.750000,"y":80.250000,"z":-0.750000},{"x":200.250000,"y":80.250000,"z":-0.750000}]},"top_left":{"flat":[{"x":482.250000,"y":151.000000},{"x":562.250000,"y":151.000000},{"x":562.250000,"y":191.000000},{"x":482.250000,"y":191.000000}],"folded":[{"x":-0.750000,"y":80.000000,"z":150.250000},{"x":-0.750000,"y":0.000000,"z":150.250000},{"x":39.250000,"y":0.000000,"z":150.250000},{"x":39.250000,"y":80.000000,"z":150.250000}]},"bottom_left":{"flat":[{"x":482.250000,"y":-49.500000},{"x":562.250000,"y":-49.500000},{"x":562.250000,"y":0.500000},{"x":482.250000,"y":0.500000}],"folded":[{"x":49.250000,"y":80.000000,"z":-0.250000},{"x":49.250000,"y":0.000000,"z":-0.250000},{"x":-0.750000,"y":0.000000,"z":-0.250000},{"x":-0.750000,"y":80.000000,"z":-0.250000}]}},"creases":{"right":{"flat":[{"x":200.500000,"y":0.500000},{"x":200.500000,"y":151.000000}],"folded":[{"x":200.250000,"y":-0.250000,"z":-0.250000},{"x":200.250000,"y":-0.250000,"z":150.250000}]},"seam":{"flat":[{"x":0.000000,"y":0.750000},{"x":0.000000,"y":150.750000}],"folded":[{"x":-0.250000,"y":-0.250000,"z":0.000000},{"x":-0.250000,"y":-0.250000,"z":150.000000}]},"lid":{"flat":[{"x":0.000000,"y":151.500000},{"x":200.500000,"y":151.500000}],"folded":[{"x":-0.250000,"y":-0.250000,"z":150.750000},{"x":200.250000,"y":-0.250000,"z":150.750000}]},"floor_front":{"flat":[{"x":0.000000,"y":0.000000},{"x":200.500000,"y":0.000000}],"folded":[{"x":-0.250000,"y":-0.250000,"z":-0.750000},{"x":200.250000,"y":-0.250000,"z":-0.750000}]},"back":{"flat":[{"x":281.000000,"y":0.500000},{"x":281.000000,"y":151.000000}],"folded":[{"x":200.250000,"y":80.250000,"z":-0.250000},{"x":200.250000,"y":80.250000,"z":150.250000}]},"top_right":{"flat":[{"x":200.500000,"y":151.000000},{"x":280.500000,"y":151.000000}],"folded":[{"x":200.250000,"y":-0.250000,"z":150.250000},{"x":200.250000,"y":79.750000,"z":150.250000}]},"bottom_right":{"flat":[{"x":200.750000,"y":0.500000},{"x":280.750000,"y":0.500000}],"folded":[{"x":200.250000,"y":0.000000,"z":-0.250000},{"x":200.250000,"y":80.000000,"z":-0.250000}]},"left":{"flat":[{"x":482.000000,"y":0.500000},{"x":482.000000,"y":151.000000}],"folded":[{"x":-0.750000,"y":80.250000,"z":-0.250000},{"x":-0.750000,"y":80.250000,"z":150.250000}]},"floor_back":{"flat":[{"x":281.000000,"y":0.000000},{"x":482.000000,"y":0.000000}],"folded":[{"x":200.250000,"y":80.250000,"z":-0.750000},{"x":-0.750000,"y":80.250000,"z":-0.750000}]},"top_left":{"flat":[{"x":482.250000,"y":151.000000},{"x":562.250000,"y":151.000000}],"folded":[{"x":-0.750000,"y":80.000000,"z":150.250000},{"x":-0.750000,"y":0.000000,"z":150.250000}]},"bottom_left":{"flat":[{"x":482.250000,"y":0.500000},{"x":562.250000,"y":0.500000}],"folded":[{"x":-0.750000,"y":80.000000,"z":-0.250000},{"x":-0.750000,"y":0.000000,"z":-0.250000}]}},"holes":{"right_hand":{"flat":[{"x":205.500000,"y":106.000000},{"x":275.500000,"y":106.000000},{"x":275.500000,"y":126.000000},{"x":205.500000,"y":126.000000}],"folded":[{"x":200.250000,"y":4.750000,"z":105.250000},{"x":200.250000,"y":74.750000,"z":105.250000},{"x":200.250000,"y":74.750000,"z":125.250000},{"x":200.250000,"y":4.750000,"z":125.250000}]},"left_hand":{"flat":[{"x":487.000000,"y":106.000000},{"x":557.000000,"y":106.000000},{"x":557.000000,"y":126.000000},{"x":487.000000,"y":126.000000}],"folded":[{"x":-0.750000,"y":75.250000,"z":105.250000},{"x":-0.750000,"y":5.250000,"z":105.250000},{"x":-0.750000,"y":5.250000,"z":125.250000},{"x":-0.750000,"y":75.250000,"z":125.250000}]}}}

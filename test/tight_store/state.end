@@ -1,0 +1,2 @@
+
+117394665 13586 16 2 8360

@@ -1,0 +1,65 @@
+// Starts the built server on a store that was written before `hole_blocked`, `too_tight` and named
+// fields. Its one carton is the sample, whose revision 2 is 80 mm wide and has a crease offset of 0
+// for `top_right`. An edit from revision 1 is held, which sent a width of 120 and a 4 mm seam.
+// tight_drawing.json and tight_die.json are what the old server gave for revision 2.
+import exec
+import io
+import json { Json }
+import settings
+import web
+
+const old_store = embed "tight_store/"
+const old_drawing: Str = embed "tight_drawing.json"
+const old_die: Str = embed "tight_die.json"
+
+data Login is Json { name: Text, password: Text }
+data Joined is Json { token: Text }
+data Item { id: Text }
+data Page is Json { items: List<Item> }
+data Carton is Json { revision: Int, drawing: json.RawJson }
+data Held is Json { problems: json.RawJson }
+
+const weak_seam = `{"kind":"weak_glue","flap":"seam","panel":"left"}`
+const blocked_hand = `{"kind":"hole_blocked","hole":"left_hand","flap":"seam"}`
+const tight_flap = `{"kind":"too_tight","panels":["front","top_right"]}`
+
+fn main() {
+  io.make_folders("data")
+  for (name, contents) in old_store { io.save("data/{name}", contents) }
+
+  program = settings.program("PROGRAM") else panic("PROGRAM isn't set")
+  options = exec.Start { output: :pipe, error: :inherit, overrides: exec.any_environment() }
+  :started(server) = exec.start(program, options) else panic("the server didn't start")
+  if Exec.stream(server, :output)?.next() is none { panic("the server didn't start") }
+
+  url = settings.url("URL") else panic("URL isn't set")
+  var api = web.Client { site: web.site(url) }
+  login = Login { name: "ann", password: "a long password" }
+  api.auth = web.bearer_from_secret(api.post_json<Joined>("/login", json.encode(login)).token, url)
+
+  id = api.get_json<Page>("/cartons").items[0].id
+  saved = api.get_json<Carton>("/cartons/{id}/revisions/2")
+  if json.encode(saved.drawing) != old_drawing.trim() { panic("the drawing has changed") }
+  if api.get("/cartons/{id}/revisions/2/die").text() != old_die.trim() {
+    panic("the die has changed")
+  }
+
+  // Its width is its base's, so under the rule that it was held by, that's no conflict.
+  old_edit = api.get_json<Page>("/cartons/{id}/held").items[0].id
+  shown = api.get_json<Held>("/cartons/{id}/held/{old_edit}")
+  retried = api.post_json<Held>("/cartons/{id}/held/{old_edit}/retry", "\{}")
+  if json.encode(shown.problems) != "[{weak_seam},{tight_flap}]" or retried != shown {
+    panic("the old held edit has other problems")
+  }
+
+  edits: Url = "/cartons/{id}/edits?base=2"
+  resize = api.post_json<Held>(edits, `{"inside": {"length": 300}}`)
+  if json.encode(resize.problems) != "[{blocked_hand},{tight_flap}]" {
+    panic("the resize isn't held for the old revision's faults")
+  }
+
+  mended = `{"inside": {"width": 120}, "panels": {"top_right": {"crease": {"offset": 0.25}}}}`
+  if api.post_json<Carton>(edits, mended).revision != 3 { panic("the carton wasn't mended") }
+  if api.get_json<Carton>("/cartons/{id}/revisions/2") != saved { panic("revision 2 has changed") }
+  _ = exec.stop(server, :term, 10s)
+}
