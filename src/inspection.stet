@@ -8,11 +8,11 @@ import ./faults {
   is_touching, is_unplaced, is_weak_glue, is_weakness, names_every_fault, names_side,
 }
 import ./guarantees {
-  both_claim, fits_its_sheet, hangs_firmly, has_board_around_holes, has_board_between_holes,
-  has_long_creases, has_wide_rim, has_wide_rims, is_apart_when_flat, is_apart_when_folded,
-  is_closed_on, is_firmly_glued, is_glued, is_in_board, is_in_contents, is_sturdy, is_wall,
-  keeps_holes_apart, keeps_holes_open, leaves_room_for_board, leaves_room_for_contents,
-  makes_a_carton, meet_at, meet_over, places_every_panel,
+  blocks_at, both_claim, fits_its_sheet, goes_into, hangs_firmly, has_board_around_holes,
+  has_board_between_holes, has_long_creases, has_wide_rim, has_wide_rims, is_apart_when_flat,
+  is_apart_when_folded, is_closed_on, is_firmly_glued, is_glued, is_in_board, is_in_contents,
+  is_sturdy, is_wall, keeps_holes_apart, keeps_holes_open, leaves_room_for_board,
+  leaves_room_for_contents, makes_a_carton, meet_at, meet_over, places_every_panel,
 }
 import ./layout { cut_holes, lay_out, Cutouts, Layout, Placed }
 import ./placement {
@@ -296,11 +296,19 @@ fn Body.of(design: Design, panel: Placed) -> Body {
 
 spec fn is_body_of(design: Design, body: Body, panel: Placed) -> Bool {
   opaque
-  body.normal == panel.pose.normal() and body.is_whole() and every point: Point {
-    is_in_board(design, panel, point) == body.solid.covers(point) and every axis: Axis {
-      panel.pose.passes(panel.flat, point, axis) == body.middle.passes(body.normal, point, axis)
+  body.normal == panel.pose.normal()
+    and body.is_whole()
+    and body.middle.along(body.normal).from.units == panel.pose.level()
+    and body.solid.seen_along(body.normal) == body.middle.seen_along(body.normal)
+    and every point: Point {
+      is_in_board(design, panel, point) == body.solid.covers(point)
+        and panel.pose.is_over(panel.flat, point)
+          == body.middle.seen_along(body.normal).covers(point.seen_along(body.normal))
+        and every axis: Axis {
+          panel.pose.straddles(panel.flat, point, axis)
+            == body.middle.straddles(body.normal, point, axis)
+        }
     }
-  }
 }
 
 spec fn Body.is_whole(self) -> Bool {

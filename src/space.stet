@@ -82,9 +82,9 @@ pub spec fn Block.covers(self, point: Point) -> Bool {
   @x.from <= point.x < @x.to and @y.from <= point.y < @y.to and @z.from <= point.z < @z.to
 }
 
-// Whether the block has no thickness along `normal`, and goes through the point along `axis`.
-pub spec fn Block.passes(self, normal: Axis, point: Point, axis: Axis) -> Bool {
-  @along(normal).from.units == point.on(normal) == @along(normal).to.units
+// Whether the block, seen along `normal`, lies on both sides of the point along `axis`.
+pub spec fn Block.straddles(self, normal: Axis, point: Point, axis: Axis) -> Bool {
+  axis != normal
     and @seen_along(normal).covers(point.seen_along(normal))
     and @along(axis).from.units < point.on(axis)
 }
