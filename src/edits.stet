@@ -105,15 +105,24 @@ fn remaining<T: Copy + Owned>(optional: Map<Name, T?>) -> Map<Name, T> {
 
 // What the changes make of their base.
 fn proposal(base: Design, changes: http.Patch<Draft>) -> Design {
+  // A well-formed edit is refused just if it has a null for a part that the base doesn't have.
+  claim if changes.applied_to(Draft.of(base)) returns patched {
+    succeeds
+      == (removes_only(base.panels, patched.panels) and removes_only(base.holes, patched.holes))
+  }
+
   draft = changes.applied_to(Draft.of(base))
   check_removals("panels", base.panels, draft.panels)
   check_removals("holes", base.holes, draft.holes)
   draft.design()
 }
 
-// A null for a part that the base doesn't have would remove nothing.
+spec fn removes_only<T>(base: Map<Name, T>, optional: Map<Name, T?>) -> Bool {
+  every name, part in optional { part is not none or base.has(name) }
+}
+
 fn check_removals<T: Copy + Owned>(path: Str, base: Map<Name, T>, optional: Map<Name, T?>) {
-  claim succeeds == every name, part in optional { part is not none or base.has(name) }
+  claim succeeds == removes_only(base, optional)
 
   for name, part in optional {
     if part is none {
@@ -133,6 +142,9 @@ fn submit(
   body: http.Later<json.Doc>,
   changes: http.Patch<Draft>,
 ) -> Response {
+  // If this were parsed inside the change, the proofs of `State.rules` wouldn't get through it. A
+  // body that isn't JSON is refused there, by `proposal`, so that an outsider still gets 404.
+  parsed: json.Doc? = some(body.read()) catch _ { none }
   database.write(request, caller, (state, tx) => {
     viewer = access.writer_for(state, tx, id)
     base = error.check_field(
@@ -143,7 +155,7 @@ fn submit(
     sent = Edit {
       base: query.base,
       proposed: proposal(base.design, changes),
-      named: named_in(body.read().root()),
+      named: named_in(parsed?.root() else panic("a well-formed edit is JSON")),
       author: viewer.name(),
       at: tx.now,
     }

@@ -985,6 +985,7 @@ test "a malformed edit gets 400" with scenarios {
     (0, `{}`),
     (2, `{}`),
     (1, `[]`),
+    (1, `{"thickness": 1`),
     (1, `{"thickness": null}`),
     (1, `{"panels": {"lid": {"crease": {"edge": null}}}}`),
     (1, `{"holes": {"left_hand": {"anchor": {"offset": null}}}}`),
