@@ -277,7 +277,6 @@ fn bodies_of(design: Design, layout: Layout) -> Map<Name, Body> {
 
   var bodies = Map<Name, Body>()
   for name, panel in layout {
-    invariant every done, _ in bodies { layout.has(done) }
     invariant every done, placed in layout {
       _rest.has(done) or (bodies.get(done) is some(body) and is_body_of(design, body, placed))
     }

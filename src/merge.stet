@@ -141,6 +141,7 @@ pub fn judge(base: Design, current: Design, proposed: Design, named: Named) -> V
   claim if not share_a_field(named, base, current, proposed) and result is :held(problems) {
     every problem in problems { problem is not :conflict(_) }
   } by {
+    // Each conflict is a clash, as the next claim says, and a clash needs a field that both set.
     different_fields_never_clash(named, base, current, proposed)
   }
 
