@@ -44,8 +44,8 @@
 - A side is covered by panels that are at most three board thicknesses clear of the contents. Edges
   needn't meet, so a box may have slits along them.
 - The contents are solid, so a divider is held as blocking them.
-- A hole counts as board, except for glue and in a die. So a handle that comes up through a slot is
-  an overlap, and an edge that rests in a slot is too tight.
+- A hole counts as board, except for glue flaps and in a die. So a handle that comes up through a
+  slot is an overlap, and an edge that rests in a slot is too tight.
 - Only a flap that's glued to a hole's panel can block it. Any other panel may lie over a hole, and a
   flap's own holes may be covered.
 - A box needn't have a glue flap. Only where panels end up is checked, and no order of folding.

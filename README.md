@@ -185,8 +185,8 @@ For the `drawing` ([drawing](src/drawing.stet), [measuring](src/measuring.stet),
 - Two revisions that differ only in `front_offset` have the same flat points, and every folded point
   is moved by the difference.
 
-For a die ([die](src/die.stet), [cutting](src/cutting.stet), [blank](src/blank.stet)), even that of a
-revision that's below the minimums:
+For a die ([die](src/die.stet), [cutting](src/cutting.stet), [blank](src/blank.stet)), even that of an
+older revision that would now be held:
 - It's the die of the saved revision that was asked for.
 - Every stretch of a panel's or a hole's border is in just one cut or crease, no line lies anywhere
   else, and no cut runs along a crease. Cuts are joined, and in their order.
@@ -214,7 +214,8 @@ For the `problems` of a design ([faults](src/faults.stet)):
 - A design is accepted if it keeps the rules in the first list above, and has at most 200 panels and
   200 holes.
 
-For a merge ([merge](src/merge.stet), [conflicts](src/conflicts.stet)):
+For a merge ([merge](src/merge.stet), [conflicts](src/conflicts.stet), [edits](src/edits.stet)):
+- A well-formed edit gets no further if it has a null for a part that its base doesn't have.
 - An edit is merged from its base into the latest revision. The result has every change from both
   sides, and no others, and has the edit's value in every field that the edit names.
 - The conflicts are just the fields that the edit names or changes, and that have been changed since
@@ -230,8 +231,9 @@ For every route, and checked again on every save ([state](src/state.stet)):
 Only a carton's people can read what's stored for it. The check that refuses anyone else gives the
 same answer whether or not the carton exists.
 
-**A hole counts as board,** in all of these rules except for glue and dies. So a side with a hole of
-any size is still covered, and a tab that goes through a slot is named as overlapping the slot's panel.
+**A hole counts as board,** in all of these rules except for glue flaps and dies. So a side with a
+hole of any size is still covered, and a tab that goes through a slot is named as overlapping the
+slot's panel. An edge that rests in a slot is too tight.
 
 **An older revision may be below the minimums** of 3 and 5 mm, or have a blocked hole or panels that
 are too tight. It can still be read, with its die, but an edit of it is held unless it mends them.
