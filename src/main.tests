@@ -9,81 +9,11 @@ import server/two_worlds
 import server/verbs { Verbs }
 import ./design { Design, Name, Panel }
 import ./model { first_design, Changes, Choice, Field, Model, Outcome, Proposal }
-import ./samples { carton_json, standard_sheet }
+import ./samples { carton_json, lower_hole, shallower, standard_sheet }
+import ./scenes/steps { add_person, join, new_carton, send, sign_up }
 import ./sizes { Mm }
 
-fn with_server(scenario: fn()) { scenarios.run(main, scenario) }
-
-fn join(name: Str) -> Reply {
-  sent = name.percent_encode()
-  anonymous().post("/join", "name={sent}&password={sent}+password", :form)
-}
-
-fn sign_up(name: Str) -> TestClient { as_user(name).with_login(join(name)) }
-
-// Creates the sample carton, and returns its path.
-fn new_carton(designer: TestClient) -> Text {
-  created = designer.post("/cartons", carton_json.replace("Carry", designer.name))
-  "/cartons/{created.text_at("id")}"
-}
-
-// Signs someone up, and has the designer put them on the carton.
-fn add_person(designer: TestClient, carton: Str, name: Str, role: Str) -> TestClient {
-  person = sign_up(name)
-  expect designer.put("{carton}/people/{name}", `{"role":"` + role + `"}`).status() == 200
-  person
-}
-
-fn send(person: TestClient, carton: Str, base: Int, changes: Str) -> Reply {
-  person.post("{carton}/edits?base={base}", changes)
-}
-
-// Either makes a carton alone, but together they put the hole off its panel.
-const shallower = `{"inside": {"depth": 60}}`
-const lower_hole = `{"holes": {"left_hand": {"anchor": {"distance": 50}}}}`
-
-test "a carton comes back with both sets of coordinates, even after a crash" with scenarios {
-  with_server(() => {
-    ann = sign_up("ann")
-    created = ann.post("/cartons", carton_json)
-    expect created.status() == 201 and created.int_at("revision") == 1
-    expect created.text_at("author") == "ann"
-    expect created.json_at("drawing.panels.lid.flat.2") == `{"x":200.500000,"y":272.000000}`
-    expect created.json_at("drawing.panels.lid.folded.2")
-      == `{"x":200.250000,"y":120.250000,"z":150.750000}`
-
-    kill()
-    start([])
-    path = "/cartons/{created.text_at("id")}"
-    expect ann.get(path).body == created.body
-    expect ann.get("{path}/revisions/1").body == created.body
-    expect ann.get("{path}/revisions/2").status() == 404
-  })
-}
-
-test "a first design that doesn't close is refused, with its problems" with scenarios {
-  with_server(() => {
-    refused = sign_up("ann")
-      .post("/cartons", carton_json.replace(`"glued_to": "left"`, `"glued_to": "right"`))
-    expect refused.status() == 422
-    expect refused.json_at("problems") == `[{"kind":"glue_misses","flap":"seam","panel":"right"}]`
-  })
-}
-
-test "a malformed design gets 400" with scenarios {
-  (good, bad) = each(
-    (`"thickness": 0.5`, `"thickness": 0`),
-    (`"length": 200`, `"length": 200.0001`),
-    (`"length": 200`, `"length": 10001`),
-    (`"0.25*length"`, `"length/4"`),
-    (`"lid"`, `"Lid!"`),
-    (`"glued_to"`, `"glue"`),
-  )
-
-  with_server(() => {
-    expect sign_up("ann").post("/cartons", carton_json.replace(good, bad)).status() == 400
-  })
-}
+pub fn with_server(scenario: fn()) { scenarios.run(main, scenario) }
 
 test "edits from the same revision are merged" with scenarios {
   with_server(() => {
@@ -1050,19 +980,6 @@ test "whatever fails, no merged edit is lost, and none is merged twice" with sce
     latest = ann.get(carton)
     expect latest.json_at("design.inside") == `{"length":99.000,"width":99.000,"depth":99.000}`
     expect latest.int_at("revision") == 4
-  })
-}
-
-test "a member's list has the cartons that they're on, in pages" with scenarios {
-  with_server(() => {
-    (ann, bo) = (sign_up("ann"), sign_up("bo"))
-    (_, shared, _) = (new_carton(ann), new_carton(bo), new_carton(bo))
-    _ = bo.put("{shared}/people/ann", `{"role":"sales"}`)
-
-    first = ann.get("/cartons?limit=1")
-    expect first.text_at("items.0.title") == "ann carton"
-    second = ann.get("/cartons?limit=1&from={first.text_at("next")}")
-    expect "/cartons/{second.text_at("items.0.id")}" == shared and second.json_at("next") == "null"
   })
 }
 

@@ -1,4 +1,7 @@
-// The README's carton, for tests to start from.
+// The README's carton, for tests to start from, and the edits that they make to it.
+//
+// A test writes an edit as whole JSON, in backticks. To vary a value, it sets that by its path,
+// with `edit_of` or `with_value`. It never glues an edit together, or replaces text in one.
 import json
 import ./design { Design, Name }
 import ./plane { Rect, Span }
@@ -16,19 +19,29 @@ pub fn carton_with(changes: Str) -> Design {
 }
 
 // Changes that add a tab, a third of which hangs over the left end of the lid.
-pub const overhanging_tab = """
-  \{"panels": \{"tab": \{"width": 30, "height": 20,
-    "crease": \{"parent": "lid", "edge": "top", "offset": -10, "fold": "outward"}}}}
-  """
+pub const overhanging_tab = `
+  {"panels": {"tab": {"width": 30, "height": 20,
+    "crease": {"parent": "lid", "edge": "top", "offset": -10, "fold": "outward"}}}}
+  `
 
 // Changes that give the design a sheet.
 pub const standard_sheet = `{"sheet": {"width": 1400, "height": 1020, "margin": 10, "gap": 3}}`
 
-// Changes that put this JSON at a path, such as "inside.length".
-pub fn edit_of(path: Str, value: Str) -> Text {
-  var changes: Text = value
-  for _, name in reverse path.split('.').list() { changes = "\{{json.quote(name)}: {changes}}" }
-  changes
+// Either of these makes a carton alone, but together they put the hole off its panel.
+pub const shallower = `{"inside": {"depth": 60}}`
+pub const lower_hole = `{"holes": {"left_hand": {"anchor": {"distance": 50}}}}`
+
+// An edit that has just this JSON value, at a path such as "inside.length".
+pub fn edit_of(path: Str, value: Str) -> Text { with_value(`{}`, path, value) }
+
+// An edit or a new carton, with this JSON value added at the path, or in place of what was there.
+pub fn with_value(body: Str, path: Str, value: Str) -> Text {
+  var tree = json.parse(body).tree()
+  if not tree.put_at(path.split('.').list(), json.parse(value).tree()) {
+    panic("the path goes through a value that isn't an object")
+  }
+
+  tree.json()
 }
 
 pub fn merge_into(edit tree: json.Tree, changes: json.Node) {
