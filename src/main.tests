@@ -1,11 +1,8 @@
 // These tests run the real server on a simulated network, disk and clock.
 import json
 import tasks
-import server/access_test { Customer }
 import server/http { Anyone, NoLimit, Request }
-import server/request_search
 import server/scenarios { Reply, TestClient, anonymous, as_user, kill, start }
-import server/two_worlds
 import server/verbs { Verbs }
 import ./design { Design, Name, Panel }
 import ./model { first_design, Changes, Choice, Field, Model, Outcome, Proposal }
@@ -14,6 +11,38 @@ import ./scenes/steps { add_person, join, new_carton, send, sign_up }
 import ./sizes { Mm }
 
 pub fn with_server(scenario: fn()) { scenarios.run(main, scenario) }
+
+fn add_old_sign_up(edit router: http.Router<Text>) {
+  router.write("POST /join", (_: Anyone<NoLimit>, request: Request) => {
+    members.sign_up_by_name(request, database)
+  })
+}
+
+// Stands in for an earlier version, under which a name could be an email address.
+fn serve_old_sign_up() {
+  with saved_state.Store = saved_state_disk.open(database) {
+    http.serve(
+      "127.0.0.1",
+      8090,
+      http.Config {},
+      sign_in,
+      http.coded_errors,
+      add_old_sign_up,
+      store: database.upkeep(),
+    )
+  }
+}
+
+fn either_version() -> u8 {
+  if Env.get("VERSION") != "old" { return main() }
+  serve_old_sign_up() catch _ { return 1 }
+  0
+}
+
+// Starts that earlier version. A scene goes on to today's by `start(["VERSION=new"])`.
+pub fn with_old_sign_up(scenario: fn()) {
+  scenarios.run(either_version, settings: ["VERSION=old"], scenario)
+}
 
 test "edits from the same revision are merged" with scenarios {
   with_server(() => {
@@ -983,148 +1012,6 @@ test "whatever fails, no merged edit is lost, and none is merged twice" with sce
   })
 }
 
-test "sales staff change the inside dimensions, and nothing else" with scenarios {
-  with_server(() => {
-    ann = sign_up("ann")
-    carton = new_carton(ann)
-    sam = add_person(ann, carton, "sam", "sales")
-    expect send(ann, carton, 1, lower_hole).status() == 200
-
-    merged = send(sam, carton, 1, `{"inside": {"length": 300}}`)
-    expect merged.text_at("author") == "sam"
-    expect merged.json_at("design.holes.left_hand.anchor.distance") == "50.000"
-    for changes in [lower_hole, `{"thickness": 1}`, `{"panels": {"top_left": null}}`] {
-      expect send(sam, carton, 1, changes).status() == 403
-    }
-
-    expect sam.put("{carton}/people/sam", `{"role":"designer"}`).status() == 403
-    expect sam.delete("{carton}/people/ann").status() == 403
-    expect sam.get("{carton}/people").int_at("items.size") == 2
-    expect sam.delete("{carton}/people/sam").status() == 204
-  })
-}
-
-test "sales staff can retry and withdraw their held edits, but not a designer's" with scenarios {
-  with_server(() => {
-    ann = sign_up("ann")
-    carton = new_carton(ann)
-    sam = add_person(ann, carton, "sam", "sales")
-    anns = "{carton}/held/{send(ann, carton, 1, `{"panels": {"lid": null}}`).text_at("id")}"
-    sams = "{carton}/held/{send(sam, carton, 1, `{"inside": {"depth": 30}}`).text_at("id")}"
-    expect sam.post("{anns}/retry", "").status() == 403 and sam.delete(anns).status() == 403
-    expect sam.post("{sams}/retry", "").status() == 202 and sam.delete(sams).status() == 204
-  })
-}
-
-test "someone who's removed sees nothing more, even by repeating a request" with scenarios {
-  with_server(() => {
-    ann = sign_up("ann")
-    carton = new_carton(ann)
-    sam = add_person(ann, carton, "sam", "sales")
-    expect resize(sam, carton, 0).status() == 200
-    expect ann.delete("{carton}/people/sam").status() == 204
-    expect sam.get(carton).status() == 404
-    expect resize(sam, carton, 0).status() == 409
-  })
-}
-
-test "when the last two designers leave at once, one has to stay" with scenarios {
-  with_server(() => {
-    ann = sign_up("ann")
-    carton = new_carton(ann)
-    both = [ann, add_person(ann, carton, "bo", "designer")]
-    statuses = simulate(only: [], () => {
-      tasks.map_index(2, i => both[i].delete("{carton}/people/{both[i].name}").status())
-    })
-
-    expect statuses.sorted() == [204, 409]
-  })
-}
-
-fn add_old_sign_up(edit router: http.Router<Text>) {
-  router.write("POST /join", (_: Anyone<NoLimit>, request: Request) => {
-    members.sign_up_by_name(request, database)
-  })
-}
-
-// Stands in for an earlier version, under which a name could be an email address.
-fn serve_old_sign_up() {
-  with saved_state.Store = saved_state_disk.open(database) {
-    http.serve(
-      "127.0.0.1",
-      8090,
-      http.Config {},
-      sign_in,
-      http.coded_errors,
-      add_old_sign_up,
-      store: database.upkeep(),
-    )
-  }
-}
-
-fn either_version() -> u8 {
-  if Env.get("VERSION") != "old" { return main() }
-  serve_old_sign_up() catch _ { return 1 }
-  0
-}
-
-test "a designer who's named by an email address can be removed" with scenarios {
-  scenarios.run(either_version, settings: ["VERSION=old"], () => {
-    eve = sign_up("eve@plant.example")
-    start(["VERSION=new"])
-
-    carton = new_carton(eve)
-    ann = add_person(eve, carton, "ann", "designer")
-    expect ann.delete("{carton}/people/eve@plant.example").status() == 204
-    expect eve.get(carton).status() == 404
-
-    // The address may not be hers, so it can't put her on a carton.
-    expect ann.put("{carton}/people/eve@plant.example", `{"role":"sales"}`).status() == 404
-  })
-}
-
-test "an email address is refused as a name, since it couldn't be put on a carton" with scenarios {
-  with_server(() => {
-    refused = join("sam@plant.example")
-    expect refused.status() == 400 and refused.text_at("error") == "bad_name"
-
-    login = "name=sam@plant.example&password=sam@plant.example+password"
-    expect anonymous().post("/login", login, :form).status() == 401
-  })
-}
-
-// Parts of a member's name, which may mean something in a path, a form or an email address.
-const name_parts: List<Text> = [
-  "Eve", "@", "plant.example", "é", " ", "+", "%41", "?", "/", ".", "#",
-]
-
-type NamePart = Int where 0 <= it < name_parts.size
-type NameParts = List<NamePart> where it.size <= 3
-
-test "anyone who can sign up can be given access, and lose it" (parts: NameParts) with scenarios {
-  name = "x" + parts.map(part => name_parts[part]).join("")
-  with_server(() => {
-    joined = join(name)
-    if joined.status() == 400 and joined.text_at("error") == "bad_name" {
-      expect name.contains("@") or name.contains("/") or name.ends_with(" ")
-      return
-    }
-
-    person = as_user("person").with_login(joined)
-    carton = new_carton(person)
-    ann = add_person(person, carton, "ann", "designer")
-    seat = "{carton}/people/{name.percent_encode()}"
-    expect ann.put(seat, `{"role":"sales"}`).status() == 200
-    expect send(person, carton, 1, lower_hole).status() == 403
-    expect ann.delete(seat).status() == 204
-    expect person.get(carton).status() == 404
-
-    expect ann.put(seat, `{"role":"designer"}`).status() == 200
-    expect send(person, carton, 1, lower_hole).status() == 200
-    expect person.delete(seat).status() == 204
-  })
-}
-
 // `age` is how many revisions behind the sender is, and `which` picks one of the held edits.
 type Action =
   | submit(by_sales: Bool, age: Choice, changes: Changes)
@@ -1228,110 +1115,4 @@ test "a field that's sent as it was at the base conflicts only with its change" 
   with_server(() => {
     compare_with_model([Action.submit(by_sales: false, age: 0, changes: [(changed, 1)])] + resent)
   })
-}
-
-// The next two tests try each word of their scene in each input, so they use the plainest box.
-const plain_box = """
-  \{"title": "Box", "design": \{
-    "inside": \{"length": 9, "width": 9, "depth": 9}, "thickness": 1, "panels": \{
-      "front": \{"width": 10, "height": 10},
-      "left": \{"width": 10, "height": 10, "crease": \{"parent": "front", "edge": "left"}},
-      "right": \{"width": 10, "height": 10, "crease": \{"parent": "front", "edge": "right"}},
-      "bottom": \{"width": 10, "height": 10, "crease": \{"parent": "front", "edge": "bottom"}},
-      "top": \{"width": 10, "height": 10, "crease": \{"parent": "front", "edge": "top"}},
-      "back": \{"width": 10, "height": 10, "crease": \{"parent": "top", "edge": "top"}}}}}
-  """
-
-test "an outsider can't tell that a carton exists" with scenarios {
-  set_time_limit(10m)
-  two_worlds.run(with_server, worlds => {
-    (ann, bo) = (sign_up("ann"), sign_up("bo"))
-    _ = bo.post("/cartons", plain_box)
-    secret = worlds.secretly(
-      owner: ann,
-      outsiders: [bo, anonymous()],
-      () => ann.post("/cartons", plain_box),
-    )
-    expect bo.delete("/cartons/{secret.text_at("id")}/people/ann").status() == 404
-    worlds.also_get(["/cartons?limit=1"])
-  })
-}
-
-test "an outsider can't tell whether an edit was merged or held" with scenarios {
-  set_time_limit(10m)
-  two_worlds.run(with_server, worlds => {
-    ann = sign_up("ann")
-    carton = "/cartons/{ann.post("/cartons", plain_box).text_at("id")}"
-    sam = add_person(ann, carton, "sam", "sales")
-    expect ann.delete("{carton}/people/sam").status() == 204
-    _ = worlds.secretly_either(
-      owner: ann,
-      outsiders: [sam, anonymous()],
-      () => send(ann, carton, 1, `{"inside": {"width": 8}}`),
-      () => send(ann, carton, 1, `{"panels": {"back": null}}`),
-    )
-  })
-}
-
-// The access test looks for optional fields only in a map's first entry. The sample starts with the
-// front, which has neither `crease` nor `glued_to`, so this starts with a glue flap instead.
-fn carton_with_seam_first(title: Str) -> Text {
-  sample = samples.carton_with(standard_sheet) catch _ { panic("the sample is valid") }
-  var panels = Map.of_pairs<Name, Panel>([("seam", sample.panels["seam"])])
-  for name, panel in sample.panels { panels[name] = panel }
-  json.object().put("title", title).put("design", Design { ..sample, panels }).finish()
-}
-
-// The next tests find each route by themselves. If they can't make a request to one work, send it
-// one here.
-fn set_up_customer(name: Str) -> Customer {
-  designer = sign_up(name)
-  id = designer.post("/cartons", carton_with_seam_first("{name} carton")).text_at("id")
-  path = "/cartons/{id}"
-  _ = designer.get("{path}/revisions/1")
-  _ = designer.get("{path}/revisions/1/die.svg")
-  _ = sheet_svg(designer, path, 1)
-  _ = send(designer, path, 1, shallower)
-  held = send(designer, path, 1, lower_hole).text_at("id")
-  _ = send(designer, path, 2, `{"inside": {"depth": 100}}`)
-  _ = designer.post("{path}/held/{held}/retry", "")
-  conflicting = send(designer, path, 1, shallower).text_at("id")
-  _ = designer.get("{path}/held/{conflicting}")
-  _ = send(
-    designer,
-    path,
-    1,
-    `{"panels": {"top_left": {"height": 30}, "top_right": {"height": 30}}}`,
-  )
-  _ = send(
-    designer,
-    path,
-    1,
-    `{"holes": {"left_hand": {"width": 60}, "right_hand": {"width": 60}}}`,
-  )
-
-  // A die has no title, so it takes a panel's name to tell one customer's from another's.
-  box = designer.post("/cartons", plain_box.replace("back", "{name}-back")).text_at("id")
-  _ = designer.get("/cartons/{box}/revisions/1/die")
-
-  sales = add_person(designer, path, "{name}-sales", "sales")
-  spare = add_person(designer, path, "{name}-spare", "designer")
-  Customer {
-    people: [designer, sales],
-    refused: [(sales, "PUT DELETE /cartons/:id/people/:name")],
-    leavers: [(spare, designer.new_request("DELETE", "{path}/people/{name}-spare", ""))],
-  }
-}
-
-test "each route keeps one carton's people from another's" with scenarios {
-  set_time_limit(20m)
-
-  // A designer may put any member on their own carton, by name.
-  access_test.run(with_server, set_up_customer, [
-    :shared_input("PUT /cartons/:id/people/:name", "name"),
-  ])
-}
-
-test "no sequence of requests breaks a rule" (seed: request_search.Seed) with scenarios {
-  request_search.run(with_server, seed, set_up_customer)
 }
