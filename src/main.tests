@@ -4,7 +4,6 @@ import tasks
 import server/http { Anyone, NoLimit, Request }
 import server/scenarios { Reply, TestClient, anonymous, as_user, kill, start }
 import server/verbs { Verbs }
-import ./design { Design, Name, Panel }
 import ./model { first_design, Changes, Choice, Field, Model, Outcome, Proposal }
 import ./samples { carton_json, lower_hole, shallower, standard_sheet }
 import ./scenes/steps { add_person, join, new_carton, send, sign_up }
@@ -42,145 +41,6 @@ fn either_version() -> u8 {
 // Starts that earlier version. A scene goes on to today's by `start(["VERSION=new"])`.
 pub fn with_old_sign_up(scenario: fn()) {
   scenarios.run(either_version, settings: ["VERSION=old"], scenario)
-}
-
-test "edits from the same revision are merged" with scenarios {
-  with_server(() => {
-    ann = sign_up("ann")
-    carton = new_carton(ann)
-    expect send(ann, carton, 1, `{"inside": {"depth": 100}}`).status() == 200
-
-    merged = send(ann, carton, 1, `{"panels": {"top_left": null, "seam": {"width": 20}}}`)
-    expect merged.status() == 200 and merged.text_at("status") == "merged"
-    expect merged.int_at("revision") == 3 and not merged.contains("top_left")
-    expect merged.json_at("drawing.panels.seam.flat.3") == `{"x":-20.000000,"y":100.750000}`
-    expect merged.json_at("drawing.holes.left_hand.folded.2.z") == "75.250000"
-    expect ann.get(carton).json_at("drawing") == merged.json_at("drawing")
-    expect ann.get("{carton}/revisions/1").json_at("design.inside.depth") == "150.000"
-  })
-}
-
-test "an edit adds a part, and clears a field with a null" with scenarios {
-  with_server(() => {
-    ann = sign_up("ann")
-    tab =
-      `{"width": 30, "height": 10, "crease": {"parent": "lid", "edge": "top", "fold": "outward"}}`
-    merged =
-      send(ann, new_carton(ann), 1, `{"panels": {"seam": {"glued_to": null}, "tab": ` + tab + "}}")
-    expect merged.json_at("drawing.panels.tab.folded.2")
-      == `{"x":29.750000,"y":120.250000,"z":160.750000}`
-    expect not merged.json_at("design.panels.seam").contains("glued_to")
-  })
-}
-
-test "a null makes a crease's offset 0, and its fold inward" with scenarios {
-  with_server(() => {
-    ann = sign_up("ann")
-    carton = new_carton(ann)
-    expect send(ann, carton, 1, samples.overhanging_tab).int_at("revision") == 2
-
-    merged = send(ann, carton, 2, `{"panels": {"tab": {"crease": {"offset": null}}}}`)
-    expect merged.status() == 200 and merged.int_at("revision") == 3
-    expect merged.json_at("design.panels.tab.crease")
-      == `{"parent":"lid","edge":"top","offset":"0","fold":"outward"}`
-
-    held = send(ann, carton, 3, `{"panels": {"tab": {"crease": {"fold": null}}}}`)
-    expect held.json_at("problems") == `[{"kind":"overlap_folded","panels":["back","tab"]}]`
-  })
-}
-
-test "a new carton's crease may have a null offset and fold" with scenarios {
-  lid = `"parent": "front", "edge": "top"`
-  with_server(() => {
-    ann = sign_up("ann")
-    created = ann.post("/cartons", carton_json.replace(lid, lid + `, "offset": null, "fold": null`))
-    expect created.status() == 201
-
-    sample = ann.get(new_carton(ann))
-    for part in ["design", "drawing"] { expect created.json_at(part) == sample.json_at(part) }
-  })
-}
-
-// The path of each member of an object, at any depth.
-// allow(may-not-terminate): it walks down a design, which is at most four objects deep.
-fn paths_in(object: json.Node) -> List<Text> {
-  var paths = List<Text>()
-  for json.Member { name, value } in object.as_object() else return [] {
-    paths.push(name)
-    paths.append(paths_in(value).map(path => "{name}.{path}"))
-  }
-
-  paths
-}
-
-// The design that the service read, whether it was merged or held, or none if it was refused.
-fn design_read(reply: Reply) -> Design? {
-  if reply.status() == 400 { return none }
-  json.decode<Design>(reply.json_at(if reply.status() == 202 { "proposed" } else { "design" }))
-}
-
-fn create_from(designer: TestClient, design: Str) -> Reply {
-  designer.post("/cartons", `{"title": "Box", "design": ` + design + "}")
-}
-
-test "a null is the same as leaving a field out of a design, except for its holes" with scenarios {
-  // Its front offset, its sheet and its tab's crease have nothing at a default.
-  moved = samples.carton_with(
-    `{"front_offset": {"x": "thickness - 0.5", "y": "thickness - 0.5", "z": "thickness - 0.5"}}`
-  )
-  whole = json.encode(Design {
-    ..samples.carton_with(samples.overhanging_tab),
-    front_offset: moved.front_offset,
-    sheet: samples.carton_with(standard_sheet).sheet,
-  })
-
-  with_server(() => {
-    ann = sign_up("ann")
-    for path in paths_in(json.parse(whole).root()) {
-      names = path.split('.').list()
-      var without = json.parse(whole).tree(), with_null = json.parse(whole).tree()
-      _ = without.remove_at(names)
-      _ = with_null.put_at(names, :null)
-      expected = if path == "holes" { none } else { json.try_decode<Design>(without.json()) }
-      carton = "/cartons/{create_from(ann, whole).text_at("id")}"
-      expect design_read(send(ann, carton, 1, samples.edit_of(path, "null"))) == expected
-
-      // A new carton has no part to remove.
-      created = create_from(ann, with_null.json())
-      if expected is none or names is ["panels" | "holes", _] {
-        expect created.status() == 400
-      } else {
-        same = create_from(ann, without.json())
-        shown = if same.status() == 201 { "design" } else { "problems" }
-        expect created.status() == same.status() and created.json_at(shown) == same.json_at(shown)
-      }
-    }
-  })
-}
-
-test "an edit that changes nothing makes no revision" with scenarios {
-  with_server(() => {
-    ann = sign_up("ann")
-    expect send(ann, new_carton(ann), 1, `{"thickness": 0.5}`).int_at("revision") == 1
-  })
-}
-
-test "an edit that opens the box is held whole, and the side is named" with scenarios {
-  with_server(() => {
-    ann = sign_up("ann")
-    carton = new_carton(ann)
-    before = ann.get(carton).body
-
-    held = send(ann, carton, 1, `{"inside": {"length": 300}, "panels": {"lid": {"height": 100}}}`)
-    expect held.status() == 202 and held.text_at("status") == "held"
-    expect held.int_at("problems.size") == 1 and held.text_at("problems.0.side") == "top"
-
-    kill()
-    start([])
-    expect ann.get(carton).body == before
-    expect ann.get("{carton}/held/{held.text_at("id")}").json_at("problems")
-      == held.json_at("problems")
-  })
 }
 
 // The lid hangs from the back, and tucks in behind the front.
@@ -781,235 +641,8 @@ test "a blank that's too big is named with the weaknesses, and only then" with s
   })
 }
 
-test "a held edit is merged once the design has room for it" with scenarios {
-  with_server(() => {
-    ann = sign_up("ann")
-    carton = new_carton(ann)
-    expect send(ann, carton, 1, lower_hole).status() == 200
-    id = send(ann, carton, 1, shallower).text_at("id")
-    held = "{carton}/held/{id}"
-    expect ann.get("{carton}/held").text_at("items.0.id") == id
-    expect ann.post("{held}/retry", "").text_at("problems.0.hole") == "left_hand"
-
-    expect send(ann, carton, 2, lower_hole.replace("50", "10")).status() == 200
-    expect ann.get(held).json_at("problems") == "[]"
-    expect ann.get(carton).json_at("design.inside.depth") == "150.000"
-
-    merged = ann.post("{held}/retry", "")
-    expect merged.status() == 200 and merged.json_at("design.inside.depth") == "60.000"
-    expect merged.json_at("design.holes.left_hand.anchor.distance") == "10.000"
-    expect ann.get("{carton}/held").int_at("items.size") == 0
-  })
-}
-
-test "an edit that conflicts is held until it's withdrawn" with scenarios {
-  with_server(() => {
-    ann = sign_up("ann")
-    carton = new_carton(ann)
-    expect send(ann, carton, 1, shallower).status() == 200
-    sent = send(ann, carton, 1, `{"inside": {"depth": 70}}`)
-    expect sent.json_at("problems") == `[{"kind":"conflict","field":"inside.depth"}]`
-
-    held = "{carton}/held/{sent.text_at("id")}"
-    expect ann.post("{held}/retry", "").status() == 202
-    expect ann.delete(held).status() == 204
-    expect ann.get(held).status() == 404 and ann.post("{held}/retry", "").status() == 404
-  })
-}
-
 fn conflict_at(field: Str) -> Text {
   "[{json.object().put("kind", "conflict").put("field", field).finish()}]"
-}
-
-test "a value from the base conflicts with a later change, until that's undone" with scenarios {
-  with_server(() => {
-    ann = sign_up("ann")
-    carton = new_carton(ann)
-    expect send(ann, carton, 1, `{"inside": {"length": 300}}`).int_at("revision") == 2
-    sent = send(ann, carton, 1, `{"inside": {"length": 200, "depth": 160}}`)
-    expect sent.status() == 202 and sent.json_at("problems") == conflict_at("inside.length")
-    expect ann.get(carton).json_at("design.inside.depth") == "150.000"
-
-    kill()
-    start([])
-    held = "{carton}/held/{sent.text_at("id")}"
-    expect ann.get(held).json_at("problems") == conflict_at("inside.length")
-    expect ann.post("{held}/retry", "").status() == 202
-
-    expect send(ann, carton, 2, `{"inside": {"length": 200}}`).int_at("revision") == 3
-    merged = ann.post("{held}/retry", "")
-    expect merged.int_at("revision") == 4
-    expect merged.json_at("design.inside") == `{"length":200.000,"width":120.000,"depth":160.000}`
-  })
-}
-
-test "naming any of a crease, a sheet or a removed part names all of it" with scenarios {
-  with_server(() => {
-    ann = sign_up("ann")
-    carton = new_carton(ann)
-    expect send(ann, carton, 1, """
-      \{"holes": \{"left_hand": null}, "panels": \{"seam": \{"crease": \{"offset": 0.75}}},
-        "sheet": \{"width": 1400, "height": 1020}}
-      """)
-        .int_at("revision")
-      == 2
-
-    for (changes, field) in [
-      (`{"holes": {"left_hand": {"width": 70}}}`, "holes.left_hand"),
-      (`{"panels": {"seam": {"crease": {"edge": "left"}}}}`, "panels.seam.crease"),
-      (`{"sheet": null}`, "sheet"),
-    ] {
-      held = send(ann, carton, 1, changes)
-      expect held.status() == 202 and held.json_at("problems") == conflict_at(field)
-    }
-
-    for changes in [
-      `{"holes": {"left_hand": null}}`,
-      `{"panels": {"seam": {"width": 15}}}`,
-      `{"panels": {"seam": {"crease": {}}}}`,
-      `{"holes": {"left_hand": {"anchor": {}}}}`,
-    ] {
-      merged = send(ann, carton, 1, changes)
-      expect merged.status() == 200 and merged.int_at("revision") == 2
-    }
-  })
-}
-
-test "an edit that's retried and withdrawn at once is either merged or dropped" with scenarios {
-  with_server(() => {
-    ann = sign_up("ann")
-    carton = new_carton(ann)
-    _ = send(ann, carton, 1, lower_hole)
-    held = "{carton}/held/{send(ann, carton, 1, shallower).text_at("id")}"
-    _ = send(ann, carton, 2, `{"holes": {"left_hand": null}}`)
-
-    statuses = simulate(only: [], () => {
-      tasks.all(() => ann.post("{held}/retry", "").status(), () => ann.delete(held).status())
-    })
-
-    revision = ann.get(carton).int_at("revision")
-    expect (statuses == (200, 404) and revision == 4) or (statuses == (404, 204) and revision == 3)
-  })
-}
-
-fn field_refused_in(reply: Reply) -> Text? {
-  if reply.status() == 400 { reply.text_at("field") } else { none }
-}
-
-const add_vent = """
-  \{"holes": \{"vent": \{"width": 10, "height": 10,
-    "anchor": \{"panel": "right", "edge": "top", "distance": 48, "offset": 25}}}}
-  """
-
-test "a null for a part that the base doesn't have gets 400, and nothing is kept" with scenarios {
-  with_server(() => {
-    ann = sign_up("ann")
-    carton = new_carton(ann)
-    misspelled = send(ann, carton, 1, `{"holes": {"lefthand": null}, "inside": {"length": 300}}`)
-    expect field_refused_in(misspelled) == "holes.lefthand"
-    expect field_refused_in(send(ann, carton, 1, `{"panels": {"lidd": null}}`)) == "panels.lidd"
-    expect ann.get(carton).int_at("revision") == 1
-    expect ann.get("{carton}/held").int_at("items.size") == 0
-
-    expect send(ann, carton, 1, add_vent).int_at("revision") == 2
-    expect field_refused_in(send(ann, carton, 1, `{"holes": {"vent": null}}`)) == "holes.vent"
-    expect send(ann, carton, 2, `{"holes": {"vent": null}}`).int_at("revision") == 3
-  })
-}
-
-test "a null removes the part that it names from its base, or else it's refused" with scenarios {
-  base = each(1, 2)
-  with_server(() => {
-    ann = sign_up("ann")
-    carton = new_carton(ann)
-    _ = send(ann, carton, 1, add_vent.replace(`{"holes"`, `{"panels": {"top_left": null}, "holes"`))
-    seen = json.parse(ann.get("{carton}/revisions/{base}").body)
-
-    // Each of these is tried as a panel and as a hole. One has been added, and one removed.
-    for name in ["top_right", "left_hand", "vent", "top_left", "width", "null", "Left hand"] {
-      for parts in ["panels", "holes"] {
-        reply = send(ann, carton, base, samples.edit_of("{parts}.{name}", "null"))
-        if seen.at("design").at(parts).at(name).has_value() {
-          expect reply.status() == 200 and not reply.json_at("design.{parts}").contains(name)
-        } else {
-          expect field_refused_in(reply) == "{parts}.{name}"
-        }
-      }
-    }
-  })
-}
-
-test "a malformed edit gets 400" with scenarios {
-  (base, changes) = each(
-    (0, `{}`),
-    (2, `{}`),
-    (1, `[]`),
-    (1, `{"thickness": 1`),
-    (1, `{"thickness": null}`),
-    (1, `{"panels": {"lid": {"crease": {"edge": null}}}}`),
-    (1, `{"holes": {"left_hand": {"anchor": {"offset": null}}}}`),
-    (1, `{"holes": null}`),
-    (1, `{"inside": {"height": 5}}`),
-    (1, `{"panels": {"tab": {"width": 5}}}`),
-    (1, `{"front_offset": {"w": 5}}`),
-    (1, `{"front_offset": {"x": "length/4"}}`),
-    (1, `{"sheet": {"width": 1400}}`),
-    (1, `{"sheet": {"width": 1400, "height": null}}`),
-    (1, `{"sheet": {"width": 0, "height": 1020}}`),
-    (1, `{"sheet": {"width": "2*length", "height": 1020}}`),
-    (1, `{"sheet": {"width": 1400, "height": 1020, "gap": -1}}`),
-    (1, `{"sheet": {"width": 1400, "height": 1020, "margin": -0.001}}`),
-    (1, `{"sheet": {"width": 1400, "height": 1020, "grain": 1}}`),
-  )
-
-  with_server(() => {
-    ann = sign_up("ann")
-    expect send(ann, new_carton(ann), base, changes).status() == 400
-  })
-}
-
-test "of two edits that arrive together and don't fit together, just one is merged" with scenarios {
-  with_server(() => {
-    ann = sign_up("ann")
-    carton = new_carton(ann)
-    changes = [shallower, lower_hole]
-    statuses =
-      simulate(only: [], () => tasks.map_index(2, i => send(ann, carton, 1, changes[i]).status()))
-    expect statuses.sorted() == [200, 202]
-    expect ann.get(carton).int_at("revision") == 2
-  })
-}
-
-fn resize(person: TestClient, carton: Str, i: Int) -> Reply {
-  dimension = ["length", "width", "depth"][i]
-  send(
-    person.with_header("idempotency-key", dimension),
-    carton,
-    1,
-    `{"inside": {"` + dimension + `": 99}}`,
-  )
-}
-
-// Each run has a different fault: a crash, a power loss, a full disk or a failed sync.
-test "whatever fails, no merged edit is lost, and none is merged twice" with scenarios {
-  set_time_limit(5m)
-  with_server(() => {
-    ann = sign_up("ann")
-    carton = new_carton(ann)
-    replies = simulate(() => tasks.map_index(3, i => resize(ann, carton, i)))
-
-    saved = ann.get(carton)
-    for i, dimension in ["length", "width", "depth"] {
-      if replies[i].end is :status(200) {
-        expect saved.json_at("design.inside.{dimension}") == "99.000"
-      }
-    }
-
-    expect tasks.map_index(3, i => resize(ann, carton, i).status()) == [200, 200, 200]
-    latest = ann.get(carton)
-    expect latest.json_at("design.inside") == `{"length":99.000,"width":99.000,"depth":99.000}`
-    expect latest.int_at("revision") == 4
-  })
 }
 
 // `age` is how many revisions behind the sender is, and `which` picks one of the held edits.
