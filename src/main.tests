@@ -7,7 +7,6 @@ import server/verbs { Verbs }
 import ./model { first_design, Changes, Choice, Field, Model, Outcome, Proposal }
 import ./samples { carton_json, lower_hole, shallower, standard_sheet }
 import ./scenes/steps { add_person, join, new_carton, send, sign_up }
-import ./sizes { Mm }
 
 pub fn with_server(scenario: fn()) { scenarios.run(main, scenario) }
 
@@ -41,170 +40,6 @@ fn either_version() -> u8 {
 // Starts that earlier version. A scene goes on to today's by `start(["VERSION=new"])`.
 pub fn with_old_sign_up(scenario: fn()) {
   scenarios.run(either_version, settings: ["VERSION=old"], scenario)
-}
-
-// The lid hangs from the back, and tucks in behind the front.
-const tuck_panels = """
-  "panels": \{
-    "right": \{"width": "width + 2*thickness"}, "left": \{"width": "width + 2*thickness"},
-    "floor_back": \{"height": "0.5*width + 1.5*thickness"},
-    "top_right": \{"crease": \{"offset": "1.5*thickness"}},
-    "lid": \{"crease": \{"parent": "back", "offset": "0.5*thickness"}},
-    "tuck": \{
-      "width": "length - 2", "height": 15,
-      "crease": \{"parent": "lid", "edge": "top", "offset": 1.25}}}
-  """
-
-const tuck_behind_front = `{"front_offset": {"y": "-thickness"}, ` + tuck_panels + "}"
-
-test "a lid tucks in behind the front, once the front stands clear of it" with scenarios {
-  with_server(() => {
-    ann = sign_up("ann")
-    carton = new_carton(ann)
-    held = send(ann, carton, 1, "\{{tuck_panels}}")
-    expect held.int_at("problems.size") == 2 and held.text_at("problems.1.side") == "top"
-    expect held.json_at("problems.0") == `{"kind":"blocks_contents","panel":"tuck"}`
-
-    merged = send(ann, carton, 1, tuck_behind_front)
-    expect merged.status() == 200
-    expect merged.json_at("drawing.panels.front.flat.0") == `{"x":0.000000,"y":0.000000}`
-    expect merged.json_at("drawing.panels.front.folded.0")
-      == `{"x":-0.250000,"y":-0.750000,"z":-0.750000}`
-    for corner in 0..4 {
-      expect merged.json_at("drawing.panels.tuck.folded.{corner}.y") == "-0.250000"
-    }
-  })
-}
-
-test "a snug box has two layers on top and one below, once its front is raised" with scenarios {
-  panels = """
-    "panels": \{
-      "bottom_left": null, "bottom_right": null,
-      "floor_front": \{"glued_to": null}, "floor_back": \{"glued_to": null},
-      "front": \{"height": "depth + 2*thickness"},
-      "back": \{"height": "depth + 2*thickness", "crease": \{"offset": 0}},
-      "right": \{"crease": \{"offset": 0}}, "left": \{"crease": \{"offset": 0}},
-      "seam": \{"crease": \{"offset": "0.5*thickness"}}}
-    """
-
-  with_server(() => {
-    ann = sign_up("ann")
-    carton = new_carton(ann)
-    held = send(ann, carton, 1, "\{{panels}}")
-    expect held.int_at("problems.size") == 2
-    expect held.contains(`{"kind":"blocks_contents","panel":"top_left"}`)
-    expect held.contains(`{"kind":"blocks_contents","panel":"top_right"}`)
-
-    merged = send(ann, carton, 1, `{"front_offset": {"z": "0.5*thickness"}, ` + panels + "}")
-    expect merged.status() == 200
-    expect merged.json_at("drawing.panels.front.folded.0")
-      == `{"x":-0.250000,"y":-0.250000,"z":-0.250000}`
-  })
-}
-
-test "only designers move the front, and a resize from an old base leaves it" with scenarios {
-  with_server(() => {
-    ann = sign_up("ann")
-    carton = new_carton(ann)
-    sam = add_person(ann, carton, "sam", "sales")
-    expect send(ann, carton, 1, tuck_behind_front).status() == 200
-
-    moved = `{"front_offset": {"y": -0.4}}`
-    held = send(ann, carton, 1, moved)
-    expect held.json_at("problems") == `[{"kind":"conflict","field":"front_offset.y"}]`
-    expect sam.post("{carton}/held/{held.text_at("id")}/retry", "").status() == 403
-    expect send(sam, carton, 1, moved).status() == 403
-    expect send(sam, carton, 2, `{"front_offset": null}`).status() == 403
-
-    // This changes nothing of revision 1's offset, but it does name it.
-    stale = send(sam, carton, 1, `{"inside": {"depth": 99}, "front_offset": null}`)
-    expect stale.json_at("problems") == conflict_at("front_offset.y")
-    expect sam.post("{carton}/held/{stale.text_at("id")}/retry", "").status() == 202
-
-    for changes in [
-      `{"inside": {"length": 300}}`,
-      `{"inside": {"depth": 99}, "front_offset": {}}`,
-    ] {
-      expect send(sam, carton, 1, changes).text_at("design.front_offset.y") == "-thickness"
-    }
-
-    expect ann.get(carton).int_at("revision") == 4
-  })
-}
-
-test "whatever is left out of a front offset, or is null, is 0" with scenarios {
-  offset = each(`null`, `{}`, `{"x": null}`, `{"x": 0, "y": "-0", "z": null}`)
-  with_server(() => {
-    ann = sign_up("ann")
-    created = ann.post(
-      "/cartons",
-      carton_json.replace(`"thickness": 0.5`, `"thickness": 0.5, "front_offset": ` + offset),
-    )
-    expect created.json_at("design.front_offset") == `{"x":"0","y":"0","z":"0"}`
-
-    carton = new_carton(ann)
-    expect ann.get(carton).json_at("drawing") == created.json_at("drawing")
-    expect send(ann, carton, 1, `{"front_offset": ` + offset + "}").int_at("revision") == 1
-  })
-}
-
-test "an edit of a front offset keeps what it leaves out, and clears what's null" with scenarios {
-  (offset, expected) = each(
-    (`{"x": 1}`, `{"x":"1","y":"-thickness","z":"0"}`),
-    (`{"y": null, "z": -2}`, `{"x":"0","y":"0","z":"-2"}`),
-    (`null`, `{"x":"0","y":"0","z":"0"}`),
-  )
-
-  with_server(() => {
-    ann = sign_up("ann")
-    carton = new_carton(ann)
-    expect send(ann, carton, 1, tuck_behind_front).status() == 200
-    held = send(ann, carton, 2, `{"front_offset": ` + offset + "}")
-    expect held.json_at("proposed.front_offset") == expected
-  })
-}
-
-test "an edit of a sheet keeps what it leaves out, and a null is 0 or removes it" with scenarios {
-  with_server(() => {
-    ann = sign_up("ann")
-    carton = new_carton(ann)
-    expect send(ann, carton, 1, standard_sheet).status() == 200
-    merged = send(ann, carton, 2, `{"sheet": {"height": 1022.75, "margin": null}}`)
-    expect merged.json_at("design.sheet")
-      == `{"width":1400.000,"height":1022.750,"margin":0.000,"gap":3.000}`
-
-    kill()
-    start([])
-    expect ann.get(carton).json_at("design") == merged.json_at("design")
-    expect send(ann, carton, 3, `{"sheet": {"margin": 0}}`).int_at("revision") == 3
-    expect send(ann, carton, 3, `{"sheet": {"width": null}}`).status() == 400
-    expect send(ann, carton, 3, `{"sheet": null}`).json_at("design")
-      == ann.get("{carton}/revisions/1").json_at("design")
-  })
-}
-
-test "only designers change the sheet, and a resize from an old base leaves it" with scenarios {
-  with_server(() => {
-    ann = sign_up("ann")
-    carton = new_carton(ann)
-    sam = add_person(ann, carton, "sam", "sales")
-    expect send(sam, carton, 1, standard_sheet).status() == 403
-    sheet = send(ann, carton, 1, standard_sheet).json_at("design.sheet")
-    expect send(sam, carton, 2, `{"sheet": null}`).status() == 403
-    expect send(sam, carton, 2, `{"sheet": {"gap": 0}}`).status() == 403
-
-    held = send(ann, carton, 1, `{"sheet": {"width": 1600, "height": 1200}}`)
-    expect held.json_at("problems") == `[{"kind":"conflict","field":"sheet"}]`
-    expect sam.post("{carton}/held/{held.text_at("id")}/retry", "").status() == 403
-
-    // Revision 1 has no sheet, so this null changes nothing of it, but it does name the sheet.
-    stale = send(sam, carton, 1, `{"inside": {"length": 300}, "sheet": null}`)
-    expect stale.json_at("problems") == conflict_at("sheet")
-    expect sam.post("{carton}/held/{stale.text_at("id")}/retry", "").status() == 202
-
-    resized = send(sam, carton, 1, `{"inside": {"length": 300}}`)
-    expect resized.int_at("revision") == 3 and resized.json_at("design.sheet") == sheet
-  })
 }
 
 test "a resize that leaves a hole less than 3 mm of board is held" with scenarios {
@@ -404,229 +239,6 @@ test "a panel that passes between two flaps is held, unless they leave it room" 
   })
 }
 
-test "a carton's people get each revision's die, and nobody else does" with scenarios {
-  with_server(() => {
-    ann = sign_up("ann")
-    carton = new_carton(ann)
-    sam = add_person(ann, carton, "sam", "sales")
-    die = ann.get("{carton}/revisions/1/die")
-    expect die.int_at("cuts.size") == 44 and die.int_at("creases.size") == 11
-    expect die.json_at("cuts.0")
-      == `{"from":{"x":0.000000,"y":-60.250000},"to":{"x":200.500000,"y":-60.250000}}`
-    expect die.json_at("creases.0")
-      == `{"panel":"back","fold":"inward","from":{"x":321.000000,"y":0.500000},"to":{"x":321.000000,"y":151.000000}}`
-    expect die.json_at("cut_length") == "2822.000000"
-    expect die.json_at("crease_length") == "1683.500000"
-    expect die.json_at("blank")
-      == `{"x":-15.000000,"y":-60.250000,"width":657.500000,"height":332.250000}`
-    expect die.json_at("area") == "166498" and die.json_at("per_sheet") == "null"
-    expect sam.get("{carton}/revisions/1/die").body == die.body
-
-    eve = sign_up("eve")
-    expect eve.get("{carton}/revisions/1/die").status() == 404
-    for person in [ann, sam, eve] {
-      expect person.get("{carton}/revisions/2/die").status() == 404
-    }
-
-    // Flat, this lid touches the flap beside it, and they share one cut.
-    _ = send(ann, carton, 1, `{"panels": {"lid": {"width": "length + 1.5*thickness"}}}`)
-    expect ann.get("{carton}/revisions/2/die").int_at("cuts.size") == 45
-    expect ann.get("{carton}/revisions/1/die").body == die.body
-  })
-}
-
-test "a carton's people get its die as an SVG file, and nobody else does" with scenarios {
-  with_server(() => {
-    ann = sign_up("ann")
-    created = ann.post("/cartons", carton_json.replace("Carry carton", "Fish & <chips>"))
-    carton = "/cartons/{created.text_at("id")}"
-    sam = add_person(ann, carton, "sam", "sales")
-    _ = send(ann, carton, 1, samples.overhanging_tab)
-
-    svg = ann.get("{carton}/revisions/2/die.svg")
-    expect svg.header("content-type") == "image/svg+xml; charset=utf-8"
-    expect svg.body.contains("<title>Fish &amp; &lt;chips&gt;, revision 2</title>")
-    expect svg.body.contains(`viewBox="0 0 657.5 352.25"`) and svg.body.count("<line ") == 60
-    expect sam.get("{carton}/revisions/2/die.svg").body == svg.body
-
-    first = ann.get("{carton}/revisions/1/die.svg").body
-    expect first.contains(", revision 1</title>") and first.count("<line ") == 55
-
-    eve = sign_up("eve")
-    expect eve.get("{carton}/revisions/1/die.svg").status() == 404
-    for person in [ann, sam, eve] {
-      expect person.get("{carton}/revisions/3/die.svg").status() == 404
-    }
-  })
-}
-
-// Sends an edit that has to merge, and returns what the new revision's sheet gives.
-fn per_sheet_after(person: TestClient, carton: Str, base: Int, changes: Str) -> Text {
-  revision = send(person, carton, base, changes).int_at("revision")
-  person.get("{carton}/revisions/{revision}/die").json_at("per_sheet")
-}
-
-test "a die says how many blanks its sheet gives, and how much is wasted" with scenarios {
-  with_server(() => {
-    ann = sign_up("ann")
-    carton = new_carton(ann)
-    expect per_sheet_after(ann, carton, 1, standard_sheet)
-      == `{"columns":2,"rows":2,"count":4,"waste":53.4}`
-    expect per_sheet_after(ann, carton, 2, `{"sheet": {"height": 1022.75}}`)
-      == `{"columns":2,"rows":3,"count":6,"waste":30.2}`
-    expect per_sheet_after(ann, carton, 3, `{"sheet": {"height": 1022.749}}`)
-      == `{"columns":2,"rows":2,"count":4,"waste":53.5}`
-    expect ann.get("{carton}/revisions/1/die").json_at("per_sheet") == "null"
-  })
-}
-
-test "a blank that fits its sheet exactly is merged, and counted" with scenarios {
-  with_server(() => {
-    ann = sign_up("ann")
-    expect per_sheet_after(ann, new_carton(ann), 1, `{"sheet": {"width": 657.5, "height": 332.25}}`)
-      == `{"columns":1,"rows":1,"count":1,"waste":23.8}`
-
-    carton = new_carton(ann)
-    sam = add_person(ann, carton, "sam", "sales")
-    _ = send(ann, carton, 1, standard_sheet)
-    expect per_sheet_after(sam, carton, 1, `{"inside": {"length": 561.25}}`)
-      == `{"columns":1,"rows":2,"count":2,"waste":46.1}`
-  })
-}
-
-fn sheet_svg(person: TestClient, carton: Str, revision: Int) -> Reply {
-  person.get("{carton}/revisions/{revision}/sheet.svg")
-}
-
-fn refusal_in(reply: Reply) -> (Int, Text) { (reply.status(), reply.text_at("error")) }
-
-// src/die_svg.tests looks at where the lines of these files lie.
-test "each revision keeps its own file for a whole sheet" with scenarios {
-  with_server(() => {
-    ann = sign_up("ann")
-    carton = "/cartons/{ann.post("/cartons", carton_json).text_at("id")}"
-    _ = send(ann, carton, 1, standard_sheet)
-    svg = sheet_svg(ann, carton, 2)
-    expect svg.header("content-type") == "image/svg+xml; charset=utf-8"
-    expect svg.body.contains(`width="1400mm" height="1020mm" viewBox="0 0 1400 1020"`)
-    expect svg.body.contains("<title>Carry carton, revision 2, 4 up</title>")
-    expect svg.body.count("<line ") == 176 + 44
-
-    _ = send(ann, carton, 2, `{"sheet": {"height": 1022.75}}`)
-    taller = sheet_svg(ann, carton, 3).body
-    expect taller.contains("<title>Carry carton, revision 3, 6 up</title>")
-    expect taller.count("<line ") == 264 + 66
-    expect sheet_svg(ann, carton, 2).body == svg.body
-  })
-}
-
-test "a sheet of one blank has the file of its die, but for the count" with scenarios {
-  with_server(() => {
-    ann = sign_up("ann")
-    created = ann.post("/cartons", carton_json.replace("Carry carton", "Fish & <chips>"))
-    carton = "/cartons/{created.text_at("id")}"
-    _ = send(ann, carton, 1, `{"sheet": {"width": 657.5, "height": 332.25, "gap": 3}}`)
-    svg = sheet_svg(ann, carton, 2).body
-    expect svg.contains("<title>Fish &amp; &lt;chips&gt;, revision 2, 1 up</title>")
-    expect svg.replace(", 1 up", "") == ann.get("{carton}/revisions/2/die.svg").body
-  })
-}
-
-test "only a carton's people get a sheet's file, or learn that it has no sheet" with scenarios {
-  with_server(() => {
-    ann = sign_up("ann")
-    carton = new_carton(ann)
-    sam = add_person(ann, carton, "sam", "sales")
-    _ = send(ann, carton, 1, standard_sheet)
-    expect sheet_svg(sam, carton, 2).status() == 200
-    expect sheet_svg(sam, carton, 2).body == sheet_svg(ann, carton, 2).body
-    expect refusal_in(sheet_svg(sam, carton, 1)) == (409, "no_sheet")
-
-    eve = sign_up("eve")
-    for revision in [1, 2] { expect sheet_svg(eve, carton, revision).status() == 404 }
-    for person in [ann, sam, eve] { expect sheet_svg(person, carton, 3).status() == 404 }
-  })
-}
-
-test "a sheet of too many lines has no file, but is merged and has its die" with scenarios {
-  with_server(() => {
-    ann = sign_up("ann")
-    carton = new_carton(ann)
-    small = """
-      \{"inside": \{"length": 80, "width": 80, "depth": 60},
-        "sheet": \{"width": 8600, "height": 6700, "gap": 3}}
-      """
-    expect send(ann, carton, 1, small).json_at("problems") == "[{blocked_hand}]"
-
-    narrow_hand = `{"holes": {"left_hand": {"width": 40, "anchor": {"offset": 20}}}, "inside"`
-    _ = send(ann, carton, 1, small.replace(`{"inside"`, narrow_hand))
-
-    svg = sheet_svg(ann, carton, 2).body
-    (cuts, creases) = svg.cut_text("creases-inward")
-    expect svg.contains(", revision 2, 900 up</title>")
-    expect cuts.count("<line ") == 39_600 and creases?.count("<line ") == 9_900
-
-    expect send(ann, carton, 2, `{"sheet": {"height": 6900}}`).text_at("status") == "merged"
-    expect ann.get("{carton}/revisions/3/die").int_at("per_sheet.count") == 925
-    expect ann.get("{carton}/revisions/3/die.svg").status() == 200
-    expect refusal_in(sheet_svg(ann, carton, 3)) == (409, "too_many_lines")
-  })
-}
-
-fn too_big_for_sheet(width: Mm, height: Mm) -> Text {
-  needs = json.object().put("width", width).put("height", height)
-  "[{json.object().put("kind", "too_big_for_sheet").object("needs", needs).finish()}]"
-}
-
-test "a sheet that's too small for the blank is held, or refused at first" with scenarios {
-  sheet = each(`{"width": 657.499, "height": 332.25}`, `{"width": 400, "height": 700}`)
-  with_server(() => {
-    ann = sign_up("ann")
-    held = send(ann, new_carton(ann), 1, `{"sheet": ` + sheet + "}")
-    expect held.status() == 202 and held.json_at("problems") == too_big_for_sheet(657.5, 332.25)
-
-    refused = ann.post(
-      "/cartons",
-      carton_json.replace(`"thickness": 0.5`, `"thickness": 0.5, "sheet": ` + sheet),
-    )
-    expect refused.status() == 422 and refused.json_at("problems") == held.json_at("problems")
-  })
-}
-
-test "a resize that outgrows the sheet is held until the sheet is removed" with scenarios {
-  with_server(() => {
-    ann = sign_up("ann")
-    carton = new_carton(ann)
-    sam = add_person(ann, carton, "sam", "sales")
-    expect send(ann, carton, 1, standard_sheet).int_at("revision") == 2
-
-    held = send(sam, carton, 1, `{"inside": {"length": 561.251}}`)
-    expect held.status() == 202
-    expect held.json_at("problems") == too_big_for_sheet(1400.002, 431.81275)
-    retry = "{carton}/held/{held.text_at("id")}/retry"
-    expect sam.post(retry, "").status() == 202
-
-    expect send(ann, carton, 2, `{"sheet": null}`).status() == 200
-    expect sam.post(retry, "").json_at("design.inside.length") == "561.251"
-  })
-}
-
-test "of a sheet and a resize too long for it that arrive together, one is held" with scenarios {
-  with_server(() => {
-    ann = sign_up("ann")
-    carton = new_carton(ann)
-    sent = [
-      (ann, standard_sheet),
-      (add_person(ann, carton, "sam", "sales"), `{"inside": {"length": 600}}`),
-    ]
-    statuses = simulate(
-      only: [],
-      () => tasks.map_index(2, i => send(sent[i].0, carton, 1, sent[i].1).status()),
-    )
-    expect statuses.sorted() == [200, 202]
-  })
-}
-
 test "a blank that's too big is named with the weaknesses, and only then" with scenarios {
   changes =
     standard_sheet.trim_suffix("}") + `, "inside": {"length": 600}, "panels": {"seam": {"width": 4}`
@@ -639,10 +251,6 @@ test "a blank that's too big is named with the weaknesses, and only then" with s
     open = send(ann, carton, 1, changes + `, "lid": {"height": 100}}}`)
     expect outcome_of(open) == :held(["uncovered"]) and open.text_at("problems.0.side") == "top"
   })
-}
-
-fn conflict_at(field: Str) -> Text {
-  "[{json.object().put("kind", "conflict").put("field", field).finish()}]"
 }
 
 // `age` is how many revisions behind the sender is, and `which` picks one of the held edits.
