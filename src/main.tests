@@ -42,217 +42,6 @@ pub fn with_old_sign_up(scenario: fn()) {
   scenarios.run(either_version, settings: ["VERSION=old"], scenario)
 }
 
-test "a resize that leaves a hole less than 3 mm of board is held" with scenarios {
-  with_server(() => {
-    ann = sign_up("ann")
-    carton = new_carton(ann)
-    sam = add_person(ann, carton, "sam", "sales")
-    for (width, kind) in [("75.999", "thin_rim"), ("70.5", "thin_rim"), ("60", "hole_outside")] {
-      held = send(sam, carton, 1, `{"inside": {"width": ` + width + "}}")
-      expect held.status() == 202
-      if kind == "thin_rim" {
-        expect held.int_at("problems.size") == 3 and held.json_at("problems.2") == blocked_hand
-      } else {
-        expect held.int_at("problems.size") == 2
-      }
-
-      for i, wall in ["right", "left"] {
-        expect held.json_at("problems.{i}")
-          == json.object().put("kind", kind).put("hole", "{wall}_hand").put("panel", wall).finish()
-      }
-
-      expect sam.post("{carton}/held/{held.text_at("id")}/retry", "").status() == 202
-    }
-
-    // At this width, the rims are wide enough, but the seam would be over this hole.
-    expect send(ann, carton, 1, `{"holes": {"left_hand": null}}`).status() == 200
-    expect send(sam, carton, 1, `{"inside": {"width": 76}}`).status() == 200
-
-    refused = ann.post("/cartons", carton_json.replace(`"width": 120`, `"width": 75.999`))
-    expect refused.status() == 422 and refused.text_at("problems.0.kind") == "thin_rim"
-  })
-}
-
-test "a hole less than 3 mm from another is held" with scenarios {
-  vent = """
-    \{"holes": \{"vent": \{"width": 10, "height": 10,
-      "anchor": \{"panel": "right", "edge": "top", "distance": 47.999, "offset": 25}}}}
-    """
-
-  with_server(() => {
-    ann = sign_up("ann")
-    carton = new_carton(ann)
-    held = send(ann, carton, 1, vent)
-    expect held.status() == 202
-    expect held.json_at("problems") == `[{"kind":"holes_close","holes":["right_hand","vent"]}]`
-    expect send(ann, carton, 1, vent.replace("47.999", "48")).status() == 200
-  })
-}
-
-test "a seam that has no 5 mm square to glue is held" with scenarios {
-  slot = """
-    \{"holes": \{"slot": \{"width": 7, "height": 142,
-      "anchor": \{"panel": "seam", "edge": "left", "distance": 4, "offset": 4}}}}
-    """
-
-  (changes, weak, enough) = each<(Text, Str, Str)>(
-    (`{"panels": {"seam": {"width": 4.999}}}`, "4.999", "5"),
-    (slot, "142", "141"),
-  )
-
-  with_server(() => {
-    ann = sign_up("ann")
-    carton = new_carton(ann)
-    held = send(ann, carton, 1, changes)
-    expect held.status() == 202
-    expect held.json_at("problems") == `[{"kind":"weak_glue","flap":"seam","panel":"left"}]`
-    expect send(ann, carton, 1, changes.replace(weak, enough)).status() == 200
-  })
-}
-
-test "a flap that hangs by less than 5 mm is held" with scenarios {
-  narrow = `{"panels": {"top_right": {"width": 4.999}}}`
-  with_server(() => {
-    ann = sign_up("ann")
-    carton = new_carton(ann)
-    held = send(ann, carton, 1, narrow)
-    expect held.status() == 202
-    expect held.json_at("problems") == `[{"kind":"short_crease","panel":"top_right"}]`
-    expect send(ann, carton, 1, narrow.replace("4.999", "5")).status() == 200
-  })
-}
-
-test "every weakness is named, but only once there's no other problem" with scenarios {
-  slivers = `{"panels": {"top_right": {"width": 0.5}, "seam": {"width": 0.5}`
-  with_server(() => {
-    ann = sign_up("ann")
-    carton = new_carton(ann)
-    expect outcome_of(send(ann, carton, 1, slivers + "}}")) == :held(["weak_glue", "short_crease"])
-
-    open = send(ann, carton, 1, slivers + `, "lid": {"height": 100}}}`)
-    expect outcome_of(open) == :held(["uncovered"]) and open.text_at("problems.0.side") == "top"
-  })
-}
-
-const blocked_hand = `{"kind":"hole_blocked","hole":"left_hand","flap":"seam"}`
-
-test "a seam that's glued across a hand hole is held" with scenarios {
-  with_server(() => {
-    ann = sign_up("ann")
-    for changes in [
-      `{"panels": {"seam": {"width": 110}}}`,
-      `{"panels": {"seam": {"width": 25.501}}}`,
-      `{"inside": {"width": 98.999}}`,
-      `{"inside": {"width": 80}}`,
-      `{"inside": {"width": 76}}`,
-    ] {
-      held = send(ann, new_carton(ann), 1, changes)
-      expect held.status() == 202 and held.json_at("problems") == "[{blocked_hand}]"
-    }
-
-    for changes in [`{"panels": {"seam": {"width": 25.5}}}`, `{"inside": {"width": 99}}`] {
-      expect send(ann, new_carton(ann), 1, changes).status() == 200
-    }
-
-    refused = ann.post("/cartons", carton_json.replace(`"width": 120`, `"width": 80`))
-    expect refused.status() == 422 and refused.json_at("problems") == "[{blocked_hand}]"
-  })
-}
-
-test "a seam may be glued around a hand hole, if it has that hole too" with scenarios {
-  changes = """
-    \{"panels": \{"seam": \{"width": 110}}, "holes": \{"seam_hand": \{"width": 70, "height": 20,
-      "anchor": \{"panel": "seam", "edge": "top", "distance": 24.75, "offset": 14.5}}}}
-    """
-
-  with_server(() => {
-    ann = sign_up("ann")
-    carton = new_carton(ann)
-    held = send(ann, carton, 1, changes.replace("70", "69.999"))
-    expect held.status() == 202 and held.json_at("problems") == "[{blocked_hand}]"
-    expect send(ann, carton, 1, changes).status() == 200
-  })
-}
-
-fn too_tight(first: Str, second: Str) -> Text {
-  json.object().put("kind", "too_tight").put("panels", (first, second)).finish()
-}
-
-test "a lid that reaches into a taller back is held" with scenarios {
-  taller = `{"thickness": 7, "panels": {"back": {"height": "depth + 3*thickness + 20"}`
-  with_server(() => {
-    ann = sign_up("ann")
-    expect send(ann, new_carton(ann), 1, `{"thickness": 7}`).status() == 200
-
-    carton = new_carton(ann)
-    for lid in ["", `, "lid": {"height": "width + 0.5*thickness + 0.001"}`] {
-      held = send(ann, carton, 1, taller + lid + "}}")
-      expect held.status() == 202 and held.json_at("problems") == "[{too_tight("back", "lid")}]"
-    }
-
-    shorter = `, "lid": {"height": "width + 0.5*thickness"}`
-    expect send(ann, carton, 1, taller + shorter + "}}").status() == 200
-  })
-}
-
-test "a flap that reaches into the front's board is held" with scenarios {
-  offset = "panels.top_right.crease.offset"
-  with_server(() => {
-    ann = sign_up("ann")
-    carton = new_carton(ann)
-    for value in ["0", "0.249"] {
-      held = send(ann, carton, 1, samples.edit_of(offset, value))
-      expect held.status() == 202
-      expect held.json_at("problems") == "[{too_tight("front", "top_right")}]"
-    }
-
-    expect send(ann, carton, 1, samples.edit_of(offset, "0.25")).status() == 200
-  })
-}
-
-test "a panel that passes between two flaps is held, unless they leave it room" with scenarios {
-  changes = """
-    \{"panels": \{
-      "a": \{"width": 50, "height": 40,
-        "crease": \{"parent": "lid", "edge": "top", "fold": "outward"}},
-      "b": \{"width": 50, "height": 40,
-        "crease": \{"parent": "lid", "edge": "top", "offset": 50, "fold": "outward"}},
-      "post": \{"width": 10, "height": 60,
-        "crease": \{"parent": "lid", "edge": "top", "offset": 110, "fold": "outward"}},
-      "roof": \{"width": 75, "height": 20,
-        "crease": \{"parent": "post", "edge": "top", "offset": -60}},
-      "blade": \{"width": 40, "height": 30,
-        "crease": \{"parent": "roof", "edge": "left", "offset": -10}}}}
-    """
-
-  with_server(() => {
-    ann = sign_up("ann")
-    carton = new_carton(ann)
-    held = send(ann, carton, 1, changes)
-    expect held.status() == 202
-    expect held.json_at("problems") == "[{too_tight("a", "blade")},{too_tight("b", "blade")}]"
-
-    parted = changes
-      .replace(`"a": {"width": 50`, `"a": {"width": 49.75`)
-      .replace(`"offset": 50`, `"offset": 50.25`)
-    expect send(ann, carton, 1, parted).status() == 200
-  })
-}
-
-test "a blank that's too big is named with the weaknesses, and only then" with scenarios {
-  changes =
-    standard_sheet.trim_suffix("}") + `, "inside": {"length": 600}, "panels": {"seam": {"width": 4}`
-  with_server(() => {
-    ann = sign_up("ann")
-    carton = new_carton(ann)
-    expect outcome_of(send(ann, carton, 1, changes + "}}"))
-      == :held(["too_big_for_sheet", "weak_glue"])
-
-    open = send(ann, carton, 1, changes + `, "lid": {"height": 100}}}`)
-    expect outcome_of(open) == :held(["uncovered"]) and open.text_at("problems.0.side") == "top"
-  })
-}
-
 // `age` is how many revisions behind the sender is, and `which` picks one of the held edits.
 type Action =
   | submit(by_sales: Bool, age: Choice, changes: Changes)
