@@ -44,7 +44,7 @@ pub fn with_value(body: Str, path: Str, value: Str) -> Text {
   tree.json()
 }
 
-pub fn merge_into(edit tree: json.Tree, changes: json.Node) {
+fn merge_into(edit tree: json.Tree, changes: json.Node) {
   for json.Member { name, value: change } in changes.entries() {
     match (tree.remove(name), change.tree()) {
       (_, :null) => {}
