@@ -1,4 +1,4 @@
-// Signing up, and which names a member may have.
+// Signing up, logging in and out, and which names a member may have.
 import server/scenarios { anonymous, as_user, start }
 import ../main { with_old_sign_up, with_server }
 import ../samples { lower_hole }
@@ -60,5 +60,17 @@ test "anyone who can sign up can be given access, and lose it" (parts: NameParts
     expect ann.put(seat, `{"role":"designer"}`).status() == 200
     expect send(person, carton, 1, lower_hole).status() == 200
     expect person.delete(seat).status() == 204
+  })
+}
+
+test "logging out ends just that token, and the health check needs none" {
+  with_server(() => {
+    ann = sign_up("ann")
+    carton = new_carton(ann)
+    again = as_user("ann again")
+      .with_login(anonymous().post("/login", "name=ann&password=ann+password", :form))
+    expect again.post("/logout", "").status() == 204
+    expect again.get(carton).status() == 401 and ann.get(carton).status() == 200
+    expect anonymous().get("/healthz").status() == 200
   })
 }

@@ -74,3 +74,41 @@ test "naming any of a crease, a sheet or a removed part names all of it" {
     }
   })
 }
+
+test "every conflict is named, in the order of a design's fields" {
+  with_server(() => {
+    ann = sign_up("ann")
+    carton = new_carton(ann)
+    first = send(ann, carton, 1, `
+      {"sheet": {"width": 1400, "height": 1020}, "front_offset": {"x": "thickness - 1"},
+        "holes": {"left_hand": {"width": 60}}, "panels": {"seam": {"width": 20}},
+        "thickness": 1, "inside": {"length": 300}}
+      `)
+    expect first.status() == 200 and first.int_at("revision") == 2
+
+    second = send(ann, carton, 1, `
+      {"sheet": null, "front_offset": null,
+        "holes": {"left_hand": {"width": 70}}, "panels": {"seam": {"width": 15}},
+        "thickness": 0.5, "inside": {"length": 200}}
+      `)
+    expect second.status() == 202
+    expect problems_in(second) == [
+      conflict("inside.length"),
+      conflict("thickness"),
+      conflict("panels.seam.width"),
+      conflict("holes.left_hand.width"),
+      conflict("front_offset.x"),
+      conflict("sheet"),
+    ]
+  })
+}
+
+test "a field that has been changed and changed back has no conflict" {
+  with_server(() => {
+    ann = sign_up("ann")
+    carton = new_carton(ann)
+    expect send(ann, carton, 1, `{"inside": {"length": 300}}`).int_at("revision") == 2
+    expect send(ann, carton, 2, `{"inside": {"length": 200}}`).int_at("revision") == 3
+    expect send(ann, carton, 1, `{"inside": {"length": 250}}`).int_at("revision") == 4
+  })
+}

@@ -3,7 +3,7 @@ import server/scenarios { Reply, TestClient }
 import ../main { with_server }
 import ../problem { hole_blocked }
 import ../samples { carton_json, overhanging_tab, standard_sheet, with_value }
-import ./steps { add_person, new_carton, problems_in, send, sign_up }
+import ./steps { add_person, new_carton, problems_in, refusal_in, send, sign_up }
 
 with scenarios
 
@@ -131,8 +131,6 @@ test "a sheet of one blank has the file of its die, but for the count" {
     expect svg.replace(", 1 up", "") == ann.get("{carton}/revisions/2/die.svg").body
   })
 }
-
-fn refusal_in(reply: Reply) -> (Int, Text) { (reply.status(), reply.text_at("error")) }
 
 test "only a carton's people get a sheet's file, or learn that it has no sheet" {
   with_server(() => {

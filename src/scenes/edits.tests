@@ -3,7 +3,7 @@ import tasks
 import server/scenarios { Reply, TestClient }
 import ../main { with_server }
 import ../samples { edit_of, lower_hole, shallower }
-import ./steps { new_carton, send, sign_up }
+import ./steps { add_person, field_refused_in, new_carton, refusal_in, send, sign_up }
 
 with scenarios
 
@@ -112,5 +112,39 @@ test "whatever fails, no merged edit is lost, and none is merged twice" {
     latest = ann.get(carton)
     expect latest.json_at("design.inside") == `{"length":99.000,"width":99.000,"depth":99.000}`
     expect latest.int_at("revision") == 4
+  })
+}
+
+test "an outsider gets 404 for an edit, however malformed it is" {
+  with_server(() => {
+    ann = sign_up("ann")
+    carton = new_carton(ann)
+    (sam, eve) = (add_person(ann, carton, "sam", "sales"), sign_up("eve"))
+    expect send(sam, carton, 1, `{`).status() == 400
+    expect send(eve, carton, 1, `{`).status() == 404
+
+    misspelled = `{"holes": {"lefthand": null}}`
+    expect field_refused_in(send(sam, carton, 1, misspelled)) == "holes.lefthand"
+    expect send(eve, carton, 1, misspelled).status() == 404
+  })
+}
+
+test "a repeat gets the first reply, until its sender is taken off any carton" {
+  with_server(() => {
+    ann = sign_up("ann")
+    (carton, other) = (new_carton(ann), new_carton(ann))
+    bo = add_person(ann, carton, "bo", "sales")
+    expect ann.put("{other}/people/bo", `{"role":"sales"}`).status() == 200
+
+    (keyed, longer) = (bo.with_header("idempotency-key", "k1"), `{"inside": {"length": 300}}`)
+    first = send(keyed, carton, 1, longer)
+    expect first.status() == 200 and first.int_at("revision") == 2
+    repeat = send(keyed, carton, 1, longer)
+    expect repeat.status() == 200 and repeat.body == first.body
+    expect refusal_in(send(keyed, carton, 1, `{"inside": {"length": 310}}`)) == (409, "key_reused")
+
+    expect ann.delete("{other}/people/bo").status() == 204
+    expect refusal_in(send(keyed, carton, 1, longer)) == (409, "already_done")
+    expect bo.get(carton).int_at("revision") == 2
   })
 }

@@ -3,8 +3,8 @@ import tasks
 import server/scenarios { kill, start }
 import ../main { with_server }
 import ../problem { hole_outside, uncovered }
-import ../samples { lower_hole, shallower }
-import ./steps { new_carton, problems_in, send, sign_up }
+import ../samples { edit_of, lower_hole, shallower }
+import ./steps { field_refused_in, new_carton, problems_in, send, sign_up }
 
 with scenarios
 
@@ -63,5 +63,29 @@ test "an edit that's retried and withdrawn at once is either merged or dropped" 
 
     revision = ann.get(carton).int_at("revision")
     expect (statuses == (200, 404) and revision == 4) or (statuses == (404, 204) and revision == 3)
+  })
+}
+
+test "held edits are listed in pages, of 1 to 200" {
+  with_server(() => {
+    ann = sign_up("ann")
+    carton = new_carton(ann)
+    ids = ["100", "101", "102"].map(height => {
+      held = send(ann, carton, 1, edit_of("panels.lid.height", height))
+      expect held.status() == 202
+      held.text_at("id")
+    })
+
+    first = ann.get("{carton}/held?limit=2")
+    second = ann.get("{carton}/held?limit=2&from={first.text_at("next")}")
+    expect first.int_at("items.size") == 2
+    expect second.int_at("items.size") == 1 and second.json_at("next") == "null"
+    paged = [first.text_at("items.0.id"), first.text_at("items.1.id"), second.text_at("items.0.id")]
+    expect Set.of(paged) == Set.of(ids)
+
+    expect ann.get("{carton}/held?limit=200").int_at("items.size") == 3
+    for limit in [0, 201] {
+      expect field_refused_in(ann.get("{carton}/held?limit={limit}")) == "limit"
+    }
   })
 }

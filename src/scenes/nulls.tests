@@ -5,7 +5,7 @@ import ../design { Design }
 import ../main { with_server }
 import ../problem { overlap_folded }
 import ../samples { carton_json, carton_with, edit_of, overhanging_tab, standard_sheet, with_value }
-import ./steps { new_carton, problems_in, send, sign_up }
+import ./steps { field_refused_in, new_carton, problems_in, send, sign_up }
 
 with scenarios
 
@@ -92,10 +92,6 @@ test "a null is the same as leaving a field out of a design, except for its hole
       }
     }
   })
-}
-
-fn field_refused_in(reply: Reply) -> Text? {
-  if reply.status() == 400 { reply.text_at("field") } else { none }
 }
 
 test "a null for a part that the base doesn't have gets 400, and nothing is kept" {

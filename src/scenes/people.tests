@@ -2,8 +2,9 @@
 import tasks
 import server/scenarios
 import ../main { with_server }
+import ../problem { conflict }
 import ../samples { lower_hole }
-import ./steps { add_person, new_carton, send, sign_up }
+import ./steps { add_person, new_carton, problems_in, send, sign_up }
 
 with scenarios
 
@@ -63,5 +64,25 @@ test "when the last two designers leave at once, one has to stay" {
     })
 
     expect statuses.sorted() == [204, 409]
+  })
+}
+
+test "sales staff may send a designer's field as it was, and their held edit outlasts them" {
+  with_server(() => {
+    ann = sign_up("ann")
+    carton = new_carton(ann)
+    sam = add_person(ann, carton, "sam", "sales")
+    resized = send(sam, carton, 1, `{"inside": {"length": 300}, "thickness": 0.5}`)
+    expect resized.int_at("revision") == 2
+    expect send(ann, carton, 2, `{"thickness": 1}`).int_at("revision") == 3
+
+    held = send(sam, carton, 2, `{"inside": {"depth": 160}, "thickness": 0.5}`)
+    expect held.status() == 202 and problems_in(held) == [conflict("thickness")]
+
+    expect ann.delete("{carton}/people/sam").status() == 204
+    expect send(ann, carton, 3, `{"thickness": 0.5}`).int_at("revision") == 4
+    merged = ann.post("{carton}/held/{held.text_at("id")}/retry", "")
+    expect merged.int_at("revision") == 5 and merged.text_at("author") == "sam"
+    expect merged.json_at("design.inside") == `{"length":300.000,"width":120.000,"depth":160.000}`
   })
 }

@@ -32,3 +32,10 @@ pub fn send(person: TestClient, carton: Str, base: Int, changes: Str) -> Reply {
 
 // To compare with those that src/problem.tests writes.
 pub fn problems_in(reply: Reply) -> List<Text> { problem.listed(reply.json_at("problems")) }
+
+// Its status, and the code in its `error`.
+pub fn refusal_in(reply: Reply) -> (Int, Text) { (reply.status(), reply.text_at("error")) }
+
+pub fn field_refused_in(reply: Reply) -> Text? {
+  if reply.status() == 400 { reply.text_at("field") } else { none }
+}
