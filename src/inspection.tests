@@ -1,7 +1,12 @@
 import json
 import random
+import ./checks/walls { level_of }
+import ./design { Name }
+import ./plane { Span }
+import ./problem { OpenSide, Oversize, SheetSize }
 import ./samples { carton, carton_with }
-import ./sizes { Formula }
+import ./sizes { half, Formula, Mm }
+import ./space { Block }
 
 // The problems of the sample carton once these changes are made, as a client would see them.
 fn found(changes: Str) -> List<Text> {
