@@ -70,7 +70,7 @@ pub fn draw(design: Design) -> Drawing {
   claim result.shows(lay_out(design), cut_holes(design, lay_out(design)))
   claim if inspection.problems_of(design) returns [] { measures_up(design, result) }
 
-  // So does a revision from before the minimums of `is_sturdy`, which may now have problems.
+  // So does a revision from before one of the plant's limits, which may now have problems.
   claim if makes_a_carton(design, lay_out(design), cut_holes(design, lay_out(design))) {
     measures_up(design, result)
   }

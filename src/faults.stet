@@ -1,5 +1,5 @@
 // What each problem says about a design. As in guarantees.stet, these are about single points, and
-// share none of the arithmetic on rectangles by which inspection.stet decides.
+// share none of the arithmetic on rectangles by which the code in checks/ decides.
 import ./design { Design, Name }
 import ./guarantees {
   are_well_apart, blocks_at, both_claim, extent, fits_its_sheet, fits_on, goes_into, hangs_firmly,
@@ -17,12 +17,12 @@ pub spec fn is_real(design: Design, layout: Layout, cutouts: Cutouts, problem: P
     or is_unplaced(design, layout, problem)
     or is_open_side(design, layout, problem)
     or is_missed_glue(design, layout, cutouts, problem)
-    or is_clash(design, layout, cutouts, problem)
-    or is_in_last_stage(design, layout, cutouts, problem)
+    or is_in_the_way(design, layout, cutouts, problem)
+    or is_plant_problem(design, layout, cutouts, problem)
 }
 
 // Glue is left out while holes touch each other.
-pub spec fn names_every_fault(
+pub spec fn names_every_closing_problem(
   design: Design,
   layout: Layout,
   cutouts: Cutouts,
@@ -32,7 +32,7 @@ pub spec fn names_every_fault(
     is_closed_on(design, layout, side) or names_side(problems, side)
   })
     and every problem: Problem {
-      if is_clash(design, layout, cutouts, problem)
+      if is_in_the_way(design, layout, cutouts, problem)
           or (is_missed_glue(design, layout, cutouts, problem)
             and has_board_between_holes(cutouts)) {
         problems.has(problem)
@@ -41,7 +41,7 @@ pub spec fn names_every_fault(
 }
 
 // The problem is true, and is about parts that are in the way of something.
-spec fn is_clash(design: Design, layout: Layout, cutouts: Cutouts, problem: Problem) -> Bool {
+spec fn is_in_the_way(design: Design, layout: Layout, cutouts: Cutouts, problem: Problem) -> Bool {
   is_flat_overlap(layout, problem)
     or is_folded_overlap(design, layout, problem)
     or is_blocking(design, layout, problem)
@@ -49,30 +49,20 @@ spec fn is_clash(design: Design, layout: Layout, cutouts: Cutouts, problem: Prob
     or is_touching(cutouts, problem)
 }
 
-// The problem is true, and is of a kind that waits until the design makes a carton.
-pub spec fn is_in_last_stage(
+// The problem is true, and is of the last stage, which waits until the design makes a carton.
+pub spec fn is_plant_problem(
   design: Design,
   layout: Layout,
   cutouts: Cutouts,
   problem: Problem,
 ) -> Bool {
   is_oversize(design, layout, problem)
-    or is_weakness(design, layout, cutouts, problem)
-    or is_blocked_hole(design, layout, cutouts, problem)
-    or is_tight_pair(design, layout, problem)
-}
-
-// The problem is true, and is about board that would tear.
-pub spec fn is_weakness(
-  design: Design,
-  layout: Layout,
-  cutouts: Cutouts,
-  problem: Problem,
-) -> Bool {
-  is_thin_rim(layout, cutouts, problem)
+    or is_thin_rim(layout, cutouts, problem)
     or is_close_pair(cutouts, problem)
     or is_weak_glue(design, layout, cutouts, problem)
     or is_short_crease(layout, problem)
+    or is_blocked_hole(design, layout, cutouts, problem)
+    or is_tight_pair(design, layout, problem)
 }
 
 pub spec fn is_too_large(design: Design) -> Bool {

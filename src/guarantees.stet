@@ -1,5 +1,5 @@
 // What an accepted design is proved to be like. These say what may and may not be true of each
-// point, and share none of the arithmetic on rectangles by which inspection.stet decides.
+// point, and share none of the arithmetic on rectangles by which the code in checks/ decides.
 import ./design { Design, Name }
 import ./layout { Cutout, Cutouts, Layout, Placed }
 import ./placement { is_one_piece }
@@ -7,6 +7,7 @@ import ./plane { Rect, Spot }
 import ./sizes { millionths, Clearance }
 import ./space { Axis, Point, Side }
 
+// The design passes the stages of placing and closing, as every saved revision has.
 pub spec fn makes_a_carton(design: Design, layout: Layout, cutouts: Cutouts) -> Bool {
   places_every_panel(design, layout)
     and is_one_piece(layout)
@@ -17,6 +18,18 @@ pub spec fn makes_a_carton(design: Design, layout: Layout, cutouts: Cutouts) -> 
     and is_glued(design, layout, cutouts)
     and has_board_around_holes(design, layout, cutouts)
     and has_board_between_holes(cutouts)
+}
+
+// The design passes the last stage. A revision that was saved before one of these limits came in
+// makes a carton, but may not meet it.
+pub spec fn meets_plant_limits(design: Design, layout: Layout, cutouts: Cutouts) -> Bool {
+  fits_its_sheet(design, layout)
+    and has_wide_rims(layout, cutouts)
+    and keeps_holes_apart(cutouts)
+    and is_firmly_glued(design, layout, cutouts)
+    and has_long_creases(layout)
+    and keeps_holes_open(design, layout, cutouts)
+    and leaves_room_for_board(design, layout)
 }
 
 pub spec fn places_every_panel(design: Design, layout: Layout) -> Bool {
@@ -141,15 +154,6 @@ pub spec fn has_board_between_holes(cutouts: Cutouts) -> Bool {
       }
     }
   }
-}
-
-// The plant's minimums, without which a carton would tear. A revision that was saved before they
-// came in makes a carton, but may not meet them.
-pub spec fn is_sturdy(design: Design, layout: Layout, cutouts: Cutouts) -> Bool {
-  has_wide_rims(layout, cutouts)
-    and keeps_holes_apart(cutouts)
-    and is_firmly_glued(design, layout, cutouts)
-    and has_long_creases(layout)
 }
 
 pub spec fn has_wide_rims(layout: Layout, cutouts: Cutouts) -> Bool {

@@ -6,7 +6,7 @@ import ./plane { Span }
 import ./problem { OpenSide, Oversize, SheetSize }
 import ./samples { carton, carton_with }
 import ./sizes { half, Formula, Mm }
-import ./space { Block }
+import ./space { Block, Side }
 
 // The problems of the sample carton once these changes are made, as a client would see them.
 fn found(changes: Str) -> List<Text> {
