@@ -241,7 +241,8 @@ pub fn Rect.bare_square(self, side: Mm, patches: [Rect]) -> Rect? {
   Rect { x: Span.starting(free.x.from, side), y: Span.starting(free.y.from, side) }
 }
 
-pub spec fn Rect.corner(self) -> Spot { Spot { x: @x.from, y: @y.from } }
+// The bottom left one, which the rectangle covers unless it's empty.
+pub fn Rect.corner(self) -> Spot { Spot { x: @x.from, y: @y.from } }
 
 // With its left and bottom borders moved out.
 fn Rect.stretched_back(self, distance: Mm) -> Rect {

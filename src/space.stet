@@ -46,8 +46,9 @@ pub spec fn Point.seen_along(self, axis: Axis) -> Spot {
   }
 }
 
-// A point that's at this spot when it's seen along the axis.
-pub spec fn Point.in_line_with(spot: Spot, axis: Axis) -> Point {
+// A point that's at this spot when it's seen along the axis. The checks find a patch in a flat
+// view, and their claims are about points, so this takes them from one to the other.
+pub fn Point.in_line_with(spot: Spot, axis: Axis) -> Point {
   match axis {
     :x => Point { x: 0, y: spot.x, z: spot.y }
     :y => Point { x: spot.x, y: 0, z: spot.y }
@@ -89,7 +90,7 @@ pub spec fn Block.straddles(self, normal: Axis, point: Point, axis: Axis) -> Boo
     and @along(axis).from.units < point.on(axis)
 }
 
-pub fn Block.lowest_corner(self) -> Point { Point { x: @x.from, y: @y.from, z: @z.from } }
+pub spec fn Block.lowest_corner(self) -> Point { Point { x: @x.from, y: @y.from, z: @z.from } }
 
 // Blocks that only touch don't overlap. Two that have no thickness overlap if they cross.
 pub fn Block.overlaps(self, other: Block) -> Bool {

@@ -3,10 +3,10 @@ import ../design { Design, Name }
 import ../faults { is_blocked_hole, is_missed_glue, is_weak_glue }
 import ../guarantees { blocks_at, is_firmly_glued, is_glued, keeps_holes_open, meet_at, meet_over }
 import ../layout { Cutouts, Layout, Placed }
-import ../plane { Rect, Span, Spot }
+import ../plane { Rect, Spot }
 import ../problem { BlockedHole, GlueJoint, Problem }
 import ../sizes { Mm }
-import ../space { Axis, Block, Point }
+import ../space { Axis, Point }
 
 // The side of the least square over which a flap is glued.
 const min_glue: Mm = 5
@@ -49,7 +49,7 @@ fn glue_point(design: Design, layout: Layout, cutouts: Cutouts, joint: GlueJoint
 
   contact = try contact_at(design, layout, cutouts, joint)
   patch = try contact.area.gap(contact.holes)
-  Block.extruded(contact.normal, Span { from: 0, to: 0 }, patch).lowest_corner()
+  Point.in_line_with(patch.corner(), contact.normal)
 }
 
 pub fn weak_joints(design: Design, layout: Layout, cutouts: Cutouts) -> List<Problem> {
@@ -177,7 +177,7 @@ fn board_over(flap: Placed, own_holes: [Rect], opening: Rect) -> Point? {
   }
 
   patch = try flap.outline().common(opening).gap(own_holes)
-  Block.extruded(flap.pose.normal(), Span { from: 0, to: 0 }, patch).lowest_corner()
+  Point.in_line_with(patch.corner(), flap.pose.normal())
 }
 
 spec fn is_board_over(flap: Placed, own_holes: [Rect], opening: Rect, point: Point) -> Bool {

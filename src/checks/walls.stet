@@ -36,7 +36,7 @@ fn gap_on(design: Design, layout: Layout, side: Side) -> Rect? {
 
   outline = design.contents().seen_along(side.axis)
   gap = try outline.gap(covers_of(design, layout, side))
-  spec corner = Block.extruded(side.axis, Span { from: 0, to: 0 }, gap).lowest_corner()
+  spec corner = Point.in_line_with(gap.corner(), side.axis)
   prove gap.covers(corner.seen_along(side.axis)) and is_in_contents(design, corner)
   gap
 }
