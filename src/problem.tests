@@ -20,6 +20,14 @@ fn of_kind(kind: Str) -> json.Writer { json.object().put("kind", kind) }
 
 pub fn conflict(field: Str) -> Text { of_kind("conflict").put("field", field).finish() }
 
+pub fn no_size(panel: Str) -> Text { of_kind("no_size").put("panel", panel).finish() }
+pub fn detached(panel: Str) -> Text { of_kind("detached").put("panel", panel).finish() }
+pub fn several_fronts(panel: Str) -> Text { of_kind("several_fronts").put("panel", panel).finish() }
+
+pub fn overlap_flat(first: Str, second: Str) -> Text {
+  of_kind("overlap_flat").put("panels", (first, second)).finish()
+}
+
 pub fn overlap_folded(first: Str, second: Str) -> Text {
   of_kind("overlap_folded").put("panels", (first, second)).finish()
 }
@@ -36,6 +44,10 @@ pub fn glue_misses(flap: Str, panel: Str) -> Text {
 
 pub fn hole_outside(hole: Str, panel: Str) -> Text {
   of_kind("hole_outside").put("hole", hole).put("panel", panel).finish()
+}
+
+pub fn holes_touch(first: Str, second: Str) -> Text {
+  of_kind("holes_touch").put("holes", (first, second)).finish()
 }
 
 pub fn too_big_for_sheet(width: Mm, height: Mm) -> Text {

@@ -84,13 +84,13 @@ pub fn blocking_panels(design: Design, layout: Layout) -> List<Problem> {
           and not _rest.has(named.panel))
     }
 
-    if blocks_contents(design, panel) { problems.push(:blocks_contents(OnePanel { panel: name })) }
+    if enters_contents(design, panel) { problems.push(:blocks_contents(OnePanel { panel: name })) }
   }
 
   problems
 }
 
-fn blocks_contents(design: Design, panel: Placed) -> Bool {
+fn enters_contents(design: Design, panel: Placed) -> Bool {
   claim result == any point: Point {
     is_in_contents(design, point) and is_in_board(design, panel, point)
   }

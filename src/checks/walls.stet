@@ -80,7 +80,7 @@ fn lies_over(design: Design, panel: Placed, side: Side) -> Bool {
 }
 
 // Where a side of the contents is on its axis.
-pub fn level_of(design: Design, side: Side) -> Mm {
+fn level_of(design: Design, side: Side) -> Mm {
   span = design.contents().along(side.axis)
   if side.is_far { span.to } else { span.from }
 }
