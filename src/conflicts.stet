@@ -1,7 +1,7 @@
 // When two edits conflict, and what the conflict is called. `base`, `current`, `proposed` and
 // `named` are as in merge.stet.
 import ./design { Design, FrontOffset, Hole, Name, Panel }
-import ./naming { Named }
+import ./patches { Named }
 import ./sizes { Inside }
 
 // The edit names or changes the field at `path`, and someone else has changed it too.

@@ -7,12 +7,11 @@ import server/saved_state { Tx }
 import server/verbs { Verbs }
 import ./access { Viewer }
 import ./cartons { CartonReply }
-import ./design { Design, FrontOffset, Hole, Name, Panel, Sheet }
+import ./design { Design }
 import ./merge { Verdict }
-import ./naming { named_in }
+import ./patches { Draft, Patch }
 import ./paging { Page, Wanted }
 import ./problem { Problem }
-import ./sizes { Inside, Length }
 import ./state { database, Carton, Edit, Revision, State }
 
 pub fn add_routes(edit router: http.Router<Text>) {
@@ -47,90 +46,6 @@ fn held_reply(id: Str, held: Edit, problems: List<Problem>) -> HeldReply {
   }
 }
 
-// A design whose parts are optional, so that a patch can remove one with a null.
-data Draft is Json {
-  inside: Inside,
-  thickness: Length,
-  panels: Map<Name, Panel?>,
-  holes: Map<Name, Hole?>,
-  front_offset: FrontOffset,
-  sheet: Sheet?,
-}
-
-fn Draft.of(design: Design) -> Draft {
-  Design { inside, thickness, panels, holes, front_offset, sheet } = design
-  Draft {
-    inside,
-    thickness,
-    panels: as_optional(panels),
-    holes: as_optional(holes),
-    front_offset,
-    sheet,
-  }
-}
-
-fn Draft.design(self) -> Design {
-  Design {
-    inside: @inside,
-    thickness: @thickness,
-    panels: remaining(@panels),
-    holes: remaining(@holes),
-    front_offset: @front_offset,
-    sheet: @sheet,
-  }
-}
-
-// A patch that names nothing changes nothing, so only what it names can count as a change.
-pub proof fn drafts_lose_nothing(design: Design) { claim Draft.of(design).design() == design }
-
-fn as_optional<T: Copy + Owned>(parts: Map<Name, T>) -> Map<Name, T?> {
-  claim every name: Name { result.has(name) == parts.has(name) }
-  claim every name, part in parts { result[name] is some(kept) and identical(kept, part) }
-
-  var optional = Map<Name, T?>()
-  for name, part in parts { optional[name] = some(part) }
-  optional
-}
-
-fn remaining<T: Copy + Owned>(optional: Map<Name, T?>) -> Map<Name, T> {
-  claim every name: Name { identical(result.get(name), optional.get(name) else none) }
-
-  var parts = Map<Name, T>()
-  for name, part in optional {
-    if part is some(kept) { parts[name] = kept }
-  }
-
-  parts
-}
-
-// What the changes make of their base.
-fn proposal(base: Design, changes: http.Patch<Draft>) -> Design {
-  // A well-formed edit is refused just if it has a null for a part that the base doesn't have.
-  claim if changes.applied_to(Draft.of(base)) returns patched {
-    succeeds
-      == (removes_only(base.panels, patched.panels) and removes_only(base.holes, patched.holes))
-  }
-
-  draft = changes.applied_to(Draft.of(base))
-  check_removals("panels", base.panels, draft.panels)
-  check_removals("holes", base.holes, draft.holes)
-  draft.design()
-}
-
-spec fn removes_only<T>(base: Map<Name, T>, optional: Map<Name, T?>) -> Bool {
-  every name, part in optional { part is not none or base.has(name) }
-}
-
-fn check_removals<T: Copy + Owned>(path: Str, base: Map<Name, T>, optional: Map<Name, T?>) {
-  claim succeeds == removes_only(base, optional)
-
-  for name, part in optional {
-    if part is none {
-      _ = error.check_field("{path}.{name}", base.get(name), "isn't in the base revision")
-    }
-  }
-}
-
 // The revision that the author was looking at.
 data Base is http.Query { base: Int }
 
@@ -142,9 +57,7 @@ fn submit(
   body: http.Later<json.Doc>,
   changes: http.Patch<Draft>,
 ) -> Response {
-  // If this were parsed inside the change, the proofs of `State.rules` wouldn't get through it. A
-  // body that isn't JSON is refused there, by `proposal`, so that an outsider still gets 404.
-  parsed: json.Doc? = some(body.read()) catch _ { none }
+  patch = Patch(changes, body)
   database.write(request, caller, (state, tx) => {
     viewer = access.writer_for(state, tx, id)
     base = error.check_field(
@@ -154,8 +67,8 @@ fn submit(
     )
     sent = Edit {
       base: query.base,
-      proposed: proposal(base.design, changes),
-      named: named_in(parsed?.root() else panic("a well-formed edit is JSON")),
+      proposed: patch.proposal(base.design),
+      named: patch.named(),
       author: viewer.name(),
       at: tx.now,
     }

@@ -6,7 +6,7 @@ import ./conflicts {
 }
 import ./design { Design, FrontOffset, Hole, Name, Panel }
 import ./inspection { Passed }
-import ./naming { Named }
+import ./patches { Named }
 import ./problem { Conflict, Problem }
 import ./sizes { Inside }
 

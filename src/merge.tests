@@ -1,5 +1,5 @@
 import json
-import ./naming { named_in }
+import ./patches { named_in }
 import ./problem { HoleInPanel }
 import ./samples { carton, carton_with, standard_sheet }
 

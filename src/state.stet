@@ -5,7 +5,7 @@ import server/saved_state { Tx }
 import server/store
 import ./design { Design }
 import ./inspection
-import ./naming { Named }
+import ./patches { Named }
 
 pub type Title = Text where 1 <= it.char_count() <= 200
 
