@@ -3,16 +3,15 @@ import error
 import json { Json }
 import server/http { Accepted, Reply, Request, Response, SignedIn }
 import server/private_rows { Private }
-import server/saved_state { Tx }
 import server/verbs { Verbs }
 import ./access { Viewer }
 import ./cartons { CartonReply }
 import ./design { Design }
-import ./merge { Verdict }
-import ./patches { Draft, Patch }
 import ./paging { Page, Wanted }
+import ./patches { Draft, Patch }
 import ./problem { Problem }
-import ./state { database, Carton, Edit, Revision, State }
+import ./revisions { base_of, save_next, verdict_on }
+import ./state { database, Edit, State }
 
 pub fn add_routes(edit router: http.Router<Text>) {
   router.write("POST /cartons/:id/edits", submit)
@@ -20,30 +19,6 @@ pub fn add_routes(edit router: http.Router<Text>) {
   router.read("GET /cartons/:id/held/:edit_id", show_held)
   router.write("POST /cartons/:id/held/:edit_id/retry", retry)
   router.write("DELETE /cartons/:id/held/:edit_id", withdraw)
-}
-
-type Outcome = merged(CartonReply) | held(HeldReply)
-Outcome is Json { tag = :member("status") }
-
-// `problems` are those of merging the edit with the carton as it is now.
-data HeldReply is Json {
-  id: Text,
-  author: Text,
-  at: Moment,
-  base: Int,
-  problems: List<Problem>,
-  proposed: Design,
-}
-
-fn held_reply(id: Str, held: Edit, problems: List<Problem>) -> HeldReply {
-  HeldReply {
-    id,
-    author: held.author,
-    at: held.at,
-    base: held.base,
-    problems,
-    proposed: held.proposed,
-  }
 }
 
 // The revision that the author was looking at.
@@ -74,36 +49,18 @@ fn submit(
     }
 
     viewer.permit_edit(base.design, sent.proposed)
-    match judge(state, viewer, sent) {
-      :accepted(passed) => accept(edit state, tx, viewer, passed.design, sent.author)
+    match verdict_on(state, viewer, sent) {
+      :accepted(passed) => {
+        save_next(edit state, tx, viewer, passed.design, sent.author)
+        merged_response(state, viewer)
+      }
       :held(problems) => {
         edit_id = tx.new_id()
         state.held.insert((id, edit_id), Private(id, sent))
-        Accepted(Outcome.held(held_reply(edit_id, sent, problems))).respond()
+        held_response(edit_id, sent, problems)
       }
     }
   })
-}
-
-fn judge(state: State, viewer: Viewer, sent: Edit) -> Verdict {
-  current = viewer.latest_revision(state).design
-  merge.judge(base_of(state, viewer, sent), current, sent.proposed, sent.named)
-}
-
-fn base_of(state: State, viewer: Viewer, sent: Edit) -> Design {
-  viewer.revision(state, sent.base)?.design else panic("an edit's base exists")
-}
-
-// Saves the design as the next revision, unless it's the same as the latest.
-fn accept(edit state: State, tx: Tx, viewer: Viewer, design: Design, author: Str) -> Response {
-  if design != viewer.latest_revision(state).design {
-    (id, carton) = (viewer.carton_id(), viewer.carton(state))
-    latest = carton.latest + 1
-    state.revisions.insert((id, latest), Private(id, Revision { design, author, at: tx.now }))
-    state.cartons.put(id, Private(id, Carton { ..carton, latest }))
-  }
-
-  http.json_of(200, Outcome.merged(cartons.latest_reply(state, viewer)))
 }
 
 data HeldSummary is Json { id: Text, author: Text, at: Moment, base: Int }
@@ -129,7 +86,7 @@ fn show_held(caller: SignedIn<Text>, request: Request, id: Str, edit_id: Str) ->
   database.read(request, state => {
     viewer = access.viewer_for(state, caller, id)
     held = viewer.held_edit(state, edit_id)
-    match judge(state, viewer, held) {
+    match verdict_on(state, viewer, held) {
       :accepted(_) => held_reply(edit_id, held, [])
       :held(problems) => held_reply(edit_id, held, problems)
     }
@@ -141,12 +98,13 @@ fn retry(caller: SignedIn<Text>, request: Request, id: Str, edit_id: Str) -> Res
     viewer = access.writer_for(state, tx, id)
     held = viewer.held_edit(state, edit_id)
     viewer.permit_edit(base_of(state, viewer, held), held.proposed)
-    match judge(state, viewer, held) {
+    match verdict_on(state, viewer, held) {
       :accepted(passed) => {
         state.held.remove((id, edit_id))
-        accept(edit state, tx, viewer, passed.design, held.author)
+        save_next(edit state, tx, viewer, passed.design, held.author)
+        merged_response(state, viewer)
       }
-      :held(problems) => Accepted(Outcome.held(held_reply(edit_id, held, problems))).respond()
+      :held(problems) => held_response(edit_id, held, problems)
     }
   })
 }
@@ -160,32 +118,35 @@ fn withdraw(caller: SignedIn<Text>, request: Request, id: Str, edit_id: Str) -> 
   })
 }
 
-// Nothing calls these two. As claims on `judge` and `accept`, they'd stop the proofs of
-// `State.rules` from looking inside those functions.
+// The reply to an edit, or to a retry.
+type Outcome = merged(CartonReply) | held(HeldReply)
+Outcome is Json { tag = :member("status") }
 
-// An edit is merged from the revision that its author saw, into the one that's accepted now.
-pub fn merges_the_right_revisions(state: State, viewer: Viewer, sent: Edit) -> ProofOnly<Bool>
-    fails nothing {
-  claim result
-
-  verdict = judge(state, viewer, sent)
-  proof_only(
-    state.design_at(viewer.carton_id(), sent.base) is some(base)
-      and state.current(viewer.carton_id()) is some(current)
-      and identical(verdict, merge.judge(base, current, sent.proposed, sent.named))
-  )
+fn merged_response(state: State, viewer: Viewer) -> Response {
+  http.json_of(200, Outcome.merged(cartons.latest_reply(state, viewer)))
 }
 
-// A design that's accepted becomes the current one.
-pub fn accepting_takes_effect(
-  edit state: State,
-  tx: Tx,
-  viewer: Viewer,
-  design: Design,
-  author: Str,
-) -> ProofOnly<Bool> {
-  claim if succeeds { result }
+fn held_response(id: Str, held: Edit, problems: List<Problem>) -> Response {
+  Accepted(Outcome.held(held_reply(id, held, problems))).respond()
+}
 
-  _ = accept(edit state, tx, viewer, design, author)
-  proof_only(state.current(viewer.carton_id()) is some(current) and design == current)
+// `problems` are those of merging the edit with the carton as it is now.
+data HeldReply is Json {
+  id: Text,
+  author: Text,
+  at: Moment,
+  base: Int,
+  problems: List<Problem>,
+  proposed: Design,
+}
+
+fn held_reply(id: Str, held: Edit, problems: List<Problem>) -> HeldReply {
+  HeldReply {
+    id,
+    author: held.author,
+    at: held.at,
+    base: held.base,
+    problems,
+    proposed: held.proposed,
+  }
 }
