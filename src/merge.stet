@@ -1,128 +1,18 @@
 // Merges an edit with what others have changed since its author last looked. Throughout, `base` is
 // what the author saw, `proposed` is what they made of it, and `current` is what's accepted now.
-// `named` has the fields that the author sent.
-import ./conflicts {
-  clash_at, clash_in_hole, clash_in_panel, different_fields_never_clash, share_a_field,
-}
+// `named` has the fields that the author sent. The rules that the claims name are in merging.stet.
 import ./design { Design, FrontOffset, Hole, Name, Panel }
 import ./inspection { Passed }
+import ./merging {
+  clash_at, clash_in_hole, clash_in_panel, different_fields_never_clash, has_named_hole,
+  has_named_holes, has_named_panel, has_named_panels, has_what_was_named, keeps_hole, keeps_holes,
+  keeps_panel, keeps_panels, loses_nothing, resizing_keeps_parts, share_a_field, Holes, Panels,
+}
 import ./patches { Named }
 import ./problem { Conflict, Problem }
 import ./sizes { Inside }
 
 pub type Verdict = accepted(Passed) | held(List<Problem>)
-
-// Whatever either side changed is in the merge, and nothing else is.
-pub spec fn keeps_both<T: Exact + Equal>(base: T, current: T, proposed: T, merged: T) -> Bool {
-  (proposed == base or merged == proposed)
-    and (current == base or merged == current)
-    and (merged == current or merged == proposed)
-}
-
-pub spec fn loses_nothing(base: Design, current: Design, proposed: Design, merged: Design) -> Bool {
-  keeps_inside(base.inside, current.inside, proposed.inside, merged.inside)
-    and keeps_both(base.thickness, current.thickness, proposed.thickness, merged.thickness)
-    and keeps_panels(base.panels, current.panels, proposed.panels, merged.panels)
-    and keeps_holes(base.holes, current.holes, proposed.holes, merged.holes)
-    and keeps_offset(
-      base.front_offset, current.front_offset, proposed.front_offset, merged.front_offset,
-    )
-    and keeps_both(base.sheet, current.sheet, proposed.sheet, merged.sheet)
-}
-
-type Panels = Map<Name, Panel>
-type Holes = Map<Name, Hole>
-
-spec fn keeps_panels(base: Panels, current: Panels, proposed: Panels, merged: Panels) -> Bool {
-  every name: Name {
-    keeps_panel(base.get(name), current.get(name), proposed.get(name), merged.get(name))
-  }
-}
-
-spec fn keeps_holes(base: Holes, current: Holes, proposed: Holes, merged: Holes) -> Bool {
-  every name: Name {
-    keeps_hole(base.get(name), current.get(name), proposed.get(name), merged.get(name))
-  }
-}
-
-spec fn keeps_inside(base: Inside, current: Inside, proposed: Inside, merged: Inside) -> Bool {
-  keeps_both(base.length, current.length, proposed.length, merged.length)
-    and keeps_both(base.width, current.width, proposed.width, merged.width)
-    and keeps_both(base.depth, current.depth, proposed.depth, merged.depth)
-}
-
-spec fn keeps_offset(
-  base: FrontOffset,
-  current: FrontOffset,
-  proposed: FrontOffset,
-  merged: FrontOffset,
-) -> Bool {
-  keeps_both(base.x, current.x, proposed.x, merged.x)
-    and keeps_both(base.y, current.y, proposed.y, merged.y)
-    and keeps_both(base.z, current.z, proposed.z, merged.z)
-}
-
-// A part that isn't there has none for each field, so this covers additions and removals too.
-spec fn keeps_panel(base: Panel?, current: Panel?, proposed: Panel?, merged: Panel?) -> Bool {
-  keeps_both(base?.width, current?.width, proposed?.width, merged?.width)
-    and keeps_both(base?.height, current?.height, proposed?.height, merged?.height)
-    and keeps_both(base?.crease, current?.crease, proposed?.crease, merged?.crease)
-    and keeps_both(base?.glued_to, current?.glued_to, proposed?.glued_to, merged?.glued_to)
-}
-
-spec fn keeps_hole(base: Hole?, current: Hole?, proposed: Hole?, merged: Hole?) -> Bool {
-  keeps_both(base?.width, current?.width, proposed?.width, merged?.width)
-    and keeps_both(base?.height, current?.height, proposed?.height, merged?.height)
-    and keeps_both(base?.anchor, current?.anchor, proposed?.anchor, merged?.anchor)
-}
-
-// Each field that the edit names has the edit's value, whatever it was at the base or has been
-// since.
-pub spec fn has_what_was_named(named: Named, proposed: Design, merged: Design) -> Bool {
-  agree(named, "inside.length", proposed.inside.length, merged.inside.length)
-    and agree(named, "inside.width", proposed.inside.width, merged.inside.width)
-    and agree(named, "inside.depth", proposed.inside.depth, merged.inside.depth)
-    and agree(named, "thickness", proposed.thickness, merged.thickness)
-    and agree(named, "front_offset.x", proposed.front_offset.x, merged.front_offset.x)
-    and agree(named, "front_offset.y", proposed.front_offset.y, merged.front_offset.y)
-    and agree(named, "front_offset.z", proposed.front_offset.z, merged.front_offset.z)
-    and agree(named, "sheet", proposed.sheet, merged.sheet)
-    and has_named_panels(named, proposed.panels, merged.panels)
-    and has_named_holes(named, proposed.holes, merged.holes)
-}
-
-spec fn has_named_panels(named: Named, proposed: Panels, merged: Panels) -> Bool {
-  every name: Name {
-    has_named_panel(named, "panels." + name, proposed.get(name), merged.get(name))
-  }
-}
-
-spec fn has_named_holes(named: Named, proposed: Holes, merged: Holes) -> Bool {
-  every name: Name {
-    has_named_hole(named, "holes." + name, proposed.get(name), merged.get(name))
-  }
-}
-
-spec fn has_named_panel(named: Named, path: [u8], proposed: Panel?, merged: Panel?) -> Bool {
-  if not named.has(path) { return true }
-  (some(sent), some(kept)) = (proposed, merged) else return proposed == merged
-  agree(named, path + ".width", sent.width, kept.width)
-    and agree(named, path + ".height", sent.height, kept.height)
-    and agree(named, path + ".crease", sent.crease, kept.crease)
-    and agree(named, path + ".glued_to", sent.glued_to, kept.glued_to)
-}
-
-spec fn has_named_hole(named: Named, path: [u8], proposed: Hole?, merged: Hole?) -> Bool {
-  if not named.has(path) { return true }
-  (some(sent), some(kept)) = (proposed, merged) else return proposed == merged
-  agree(named, path + ".width", sent.width, kept.width)
-    and agree(named, path + ".height", sent.height, kept.height)
-    and agree(named, path + ".anchor", sent.anchor, kept.anchor)
-}
-
-spec fn agree<T: Exact + Equal>(named: Named, path: [u8], proposed: T, merged: T) -> Bool {
-  not named.has(path) or merged == proposed
-}
 
 // An edit is accepted if it conflicts with nobody else's, and the merged design makes a carton.
 pub fn judge(base: Design, current: Design, proposed: Design, named: Named) -> Verdict {
@@ -170,20 +60,6 @@ pub fn judge(base: Design, current: Design, proposed: Design, named: Named) -> V
   match inspection.inspect(merged) {
     :passed(passed) => :accepted(passed)
     :refused(problems) => :held(problems)
-  }
-}
-
-proof fn resizing_keeps_parts(base: Design, current: Design, proposed: Design, merged: Design) {
-  require loses_nothing(base, current, proposed, merged)
-  claim if proposed.panels == base.panels { merged.panels == current.panels }
-  claim if proposed.holes == base.holes { merged.holes == current.holes }
-
-  prove if proposed.panels == base.panels {
-    every name: Name { merged.panels.get(name) == current.panels.get(name) }
-  }
-
-  prove if proposed.holes == base.holes {
-    every name: Name { merged.holes.get(name) == current.holes.get(name) }
   }
 }
 
