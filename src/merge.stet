@@ -4,9 +4,8 @@
 import ./design { Design, FrontOffset, Hole, Name, Panel }
 import ./inspection { Passed }
 import ./merging {
-  clash_at, clash_in_hole, clash_in_panel, different_fields_never_clash, has_named_hole,
-  has_named_holes, has_named_panel, has_named_panels, has_what_was_named, keeps_hole, keeps_holes,
-  keeps_panel, keeps_panels, loses_nothing, resizing_keeps_parts, share_a_field, Holes, Panels,
+  clash_at, different_fields_never_clash, has_named_holes, has_named_panels, has_what_was_named,
+  loses_nothing, resizing_keeps_parts, share_a_field, Part,
 }
 import ./patches { Named }
 import ./problem { Conflict, Problem }
@@ -73,6 +72,13 @@ fn combine(base: Design, current: Design, proposed: Design, named: Named) -> (De
 
   var merger = Merger { named }
   merged = merger.design(base, current, proposed)
+
+  // The claims are proved without this step, but only by a long search.
+  prove if merger.conflicts.is_empty() {
+    has_named_panels(named, proposed.panels, merged.panels)
+      and has_named_holes(named, proposed.holes, merged.holes)
+  }
+
   (merged, merger.conflicts)
 }
 
@@ -82,8 +88,8 @@ type Merger { named: read Named, conflicts: List<Text> = [] }
 fn Merger.design(edit self, base: Design, current: Design, proposed: Design) -> Design {
   inside = @inside(base.inside, current.inside, proposed.inside)
   thickness = @value("thickness", base.thickness, current.thickness, proposed.thickness)
-  panels = @panels(base.panels, current.panels, proposed.panels)
-  holes = @holes(base.holes, current.holes, proposed.holes)
+  panels = @parts("panels.", base.panels, current.panels, proposed.panels, Merger.panel)
+  holes = @parts("holes.", base.holes, current.holes, proposed.holes, Merger.hole)
   front_offset = @offset(base.front_offset, current.front_offset, proposed.front_offset)
   sheet = @value("sheet", base.sheet, current.sheet, proposed.sheet)
   Design { inside, thickness, panels, holes, front_offset, sheet }
@@ -108,20 +114,47 @@ fn Merger.offset(
   FrontOffset { x, y, z }
 }
 
-fn Merger.panels(edit self, base: Panels, current: Panels, proposed: Panels) -> Panels {
+fn Merger.value<T: Equal + Copy + Owned>(
+  edit self,
+  path: Str,
+  base: T,
+  current: T,
+  proposed: T,
+) -> T {
+  if proposed == base and not @named.has(path) { return current }
+  if current != base and current != proposed { @conflicts.push(path) }
+  proposed
+}
+
+// Merges all the panels, or all the holes. Each one's path is its name after the prefix.
+fn Merger.parts<T: Part + Copy + Owned>(
+  edit self,
+  prefix: Str,
+  base: Map<Name, T>,
+  current: Map<Name, T>,
+  proposed: Map<Name, T>,
+  merge_one: fn(edit Merger, Str, T?, T?, T?) -> T?,
+) -> Map<Name, T> {
   claim if @conflicts.is_empty() {
-    (old @conflicts).is_empty()
-      and keeps_panels(base, current, proposed, result)
-      and has_named_panels(@named, proposed, result)
+    (old @conflicts).is_empty() and every name: Name {
+      T.is_merged(
+        @named,
+        prefix + name,
+        base.get(name),
+        current.get(name),
+        proposed.get(name),
+        result.get(name),
+      )
+    }
   }
 
   claim every field: Text {
     @conflicts.has(field)
       == ((old @conflicts).has(field) or any name: Name {
-        clash_in_panel(
+        T.clash_at(
           field,
           @named,
-          "panels." + name,
+          prefix + name,
           base.get(name),
           current.get(name),
           proposed.get(name),
@@ -129,14 +162,20 @@ fn Merger.panels(edit self, base: Panels, current: Panels, proposed: Panels) -> 
       })
   }
 
-  var merged = Panels()
+  var merged = Map<Name, T>()
   names = names_in(current, proposed)
   for done, name in names {
     invariant if @conflicts.is_empty() {
       (old @conflicts).is_empty() and every other: Name {
         if names[..done].has(other) {
-          keeps_panel(base.get(other), current.get(other), proposed.get(other), merged.get(other))
-            and has_named_panel(@named, "panels." + other, proposed.get(other), merged.get(other))
+          T.is_merged(
+            @named,
+            prefix + other,
+            base.get(other),
+            current.get(other),
+            proposed.get(other),
+            merged.get(other),
+          )
         } else {
           not merged.has(other)
         }
@@ -146,10 +185,10 @@ fn Merger.panels(edit self, base: Panels, current: Panels, proposed: Panels) -> 
     invariant every field: Text {
       @conflicts.has(field)
         == ((old @conflicts).has(field) or any other in names[..done] {
-          clash_in_panel(
+          T.clash_at(
             field,
             @named,
-            "panels." + other,
+            prefix + other,
             base.get(other),
             current.get(other),
             proposed.get(other),
@@ -157,26 +196,30 @@ fn Merger.panels(edit self, base: Panels, current: Panels, proposed: Panels) -> 
         })
     }
 
-    panel = @panel("panels.{name}", base.get(name), current.get(name), proposed.get(name))
-    if panel is some(kept) { merged[name] = kept }
+    path = "{prefix}{name}"
+    part = merge_one(edit self, path, base.get(name), current.get(name), proposed.get(name))
+    if part is some(kept) { merged[name] = kept }
   }
 
   merged
+}
+
+// Each name that's in either, once.
+fn names_in<T>(current: Map<Name, T>, proposed: Map<Name, T>) -> List<Name> {
+  current.keys() + proposed.keys().filter(name => not current.has(name))
 }
 
 // A panel that was added or removed is merged whole. So is a crease, since one person's offset
 // means nothing along another's edge.
 fn Merger.panel(edit self, path: Str, base: Panel?, current: Panel?, proposed: Panel?) -> Panel? {
   claim if @conflicts.is_empty() {
-    (old @conflicts).is_empty()
-      and keeps_panel(base, current, proposed, result)
-      and has_named_panel(@named, path, proposed, result)
+    (old @conflicts).is_empty() and Panel.is_merged(@named, path, base, current, proposed, result)
   }
 
   claim every field: Text {
     @conflicts.has(field)
       == ((old @conflicts).has(field)
-        or clash_in_panel(field, @named, path, base, current, proposed))
+        or Panel.clash_at(field, @named, path, base, current, proposed))
   }
 
   (some(seen), some(theirs), some(mine)) =
@@ -188,74 +231,16 @@ fn Merger.panel(edit self, path: Str, base: Panel?, current: Panel?, proposed: P
   Panel { width, height, crease, glued_to }
 }
 
-fn Merger.holes(edit self, base: Holes, current: Holes, proposed: Holes) -> Holes {
-  claim if @conflicts.is_empty() {
-    (old @conflicts).is_empty()
-      and keeps_holes(base, current, proposed, result)
-      and has_named_holes(@named, proposed, result)
-  }
-
-  claim every field: Text {
-    @conflicts.has(field)
-      == ((old @conflicts).has(field) or any name: Name {
-        clash_in_hole(
-          field,
-          @named,
-          "holes." + name,
-          base.get(name),
-          current.get(name),
-          proposed.get(name),
-        )
-      })
-  }
-
-  var merged = Holes()
-  names = names_in(current, proposed)
-  for done, name in names {
-    invariant if @conflicts.is_empty() {
-      (old @conflicts).is_empty() and every other: Name {
-        if names[..done].has(other) {
-          keeps_hole(base.get(other), current.get(other), proposed.get(other), merged.get(other))
-            and has_named_hole(@named, "holes." + other, proposed.get(other), merged.get(other))
-        } else {
-          not merged.has(other)
-        }
-      }
-    }
-
-    invariant every field: Text {
-      @conflicts.has(field)
-        == ((old @conflicts).has(field) or any other in names[..done] {
-          clash_in_hole(
-            field,
-            @named,
-            "holes." + other,
-            base.get(other),
-            current.get(other),
-            proposed.get(other),
-          )
-        })
-    }
-
-    hole = @hole("holes.{name}", base.get(name), current.get(name), proposed.get(name))
-    if hole is some(kept) { merged[name] = kept }
-  }
-
-  merged
-}
-
 // An anchor is merged whole, so that a distance is always from the edge that its author chose.
 fn Merger.hole(edit self, path: Str, base: Hole?, current: Hole?, proposed: Hole?) -> Hole? {
   claim if @conflicts.is_empty() {
-    (old @conflicts).is_empty()
-      and keeps_hole(base, current, proposed, result)
-      and has_named_hole(@named, path, proposed, result)
+    (old @conflicts).is_empty() and Hole.is_merged(@named, path, base, current, proposed, result)
   }
 
   claim every field: Text {
     @conflicts.has(field)
       == ((old @conflicts).has(field)
-        or clash_in_hole(field, @named, path, base, current, proposed))
+        or Hole.clash_at(field, @named, path, base, current, proposed))
   }
 
   (some(seen), some(theirs), some(mine)) =
@@ -264,21 +249,4 @@ fn Merger.hole(edit self, path: Str, base: Hole?, current: Hole?, proposed: Hole
   height = @value("{path}.height", seen.height, theirs.height, mine.height)
   anchor = @value("{path}.anchor", seen.anchor, theirs.anchor, mine.anchor)
   Hole { width, height, anchor }
-}
-
-// Each name that's in either, once.
-fn names_in<T>(current: Map<Name, T>, proposed: Map<Name, T>) -> List<Name> {
-  current.keys() + proposed.keys().filter(name => not current.has(name))
-}
-
-fn Merger.value<T: Equal + Copy + Owned>(
-  edit self,
-  path: Str,
-  base: T,
-  current: T,
-  proposed: T,
-) -> T {
-  if proposed == base and not @named.has(path) { return current }
-  if current != base and current != proposed { @conflicts.push(path) }
-  proposed
 }

@@ -4,8 +4,8 @@ import ./design { Design, FrontOffset, Hole, Name, Panel }
 import ./patches { Named }
 import ./sizes { Inside }
 
-pub type Panels = Map<Name, Panel>
-pub type Holes = Map<Name, Hole>
+type Panels = Map<Name, Panel>
+type Holes = Map<Name, Hole>
 
 // 1. Nobody's change is lost.
 
@@ -27,13 +27,13 @@ pub spec fn loses_nothing(base: Design, current: Design, proposed: Design, merge
     and keeps_both(base.sheet, current.sheet, proposed.sheet, merged.sheet)
 }
 
-pub spec fn keeps_panels(base: Panels, current: Panels, proposed: Panels, merged: Panels) -> Bool {
+spec fn keeps_panels(base: Panels, current: Panels, proposed: Panels, merged: Panels) -> Bool {
   every name: Name {
     keeps_panel(base.get(name), current.get(name), proposed.get(name), merged.get(name))
   }
 }
 
-pub spec fn keeps_holes(base: Holes, current: Holes, proposed: Holes, merged: Holes) -> Bool {
+spec fn keeps_holes(base: Holes, current: Holes, proposed: Holes, merged: Holes) -> Bool {
   every name: Name {
     keeps_hole(base.get(name), current.get(name), proposed.get(name), merged.get(name))
   }
@@ -57,14 +57,14 @@ spec fn keeps_offset(
 }
 
 // A part that isn't there has none for each field, so this covers additions and removals too.
-pub spec fn keeps_panel(base: Panel?, current: Panel?, proposed: Panel?, merged: Panel?) -> Bool {
+spec fn keeps_panel(base: Panel?, current: Panel?, proposed: Panel?, merged: Panel?) -> Bool {
   keeps_both(base?.width, current?.width, proposed?.width, merged?.width)
     and keeps_both(base?.height, current?.height, proposed?.height, merged?.height)
     and keeps_both(base?.crease, current?.crease, proposed?.crease, merged?.crease)
     and keeps_both(base?.glued_to, current?.glued_to, proposed?.glued_to, merged?.glued_to)
 }
 
-pub spec fn keeps_hole(base: Hole?, current: Hole?, proposed: Hole?, merged: Hole?) -> Bool {
+spec fn keeps_hole(base: Hole?, current: Hole?, proposed: Hole?, merged: Hole?) -> Bool {
   keeps_both(base?.width, current?.width, proposed?.width, merged?.width)
     and keeps_both(base?.height, current?.height, proposed?.height, merged?.height)
     and keeps_both(base?.anchor, current?.anchor, proposed?.anchor, merged?.anchor)
@@ -113,7 +113,7 @@ pub spec fn has_named_holes(named: Named, proposed: Holes, merged: Holes) -> Boo
   }
 }
 
-pub spec fn has_named_panel(named: Named, path: [u8], proposed: Panel?, merged: Panel?) -> Bool {
+spec fn has_named_panel(named: Named, path: [u8], proposed: Panel?, merged: Panel?) -> Bool {
   if not named.has(path) { return true }
   (some(sent), some(kept)) = (proposed, merged) else return proposed == merged
   agree(named, path + ".width", sent.width, kept.width)
@@ -122,7 +122,7 @@ pub spec fn has_named_panel(named: Named, path: [u8], proposed: Panel?, merged: 
     and agree(named, path + ".glued_to", sent.glued_to, kept.glued_to)
 }
 
-pub spec fn has_named_hole(named: Named, path: [u8], proposed: Hole?, merged: Hole?) -> Bool {
+spec fn has_named_hole(named: Named, path: [u8], proposed: Hole?, merged: Hole?) -> Bool {
   if not named.has(path) { return true }
   (some(sent), some(kept)) = (proposed, merged) else return proposed == merged
   agree(named, path + ".width", sent.width, kept.width)
@@ -218,7 +218,7 @@ spec fn clash_in_offset(
 }
 
 // A part that's added or removed counts as one field.
-pub spec fn clash_in_panel(
+spec fn clash_in_panel(
   field: [u8],
   named: Named,
   path: [u8],
@@ -235,7 +235,7 @@ pub spec fn clash_in_panel(
     or clash(field, named, path + ".glued_to", a.glued_to, b.glued_to, c.glued_to)
 }
 
-pub spec fn clash_in_hole(
+spec fn clash_in_hole(
   field: [u8],
   named: Named,
   path: [u8],
@@ -326,4 +326,73 @@ spec fn share_hole(named: Named, path: [u8], base: Hole?, current: Hole?, propos
   both_set(named, path + ".width", a.width, b.width, c.width)
     or both_set(named, path + ".height", a.height, b.height, c.height)
     or both_set(named, path + ".anchor", a.anchor, b.anchor, c.anchor)
+}
+
+// The first three rules for one panel or one hole, so that one loop can merge either kind.
+pub trait Part {
+  spec is_merged(
+    named: Named,
+    path: [u8],
+    base: Self?,
+    current: Self?,
+    proposed: Self?,
+    merged: Self?,
+  ) -> Bool
+
+  spec clash_at(
+    field: [u8],
+    named: Named,
+    path: [u8],
+    base: Self?,
+    current: Self?,
+    proposed: Self?,
+  ) -> Bool
+}
+
+pub Panel is Part {
+  spec fn is_merged(
+    named: Named,
+    path: [u8],
+    base: Panel?,
+    current: Panel?,
+    proposed: Panel?,
+    merged: Panel?,
+  ) -> Bool {
+    keeps_panel(base, current, proposed, merged) and has_named_panel(named, path, proposed, merged)
+  }
+
+  spec fn clash_at(
+    field: [u8],
+    named: Named,
+    path: [u8],
+    base: Panel?,
+    current: Panel?,
+    proposed: Panel?,
+  ) -> Bool {
+    clash_in_panel(field, named, path, base, current, proposed)
+  }
+}
+
+pub Hole is Part {
+  spec fn is_merged(
+    named: Named,
+    path: [u8],
+    base: Hole?,
+    current: Hole?,
+    proposed: Hole?,
+    merged: Hole?,
+  ) -> Bool {
+    keeps_hole(base, current, proposed, merged) and has_named_hole(named, path, proposed, merged)
+  }
+
+  spec fn clash_at(
+    field: [u8],
+    named: Named,
+    path: [u8],
+    base: Hole?,
+    current: Hole?,
+    proposed: Hole?,
+  ) -> Bool {
+    clash_in_hole(field, named, path, base, current, proposed)
+  }
 }
