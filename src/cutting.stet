@@ -5,7 +5,7 @@ import ./die { CreaseLine, Cut }
 import ./guarantees { is_apart_when_flat }
 import ./layout { Cutouts, Layout }
 import ./lines { Step }
-import ./placement { hangs_in, is_drawn_as_designed, is_one_piece, lies_as_designed }
+import ./placement { is_layout_of }
 import ./plane { Rect, Spot }
 
 // Every step of a border is cut or creased and not both, and no other step is either.
@@ -138,9 +138,8 @@ spec fn lies_between(layout: Layout, name: Name, step: Step) -> Bool {
 
 // Two creases along one step would have the same two panels, each of them the other's parent.
 pub proof fn creases_never_share(creases: [CreaseLine], design: Design, layout: Layout) {
-  require are_the_creases(creases, design, layout), is_apart_when_flat(layout), is_one_piece(layout)
-  require every name, placed in layout { is_drawn_as_designed(design, name, placed) }
-  require every name: Name { lies_as_designed(design, layout, name) }
+  require are_the_creases(creases, design, layout), is_apart_when_flat(layout)
+  require is_layout_of(design, layout)
   claim creases_nothing_twice(creases)
 
   prove every crease in creases {

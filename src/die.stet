@@ -12,7 +12,7 @@ import ./design { Design, Name }
 import ./guarantees { is_apart_when_flat }
 import ./layout { cut_holes, lay_out, Cutouts, Layout }
 import ./lines { are_tidy, is_on_any, Line, Step }
-import ./placement { hangs_in, is_drawn_as_designed, lies_as_designed }
+import ./placement { follows_design }
 import ./plane { Rect, Span, Spot }
 import ./sizes { Mm }
 import ./space { Fold }
@@ -82,9 +82,7 @@ pub fn die_for(design: Design) -> Die {
       if runs_along(crease.from, crease.to, step) { is_on_border(layout[crease.panel].flat, step) }
     }
   } by {
-    prove hangs_in(layout, crease.panel)
-      and lies_as_designed(design, layout, crease.panel)
-      and is_drawn_as_designed(design, crease.panel, layout[crease.panel])
+    prove follows_design(design, layout, crease.panel)
   }
 
   prove if is_apart_when_flat(layout) { creases_nothing_twice(creases) } by {

@@ -2,7 +2,6 @@
 import json { Json }
 import ./design { Design, Name }
 import ./guarantees { makes_a_carton }
-import ./inspection
 import ./layout { cut_holes, lay_out, Cutouts, Layout }
 import ./measuring { cartons_measure_up, measures_up }
 import ./placement { hangs_in, is_one_piece }
@@ -68,9 +67,9 @@ pub spec fn Drawing.shows(self, layout: Layout, cutouts: Cutouts) -> Bool {
 
 pub fn draw(design: Design) -> Drawing {
   claim result.shows(lay_out(design), cut_holes(design, lay_out(design)))
-  claim if inspection.problems_of(design) returns [] { measures_up(design, result) }
 
-  // So does a revision from before one of the plant's limits, which may now have problems.
+  // Every accepted design makes a carton, as `problems_of` claims. So does an old revision, even if
+  // it's now below the minimums, or has a blocked hole or panels that are too tight.
   claim if makes_a_carton(design, lay_out(design), cut_holes(design, lay_out(design))) {
     measures_up(design, result)
   }

@@ -1,4 +1,5 @@
 import ./design { Crease, FrontOffset, Panel }
+import ./inspection
 import ./plane { Edge }
 import ./samples { carton }
 import ./sizes { Formula, Inside, Length }

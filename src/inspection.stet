@@ -18,9 +18,7 @@ import ./faults {
 }
 import ./guarantees { makes_a_carton, meets_plant_limits, places_every_panel }
 import ./layout { cut_holes, lay_out, Cutouts, Layout }
-import ./placement {
-  hangs_in, has_whole_hinge, is_drawn_as_designed, is_one_piece, lies_as_designed,
-}
+import ./placement { follows_design, has_whole_hinge, is_one_piece }
 import ./problem { Problem }
 
 // The most panels that a design may have, and also the most holes. Checks compare every pair.
@@ -77,9 +75,7 @@ pub fn problems_of(design: Design) -> List<Problem> {
   if not closing.is_empty() { return closing }
 
   prove every name, panel in layout { has_whole_hinge(layout, panel) } by {
-    prove hangs_in(layout, name)
-      and lies_as_designed(design, layout, name)
-      and is_drawn_as_designed(design, name, panel)
+    prove follows_design(design, layout, name)
   }
 
   plant_problems(design, layout, cutouts)

@@ -1,8 +1,8 @@
 // Works out where each panel lies on the flat sheet, and where it lands when the sheet is folded.
 import ./design { Design, Hole, Name, Panel }
 import ./placement {
-  follows_crease, has_a_front, has_children_of, is_anchored, is_cut, is_drawn_as_designed,
-  is_in_front, is_one_piece, joins, lies_as_designed, reaches,
+  follows_crease, has_a_front, has_children_of, is_anchored, is_cut, is_in_front, is_layout_of,
+  joins, reaches,
 }
 import ./plane { Rect, Span, Spot }
 import ./sizes { half, in_mm, Mm }
@@ -47,9 +47,7 @@ pub type Layout = Map<Name, Placed>
 // Places the front panel, and every panel that's joined to it by creases. The rest are left out,
 // as is any that has no size.
 pub fn lay_out(design: Design) -> Layout {
-  claim is_one_piece(result)
-  claim every name, placed in result { is_drawn_as_designed(design, name, placed) }
-  claim every name: Name { lies_as_designed(design, result, name) }
+  claim is_layout_of(design, result)
   claim has_a_front(design, result)
   claim every name, placed in result { has_children_of(design, result, name, placed) }
 
@@ -63,9 +61,7 @@ pub fn lay_out(design: Design) -> Layout {
   }
 
   while parents.pop_front() is some(parent_name) {
-    invariant is_one_piece(layout)
-    invariant every name, placed in layout { is_drawn_as_designed(design, name, placed) }
-    invariant every name: Name { lies_as_designed(design, layout, name) }
+    invariant is_layout_of(design, layout)
     invariant has_a_front(design, layout)
     invariant every name, placed in layout {
       parents.items().has(name) or has_children_of(design, layout, name, placed)
@@ -73,10 +69,7 @@ pub fn lay_out(design: Design) -> Layout {
 
     parent = layout[parent_name]
     for name, panel in design.panels {
-      invariant is_one_piece(layout) and identical(layout.get(parent_name), some(parent))
-      invariant every other, placed in layout { is_drawn_as_designed(design, other, placed) }
-
-      invariant every other: Name { lies_as_designed(design, layout, other) }
+      invariant is_layout_of(design, layout) and identical(layout.get(parent_name), some(parent))
       invariant has_a_front(design, layout)
       invariant every other, placed in layout {
         other == parent_name

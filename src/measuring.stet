@@ -4,7 +4,7 @@ import ./design { Design, Hole, Name, Panel }
 import ./drawing { Drawing, Shape }
 import ./guarantees { extent, is_closed_on, is_in_contents, makes_a_carton, meet_at }
 import ./layout { Cutouts, Layout }
-import ./placement { is_anchored, is_cut, is_drawn_as_designed, lies_as_designed }
+import ./placement { is_anchored, is_cut, is_layout_of }
 import ./plane { Rect, Span, Spot }
 import ./sizes { millionths }
 import ./space { Axis, Point, Pose, Side }
@@ -141,8 +141,7 @@ pub proof fn cartons_measure_up(
   drawing: Drawing,
 ) {
   require drawing.shows(layout, cutouts), makes_a_carton(design, layout, cutouts)
-  require every name, placed in layout { is_drawn_as_designed(design, name, placed) }
-  require every name: Name { lies_as_designed(design, layout, name) }
+  require is_layout_of(design, layout)
   require every name, hole in design.holes { is_cut(design, layout, cutouts, name, hole) }
   require every name, _ in cutouts { design.holes.has(name) }
   claim measures_up(design, drawing)

@@ -3,10 +3,7 @@ import ./design { Crease, Design, Name }
 import ./drawing { draw, Drawing, Shape }
 import ./guarantees { places_every_panel }
 import ./layout { cut_holes, lay_out, Cutouts, Hinge, Layout, Placed }
-import ./placement {
-  follows_crease, hangs_in, is_cut, is_drawn_as_designed, is_in_front, is_one_piece, joins,
-  lies_as_designed,
-}
+import ./placement { follows_crease, follows_design, is_cut, is_in_front, is_layout_of, joins }
 import ./space { Pose }
 
 // In millionths of a millimetre.
@@ -99,13 +96,6 @@ spec fn is_moved(before: Placed, after: Placed, shift: Shift) -> Bool {
     and after.pose.is_shifted_from(before.pose, shift.x, shift.y, shift.z)
 }
 
-spec fn is_layout_of(design: Design, layout: Layout) -> Bool {
-  places_every_panel(design, layout)
-    and is_one_piece(layout)
-    and (every name, placed in layout { is_drawn_as_designed(design, name, placed) })
-    and every name: Name { lies_as_designed(design, layout, name) }
-}
-
 proof fn panels_move_with_the_front(
   first: Design,
   second: Design,
@@ -114,14 +104,12 @@ proof fn panels_move_with_the_front(
   name: Name,
 ) {
   require differ_only_in_offset(first, second), is_layout_of(first, a), is_layout_of(second, b)
-  require a.has(name)
+  require places_every_panel(first, a), places_every_panel(second, b), a.has(name)
   claim b.has(name) and is_moved(a[name], b[name], shift_between(first, second))
   decreases a[name].generation - Int.min_value()
 
-  prove is_drawn_as_designed(first, name, a[name])
-  prove b.has(name) and is_drawn_as_designed(second, name, b[name])
-  prove hangs_in(a, name) and hangs_in(b, name)
-  prove lies_as_designed(first, a, name) and lies_as_designed(second, b, name)
+  prove follows_design(first, a, name)
+  prove b.has(name) and follows_design(second, b, name)
 
   if first.panels[name].crease is some(crease) {
     panels_move_with_the_front(first, second, a, b, crease.parent)

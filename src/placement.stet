@@ -4,6 +4,21 @@ import ./layout { Cutouts, Hinge, Layout, Placed }
 import ./plane { Rect, Spot }
 import ./sizes { millionths }
 
+// The layout follows its design. It may still leave some panels out.
+pub spec fn is_layout_of(design: Design, layout: Layout) -> Bool {
+  is_one_piece(layout)
+    and (every name, placed in layout { has_its_size_and_parent(design, name, placed) })
+    and every name: Name { is_in_its_place(design, layout, name) }
+}
+
+// All that `is_layout_of` says of one panel, for a proof that needs it of that one.
+pub spec fn follows_design(design: Design, layout: Layout, name: Name) -> Bool {
+  placed = layout.get(name) else return true
+  hangs_in(layout, name)
+    and has_its_size_and_parent(design, name, placed)
+    and is_in_its_place(design, layout, name)
+}
+
 // Every panel but one is hinged to a panel that's nearer to that one.
 pub spec fn is_one_piece(layout: Layout) -> Bool {
   (every name: Name { hangs_in(layout, name) }) and every a: Name {
@@ -38,7 +53,7 @@ pub spec fn joins(hinge: Hinge, a: Placed, b: Placed) -> Bool {
 }
 
 // The panel has the size that its formulas give, and hangs from the parent that its crease names.
-pub spec fn is_drawn_as_designed(design: Design, name: Name, placed: Placed) -> Bool {
+pub spec fn has_its_size_and_parent(design: Design, name: Name, placed: Placed) -> Bool {
   design.panels.get(name) is some(panel)
     and 0 < placed.flat.x.to - placed.flat.x.from == design.measure(panel.width)
     and 0 < placed.flat.y.to - placed.flat.y.from == design.measure(panel.height)
@@ -46,7 +61,7 @@ pub spec fn is_drawn_as_designed(design: Design, name: Name, placed: Placed) -> 
 }
 
 // The panel is the front, or else it lies where its crease says, both flat and folded.
-pub spec fn lies_as_designed(design: Design, layout: Layout, name: Name) -> Bool {
+pub spec fn is_in_its_place(design: Design, layout: Layout, name: Name) -> Bool {
   placed = layout.get(name) else return true
   panel = design.panels.get(name) else return false
   crease = panel.crease else return is_in_front(design, placed)

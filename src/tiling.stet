@@ -7,7 +7,7 @@ import ./die { die_for, Blank, CreaseLine, Cut, Die }
 import ./guarantees { has_board_around_holes }
 import ./layout { cut_holes, lay_out }
 import ./lines { Step }
-import ./placement { hangs_in, is_drawn_as_designed, lies_as_designed }
+import ./placement { follows_design }
 import ./plane { Spot }
 import ./sheet_die { SheetDie }
 import ./sizes { millionths, Mm }
@@ -185,9 +185,7 @@ pub proof fn lines_stay_in_blank(design: Design, die: Die) {
   }
 
   prove every crease in die.creases { is_clear_of_border(crease, die.blank) } by {
-    prove hangs_in(layout, crease.panel)
-      and lies_as_designed(design, layout, crease.panel)
-      and is_drawn_as_designed(design, crease.panel, layout[crease.panel])
+    prove follows_design(design, layout, crease.panel)
   }
 }
 

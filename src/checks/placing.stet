@@ -3,12 +3,11 @@ import ../design { Design, Name }
 import ../faults { could_be_front, has_a_rival, is_unplaced }
 import ../guarantees { places_every_panel }
 import ../layout { Layout }
-import ../placement { is_drawn_as_designed, is_one_piece }
+import ../placement { is_layout_of }
 import ../problem { OnePanel, Problem }
 
 pub fn unplaced_panels(design: Design, layout: Layout) -> List<Problem> {
-  proved require every name, placed in layout { is_drawn_as_designed(design, name, placed) }
-  proved require is_one_piece(layout)
+  proved require is_layout_of(design, layout)
 
   claim result.is_empty() == places_every_panel(design, layout)
   claim every problem: Problem { result.has(problem) == is_unplaced(design, layout, problem) }
