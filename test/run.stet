@@ -2,12 +2,8 @@
 // saved.
 import exec
 import json { Json }
-import settings
 import unix
-import web
-
-data Login is Json { name: Text, password: Text }
-data Joined is Json { token: Text }
+import ./built_server { as_ann, start }
 
 data Crease { parent: Text, edge: Text, offset: Int = 0 }
 data Panel { width: Text, height: Text, crease: Crease? = none, glued_to: Text? = none }
@@ -146,21 +142,9 @@ fn fullest_sheet() -> Design {
   }
 }
 
-// Starts the server, and waits until it says that it's ready.
-fn start() -> exec.Child {
-  program = settings.program("PROGRAM") else panic("PROGRAM isn't set")
-  options = exec.Start { output: :pipe, error: :inherit, overrides: exec.any_environment() }
-  :started(server) = exec.start(program, options) else panic("the server didn't start")
-  if Exec.stream(server, :output)?.next() is none { panic("the server didn't start") }
-  server
-}
-
 fn main() {
-  url = settings.url("URL") else panic("URL isn't set")
-  var api = web.Client { site: web.site(url) }, server = start()
-  login = Login { name: "ann", password: "a long password" }
-  token = api.post_json<Joined>("/join", json.encode(login)).token
-  api.auth = web.bearer_from_secret(copy token, url)
+  var server = start()
+  api = as_ann("/join")
 
   began = Clock.monotonic()
   id = api.post_json<Carton>("/cartons", json.encode(NewCarton {

@@ -1,43 +1,26 @@
 // Starts the built server on a store that was written before `hole_blocked`, `too_tight` and named
 // fields. Its one carton is the sample, whose revision 2 is 80 mm wide and has a crease offset of 0
 // for `top_right`. An edit from revision 1 is held, which sent a width of 120 and a 4 mm seam.
-// tight_drawing.json and tight_die.json are what the old server gave for revision 2.
+// drawing.json and die.json are what the old server gave for revision 2.
 import exec
-import io
-import json { Json }
-import settings
-import web
+import json
+import ./built_server { as_ann, start }
+import ./old_stores { first_id, unpack, Carton, Held }
 
-const old_store = embed "tight_store/"
-const old_drawing: Str = embed "tight_drawing.json"
-const old_die: Str = embed "tight_die.json"
-
-data Login is Json { name: Text, password: Text }
-data Joined is Json { token: Text }
-data Item { id: Text }
-data Page is Json { items: List<Item> }
-data Carton is Json { revision: Int, drawing: json.RawJson }
-data Held is Json { problems: json.RawJson }
+const store_before_too_tight = embed "before_too_tight/store/"
+const old_drawing: Str = embed "before_too_tight/drawing.json"
+const old_die: Str = embed "before_too_tight/die.json"
 
 const weak_seam = `{"kind":"weak_glue","flap":"seam","panel":"left"}`
 const blocked_hand = `{"kind":"hole_blocked","hole":"left_hand","flap":"seam"}`
 const tight_flap = `{"kind":"too_tight","panels":["front","top_right"]}`
 
 fn main() {
-  io.make_folders("data")
-  for (name, contents) in old_store { io.save("data/{name}", contents) }
+  unpack(store_before_too_tight)
+  server = start()
+  api = as_ann("/login")
 
-  program = settings.program("PROGRAM") else panic("PROGRAM isn't set")
-  options = exec.Start { output: :pipe, error: :inherit, overrides: exec.any_environment() }
-  :started(server) = exec.start(program, options) else panic("the server didn't start")
-  if Exec.stream(server, :output)?.next() is none { panic("the server didn't start") }
-
-  url = settings.url("URL") else panic("URL isn't set")
-  var api = web.Client { site: web.site(url) }
-  login = Login { name: "ann", password: "a long password" }
-  api.auth = web.bearer_from_secret(api.post_json<Joined>("/login", json.encode(login)).token, url)
-
-  id = api.get_json<Page>("/cartons").items[0].id
+  id = first_id(api, "/cartons")
   saved = api.get_json<Carton>("/cartons/{id}/revisions/2")
   if json.encode(saved.drawing) != old_drawing.trim() { panic("the drawing has changed") }
   if api.get("/cartons/{id}/revisions/2/die").text() != old_die.trim() {
@@ -45,7 +28,7 @@ fn main() {
   }
 
   // Its width is its base's, so under the rule that it was held by, that's no conflict.
-  old_edit = api.get_json<Page>("/cartons/{id}/held").items[0].id
+  old_edit = first_id(api, "/cartons/{id}/held")
   shown = api.get_json<Held>("/cartons/{id}/held/{old_edit}")
   retried = api.post_json<Held>("/cartons/{id}/held/{old_edit}/retry", "\{}")
   if json.encode(shown.problems) != "[{weak_seam},{tight_flap}]" or retried != shown {
