@@ -1,12 +1,8 @@
 import ./design { Anchor, Crease, Hole, Panel }
 import ./patterns { fixed, pattern_of, Flaps }
 import ./plane { Edge, Rect }
-import ./samples { carton, carton_with, overhanging_tab }
+import ./samples { carton, carton_with, cut, largest_formula, overhanging_tab }
 import ./sizes { Formula, Inside }
-
-fn cut(x1: Mm, y1: Mm, x2: Mm, y2: Mm) -> Cut {
-  Cut { from: Spot { x: x1, y: y1 }, to: Spot { x: x2, y: y2 } }
-}
 
 test "the sample's die cuts around it, and through none of its creases" {
   die = die_for(carton())
@@ -75,9 +71,9 @@ test "an area is rounded only once, and a half goes up" {
 }
 
 test "the longest row of the largest panels has a die" {
-  huge = "100*length + 100*width + 100*depth + 100*thickness + 10000"
+  row = row_of(200, largest_formula, largest_formula)
   inside = Inside { length: 10_000, width: 10_000, depth: 10_000 }
-  die = die_for(Design { ..row_of(200, huge, huge), inside, thickness: 10_000 })
+  die = die_for(Design { ..row, inside, thickness: 10_000 })
   expect die.blank == Blank { x: 0, y: 0, width: 802_000_000, height: 4_010_000 }
   expect die.cuts.size == 4 and die.cut_length == 1_612_020_000
   expect die.crease_length == 797_990_000 and die.area == 200 * 4_010_000 * 4_010_000

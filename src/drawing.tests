@@ -1,8 +1,9 @@
 import ./design { Crease, FrontOffset, Panel }
 import ./inspection
+import ./patterns { fixed }
 import ./plane { Edge }
-import ./samples { carton }
-import ./sizes { Formula, Inside, Length }
+import ./samples { carton, largest_formula }
+import ./sizes { Inside, Length }
 import ./space { Fold }
 
 test "a panel's corners go counterclockwise from the bottom left" {
@@ -64,8 +65,7 @@ test "moving the front moves every folded point, and no flat one" (front_offset:
 
 // The claims are only about calls that return, so they wouldn't notice an overflow.
 test "the longest chain of the largest panels is inspected and drawn" {
-  huge = Formula.read("100*length + 100*width + 100*depth + 100*thickness + 10000")
-    else panic("it's valid")
+  huge = fixed(largest_formula)
   edges = each<List<Edge>>([:right], [:left], [:right, :top], [:left, :bottom])
   folds = each<List<Fold>>([:inward], [:inward, :outward])
   var panels = Map.of_pairs<Name, Panel>([("0", Panel { width: huge, height: huge })])

@@ -1,4 +1,5 @@
-import ./samples { carton, carton_with, rect }
+import json
+import ./samples { carton, carton_with, edit_of, rect, with_value }
 
 test "a panel lies beside the edge that it's creased to" {
   layout = lay_out(carton())
@@ -28,7 +29,7 @@ test "a panel that isn't joined to the front is left out" {
     `{"offset": "length + thickness"}`,
     `{"offset": "-length - thickness"}`,
   )
-  layout = lay_out(carton_with(`{"panels": {"lid": {"crease": ` + crease + `}}}`))
+  layout = lay_out(carton_with(edit_of("panels.lid.crease", crease)))
   expect layout.size == 11 and not layout.has("lid")
 }
 
@@ -59,7 +60,7 @@ test "an outward fold turns a panel away from the contents" {
 
 test "a hole keeps its distance from its edge as the panel is resized" {
   (depth, top) = each(("150", Mm(151)), ("61.003", Mm(62.003)))
-  design = carton_with(`{"inside": {"depth": ` + depth + "}}")
+  design = carton_with(edit_of("inside.depth", depth))
   layout = lay_out(design)
   expect layout["right"].flat.y.to == top
   expect cut_holes(design, layout)["right_hand"].flat == rect(225.5, top - 45, 295.5, top - 25)
@@ -73,8 +74,7 @@ test "a hole is measured from whichever edge was chosen" {
     ("top", rect(10, 106.5, 80, 126.5)),
   )
 
-  design = carton_with(
-    `{"holes": {"left_hand": {"anchor": {"panel": "front", "offset": 10, "edge": "` + edge + `"}}}}`
-  )
+  in_front = `{"holes": {"left_hand": {"anchor": {"panel": "front", "offset": 10}}}}`
+  design = carton_with(with_value(in_front, "holes.left_hand.anchor.edge", json.quote(edge)))
   expect cut_holes(design, lay_out(design))["left_hand"].flat == expected
 }

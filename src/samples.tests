@@ -4,7 +4,8 @@
 // with `edit_of` or `with_value`. It never glues an edit together, or replaces text in one.
 import json
 import ./design { Design, Name }
-import ./plane { Rect, Span }
+import ./die { Cut }
+import ./plane { Rect, Span, Spot }
 import ./sizes { Formula, Mm }
 
 pub const carton_json: Str = embed "../examples/carton.json"
@@ -56,6 +57,13 @@ fn merge_into(edit tree: json.Tree, changes: json.Node) {
       (_, value) => _ = tree.put(name, value)
     }
   }
+}
+
+// No formula comes to more than this one.
+pub const largest_formula = "100*length + 100*width + 100*depth + 100*thickness + 10000"
+
+pub fn cut(x1: Mm, y1: Mm, x2: Mm, y2: Mm) -> Cut {
+  Cut { from: Spot { x: x1, y: y1 }, to: Spot { x: x2, y: y2 } }
 }
 
 pub fn rect(left: Mm, bottom: Mm, right: Mm, top: Mm) -> Rect {

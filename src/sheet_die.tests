@@ -1,11 +1,7 @@
 import ./design { Panel }
 import ./patterns { fixed, pattern_of, Flaps }
-import ./samples { carton, carton_with, standard_sheet }
+import ./samples { carton, carton_with, cut, standard_sheet }
 import ./sizes { Measure }
-
-fn cut(x1: Mm, y1: Mm, x2: Mm, y2: Mm) -> Cut {
-  Cut { from: Spot { x: x1, y: y1 }, to: Spot { x: x2, y: y2 } }
-}
 
 test "blanks start inside the bottom left margins, and follow a gap apart" {
   die = sheet_die_for(carton_with(standard_sheet))
