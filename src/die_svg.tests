@@ -1,6 +1,6 @@
 import ./die { die_for }
 import ./design { Design, Sheet }
-import ./samples { carton, carton_with, overhanging_tab, rect, standard_sheet }
+import ./samples { carton, carton_with, overhanging_tab, rect, standard_sheet, with_value }
 import ./sheet_die { sheet_die_for }
 
 fn between(text: Str, start: Str, end: Str) -> Text {
@@ -75,7 +75,7 @@ test "a sheet's page is the sheet, with its spare board at the right and the top
 }
 
 test "a row that just fits reaches the top margin" {
-  svg = sheet_svg(carton_with(standard_sheet.replace("1020", "1022.75")))
+  svg = sheet_svg(carton_with(with_value(standard_sheet, "sheet.height", "1022.75")))
   expect between(svg, "<title>", "</title>") == "Tea, 6 up"
   expect line_counts(svg) == [264, 66, 0] and reach_of(svg) == rect(10, 10, 1328, 1012.75)
 }
