@@ -71,10 +71,6 @@ No question about the spec is open.
   and otherwise it's held with a `conflict`.
 - A held edit is never merged until someone retries it. The revision then has its first author's name,
   even if they've been removed. Their held edits stay, for the others to retry or withdraw.
-- Designers may change the inside dimensions too. Sales staff may retry any held edit that changes
-  only those, and withdraw their own. Anyone but the last designer may leave.
-- An older account whose name is an email address can't be put on a carton, but on those that it's on,
-  it can be given a role, be removed or leave.
 
 ### Limits
 - A name of a panel or a hole is 1 to 64 lower-case letters, digits, hyphens or underscores.

@@ -1,8 +1,19 @@
 # Folding carton drawing
 
-An HTTP service where designers and sales staff edit one flat box pattern together. Each edit is
-merged with the others, laid out flat and folded. The reply has both sets of coordinates, or else
-the edit is held and the reply names what's wrong. Each revision also has the lines for its die.
+This is an HTTP service for a box plant, where several people edit one carton's flat pattern
+together. It merges each edit with the others, lays the pattern out flat, and folds it to check that
+the box still closes. If it does, the reply has every panel's flat and folded coordinates. If it
+doesn't, the edit is held, and the reply names what's wrong.
+
+Everyone on a carton can read it, and has one of two roles.
+- **Designers** draw the panels, flaps and holes, choose the board and the sheet, and say who's on the
+  carton. They may change anything, including the inside dimensions.
+- **Sales staff** change only the inside dimensions, to suit a customer's contents. The panels follow,
+  because their sizes are formulas.
+
+A **blank** is one carton as it's cut from a sheet of board, before it's folded. A **die** is the tool
+that stamps blanks out, with knives for the cuts and blunt rules for the creases. For each revision,
+the service gives the die maker those lines, both for one blank and for a whole sheet of them.
 
 **It's only for the plant's own network.** Anyone who can reach it may sign up, and may put any member
 on a carton without their consent, even as its last designer. There's no quota of bytes either, so
@@ -10,23 +21,63 @@ one account could fill the disk. Don't let the internet reach it.
 
 ## Running it
 
+Build and start the server from the project's top folder.
+
     stet build && tmp/main
 
 It listens on 127.0.0.1:8080 and keeps its data in data/. Set `HOST`, `PORT` or `DATA` to change
-that. Then, in another shell:
+that. This example goes from signing up to a sheet's file. Run it in another shell, in the same folder,
+against a server that has no data yet.
 
-    TOKEN=$(curl -s 127.0.0.1:8080/join -d 'name=ann&password=a+long+password' | sed 's/.*"token":"\([^"]*\)".*/\1/')
-    post() { curl -s "127.0.0.1:8080$1" -H "Authorization: Bearer $TOKEN" -H 'Content-Type: application/json' -d "$2"; }
-    ID=$(post /cartons @examples/carton.json | cut -d'"' -f4)
+    join() { curl -s 127.0.0.1:8080/join -d "name=$1&password=a+long+password" | sed 's/.*"token":"\([^"]*\)".*/\1/'; }
+    call() { curl -s -X "$2" "127.0.0.1:8080$3" -H "Authorization: Bearer $1" -H 'Content-Type: application/json' ${4:+-d} ${4:+"$4"}; echo; }
 
-    # These two start from the same revision, and are merged.
-    post "/cartons/$ID/edits?base=1" '{"inside": {"length": 300}}'
-    post "/cartons/$ID/edits?base=1" '{"holes": {"left_hand": {"width": 80}}}'
+    # Ann and Sam sign up. Ann creates a carton, and puts Sam on it as sales staff.
+    ANN=$(join ann)
+    SAM=$(join sam)
+    CARTON=/cartons/$(call "$ANN" POST /cartons @examples/carton.json | cut -d'"' -f4)
+    call "$ANN" PUT "$CARTON/people/sam" '{"role": "sales"}'
 
-    # This one is held, with {"kind":"uncovered","side":"top", ...} in its "problems".
-    post "/cartons/$ID/edits?base=3" '{"panels": {"lid": {"height": 100}}}'
+    # Both of them edit revision 1, and their edits are merged as revisions 2 and 3.
+    call "$SAM" POST "$CARTON/edits?base=1" '{"inside": {"length": 300}}'
+    call "$ANN" POST "$CARTON/edits?base=1" '{"holes": {"left_hand": {"width": 80}}}'
 
-    curl -s "127.0.0.1:8080/cartons/$ID/revisions/3/die.svg" -H "Authorization: Bearer $TOKEN" > die.svg
+    # This edit is held, with {"kind":"uncovered","side":"top", ...} in its "problems".
+    call "$ANN" POST "$CARTON/edits?base=3" '{"panels": {"lid": {"height": 100}}}'
+
+    # Ann chooses a sheet, which makes revision 4, and saves the die for its four blanks.
+    call "$ANN" POST "$CARTON/edits?base=3" '{"sheet": {"width": 1800, "height": 1020, "margin": 10, "gap": 3}}'
+    call "$ANN" GET "$CARTON/revisions/4/sheet.svg" > tmp/sheet.svg
+
+`GET /healthz` answers 200 while the server is up, and needs no token.
+
+To make a backup, stop the server and copy its data folder. **Make a backup before an upgrade,**
+because an older release may not be able to read what a newer one has written. **Stop the server
+before you restore one.** If its files are replaced while it runs, it may go on answering "merged" for
+edits that are lost, and then refuse the data as damaged when it next starts.
+
+## What you can rely on
+
+**These are proved,** which means that the compiler has shown them for every input:
+- An accepted pattern is one piece with no overlaps, and folds to cover all six sides of the contents.
+  Its glue flaps meet their panels, its holes keep their distances, and it fits its sheet.
+- Every problem that's named is real, and a design that keeps all the rules is accepted.
+- A drawing and a die have exactly the lines of their revision.
+- A merge keeps every change from both sides, or else it names the conflicts.
+- Only a carton's people can read or change it, sales staff change only its inside dimensions, and a
+  saved revision never changes.
+
+**These are only tested:** reading requests, writing JSON and SVG, that the routes save and reply as
+the merge decided, that older data opens, and that edits survive crashes and races. The proofs trust
+sign-in and the store.
+
+**Nothing checks these,** so a designer has to:
+- A die's lines may be too close together for two knives. A `gap` of 0.001 mm between blanks is
+  accepted, and so is a flap that's 0.001 mm high.
+- There may be no order in which the panels can be folded. Only where they end up is checked.
+- A covered side may be nearly all hole, and a box in thick board may have wide slits along its edges.
+
+[What's proved, in detail](#whats-proved-in-detail) has the exact statements.
 
 ## Designs
 
@@ -136,8 +187,23 @@ a design is still accepted, and has its `die` and `die.svg`. A revision without 
 | `PUT /cartons/:id/people/:name` | Gives a member the `role` of `designer` or `sales` |
 | `DELETE /cartons/:id/people/:name` | Takes them off it |
 
-A list has `items` and `next`, which you pass as `?from=` for the next page. A write to a carton can
-be sent again safely if it has an `Idempotency-Key` header.
+Sales staff may retry any held edit that changes only the inside dimensions, and withdraw their own.
+Anyone but the last designer may leave a carton. An older account whose name is an email address
+can't be put on a carton, but on those that it's on, it can be given a role, be removed or leave.
+
+A list has `items` and `next`, which you pass as `?from=` for the next page, and which is null on the
+last one. A page has up to 50 items, unless you pass a `limit`, which may be from 1 to 200.
+
+A write to a carton can be sent again safely for a day, if it has an `Idempotency-Key` header. It's
+done only once, and a repeat gets the first reply. There are two exceptions, and both get 409.
+- The `error` is `already_done` if the write was done but its reply wasn't kept. That happens if the
+  reply was over 1 MiB, or if you've since been taken off any carton, even another one.
+- The `error` is `key_reused` if you've already used that key for a different request.
+
+## Problems
+
+A held edit or a refused design has a list of `problems`. They're found in stages, which
+[NOTES.md](NOTES.md#problems) gives, so mending some may bring others to light.
 
 | A problem's `kind` | What it names |
 |-|-|
@@ -158,7 +224,7 @@ be sent again safely if it has an `Idempotency-Key` header.
 | `too_tight` | Two `panels` at right angles, where the middle of one's board is inside the other's board |
 | `too_many_parts` | Nothing. A design has at most 200 panels and 200 holes |
 
-## What's proved
+## What's proved, in detail
 
 For every design that's accepted ([guarantees](src/guarantees.stet), [placement](src/placement.stet)):
 - All its panels are laid out, at the sizes that their formulas come to, as one connected piece.
@@ -204,7 +270,7 @@ For a whole sheet's die ([sheet_die](src/sheet_die.stet), [tiling](src/tiling.st
 - It has all of each blank's cuts, and all its creases with their folds, and no other line.
 - No stretch is cut twice, and no cut runs along a crease, even where blanks touch.
 
-For the `problems` of a design ([faults](src/faults.stet)):
+For the `problems` of a design ([inspection](src/inspection.stet), [faults](src/faults.stet)):
 - Each one is real: the two panels do overlap, nothing covers any of the `gap`, no sheet smaller
   than the one that a blank `needs` would do, and so on.
 - None is left out, within the stages that NOTES.md gives. So if there aren't too many parts and
@@ -214,7 +280,8 @@ For the `problems` of a design ([faults](src/faults.stet)):
 - A design is accepted if it keeps the rules in the first list above, and has at most 200 panels and
   200 holes.
 
-For a merge ([merge](src/merge.stet), [conflicts](src/conflicts.stet), [edits](src/edits.stet)):
+For a merge ([merge](src/merge.stet), [merging](src/merging.stet), [patches](src/patches.stet),
+[revisions](src/proofs/revisions.stet)):
 - A well-formed edit gets no further if it has a null for a part that its base doesn't have.
 - An edit is merged from its base into the latest revision. The result has every change from both
   sides, and no others, and has the edit's value in every field that the edit names.
@@ -250,14 +317,11 @@ panic or runs out of time.
   fields it names.
 - That the routes save, hold and reply as the merge decided, that they let people do what they may,
   and who may withdraw an edit. Generated edits are compared with a [plain model](src/model.tests).
-- That a [store from before](test/upgrade.stet) `front_offset`, the minimums and sheets opens with
-  the same drawing, that it has a die, and that its carton can be edited.
-- That [one from before](test/upgrade_tight.stet) `hole_blocked` and `too_tight` opens with the same
-  drawing and die, and that its held edit keeps the old rule.
+- That a [store from before](test/before_front_offset.stet) `front_offset`, the minimums and sheets
+  opens with the same drawing, that it has a die, and that its carton can be edited.
+- That [one from before](test/before_too_tight.stet) `hole_blocked` and `too_tight` opens with the
+  same drawing and die, and that its held edit keeps the old rule.
 - That each SVG file has its die's lines, page and title, and that no title breaks it or adds to it.
 - That no stretch of a whole sheet is creased twice, and which 409 a sheet without a file gets.
 - That no route tells an outsider anything of a carton, as by a count or a status.
 - That the largest designs don't overflow or take too long, and that edits survive crashes and races.
-
-The service doesn't check that the panels can be folded into place in some order, only where they
-end up.
